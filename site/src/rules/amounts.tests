@@ -1,0 +1,29 @@
+test "bins are whole numbers" {
+  expect read_bins(" 12 ") == 12 and read_bins("") == 0 and read_bins("999") == 999
+  for typed in ["4.5", "-1", "+1", "1000", "six", "1 2", "99999999999999999999"] {
+    expect read_bins(typed) is none
+  }
+}
+
+test "hours can be typed as on a clock or as a decimal" {
+  for typed in ["7:30", "7.5", "7,5", " 7.50 ", "07:30"] { expect read_hours(typed) == 450 }
+  expect read_hours("8") == 480 and read_hours("24") == 1440 and read_hours(" ") == 0
+  expect read_hours(":45") == 45 and read_hours(".75") == 45
+  expect read_hours("7.33") == 440 and read_hours("7.67") == 460
+}
+
+test "hours that can't be right are refused" {
+  for typed in ["7:3", "7:60", "7:", ":", ".", "24:01", "730", "-1", "1e1", "nan", "7:30:00"] {
+    expect read_hours(typed) is none
+  }
+}
+
+test "hours read back as they're shown" (minutes: Minutes) {
+  expect read_hours(hours_text(minutes)) == minutes
+}
+
+test "any text is either read or refused" (typed: Text) {
+  _ = (read_bins(typed), read_hours(typed))
+}
+
+expect share_text(5) == "5" and share_text(5.5) == "5.50" and share_text(0) == "0"
