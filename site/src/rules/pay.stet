@@ -1,0 +1,83 @@
+// One picker's pay for one day: piece pay, paid breaks, and the top-up to the hourly floor.
+import ./amounts { Money, Rate }
+
+pub type BreakMinutes = Int where 0 <= it <= 60, "must be from 0 to 60"
+pub type BreakInterval = Int where 1 <= it <= 12, "must be from 1 to 12"
+
+// What everyone is owed for their time, however much they pick.
+pub data Terms {
+  floor: Rate,
+  break_minutes: BreakMinutes = 10,
+  break_every_hours: BreakInterval = 4,
+}
+
+// Only `Pay.new` can make one of these, so every Pay on the page keeps these claims.
+pub type Pay {
+  pub readonly floor: Rate,
+  pub readonly work_minutes: Size,
+  pub readonly break_minutes: Size,
+  pub readonly piece: Money,
+  pub readonly breaks: Money,
+  pub readonly top_up: Money,
+  pub readonly total: Money,
+}
+  // Nobody gets less than the floor for their hours, breaks included, by even part of a cent.
+  claim @total.units * 60 >= @floor.units * (@work_minutes + @break_minutes)
+  // Breaks and top-ups are added to the piece pay, and nothing is ever taken off it.
+  claim @total.units == @piece.units + @breaks.units + @top_up.units
+  claim @piece >= 0 and @breaks >= 0 and @top_up >= 0
+  // A top-up is no more than it takes: a cent less would be under the floor.
+  claim @top_up == 0 or (@total.units - 1) * 60 < @floor.units * (@work_minutes + @break_minutes)
+
+// This is given nothing about any other picker, so a top-up can't come out of their pay.
+pub fn Pay.new(terms: Terms, work_minutes: Size, piece: Money) -> Pay {
+  require piece >= 0
+  claim result.floor == terms.floor and result.work_minutes == work_minutes
+  claim result.piece == piece
+  claim result.break_minutes == breaks_earned(terms, work_minutes) * terms.break_minutes
+
+  // A break is paid at no less than the floor, and no less than picking through it would have been.
+  claim result.breaks.units * 60 >= terms.floor.units * result.break_minutes
+  claim result.breaks.units * work_minutes >= piece.units * result.break_minutes
+
+  break_minutes = breaks_earned(terms, work_minutes) * terms.break_minutes
+  at_own_pace = if work_minutes > 0 { pro_rata(piece, break_minutes, work_minutes) } else { 0 }
+  breaks = max(at_own_pace, pro_rata(terms.floor, break_minutes, 60))
+  earned = piece + breaks
+  total = max(earned, pro_rata(terms.floor, work_minutes + break_minutes, 60))
+  Pay {
+    floor: terms.floor,
+    work_minutes,
+    break_minutes,
+    piece,
+    breaks,
+    top_up: total - earned,
+    total,
+  }
+}
+
+// There's a break for each interval that was worked, and one for what's left if that's over half.
+pub fn breaks_earned(terms: Terms, work_minutes: Size) -> Size {
+  claim -30 * terms.break_every_hours
+    < work_minutes - result * 60 * terms.break_every_hours
+    <= 30 * terms.break_every_hours
+
+  interval = terms.break_every_hours * 60
+  (work_minutes + interval / 2 - 1) / interval
+}
+
+// Returns what `minutes` come to at `amount` for every `per`. Part of a cent goes to the picker.
+fn pro_rata(amount: Money, minutes: Int, per: Int) -> Money {
+  require amount >= 0 and minutes >= 0 and per > 0
+  claim (result.units - 1) * per < amount.units * minutes <= result.units * per
+
+  Money.units((amount.units * minutes).ceil_div(per))
+}
+
+pub fn Pay.paid_minutes(self) -> Int { @work_minutes + @break_minutes }
+
+// This rounds down, so that an amount just under the floor never looks as if it has reached it.
+pub fn hourly(amount: Money, minutes: Int) -> Money? {
+  if minutes <= 0 { return none }
+  Money.units(amount.units * 60 / minutes)
+}
