@@ -1,0 +1,176 @@
+// Turns a tally into a pay slip for each picker.
+import ./amounts { BinShare, Minutes, Money }
+import ./pay { Pay, Terms }
+import ./sharing
+import ./tally { BlockId, Crew, CrewId, Tally }
+
+// What one picker earned on one line of the tally, in one block.
+pub data Share {
+  picker: Text,
+  crew: CrewId,
+  block: BlockId,
+  minutes: Minutes,
+  bins: BinShare,
+  pay: Money,
+}
+
+pub data Slip { key picker: Text, shares: List<Share>, pay: Pay }
+
+pub fn Slip.bins(self) -> BinShare { @shares.sum(share => share.bins) }
+
+pub fn slips(tally: Tally) -> List<Slip> {
+  // Everyone who has time on the tally has a slip, and nobody has two.
+  claim every name: Text {
+    if minutes_typed(tally, name) > 0 {
+      any slip in result { slip.picker == name }
+    }
+  }
+
+  claim every later in 0..result.size {
+    every earlier in 0..later { result[earlier].picker != result[later].picker }
+  }
+
+  // Each is paid at least the entered floor for all of the hours that were typed for them.
+  claim every slip in result {
+    slip.pay.floor == tally.terms.floor
+      and slip.pay.work_minutes == minutes_typed(tally, slip.picker)
+  }
+
+  // Each gets all of their own shares as piece pay, and together that's what the bins are worth.
+  // So there's nothing held back from anyone that could pay for a top-up.
+  claim every slip in result {
+    slip.shares == all_shares(tally).filter(share => share.picker == slip.picker)
+      and slip.pay.piece.units == slip.shares.sum(share => share.pay.units)
+  }
+
+  claim result.sum(slip => slip.pay.piece.units)
+    == tally.blocks.sum(block => bins_typed(tally.crews, block.id) * tally.bin_rate(block).units)
+
+  // The fractions on the slips add back to the whole bins that were typed.
+  claim result.sum(slip => slip.shares.sum(share => share.bins.units))
+    == tally.blocks.sum(block => bins_typed(tally.crews, block.id) * 100)
+
+  shares = all_shares(tally)
+  by_picker = shares.group_by(share => share.picker)
+  proof sum_by_groups(shares, share => share.picker, by_picker, share => share.pay.units)
+  proof sum_by_groups(shares, share => share.picker, by_picker, share => share.bins.units)
+
+  spec groups = by_picker.entry_list()
+  var found = List<Slip>()
+  for picker, own in by_picker {
+    invariant found.size + _rest.size() == by_picker.size
+    invariant found.sum(slip => slip.pay.piece.units)
+      == groups[..found.size].sum(entry => entry.value.sum(share => share.pay.units))
+    invariant found.sum(slip => slip.shares.sum(share => share.bins.units))
+      == groups[..found.size].sum(entry => entry.value.sum(share => share.bins.units))
+
+    invariant every slip in found {
+      slip.pay.floor == tally.terms.floor
+        and slip.pay.work_minutes == minutes_of(shares, slip.picker)
+    }
+
+    prove own.sum(share => Int(share.minutes)) == minutes_of(shares, picker)
+    found.push(Slip { picker, shares: own, pay: pay_for(own, tally.terms) })
+  }
+
+  found
+}
+
+fn pay_for(shares: [Share], terms: Terms) -> Pay {
+  Pay(terms, shares.sum(share => Int(share.minutes)), shares.sum(share => share.pay))
+}
+
+fn all_shares(tally: Tally) -> List<Share> {
+  claim every share in result { share.pay >= 0 }
+  claim every name: Text { minutes_of(result, name) == minutes_typed(tally, name) }
+  claim result.sum(share => share.bins.units)
+    == tally.blocks.sum(block => bins_typed(tally.crews, block.id) * 100)
+  claim result.sum(share => share.pay.units)
+    == tally.blocks.sum(block => bins_typed(tally.crews, block.id) * tally.bin_rate(block).units)
+
+  var shares = List<Share>()
+  for block in tally.blocks {
+    shares.append(block_shares(tally.crews, block.id, tally.bin_rate(block)))
+  }
+
+  shares
+}
+
+// The floor isn't among the arguments, so it has no effect on anyone's share.
+pub fn block_shares(crews: [Crew], block: BlockId, rate: Money) -> List<Share> {
+  require rate >= 0
+  claim every share in result { share.pay >= 0 }
+  claim every name: Text {
+    minutes_of(result, name) == crews.sum(crew => minutes_on_line(crew, block, name))
+  }
+
+  claim result.sum(share => share.bins.units) == bins_typed(crews, block) * 100
+  claim result.sum(share => share.pay.units) == bins_typed(crews, block) * rate.units
+
+  var shares = List<Share>()
+  for crew in crews { shares.append(crew_shares(crew, block, rate)) }
+  shares
+}
+
+// Returns a share for each member, in order.
+pub fn crew_shares(crew: Crew, block: BlockId, rate: Money) -> List<Share> {
+  require rate >= 0
+  claim result.size == crew.members.size
+  claim every share in result { share.pay >= 0 }
+  claim every name: Text {
+    minutes_of(result, name) == minutes_on_line(crew, block, name)
+  }
+
+  claim result.sum(share => share.bins.units) == crew.bins_in(block) * 100
+  claim result.sum(share => share.pay.units) == crew.bins_in(block) * rate.units
+
+  // Each member's share goes by their own time in this block.
+  spec all_time = crew.members.sum(member => Int(member.minutes_in(block)))
+  claim every i, member in crew.members { result[i].picker == member.name }
+  claim if all_time > 0 {
+    every i, member in crew.members {
+      sharing.is_near_share(
+        result[i].bins.units,
+        crew.bins_in(block) * 100,
+        member.minutes_in(block),
+        all_time,
+      )
+        and sharing.is_near_share(
+          result[i].pay.units,
+          crew.bins_in(block) * rate.units,
+          member.minutes_in(block),
+          all_time,
+        )
+    }
+  }
+
+  times = crew.members.map(member => member.minutes_in(block))
+  portions = sharing.share(crew.bins_in(block), rate, times)
+  var shares = List<Share>()
+  for i, member in crew.members {
+    sharing.Portion { bins, pay } = portions[i]
+    shares.push(Share { picker: member.name, crew: crew.id, block, minutes: times[i], bins, pay })
+  }
+
+  shares
+}
+
+spec fn minutes_typed(tally: Tally, name: Str) -> Int {
+  tally.blocks.sum(block => tally.crews.sum(crew => minutes_on_line(crew, block.id, name)))
+}
+
+spec fn minutes_on_line(crew: Crew, block: BlockId, name: Str) -> Int {
+  crew.members.sum(member => if member.name == name {
+    Int(member.minutes.get(block) else 0)
+  } else {
+    0
+  })
+}
+
+spec fn minutes_of(shares: [Share], name: Str) -> Int {
+  shares.sum(share => if share.picker == name { Int(share.minutes) } else { 0 })
+}
+
+spec fn bins_typed(crews: [Crew], block: BlockId) -> Int {
+  crews.sum(crew => Int(crew.bins.get(block) else 0))
+}
