@@ -1,0 +1,38 @@
+// One day of the harvest: the supervisor's tally, and beside it the shed's receipts.
+import time
+import ./payroll { Slip }
+import ./shed { Load, Receipt, ReceiptId }
+import ./tally { BlockId, Tally, is_same_name, tidy_name }
+
+pub data Day { key date: time.Date, tally: Tally, receipts: List<Receipt> = [] }
+
+// All of the pay that the page shows, prints or exports comes from here.
+pub fn Day.slips(self) -> List<Slip> { payroll.slips(@tally) }
+
+pub proof fn receipts_never_change_pay(day: Day, other_receipts: List<Receipt>) {
+  claim Day { ..day, receipts: other_receipts }.slips() == day.slips()
+}
+
+// Returns false, and adds nothing, if the block is gone or this ticket is already in for it. One
+// ticket may cover several blocks.
+pub fn Day.add_receipt(edit self, ticket: Str, block: BlockId, bins: Load) -> ignorable Bool {
+  claim identical(@tally, old @tally)
+
+  number = tidy_name(ticket)
+  is_repeat = @receipts.any(it => it.block == block and is_same_name(it.ticket, number))
+  if @tally.block(block) is none or (is_repeat and not number.is_empty()) { return false }
+  id = (@receipts.map(it => it.id).max() else 0) + 1
+  @receipts.push(Receipt { id, ticket: number, block, bins })
+  true
+}
+
+pub fn Day.remove_receipt(edit self, id: ReceiptId) {
+  claim identical(@tally, old @tally)
+
+  @receipts.retain(it => it.id != id)
+}
+
+pub fn Day.remove_block(edit self, id: BlockId) {
+  @tally.remove_block(id)
+  @receipts.retain(it => it.block != id)
+}
