@@ -18,6 +18,28 @@ pub data Slip { key picker: Text, shares: List<Share>, pay: Pay }
 
 pub fn Slip.bins(self) -> BinShare { @shares.sum(share => share.bins) }
 
+pub data Totals {
+  bins: BinShare,
+  work_minutes: Int,
+  break_minutes: Int,
+  piece: Money,
+  breaks: Money,
+  top_up: Money,
+  total: Money,
+}
+
+pub fn totals(of: [Slip]) -> Totals {
+  Totals {
+    bins: of.sum(slip => slip.bins()),
+    work_minutes: of.sum(slip => slip.pay.work_minutes),
+    break_minutes: of.sum(slip => slip.pay.break_minutes),
+    piece: of.sum(slip => slip.pay.piece),
+    breaks: of.sum(slip => slip.pay.breaks),
+    top_up: of.sum(slip => slip.pay.top_up),
+    total: of.sum(slip => slip.pay.total),
+  }
+}
+
 pub fn slips(tally: Tally) -> List<Slip> {
   // Everyone who has time on the tally has a slip, and nobody has two.
   claim every name: Text {

@@ -1,0 +1,14 @@
+// Steps that the page tests share. Their figures for the sample day were worked out apart from the
+// page, in exact fractions.
+import test_tabs { BrowserTab, css }
+
+// Types in a cell of the grid, and leaves it.
+pub fn fill(tab: BrowserTab, cell: Str, text: Str) {
+  tab.type(cell, text)
+  tab.press("tab")
+}
+
+// The bins and hours of each block, and then the day's bins, hours, top-ups and pay.
+pub fn totals(tab: BrowserTab) -> Text { tab.texts(css(".totals td")).join(" ") }
+
+pub const sample_totals = "25 28:00 10 17:30 13 24:30 48 70:00 $32.16 $1,621.68"

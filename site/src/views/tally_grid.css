@@ -1,0 +1,62 @@
+.scroller {
+  overflow: auto;
+  border: 1px solid var(--border);
+  border-radius: var(--radius);
+  background: var(--card);
+
+  /* A cell that gets the focus mustn't be left under the headings or the names. */
+  scroll-padding: 6.5rem 0 0 12rem;
+}
+
+@media screen {
+  .scroller { max-height: calc(100dvh - 2rem) }
+}
+
+table {
+  width: 100%;
+  border-collapse: separate;
+  border-spacing: 0;
+  font-variant-numeric: tabular-nums;
+}
+
+th, td {
+  height: 2.15rem;
+  padding: 0 0.7rem;
+  border: 0;
+  border-bottom: 1px solid var(--border);
+  background: var(--card);
+  text-align: end;
+  vertical-align: middle;
+  white-space: nowrap;
+}
+
+thead { position: sticky; top: 0; z-index: 2 }
+thead th { color: var(--foreground) }
+thead tr:first-child th:not(.name) { border-bottom: 0; text-align: center }
+.units th { height: 1.6rem; color: var(--muted-foreground); font-size: 0.75rem; font-weight: 500 }
+
+.block { padding-block: 0.5rem 0.1rem; vertical-align: top }
+.block strong { display: block; font: 600 1.05rem var(--font-heading) }
+.block small { color: var(--muted-foreground); font-weight: 400 }
+
+.name { position: sticky; left: 0; z-index: 1; color: var(--foreground); font-size: inherit; font-weight: 500; text-align: start }
+.name :global(svg) { margin-inline-end: 0.4rem }
+tbody td:not(.day) { border-inline-start: 1px solid color-mix(in srgb, var(--border) 55%, transparent) }
+.tally .edge { border-inline-start: 1px solid color-mix(in srgb, var(--input) 45%, var(--card)) }
+.day { background: color-mix(in srgb, var(--paper) 65%, var(--card)) }
+.pay { font-weight: 650 }
+.top-up { color: var(--warning); font-weight: 600 }
+.note { font-size: 0.8rem; font-style: italic; text-align: center }
+
+/* What the page works out is paler than what was typed. */
+tbody td:not(.typed, .day), .note { color: var(--muted-foreground) }
+tbody td:not(.typed, .day) { background: var(--muted); font-size: 0.85em }
+.typed { width: 5rem; min-width: 4.25rem; padding: 0 }
+
+[data-role="team"] .name { color: var(--success) }
+[data-role="member"] .name { padding-inline-start: 2.1rem }
+:is([data-role="team"], [data-role="member"]) .name { box-shadow: inset 3px 0 var(--leaf) }
+tbody tr:focus-within .name { background: var(--secondary) }
+
+.totals > *, .totals .name { border-top: 1px solid var(--input); font-weight: 650 }
+tfoot tr:last-child > * { border-bottom: 0 }

@@ -1,0 +1,113 @@
+// The grid of pickers against blocks.
+import icons { Icon }
+
+import ../rules/amounts { hours_text, share_text }
+import ../rules/lines { Line }
+import ../rules/payroll { Slip }
+import ../rules/tally { Block, Tally }
+import ./entry { Entry }
+import ./words { money }
+
+pub view TallyGrid(tally: Tally, slips: List<Slip>) {
+  live all_lines = lines.lay_out(tally)
+
+  <div class="scroller">
+    <table class="tally" aria-label="Bins and hours">
+      <thead>
+        <tr>
+          <th scope="col" rowspan="2" class="name">"Picker"</th>
+          for block in tally.blocks { <BlockHeading tally={tally} block={block}/> }
+          <th scope="colgroup" colspan="4" class="edge day">"Whole day"</th>
+        </tr>
+        <tr class="units">
+          for _block in tally.blocks {
+            <th scope="col" class="edge">"Bins"</th>
+            <th scope="col">"Hours"</th>
+          }
+          <th scope="col" class="edge day">"Bins"</th>
+          <th scope="col" class="day">"Hours"</th>
+          <th scope="col" class="day">"Top-up"</th>
+          <th scope="col" class="day">"Pay"</th>
+        </tr>
+      </thead>
+      <tbody>
+        for row, line in @all_lines {
+          <tr data-role={line.role}>
+            <LineHeading tally={tally} line={line}/>
+            for i, block in tally.blocks {
+              <GridCell line={line} block={block} row={row} column={2 * i}/>
+              <GridCell line={line} block={block} row={row} column={2 * i + 1}/>
+            }
+            <DayCells line={line} slip={slips.first_where(slip => slip.picker == line.name)}/>
+          </tr>
+        }
+      </tbody>
+      <tfoot><TotalRow tally={tally} slips={slips}/></tfoot>
+    </table>
+  </div>
+}
+
+view BlockHeading(tally: Tally, block: Block) {
+  <th scope="colgroup" colspan="2" class="edge block">
+    <strong>{block.name}</strong>
+    <small>
+      "{money(tally.bin_rate(block))} a bin"
+      if block.is_sparse { " " <span class="badge hue-2">"Sparse"</span> }
+    </small>
+  </th>
+}
+
+view LineHeading(tally: Tally, line: Line) {
+  <th scope="row" class="name">
+    if line.role == :team and tally.crew(line.crew) is some(crew) {
+      <Icon name={icons.users}/>
+      {lines.team_title(crew)}
+    } else {
+      {line.name}
+    }
+  </th>
+}
+
+view GridCell(line: Line, block: Block, row: Size, column: Size) {
+  field = lines.field_at(column)
+
+  <td class.edge={field == :bins} class.typed={lines.takes(line.role, field)}>
+    if lines.takes(line.role, field) {
+      <Entry line={line} block={block} row={row} column={column}/>
+    } else {
+      {line.texts.get(column) else ""}
+    }
+  </td>
+}
+
+// A picker's day is shown on their first line alone, so that the columns add up.
+view DayCells(line: Line, slip: read Slip?) {
+  if line.role == :team {
+    <td colspan="4" class="edge day note">"Shared by hours"</td>
+  } else if line.is_repeat {
+    <td colspan="4" class="edge day note">"Counted above"</td>
+  } else if slip is some(found) {
+    <td class="edge day">{share_text(found.bins())}</td>
+    <td class="day">{hours_text(found.pay.work_minutes)}</td>
+    <td class="day top-up">
+      if found.pay.top_up > 0 { {money(found.pay.top_up)} }
+    </td>
+    <td class="day pay">{money(found.pay.total)}</td>
+  }
+}
+
+view TotalRow(tally: Tally, slips: List<Slip>) {
+  totals = payroll.totals(slips)
+
+  <tr class="totals">
+    <th scope="row" class="name">"Total"</th>
+    for block in tally.blocks {
+      <td class="edge">"{tally.bins_in(block.id)}"</td>
+      <td>{hours_text(tally.minutes_in(block.id))}</td>
+    }
+    <td class="edge day">{share_text(totals.bins)}</td>
+    <td class="day">{hours_text(totals.work_minutes)}</td>
+    <td class="day top-up">{money(totals.top_up)}</td>
+    <td class="day pay">{money(totals.total)}</td>
+  </tr>
+}

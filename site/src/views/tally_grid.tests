@@ -1,0 +1,48 @@
+import test_tabs { css, open_tab }
+import ../helpers { fill, sample_totals, totals }
+
+with test_tabs
+
+test "the grid shows each picker's shares, day and pay" {
+  tab = open_tab("/")
+  expect tab.texts(css(".block"))
+    == ["Gala North $28.00 a bin", "Honeycrisp $42.00 a bin", "Old Fuji $31.00 a bin Sparse"]
+  expect tab.texts(css(".tally tbody tr")) == [
+    "Ana Ruiz 8 8:00 $277.09",
+    "Tomás Vega 8 8:00 $239.59",
+    "Mei Lin 5 8:00 $2.00 $154.17",
+    "Devon Clarke 4 8:00 $24.00 $154.17",
+    "Sione Tui 4.66 7:30 $185.56",
+    "Pair 15:30 Shared by hours",
+    "Luis Ortega 5.68 5.68 8:00 $165.60",
+    "Marta Ortega 5.32 5.32 7:30 $155.66",
+    "Team of 3 9:00 9:00 Shared by hours",
+    "Priya Nair 2.22 1.67 3.89 8:00 $3.00 $154.17",
+    "Joel Baptiste 1.78 1.67 3.45 7:00 $3.16 $135.67",
+    "Sione Tui 1.66 Counted above",
+  ]
+  expect tab.value("Mei Lin, bins in Old Fuji") == "2"
+  expect tab.value("Mei Lin, hours in Old Fuji") == "4:30"
+  expect totals(tab) == sample_totals
+}
+
+test "changing one partner's hours shares the pair's bins again" {
+  tab = open_tab("/")
+  fill(tab, "Marta Ortega, team hours in Gala North", "3.0")
+  expect tab.value("Marta Ortega, team hours in Gala North") == "3:00"
+  expect tab.texts(css("[data-role=member]"))[..2]
+    == ["Luis Ortega 8 8 8:00 $233.34", "Marta Ortega 3 3 3:00 $88.67"]
+}
+
+test "a count that can't be read is refused with a reason, and the cell keeps what it had" {
+  tab = open_tab("/")
+  fill(tab, "Ana Ruiz, bins in Gala North", "4.5")
+  expect tab.has_text(css(".toast"), "“4.5” isn't a whole number of bins")
+  expect tab.value("Ana Ruiz, bins in Gala North") == "5" and totals(tab) == sample_totals
+}
+
+test "a picker whose bins are cleared is still paid the floor" {
+  tab = open_tab("/")
+  fill(tab, "Devon Clarke, bins in Old Fuji", "")
+  expect tab.texts(css(".tally tbody tr"))[3] == "Devon Clarke 0 8:00 $148.00 $154.17"
+}
