@@ -1,7 +1,8 @@
 // The tally laid out as a grid. Each block has two columns, for bins and for hours.
+import extra/data_table/cells { Cell, Move }
 import ./amounts
 import ./payroll
-import ./tally { Block, Crew, CrewId, Tally }
+import ./tally { BlockId, Crew, CrewId, Tally }
 
 // A team has one line for its bins, and then a line for each member's hours.
 pub type Role = solo | team | member
@@ -17,7 +18,11 @@ pub data Line {
   is_repeat: Bool = false,
 }
 
-pub data Unreadable { typed: Text, field: Field }
+pub type Problem =
+  | not_bins(typed: Text)
+  | not_hours(typed: Text)
+  | worked_out(typed: Text)
+  | too_big
 
 pub table takes(role: Role, field: Field) -> Bool {
   :team   | :hours => false
@@ -76,15 +81,47 @@ fn time_text(minutes: Int) -> Text {
 }
 
 // Puts what was typed in a cell into the tally.
-pub fn enter(edit tally: Tally, line: Line, block: Block, field: Field, typed: Str) {
+pub fn enter(edit tally: Tally, line: Line, block: BlockId, field: Field, typed: Str) {
+  if not takes(line.role, field) {
+    if typed.is_blank() { return }
+    fail Problem.worked_out(typed)
+  }
+
   match field {
     :bins => {
-      bins = amounts.read_bins(typed) else fail Unreadable { typed, field }
-      tally.set_bins(line.crew, block.id, bins)
+      bins = amounts.read_bins(typed) else fail Problem.not_bins(typed)
+      tally.set_bins(line.crew, block, bins)
     }
     :hours => {
-      minutes = amounts.read_hours(typed) else fail Unreadable { typed, field }
-      tally.set_minutes(line.crew, line.name, block.id, minutes)
+      minutes = amounts.read_hours(typed) else fail Problem.not_hours(typed)
+      tally.set_minutes(line.crew, line.name, block, minutes)
     }
+  }
+}
+
+// Lays cells from a spreadsheet over the grid, from `corner` down and to the right.
+pub fn paste(edit tally: Tally, corner: Cell, values: [List<Text>]) {
+  lines = lay_out(tally)
+  for down, texts in values {
+    line = lines.get(corner.line + down) else fail Problem.too_big
+    for across, text in texts {
+      column = corner.column + across
+      block = tally.blocks.get(column / 2)?.id else fail Problem.too_big
+      enter(edit tally, line, block, field_at(column), text)
+    }
+  }
+}
+
+// Returns the nearest cell in that direction that can be typed in.
+pub fn next_cell(lines: [Line], from: Cell, move: Move) -> Cell? {
+  columns = (try lines.get(from.line)).texts.size
+  if from.column >= columns { return none }
+  last = Cell { line: lines.size - 1, column: columns - 1 }
+  var at = from
+  loop {
+    next = at.after(move, last, 1)
+    if next == at { return none }
+    if takes(lines[next.line].role, field_at(next.column)) { return next }
+    at = next
   }
 }

@@ -1,39 +1,114 @@
-// A cell of the grid that can be typed in. What's typed is kept when the cell is left.
+// A cell of the grid that can be typed in. Its keys are a spreadsheet's, and what's typed is kept
+// when the cell is left.
+import browser
+import extra/data_table/cells { Cell, Move }
+import extra/data_table/clipboard_text
 import widgets/toasts
 import ../harvest
-import ../rules/lines { Line, Unreadable }
+import ../rules/lines { Line, Problem }
 import ../rules/tally { Block }
 
-pub view Entry(line: Line, block: Block, row: Size, column: Size) {
+pub view Entry(line: Line, block: Block, cell: Cell) {
   var draft: Text? = none
-  live field = lines.field_at(column)
+  live field = lines.field_at(cell.column)
+  live text = @draft else line.texts.get(cell.column) else ""
   live label = match line.role {
     :member => "{line.name}, team {@field.name} in {block.name}"
     else => "{line.name}, {@field.name} in {block.name}"
   }
 
-  fn keep() {
-    typed = replace(edit @draft, none) else return
+  // Returns false if the text was refused.
+  fn keep() -> Bool {
+    typed = replace(edit @draft, none) else return true
     kind = @field
-    harvest.change(day => lines.enter(edit day.tally, line, block, kind, typed)) catch problem {
-      toasts.show("{@label} wasn't changed. {explain(problem)}", kind: :error, duration: 10s)
+    harvest.change(day => lines.enter(edit day.tally, line, block.id, kind, typed)) catch problem {
+      complain("{@label}: {explain(problem)} The cell wasn't changed.")
+      return false
+    }
+
+    true
+  }
+
+  fn press(event: KeyEvent) {
+    if event.key == "Escape" { @draft = none }
+    move = move_for(event, @text.size) else return
+    event.prevent_default()
+    next = if keep() {
+      lines.next_cell(lines.lay_out(harvest.day.tally), cell, move)
+    } else {
+      none
+    }
+
+    go_to(next else cell)
+  }
+
+  // A single value is left to the browser, as if it had been typed.
+  fn paste(event: TextEvent) {
+    values = clipboard_text.read(event.text)
+    if values is [] | [[_]] { return }
+    event.prevent_default()
+    @draft = none
+    harvest.change(day => lines.paste(edit day.tally, cell, values)) catch problem {
+      complain("{explain(problem)} Nothing was pasted.")
     }
   }
 
   <input
-    id="cell-{row}-{column}"
+    id="cell-{cell.line}-{cell.column}"
     aria-label={@label}
     inputmode={if @field == :bins { "numeric" } else { "decimal" }}
     autocomplete="off"
-    value={@draft else line.texts.get(column) else ""}
+    value={@text}
+    on.focus={select_text(cell)}
     on.input={@draft = value}
-    on.blur={keep()}
+    on.keydown={press(event)}
+    on.paste={paste(event)}
+    on.blur={_ = keep()}
   />
 }
 
-fn explain(problem: Unreadable) -> Text {
-  match problem.field {
-    :bins => "“{problem.typed}” isn't a whole number of bins from 0 to 999."
-    :hours => "“{problem.typed}” isn't a time of up to 24 hours, such as 7:30 or 7.5."
+// Left and Right move the caret while it has somewhere to go inside the text.
+fn move_for(event: KeyEvent, text_size: Size) -> Move? {
+  if event.key == "Enter" {
+    return if event.shift { :up } else { :down }
+  }
+
+  if event.shift or event.ctrl or event.meta or event.alt { return none }
+  (start, end) = event.selection else (0, text_size)
+  match event.key {
+    "ArrowUp" => :up
+    "ArrowDown" => :down
+    "ArrowLeft" if start == 0 => :back
+    "ArrowRight" if end == text_size => :forward
+    else => none
+  }
+}
+
+fn id_of(cell: Cell) -> Text { "cell-{cell.line}-{cell.column}" }
+
+// The cell may be the one that has the focus already, with new text that's yet to be drawn.
+action go_to(cell: Cell) {
+  restart if running
+
+  Window.focus(id_of(cell))
+  await next_draw()
+  select_text(cell)
+}
+
+// Typing then replaces what's in the cell.
+fn select_text(cell: Cell) {
+  if document.get_element_by_id(id_of(cell))?.as<HTMLInputElement>() is some(input) {
+    input.select()
+  }
+}
+
+fn complain(message: Str) { toasts.show(message, kind: :error, duration: 10s) }
+
+fn explain(problem: Problem) -> Text {
+  match problem {
+    :not_bins(typed) => "“{typed}” isn't a whole number of bins from 0 to 999."
+    :not_hours(typed) => "“{typed}” isn't a time of up to 24 hours, such as 7:30 or 7.5."
+    :worked_out(typed) => "“{typed}” would land on a gray cell, which the page works out."
+    :too_big => "Those cells run past the edge of the grid."
   }
 }

@@ -1,5 +1,6 @@
 // The grid of pickers against blocks.
 import icons { Icon }
+import extra/data_table/cells { Cell }
 
 import ../rules/amounts { hours_text, share_text }
 import ../rules/lines { Line }
@@ -35,8 +36,9 @@ pub view TallyGrid(tally: Tally, slips: List<Slip>) {
           <tr data-role={line.role}>
             <LineHeading tally={tally} line={line}/>
             for i, block in tally.blocks {
-              <GridCell line={line} block={block} row={row} column={2 * i}/>
-              <GridCell line={line} block={block} row={row} column={2 * i + 1}/>
+              for column in 2 * i..2 * i + 2 {
+                <GridCell line={line} block={block} cell={Cell { line: row, column }}/>
+              }
             }
             <DayCells line={line} slip={slips.first_where(slip => slip.picker == line.name)}/>
           </tr>
@@ -68,14 +70,14 @@ view LineHeading(tally: Tally, line: Line) {
   </th>
 }
 
-view GridCell(line: Line, block: Block, row: Size, column: Size) {
-  field = lines.field_at(column)
+view GridCell(line: Line, block: Block, cell: Cell) {
+  field = lines.field_at(cell.column)
 
   <td class.edge={field == :bins} class.typed={lines.takes(line.role, field)}>
     if lines.takes(line.role, field) {
-      <Entry line={line} block={block} row={row} column={column}/>
+      <Entry line={line} block={block} cell={cell}/>
     } else {
-      {line.texts.get(column) else ""}
+      {line.texts.get(cell.column) else ""}
     }
   </td>
 }

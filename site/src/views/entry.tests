@@ -1,0 +1,55 @@
+import test_tabs { css, open_tab }
+import ../helpers { sample_totals, totals }
+
+with test_tabs
+
+test "Enter keeps a count and goes down to the next cell that takes bins" {
+  tab = open_tab("/")
+  tab.type("Sione Tui, bins in Gala North", "2")
+  tab.press("enter")
+  expect tab.is_focused("Luis Ortega & Marta Ortega, bins in Gala North")
+  tab.press("enter")
+  expect tab.is_focused("Priya Nair & Joel Baptiste & Sione Tui, bins in Gala North")
+  tab.press("shift+enter")
+  expect tab.is_focused("Luis Ortega & Marta Ortega, bins in Gala North")
+  expect totals(tab).starts_with("27 28:00 ")
+}
+
+test "the arrows move between cells, and typing replaces what's there" {
+  tab = open_tab("/")
+  tab.focus("Ana Ruiz, bins in Gala North")
+  for key in ["up", "left", "right", "down", "6", "down"] { tab.press(key) }
+  expect tab.value("Tomás Vega, hours in Gala North") == "6:00"
+  expect tab.is_focused("Mei Lin, hours in Gala North")
+}
+
+test "Escape takes back what was typed" {
+  tab = open_tab("/")
+  tab.type("Ana Ruiz, bins in Gala North", "50")
+  tab.press("escape")
+  tab.press("enter")
+  expect totals(tab) == sample_totals
+}
+
+test "Enter stays on a cell whose hours can't be read, ready for another try" {
+  tab = open_tab("/")
+  tab.type("Ana Ruiz, hours in Gala North", "730")
+  tab.press("enter")
+  expect tab.has_text(css(".toast"), "“730” isn't a time of up to 24 hours")
+  for key in ["7", "enter"] { tab.press(key) }
+  expect tab.value("Ana Ruiz, hours in Gala North") == "7:00"
+}
+
+test "cells can be pasted from a spreadsheet" {
+  tab = open_tab("/")
+  tab.paste("Sione Tui, bins in Gala North", "1\t2\n12\t\n\t6.5\n")
+  expect tab.value("Luis Ortega, team hours in Gala North") == "6:30"
+  expect totals(tab).starts_with("27 28:30 10 17:30 ")
+}
+
+test "a paste that doesn't all fit changes nothing" {
+  clipboard = each("1\t2\nx\t3", "1\t2\t3\t4\t5", "1\t2\n3\t4", "\n".repeat(9))
+  tab = open_tab("/")
+  tab.paste("Sione Tui, bins in Honeycrisp", clipboard)
+  expect tab.has_text(css(".toast"), "Nothing was pasted.") and totals(tab) == sample_totals
+}
