@@ -7,6 +7,7 @@
   --font-heading: "Iowan Old Style", "Palatino Linotype", Palatino, Georgia, "Liberation Serif", serif;
   --paper: light-dark(#faf6ee, #191614);
   --orchard: #23402c;
+  --on-orchard: #f7f2e4;
   --leaf: light-dark(#3f7d45, #79b87e);
   --leaf-light: light-dark(#a9cf8f, #44693f);
   --gold: light-dark(#e09a1a, #eeb343);
@@ -14,27 +15,6 @@
 }
 
 :root, body { background: var(--paper) }
-
-.top-bar {
-  display: flex;
-  align-items: center;
-  gap: 0.25rem;
-  min-height: 3.25rem;
-  padding: 0.4rem var(--page-margin);
-  background: var(--orchard);
-  color: #f7f2e4;
-}
-
-.top-bar .brand {
-  display: flex;
-  align-items: center;
-  gap: 0.5rem;
-  margin-inline-end: auto;
-  font: 600 1.2rem var(--font-heading);
-  white-space: nowrap;
-}
-
-.brand svg { background: none; fill: #e5483c; stroke: #f7f2e4; stroke-width: 1.5; padding: 0; width: 1.6rem; height: 1.6rem }
 
 main {
   display: grid;

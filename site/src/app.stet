@@ -1,17 +1,18 @@
 // A daily tally of the bins that an orchard's pickers have filled, and what they're owed.
-import icons { Icon }
 import widgets/toasts
+import widgets/tooltips
 import ./harvest
+import ./views/top_bar { TopBar }
+import ./views/undo_keys
 import ./views/tally_grid { TallyGrid }
 
 view Page() {
-  <div class="app">
-    <header class="top-bar">
-      <span class="brand"><Icon name={icons.apple}/>"Apple Picking Tally"</span>
-    </header>
+  <div on.keydown={if not event.in_text_field { undo_keys.press(event) }}>
+    <TopBar/>
     <main>
       <TallyGrid tally={harvest.day.tally} slips={harvest.slips}/>
     </main>
     <toasts.ToastList/>
+    <tooltips.Tooltips/>
   </div>
 }

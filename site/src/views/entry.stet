@@ -7,6 +7,7 @@ import widgets/toasts
 import ../harvest
 import ../rules/lines { Line, Problem }
 import ../rules/tally { Block }
+import ./undo_keys
 
 pub view Entry(line: Line, block: Block, cell: Cell) {
   var draft: Text? = none
@@ -31,6 +32,9 @@ pub view Entry(line: Line, block: Block, cell: Cell) {
 
   fn press(event: KeyEvent) {
     if event.key == "Escape" { @draft = none }
+
+    // While something is being typed, Undo is the browser's, and takes back the typing.
+    if @draft is none and undo_keys.press(event) { return go_to(cell) }
     move = move_for(event, @text.size) else return
     event.prevent_default()
     next = if keep() {
