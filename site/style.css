@@ -22,3 +22,13 @@ main {
   gap: 1rem;
   padding: 1.1rem var(--page-margin) 4rem;
 }
+
+.day-heading {
+  display: flex;
+  flex-wrap: wrap;
+  align-items: end;
+  justify-content: space-between;
+  gap: 0.75rem 2rem;
+}
+
+h1 { font-size: clamp(1.45rem, 4vw, 2rem) }

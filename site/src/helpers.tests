@@ -12,3 +12,6 @@ pub fn fill(tab: BrowserTab, cell: Str, text: Str) {
 pub fn totals(tab: BrowserTab) -> Text { tab.texts(css(".totals td")).join(" ") }
 
 pub const sample_totals = "25 28:00 10 17:30 13 24:30 48 70:00 $32.16 $1,621.68"
+
+// The four figures above the grid: bins, pay, the shed and the rates.
+pub fn summary(tab: BrowserTab) -> List<Text> { tab.texts(css(".summary li")) }

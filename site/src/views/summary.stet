@@ -1,0 +1,73 @@
+// The day at a glance.
+import icons { Drawing, Icon }
+import locale
+import ../rules/amounts { hours_text, share_text }
+import ../rules/day { Day }
+import ../rules/payroll { Slip }
+import ../rules/rates
+import ../rules/shed { Comparison }
+import ../rules/tally { Tally }
+import ./words { money }
+
+type Tone = plain | good | caution | bad
+
+pub view Summary(day: Day, slips: List<Slip>) {
+  live totals = payroll.totals(slips)
+  live at_work = slips.count(slip => slip.has_worked())
+  live topped_up = slips.count(slip => slip.pay.top_up > 0)
+
+  <ul class="summary">
+    <Figure icon={icons.apple} label="Bins picked" figure={share_text(@totals.bins)}>
+      "{@at_work.with_noun("picker", "pickers")}, {hours_text(@totals.work_minutes)} hours"
+    </Figure>
+    <Figure icon={icons.wallet} label="To pay" figure={money(@totals.total)}>
+      if @topped_up == 0 {
+        "No top-ups"
+      } else {
+        "With {money(@totals.top_up)} to top up {@topped_up.with_noun("picker", "pickers")}"
+      }
+    </Figure>
+    <ShedFigure blocks={shed.compare(day.tally, day.receipts)}/>
+    <RatesFigure tally={day.tally}/>
+  </ul>
+}
+
+view ShedFigure(blocks: List<Comparison>) {
+  differing = blocks.filter(it => it.disagrees()).map(it => it.block.name)
+  waiting = blocks.filter(it => it.verdict() == :waiting).map(it => it.block.name)
+  (figure, detail, tone): (Text, Text, Tone) = if not differing.is_empty() {
+    ("Disagrees", "On {locale.list(differing)}", :bad)
+  } else if not waiting.is_empty() {
+    ("Waiting", "No receipt for {locale.list(waiting)}", :plain)
+  } else if blocks.any(it => it.verdict() == :agrees) {
+    ("Agrees", "On every block", :good)
+  } else {
+    ("–", "No bins to compare yet", :plain)
+  }
+
+  <Figure icon={icons.warehouse} label="Packing shed" figure={figure} tone={tone}>{detail}</Figure>
+}
+
+view RatesFigure(tally: Tally) {
+  low = tally.blocks.filter(block => rates.is_too_low(tally, block)).map(block => block.name)
+  (figure, detail, tone): (Text, Text, Tone) = if not low.is_empty() {
+    ("{low.size} too low", locale.list(low), :caution)
+  } else if tally.blocks.any(block => tally.minutes_in(block.id) > 0) {
+    ("None too low", "At least half reach the floor in each", :good)
+  } else {
+    ("–", "No hours to go by yet", :plain)
+  }
+
+  <Figure icon={icons.scale} label="Block rates" figure={figure} tone={tone}>{detail}</Figure>
+}
+
+view Figure(icon: Drawing, label: Str, figure: Str, tone: Tone = :plain, children: view()) {
+  <li data-tone={tone}>
+    <span class="emblem"><Icon name={icon}/></span>
+    <div>
+      <p class="muted">{label}</p>
+      <p class="figure">{figure}</p>
+      <p class="muted">children()</p>
+    </div>
+  </li>
+}

@@ -1,0 +1,12 @@
+.terms { display: flex; flex-wrap: wrap; gap: 0.5rem }
+.term { display: grid; gap: 0.15rem }
+label { color: var(--muted-foreground); font-size: 0.8rem }
+.input { background: var(--card); white-space: nowrap }
+input { width: 3.4rem; font-variant-numeric: tabular-nums }
+input.short { width: 1.7rem }
+.floor label, .floor input { color: var(--foreground); font-weight: 650 }
+
+@media (width < 40rem) {
+  .terms { display: grid; grid-template-columns: 1fr 1fr; width: 100% }
+  .term:last-child { grid-area: 1 / 2 }
+}
