@@ -1,13 +1,17 @@
 // A daily tally of the bins that an orchard's pickers have filled, and what they're owed.
 import locale
+import widgets/dialog
 import widgets/toasts
 import widgets/tooltips
 import ./harvest
+import ./rules/tally { Tally }
 import ./views/summary { Summary }
 import ./views/terms_bar { TermsBar }
 import ./views/top_bar { TopBar }
 import ./views/undo_keys
-import ./views/tally_grid { TallyGrid }
+import ./views/block_form { BlockForm }
+import ./views/dialogs
+import ./views/tally_tab { TallyTab }
 
 view Page() {
   <div on.keydown={if not event.in_text_field { undo_keys.press(event) }}>
@@ -18,9 +22,20 @@ view Page() {
         <TermsBar tally={harvest.day.tally}/>
       </header>
       <Summary day={harvest.day} slips={harvest.slips}/>
-      <TallyGrid tally={harvest.day.tally} slips={harvest.slips}/>
+      <TallyTab day={harvest.day} slips={harvest.slips}/>
     </main>
+    if dialogs.current is some(kind) { <OpenDialog kind={kind} tally={harvest.day.tally}/> }
+    <dialog.ConfirmDialog/>
     <toasts.ToastList/>
     <tooltips.Tooltips/>
   </div>
+}
+
+view OpenDialog(kind: dialogs.Kind, tally: Tally) {
+  match kind {
+    :new_block => <BlockForm key="new" tally={tally} block={none}/>
+    :block(id) => if tally.block(id) is some(block) {
+      <BlockForm key={id} tally={tally} block={block}/>
+    }
+  }
 }

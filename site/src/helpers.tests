@@ -15,3 +15,10 @@ pub const sample_totals = "25 28:00 10 17:30 13 24:30 48 70:00 $32.16 $1,621.68"
 
 // The four figures above the grid: bins, pay, the shed and the rates.
 pub fn summary(tab: BrowserTab) -> List<Text> { tab.texts(css(".summary li")) }
+
+pub fn add_block(tab: BrowserTab, name: Str, rate: Str) {
+  tab.click("Add a block")
+  tab.type("Name", name)
+  tab.type("Rate for a bin", rate)
+  tab.click("Add")
+}

@@ -85,6 +85,10 @@ pub fn Tally.add_block(edit self, name: Str, rate: Rate, is_sparse: Bool) -> ign
   id
 }
 
+pub fn Tally.change_block(edit self, changed: Block) {
+  if edit @block(changed.id) is some(block) { block = changed }
+}
+
 // Its bins and hours go too, or the next block to get this id would inherit them.
 pub fn Tally.remove_block(edit self, id: BlockId) {
   @blocks.retain(block => block.id != id)

@@ -36,7 +36,9 @@ thead tr:first-child th:not(.name) { border-bottom: 0; text-align: center }
 .units th { height: 1.6rem; color: var(--muted-foreground); font-size: 0.75rem; font-weight: 500 }
 
 .block { padding-block: 0.5rem 0.1rem; vertical-align: top }
-.block strong { display: block; font: 600 1.05rem var(--font-heading) }
+.block button { display: flex; align-items: center; gap: 0.35rem; margin-inline: auto; font: 600 1.05rem var(--font-heading) }
+.block button:hover { color: var(--primary-text) }
+.block button :global(svg) { width: 0.75rem; height: 0.75rem; color: var(--muted-foreground) }
 .block small { color: var(--muted-foreground); font-weight: 400 }
 
 .name { position: sticky; left: 0; z-index: 1; color: var(--foreground); font-size: inherit; font-weight: 500; text-align: start }

@@ -6,6 +6,7 @@ import ../rules/amounts { hours_text, share_text }
 import ../rules/lines { Line }
 import ../rules/payroll { Slip }
 import ../rules/tally { Block, Tally }
+import ./dialogs
 import ./entry { Entry }
 import ./words { money }
 
@@ -51,7 +52,14 @@ pub view TallyGrid(tally: Tally, slips: List<Slip>) {
 
 view BlockHeading(tally: Tally, block: Block) {
   <th scope="colgroup" colspan="2" class="edge block">
-    <strong>{block.name}</strong>
+    <button
+      class="plain"
+      aria-label="Change {block.name}"
+      on.click={dialogs.open(:block(block.id))}
+    >
+      {block.name}
+      <Icon name={icons.pencil}/>
+    </button>
     <small>
       "{money(tally.bin_rate(block))} a bin"
       if block.is_sparse { " " <span class="badge hue-2">"Sparse"</span> }

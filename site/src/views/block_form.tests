@@ -1,0 +1,50 @@
+import test_tabs { css, open_tab, role }
+import ../helpers { add_block, fill, sample_totals, totals }
+
+with test_tabs
+
+test "a new block gets its columns, and pays its own rate" {
+  tab = open_tab("/")
+  add_block(tab, " Pink  Lady ", "50")
+  fill(tab, "Ana Ruiz, bins in Pink Lady", "1")
+  expect tab.texts(css(".block")).last() == "Pink Lady $50.00 a bin"
+  expect tab.texts(css(".tally tbody tr"))[0] == "Ana Ruiz 9 8:00 $329.17"
+}
+
+test "a block needs a rate and a name of its own" {
+  (name, rate, message) = each(
+    (" ", "30", "Give the block a name."),
+    ("old fuji", "30", "There's already a block called old fuji."),
+    ("Pink Lady", "", "Say what a bin from this block pays."),
+  )
+
+  tab = open_tab("/")
+  add_block(tab, name, rate)
+  expect tab.has_text(role(:dialog), message)
+  tab.click("Cancel")
+  expect tab.count(css(".block")) == 3 and tab.is_disabled("Undo")
+}
+
+test "marking a block as sparse adds the bonus to each bin" {
+  tab = open_tab("/")
+  tab.click("Change Gala North")
+  tab.click("Sparse: add $5.00 a bin")
+  tab.click("Save")
+  expect tab.texts(css(".block"))[0] == "Gala North $33.00 a bin Sparse"
+
+  // She has 5 bins at $33 and 3 at $42, and 20 minutes of breaks at that pace.
+  expect tab.texts(css(".tally tbody tr"))[0] == "Ana Ruiz 8 8:00 $303.13"
+}
+
+test "a block with work in it is removed only after a warning" {
+  tab = open_tab("/")
+  for answer in ["Cancel", "Remove"] {
+    expect totals(tab) == sample_totals
+    tab.click("Change Old Fuji")
+    tab.click("Remove block")
+    expect tab.has_text(css("dialog"), "Its 13 bins and 24:30 hours won't be paid")
+    tab.click(answer)
+  }
+
+  expect totals(tab).starts_with("25 28:00 10 17:30 35 45:30 ")
+}

@@ -1,0 +1,10 @@
+// Which dialog is open. There's at most one, and any view can open it.
+import ../rules/tally { BlockId }
+
+pub type Kind = new_block | block(BlockId)
+
+pub var current: Kind? = none
+
+pub fn open(kind: Kind) { @current = kind }
+
+pub fn close() { @current = none }
