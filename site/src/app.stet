@@ -5,6 +5,7 @@ import widgets/toasts
 import widgets/tooltips
 import ./harvest
 import ./rules/tally { Tally }
+import ./views/people_forms { PickersForm, RenameForm, TeamForm }
 import ./views/summary { Summary }
 import ./views/terms_bar { TermsBar }
 import ./views/top_bar { TopBar }
@@ -34,6 +35,12 @@ view Page() {
 view OpenDialog(kind: dialogs.Kind, tally: Tally) {
   match kind {
     :new_block => <BlockForm key="new" tally={tally} block={none}/>
+    :new_pickers => <PickersForm known={tally.pickers()}/>
+    :new_team => <TeamForm key="new" known={tally.pickers()} crew={none}/>
+    :team(id) => if tally.crew(id) is some(crew) {
+      <TeamForm key={id} known={tally.pickers()} crew={crew}/>
+    }
+    :rename(name) => <RenameForm key={name} name={name}/>
     :block(id) => if tally.block(id) is some(block) {
       <BlockForm key={id} tally={tally} block={block}/>
     }

@@ -22,3 +22,12 @@ pub fn add_block(tab: BrowserTab, name: Str, rate: Str) {
   tab.type("Rate for a bin", rate)
   tab.click("Add")
 }
+
+// `button` is the one that adds pickers, or the one that adds a team.
+pub fn add_people(tab: BrowserTab, button: Str, names: Str) {
+  tab.click(button)
+  tab.type("Names", names)
+  tab.click("Add")
+}
+
+pub fn line_names(tab: BrowserTab) -> List<Text> { tab.texts(css(".line-name")) }

@@ -125,3 +125,10 @@ pub fn next_cell(lines: [Line], from: Cell, move: Move) -> Cell? {
     at = next
   }
 }
+
+// Returns the next cell that can be typed in, going on to the next line at the end of this one.
+pub fn following_cell(lines: [Line], from: Cell) -> Cell? {
+  if next_cell(lines, from, :forward) is some(next) { return next }
+  below = try lines.get(from.line + 1)
+  Cell { line: from.line + 1, column: if takes(below.role, :bins) { 0 } else { 1 } }
+}

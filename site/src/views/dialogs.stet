@@ -1,7 +1,7 @@
 // Which dialog is open. There's at most one, and any view can open it.
-import ../rules/tally { BlockId }
+import ../rules/tally { BlockId, CrewId }
 
-pub type Kind = new_block | block(BlockId)
+pub type Kind = new_block | block(BlockId) | new_pickers | new_team | team(CrewId) | rename(Text)
 
 pub var current: Kind? = none
 

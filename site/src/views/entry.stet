@@ -35,6 +35,7 @@ pub view Entry(line: Line, block: Block, cell: Cell) {
 
     // While something is being typed, Undo is the browser's, and takes back the typing.
     if @draft is none and undo_keys.press(event) { return go_to(cell) }
+    if event.key == "Tab" and not event.shift { return tab_on(event) }
     move = move_for(event, @text.size) else return
     event.prevent_default()
     next = if keep() {
@@ -44,6 +45,13 @@ pub view Entry(line: Line, block: Block, cell: Cell) {
     }
 
     go_to(next else cell)
+  }
+
+  // Tab passes over the next line's menu, so that a whole day can be typed without looking up.
+  fn tab_on(event: KeyEvent) {
+    next = lines.following_cell(lines.lay_out(harvest.day.tally), cell) else return
+    event.prevent_default()
+    go_to(if keep() { next } else { cell })
   }
 
   // A single value is left to the browser, as if it had been typed.

@@ -53,3 +53,11 @@ test "a paste that doesn't all fit changes nothing" {
   tab.paste("Sione Tui, bins in Honeycrisp", clipboard)
   expect tab.has_text(css(".toast"), "Nothing was pasted.") and totals(tab) == sample_totals
 }
+
+test "Tab goes from the end of a line to the first cell of the next" {
+  tab = open_tab("/")
+  tab.press_in("Ana Ruiz, hours in Old Fuji", "tab")
+  expect tab.is_focused("Tomás Vega, bins in Gala North")
+  tab.press_in("Luis Ortega & Marta Ortega, bins in Old Fuji", "tab")
+  expect tab.is_focused("Luis Ortega, team hours in Gala North")
+}

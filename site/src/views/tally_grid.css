@@ -42,7 +42,6 @@ thead tr:first-child th:not(.name) { border-bottom: 0; text-align: center }
 .block small { color: var(--muted-foreground); font-weight: 400 }
 
 .name { position: sticky; left: 0; z-index: 1; color: var(--foreground); font-size: inherit; font-weight: 500; text-align: start }
-.name :global(svg) { margin-inline-end: 0.4rem }
 tbody td:not(.day) { border-inline-start: 1px solid color-mix(in srgb, var(--border) 55%, transparent) }
 .tally .edge { border-inline-start: 1px solid color-mix(in srgb, var(--input) 45%, var(--card)) }
 .day { background: color-mix(in srgb, var(--paper) 65%, var(--card)) }

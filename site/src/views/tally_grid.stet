@@ -8,6 +8,7 @@ import ../rules/payroll { Slip }
 import ../rules/tally { Block, Tally }
 import ./dialogs
 import ./entry { Entry }
+import ./line_menu { LineMenu }
 import ./words { money }
 
 pub view TallyGrid(tally: Tally, slips: List<Slip>) {
@@ -35,7 +36,9 @@ pub view TallyGrid(tally: Tally, slips: List<Slip>) {
       <tbody>
         for row, line in @all_lines {
           <tr data-role={line.role}>
-            <LineHeading tally={tally} line={line}/>
+            <th scope="row" class="name">
+              if tally.crew(line.crew) is some(crew) { <LineMenu line={line} crew={crew}/> }
+            </th>
             for i, block in tally.blocks {
               for column in 2 * i..2 * i + 2 {
                 <GridCell line={line} block={block} cell={Cell { line: row, column }}/>
@@ -64,17 +67,6 @@ view BlockHeading(tally: Tally, block: Block) {
       "{money(tally.bin_rate(block))} a bin"
       if block.is_sparse { " " <span class="badge hue-2">"Sparse"</span> }
     </small>
-  </th>
-}
-
-view LineHeading(tally: Tally, line: Line) {
-  <th scope="row" class="name">
-    if line.role == :team and tally.crew(line.crew) is some(crew) {
-      <Icon name={icons.users}/>
-      {lines.team_title(crew)}
-    } else {
-      {line.name}
-    }
   </th>
 }
 

@@ -2,8 +2,8 @@
 .term { display: grid; gap: 0.15rem }
 label { color: var(--muted-foreground); font-size: 0.8rem }
 .input { background: var(--card); white-space: nowrap }
-input { width: 3.4rem; font-variant-numeric: tabular-nums }
-input.short { width: 1.7rem }
+input { width: 4.1rem; font-variant-numeric: tabular-nums }
+input.short { width: 2.4rem }
 .floor label, .floor input { color: var(--foreground); font-weight: 650 }
 
 @media (width < 40rem) {

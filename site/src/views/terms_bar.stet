@@ -7,7 +7,7 @@ pub view TermsBar(tally: Tally) {
     <div class="term floor">
       <label for="floor">"Hourly floor"</label>
       <div class="input">
-        "$"
+        <span>"$"</span>
         <input
           id="floor"
           inputmode="decimal"
@@ -26,7 +26,7 @@ pub view TermsBar(tally: Tally) {
           value={tally.terms.break_minutes}
           on.change={harvest.change(day => day.tally.terms.break_minutes = value)}
         />
-        "min"
+        <span>"min"</span>
       </div>
     </div>
     <div class="term">
@@ -39,20 +39,20 @@ pub view TermsBar(tally: Tally) {
           value={tally.terms.break_every_hours}
           on.change={harvest.change(day => day.tally.terms.break_every_hours = value)}
         />
-        "hours"
+        <span>"hours"</span>
       </div>
     </div>
     <div class="term">
       <label for="sparse-bonus">"Sparse bonus"</label>
       <div class="input">
-        "$"
+        <span>"$"</span>
         <input
           id="sparse-bonus"
           inputmode="decimal"
           value={tally.sparse_bonus}
           on.change={harvest.change(day => day.tally.sparse_bonus = value)}
         />
-        "a bin"
+        <span>"a bin"</span>
       </div>
     </div>
   </div>

@@ -1,0 +1,111 @@
+// The forms that add pickers, make or change a team, and rename someone.
+import text_search
+import widgets/combobox { MultiSelect, Option }
+import ../harvest
+import ../rules/amounts { hours_text }
+import ../rules/tally { Crew, is_same_name }
+import ./dialogs
+import ./form_dialog { FormDialog }
+
+pub view PickersForm(known: List<Text>) {
+  var names: List<Text> = []
+  var problem: Text? = none
+
+  fn save() {
+    chosen = tally.spelled_as_known(@names, known)
+    if chosen.is_empty() {
+      @problem = "Type at least one name."
+      return
+    }
+
+    harvest.change(day => day.tally.add_pickers(chosen))
+    dialogs.close()
+  }
+
+  <FormDialog title="New pickers" submit_label="Add" problem={@problem} on.submit={save()}>
+    <NamesField names={edit @names} known={known}/>
+    <p class="muted">"Each gets a line of their own, for the bins that they fill alone."</p>
+  </FormDialog>
+}
+
+// With a `crew`, this changes who's on its line.
+pub view TeamForm(known: List<Text>, crew: Crew?) {
+  var names: List<Text> = crew?.names() else []
+  var problem: Text? = none
+
+  fn save() {
+    chosen = tally.spelled_as_known(@names, known)
+    if chosen.size < (if crew is none { 2 } else { 1 }) {
+      @problem = if crew is none {
+        "A team needs at least two people."
+      } else {
+        "Leave at least one name."
+      }
+
+      return
+    }
+
+    harvest.change(day => match crew {
+      some(found) => day.tally.set_members(found.id, chosen)
+      none => day.tally.add_team(chosen)
+    })
+
+    dialogs.close()
+  }
+
+  <FormDialog
+    title={if crew is none { "New pair or team" } else { "Who shares these bins?" }}
+    submit_label={if crew is none { "Add" } else { "Save" }}
+    problem={@problem}
+    on.submit={save()}
+  >
+    <NamesField names={edit @names} known={known}/>
+    <p class="muted">"In each block, they share their bins by the hours that each spent there."</p>
+    for member in crew?.members else [] {
+      minutes = member.minutes.values().sum(time => Int(time))
+      if minutes > 0 and not @names.any(name => is_same_name(name, member.name)) {
+        <p class="alert warning">
+          "{member.name} will lose the {hours_text(minutes)} hours on this line, and their share of its bins."
+        </p>
+      }
+    }
+  </FormDialog>
+}
+
+view NamesField(edit names: List<Text>, known: List<Text>) {
+  var search = ""
+
+  <div class="stack" style.gap="0.35rem">
+    <label for="names">"Names"</label>
+    <MultiSelect
+      id="names"
+      autofocus
+      allows_custom={true}
+      no_options=""
+      chosen={@names.map(name => option_for(name))}
+      options={known
+        .filter(name => text_search.contains(name, @search))
+        .map(name => option_for(name))}
+      on.search={@search = value}
+      on.change={@names = value.map(option => option.value)}
+    />
+    <small class="muted">"Put a comma or Enter after each name, or paste a list."</small>
+  </div>
+}
+
+fn option_for(name: Str) -> Option { Option { value: name, label: name } }
+
+pub view RenameForm(name: Str) {
+  var typed: Text = name
+  var problem: Text? = none
+
+  fn save() {
+    new_name = copy @typed
+    if harvest.change(day => day.tally.rename_picker(name, new_name)) { return dialogs.close() }
+    @problem = "Each picker needs a name of their own."
+  }
+
+  <FormDialog title="Rename {name}" submit_label="Save" problem={@problem} on.submit={save()}>
+    <label>"Name" <input autofocus value={edit @typed}/></label>
+  </FormDialog>
+}

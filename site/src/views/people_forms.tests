@@ -1,0 +1,68 @@
+import test_tabs { css, open_tab, role }
+import ../helpers { add_people, fill, line_names, sample_totals, totals }
+
+with test_tabs
+
+test "pickers are added once each, even if the last name was never ended" {
+  tab = open_tab("/")
+  add_people(tab, "Add pickers", "Kai, ana ruiz, Noor")
+  expect line_names(tab)[11..] == ["Sione Tui", "Kai", "Noor"]
+}
+
+test "a new team takes over its members' blank lines, and shares its bins" {
+  tab = open_tab("/")
+  add_people(tab, "Add pickers", "Kai, Noor")
+  add_people(tab, "Add a pair or team", "kai, noor")
+  expect line_names(tab)[12..] == ["Pair", "Kai", "Noor"]
+  fill(tab, "Kai & Noor, bins in Honeycrisp", "4")
+  fill(tab, "Kai, team hours in Honeycrisp", "1.5")
+  fill(tab, "Noor, team hours in Honeycrisp", ":30")
+  expect tab.texts(css(".tally tbody tr"))[13..] == ["Kai 3 3 1:30 $126.00", "Noor 1 1 0:30 $42.00"]
+}
+
+test "a team of one, or a list of nobody, is refused" {
+  (button, names, message) = each(
+    ("Add a pair or team", "Kai, KAI", "A team needs at least two people."),
+    ("Add pickers", " ", "Type at least one name."),
+  )
+
+  tab = open_tab("/")
+  add_people(tab, button, names)
+  expect tab.has_text(role(:dialog), message) and line_names(tab).size == 12
+}
+
+test "taking someone off a team warns of the hours that they'll lose" {
+  tab = open_tab("/")
+  tab.click("Luis Ortega & Marta Ortega")
+  tab.click("Change the team")
+  expect not tab.is_visible(css("dialog .warning"))
+  tab.click("Remove: Marta Ortega")
+  expect tab.has_text(css("dialog .warning"), "Marta Ortega will lose the 7:30 hours")
+  tab.click("Save")
+  expect tab.value("Luis Ortega, bins in Gala North") == "11"
+  expect line_names(tab).last() == "Marta Ortega"
+}
+
+test "a picker is renamed on all of their lines, but not to someone else's name" {
+  tab = open_tab("/")
+  tab.click("Sione Tui, in a team")
+  tab.click("Rename")
+  tab.type("Name", "mei lin")
+  tab.click("Save")
+  expect tab.is_visible("Each picker needs a name of their own.")
+  tab.type("Name", "Sione Tuʻi")
+  tab.press("enter")
+  expect line_names(tab).count(name => name == "Sione Tuʻi") == 2 and totals(tab) == sample_totals
+}
+
+test "a line with work on it is removed only after a warning" {
+  tab = open_tab("/")
+  for answer in ["Cancel", "Remove"] {
+    expect totals(tab) == sample_totals
+    tab.click("Devon Clarke")
+    tab.click("Remove the line")
+    tab.click(answer)
+  }
+
+  expect totals(tab).ends_with(" 44 62:00 $8.16 $1,467.51")
+}
