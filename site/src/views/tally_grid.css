@@ -53,6 +53,7 @@ tbody td:not(.day) { border-inline-start: 1px solid color-mix(in srgb, var(--bor
 tbody td:not(.typed, .day), .note { color: var(--muted-foreground) }
 tbody td:not(.typed, .day) { background: var(--muted); font-size: 0.85em }
 .typed { width: 5rem; min-width: 4.25rem; padding: 0 }
+.missing { background: var(--warning-soft); box-shadow: inset 0 -2px var(--gold) }
 
 [data-role="team"] .name { color: var(--success) }
 [data-role="member"] .name { padding-inline-start: 2.1rem }

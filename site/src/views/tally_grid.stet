@@ -3,9 +3,10 @@ import icons { Icon }
 import extra/data_table/cells { Cell }
 
 import ../rules/amounts { hours_text, share_text }
+import ../rules/doubts
 import ../rules/lines { Line }
 import ../rules/payroll { Slip }
-import ../rules/tally { Block, Tally }
+import ../rules/tally { Block, Crew, Tally }
 import ./dialogs
 import ./entry { Entry }
 import ./line_menu { LineMenu }
@@ -35,13 +36,12 @@ pub view TallyGrid(tally: Tally, slips: List<Slip>) {
       </thead>
       <tbody>
         for row, line in @all_lines {
+          crew = tally.crew(line.crew) else continue
           <tr data-role={line.role}>
-            <th scope="row" class="name">
-              if tally.crew(line.crew) is some(crew) { <LineMenu line={line} crew={crew}/> }
-            </th>
+            <th scope="row" class="name"><LineMenu line={line} crew={crew}/></th>
             for i, block in tally.blocks {
               for column in 2 * i..2 * i + 2 {
-                <GridCell line={line} block={block} cell={Cell { line: row, column }}/>
+                <GridCell line={line} crew={crew} block={block} cell={Cell { line: row, column }}/>
               }
             }
             <DayCells line={line} slip={slips.first_where(slip => slip.picker == line.name)}/>
@@ -70,16 +70,20 @@ view BlockHeading(tally: Tally, block: Block) {
   </th>
 }
 
-view GridCell(line: Line, block: Block, cell: Cell) {
+view GridCell(line: Line, crew: Crew, block: Block, cell: Cell) {
   field = lines.field_at(cell.column)
 
-  <td class.edge={field == :bins} class.typed={lines.takes(line.role, field)}>
-    if lines.takes(line.role, field) {
+  if lines.takes(line.role, field) {
+    <td
+      class="typed"
+      class.edge={field == :bins}
+      class.missing={doubts.missing_field(crew, block.id) == field}
+    >
       <Entry line={line} block={block} cell={cell}/>
-    } else {
-      {line.texts.get(cell.column) else ""}
-    }
-  </td>
+    </td>
+  } else {
+    <td class.edge={field == :bins}>{line.texts.get(cell.column) else ""}</td>
+  }
 }
 
 // A picker's day is shown on their first line alone, so that the columns add up.

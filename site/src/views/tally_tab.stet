@@ -3,11 +3,13 @@ import icons { Icon }
 import ../rules/day { Day }
 import ../rules/payroll { Slip }
 import ./dialogs
+import ./doubt_list { DoubtList }
 import ./tally_grid { TallyGrid }
 
 pub view TallyTab(day: Day, slips: List<Slip>) {
   <div class="stack">
     <TallyGrid tally={day.tally} slips={slips}/>
+    <DoubtList tally={day.tally} slips={slips}/>
     <div class="row">
       <button on.click={dialogs.open(:new_pickers)}>
         <Icon name={icons.user_plus}/>"Add pickers"

@@ -1,0 +1,45 @@
+// Finds entries that look unfinished or mistyped. They're paid as they stand, and pointed out.
+import ./lines { Field }
+import ./payroll { Slip }
+import ./tally { BlockId, Crew, Tally }
+
+const long_day_minutes = 14 * 60
+
+pub type Doubt =
+  | no_hours(names: List<Text>, block: Text)
+  | no_bins(names: List<Text>, block: Text)
+  | no_share(name: Text)
+  | long_day(name: Text, minutes: Int)
+
+// Returns the half of a crew's entry for a block that's blank, if the other half isn't.
+pub fn missing_field(crew: Crew, block: BlockId) -> Field? {
+  match (crew.bins_in(block) > 0, crew.minutes_in(block) > 0) {
+    (true, false) => :hours
+    (false, true) => :bins
+    else => none
+  }
+}
+
+pub fn find(tally: Tally, slips: [Slip]) -> List<Doubt> {
+  long_days = slips.filter(slip => slip.pay.work_minutes > long_day_minutes)
+  tally.crews.flat_map(crew => about_crew(tally, crew))
+    + long_days.map(slip => Doubt.long_day(slip.picker, slip.pay.work_minutes))
+}
+
+fn about_crew(tally: Tally, crew: Crew) -> List<Doubt> {
+  var doubts = List<Doubt>()
+  for block in tally.blocks {
+    match missing_field(crew, block.id) else continue {
+      :hours => doubts.push(:no_hours(crew.names(), block.name))
+      :bins => doubts.push(:no_bins(crew.names(), block.name))
+    }
+  }
+
+  // While a block has no hours at all its bins are shared evenly, so nobody is left out yet.
+  is_shared_by_time = crew.bins.size > 0 and crew.bins.all((block, _) => crew.minutes_in(block) > 0)
+  for member in crew.members {
+    if is_shared_by_time and member.minutes.is_empty() { doubts.push(:no_share(member.name)) }
+  }
+
+  doubts
+}

@@ -1,0 +1,36 @@
+import test_tabs { css, open_tab }
+import ../helpers { fill }
+
+with test_tabs
+
+test "bins with no hours are pointed out until the hours are typed" {
+  tab = open_tab("/")
+  fill(tab, "Devon Clarke, bins in Gala North", "2")
+  expect tab.texts(css(".doubts li")) == [
+    "Devon Clarke has bins but no hours in Gala North, so the floor and breaks leave that time out.",
+  ]
+  expect tab.name_of(css(".missing input")) == "Devon Clarke, hours in Gala North"
+  fill(tab, "Devon Clarke, hours in Gala North", "2")
+  expect tab.count(css(".doubts, .missing")) == 0
+}
+
+test "a forgotten partner, missing bins and a very long day are pointed out" {
+  tab = open_tab("/")
+  fill(tab, "Marta Ortega, team hours in Gala North", "")
+  fill(tab, "Ana Ruiz, hours in Old Fuji", "6:01")
+  expect tab.texts(css(".doubts li")) == [
+    "Ana Ruiz has hours but no bins in Old Fuji.",
+    "Marta Ortega has no hours with their team, and so gets none of its bins.",
+    "Ana Ruiz has 14:01 hours in one day.",
+  ]
+}
+
+test "a pair's bins are shared evenly until they have hours" {
+  tab = open_tab("/")
+  fill(tab, "Luis Ortega & Marta Ortega, bins in Old Fuji", "3")
+  expect tab.has_text(
+    css(".doubts li"),
+    "Luis Ortega and Marta Ortega have bins but no hours in Old Fuji",
+  )
+  expect tab.texts(css("[data-role=member]"))[0].starts_with("Luis Ortega 5.68 1.50 7.18 8:00 ")
+}
