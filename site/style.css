@@ -23,12 +23,15 @@ main {
   padding: 1.1rem var(--page-margin) 4rem;
 }
 
-.day-heading {
-  display: flex;
-  flex-wrap: wrap;
-  align-items: end;
-  justify-content: space-between;
-  gap: 0.75rem 2rem;
+[role="tabpanel"] { padding: 0 }
+
+.panel {
+  --background: var(--card);
+  min-width: 0;
+  padding: 1rem 1.15rem;
+  border: 1px solid var(--border);
+  border-radius: var(--radius);
+  background: var(--card);
 }
 
-h1 { font-size: clamp(1.45rem, 4vw, 2rem) }
+.hint { margin: 0; font-size: 0.85rem }

@@ -1,30 +1,20 @@
 // A daily tally of the bins that an orchard's pickers have filled, and what they're owed.
-import locale
 import widgets/dialog
 import widgets/toasts
 import widgets/tooltips
 import ./harvest
 import ./rules/tally { Tally }
 import ./views/people_forms { PickersForm, RenameForm, TeamForm }
-import ./views/summary { Summary }
-import ./views/terms_bar { TermsBar }
 import ./views/top_bar { TopBar }
 import ./views/undo_keys
 import ./views/block_form { BlockForm }
 import ./views/dialogs
-import ./views/tally_tab { TallyTab }
+import ./views/day_screen { DayScreen }
 
 view Page() {
   <div on.keydown={if not event.in_text_field { undo_keys.press(event) }}>
     <TopBar/>
-    <main>
-      <header class="day-heading">
-        <h1>{locale.date(harvest.day.date, :full)}</h1>
-        <TermsBar tally={harvest.day.tally}/>
-      </header>
-      <Summary day={harvest.day} slips={harvest.slips}/>
-      <TallyTab day={harvest.day} slips={harvest.slips}/>
-    </main>
+    <main><DayScreen day={harvest.day} slips={harvest.slips}/></main>
     if dialogs.current is some(kind) { <OpenDialog kind={kind} tally={harvest.day.tally}/> }
     <dialog.ConfirmDialog/>
     <toasts.ToastList/>

@@ -1,0 +1,17 @@
+.day-heading, .tab-row {
+  display: flex;
+  flex-wrap: wrap;
+  align-items: end;
+  justify-content: space-between;
+  gap: 0.75rem 2rem;
+}
+
+h1 { margin: 0; font-size: clamp(1.45rem, 4vw, 2rem) }
+
+.tab-row :global([role="tab"]) { font-size: 1rem }
+.buttons :global(button:not(.primary)) { background: var(--card); box-shadow: inset 0 0 0 1px var(--border) }
+.buttons :global(button:not(.primary):hover) { background: var(--secondary) }
+
+@media print {
+  .buttons { display: none }
+}

@@ -1,0 +1,36 @@
+import test_tabs { css, open_tab, role }
+import ../helpers { add_people }
+
+with test_tabs
+
+test "the pay table has each part of each picker's pay, and leaves out those who were away" {
+  tab = open_tab("/")
+  add_people(tab, "Add pickers", "Away")
+  tab.click(role(:tab, "Pay"))
+  expect tab.texts(css(".pay-table tr:has(.hourly)")) == [
+    "Ana Ruiz 8 8:00 $266.00 $11.09 – $277.09 $33.25",
+    "Devon Clarke 4 8:00 $124.00 $6.17 $24.00 $154.17 $18.50",
+    "Joel Baptiste 3.45 7:00 $126.34 $6.17 $3.16 $135.67 $18.50",
+    "Luis Ortega 5.68 8:00 $158.97 $6.63 – $165.60 $19.87",
+    "Marta Ortega 5.32 7:30 $149.03 $6.63 – $155.66 $19.87",
+    "Mei Lin 5 8:00 $146.00 $6.17 $2.00 $154.17 $18.50",
+    "Priya Nair 3.89 8:00 $145.00 $6.17 $3.00 $154.17 $18.50",
+    "Sione Tui 4.66 7:30 $177.66 $7.90 – $185.56 $23.68",
+    "Tomás Vega 8 8:00 $230.00 $9.59 – $239.59 $28.75",
+  ]
+  expect not tab.has_text(css(".pay-table"), "Away")
+  expect tab.texts(css(".sum b")) == ["$1,523.00", "$66.52", "$32.16", "$1,621.68"]
+}
+
+test "a topped-up picker's bar ends on the floor's line" {
+  tab = open_tab("/")
+  tab.click(role(:tab, "Pay"))
+
+  // Devon is second. His $18.50 is 55.6% of Ana's $33.25, and his top-up is 15.6% of his pay.
+  track = tab.bounding_boxes(css(".track"))[1]
+  top_up = tab.bounding_boxes(css("tr:has(b.warning) .top-up"))[0]
+  floor = tab.bounding_boxes(css(".track .floor"))[1]
+  expect (floor.x - track.x - 0.556 * track.width).abs() < 1.0
+  expect (top_up.x + top_up.width - floor.x).abs() < 1.0
+  expect (top_up.width - 0.156 * 0.556 * track.width).abs() < 1.0
+}
