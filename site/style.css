@@ -23,6 +23,13 @@ main {
   padding: 1.1rem var(--page-margin) 4rem;
 }
 
+@media print {
+  :root { --paper: white; --page-margin: 0 }
+
+  /* One picker's slip mustn't be printed with everyone else's pay behind it. */
+  :root:has(dialog[open]) main { display: none }
+}
+
 [role="tabpanel"] { padding: 0 }
 
 .panel {

@@ -3,7 +3,9 @@ import widgets/dialog
 import widgets/toasts
 import widgets/tooltips
 import ./harvest
-import ./rules/tally { Tally }
+import ./rules/day { Day }
+import ./rules/payroll { Slip }
+import ./views/slips { SlipsDialog }
 import ./views/people_forms { PickersForm, RenameForm, TeamForm }
 import ./views/top_bar { TopBar }
 import ./views/undo_keys
@@ -15,14 +17,18 @@ view Page() {
   <div on.keydown={if not event.in_text_field { undo_keys.press(event) }}>
     <TopBar/>
     <main><DayScreen day={harvest.day} slips={harvest.slips}/></main>
-    if dialogs.current is some(kind) { <OpenDialog kind={kind} tally={harvest.day.tally}/> }
+    if dialogs.current is some(kind) {
+      <OpenDialog kind={kind} day={harvest.day} slips={harvest.slips}/>
+    }
     <dialog.ConfirmDialog/>
     <toasts.ToastList/>
     <tooltips.Tooltips/>
   </div>
 }
 
-view OpenDialog(kind: dialogs.Kind, tally: Tally) {
+view OpenDialog(kind: dialogs.Kind, day: Day, slips: List<Slip>) {
+  tally = day.tally
+
   match kind {
     :new_block => <BlockForm key="new" tally={tally} block={none}/>
     :new_pickers => <PickersForm known={tally.pickers()}/>
@@ -31,6 +37,8 @@ view OpenDialog(kind: dialogs.Kind, tally: Tally) {
       <TeamForm key={id} known={tally.pickers()} crew={crew}/>
     }
     :rename(name) => <RenameForm key={name} name={name}/>
+    :slip(name) => <SlipsDialog day={day} slips={slips.filter(slip => slip.picker == name)}/>
+    :all_slips => <SlipsDialog day={day} slips={slips.filter(slip => slip.has_worked())}/>
     :block(id) => if tally.block(id) is some(block) {
       <BlockForm key={id} tally={tally} block={block}/>
     }

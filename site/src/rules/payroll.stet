@@ -18,7 +18,7 @@ pub data Slip { key picker: Text, shares: List<Share>, pay: Pay }
 
 pub fn Slip.bins(self) -> BinShare { @shares.sum(share => share.bins) }
 
-pub fn Slip.has_worked(self) -> Bool { @pay.work_minutes > 0 or @bins() > 0 }
+pub fn Slip.has_worked(self) -> Bool { @pay.total > 0 or @bins() > 0 }
 
 pub data Totals {
   bins: BinShare,

@@ -3,7 +3,7 @@ import locale
 import widgets/tabs
 import ../rules/day { Day }
 import ../rules/payroll { Slip }
-import ./pay_tab { PayTab }
+import ./pay_tab { PayButtons, PayTab }
 import ./summary { Summary }
 import ./tally_tab { TallyButtons, TallyTab }
 import ./terms_bar { TermsBar }
@@ -33,6 +33,7 @@ pub view DayScreen(day: Day, slips: List<Slip>) {
     </tabs.Tabs>
     <div class="row buttons">
       if @section == :tally { <TallyButtons/> }
+      if @section == :pay { <PayButtons/> }
     </div>
   </div>
   <tabs.Panel id="sections">

@@ -23,6 +23,7 @@ pub view LineMenu(line: Line, crew: Crew) {
       <Icon class="more" name={icons.chevron_down}/>
     }
     if line.role != :team {
+      <MenuItem on.click={dialogs.open(:slip(line.name))}>"Pay slip"</MenuItem>
       <MenuItem on.click={dialogs.open(:rename(line.name))}>"Rename"</MenuItem>
     }
     <MenuItem on.click={dialogs.open(:team(crew.id))}>

@@ -1,10 +1,12 @@
 // What each picker is owed for the day, and how that compares with the floor.
 import fields
+import icons { Icon }
 import extra/data_table { Query, column }
 import ../rules/amounts { BinShare, Money, hours_text, share_text }
 import ../rules/pay
 import ../rules/payroll { Slip, Totals }
 import ../rules/tally { Tally }
+import ./dialogs
 import ./doubt_list { DoubtList }
 import ./words { money }
 
@@ -70,7 +72,9 @@ pub view PayTab(tally: Tally, slips: List<Slip>) {
       >
         view cell(row, field) {
           match field {
-            "picker" => "{row.picker}"
+            "picker" => <button class="link" on.click={dialogs.open(:slip(row.picker))}>
+              {row.picker}
+            </button>
             "bins" => "{share_text(row.bins)}"
             "minutes" => "{hours_text(row.minutes)}"
             "piece" => "{money(row.piece)}"
@@ -87,6 +91,10 @@ pub view PayTab(tally: Tally, slips: List<Slip>) {
       </data_table.Table>
     </div>
   </div>
+}
+
+pub view PayButtons() {
+  <button on.click={dialogs.open(:all_slips)}><Icon name={icons.receipt_text}/>"Pay slips"</button>
 }
 
 // This is also the key to the bars' colors.

@@ -1,0 +1,39 @@
+import test_tabs { css, open_tab, role }
+import ../helpers { add_people }
+
+with test_tabs
+
+test "a slip has a picker's own bins and their share of the team's" {
+  tab = open_tab("/")
+  tab.click("Sione Tui, in a team")
+  tab.click("Pay slip")
+  expect tab.texts(css(".slip dl > div")) == [
+    "Honeycrisp 3 bins at $42.00, in 4:30 hours $126.00",
+    "Old Fuji (sparse) 1.66 of 5 bins at $31.00 with Priya Nair and Joel Baptiste, for 3:00 of the team's 9:00 hours $51.66",
+    "Paid breaks 20 minutes at your own picking rate $7.90",
+    "Pay for the day $23.68 an hour for 7:50 hours, with breaks $185.56",
+  ]
+}
+
+test "a slip explains a top-up" {
+  tab = open_tab("/")
+  tab.click(role(:tab, "Pay"))
+  tab.click(role(:button, "Devon Clarke"))
+  expect tab.texts(css(".slip dl > div")) == [
+    "Old Fuji (sparse) 4 bins at $31.00, in 8:00 hours $124.00",
+    "Paid breaks 20 minutes at the floor $6.17",
+    "Top-up To reach the floor of $18.50 an hour $24.00",
+    "Pay for the day $18.50 an hour for 8:20 hours, with breaks $154.17",
+  ]
+}
+
+test "a printout has the slips of those who worked, and nothing else" {
+  tab = open_tab("/")
+  add_people(tab, "Add pickers", "Away")
+  tab.click(role(:tab, "Pay"))
+  tab.click("Pay slips")
+  expect tab.is_visible("Print") and tab.is_visible(css(".summary"))
+  tab.set_printing(true)
+  expect tab.count(css(".slip")) == 9
+  expect not tab.is_visible("Print") and not tab.is_visible(css(".summary"))
+}
