@@ -42,3 +42,7 @@ main {
 }
 
 .hint { margin: 0; font-size: 0.85rem }
+.lead { margin: 0 }
+
+.panel > header { display: flex; flex-wrap: wrap; align-items: center; justify-content: space-between; gap: 0.25rem 1rem }
+.panel h2 { margin: 0; font: 600 1.25rem var(--font-heading); overflow-wrap: anywhere }

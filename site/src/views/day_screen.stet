@@ -4,6 +4,7 @@ import widgets/tabs
 import ../rules/day { Day }
 import ../rules/payroll { Slip }
 import ./pay_tab { PayButtons, PayTab }
+import ./shed_tab { ShedTab }
 import ./summary { Summary }
 import ./tally_tab { TallyButtons, TallyTab }
 import ./terms_bar { TermsBar }
@@ -11,6 +12,7 @@ import ./terms_bar { TermsBar }
 table Section | label: Str {
   tally       | "Tally"
   pay         | "Pay"
+  shed        | "Shed"
 }
 
 pub view DayScreen(day: Day, slips: List<Slip>) {
@@ -40,6 +42,7 @@ pub view DayScreen(day: Day, slips: List<Slip>) {
     match @section {
       :tally => <TallyTab day={day} slips={slips}/>
       :pay => <PayTab tally={day.tally} slips={slips}/>
+      :shed => <ShedTab day={day}/>
     }
   </tabs.Panel>
 }
