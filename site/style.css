@@ -32,6 +32,8 @@ main {
 
 [role="tabpanel"] { padding: 0 }
 
+.cards { display: grid; grid-template-columns: repeat(auto-fill, minmax(min(20rem, 100%), 1fr)); gap: 0.75rem }
+
 .panel {
   --background: var(--card);
   min-width: 0;

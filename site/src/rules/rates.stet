@@ -1,5 +1,6 @@
 // Finds the blocks whose rate is too low for most of their pickers, and a rate that would do.
 import ./amounts { Money, Rate }
+import ./pay
 import ./payroll
 import ./tally { Block, Tally }
 
@@ -8,20 +9,24 @@ const step = 25
 const most_steps = 4000
 
 // One picker's time and piece pay in one block, over all of their lines.
-pub data Pace { key picker: Text, minutes: Int, pay: Money }
+pub data Pace { key picker: Text, minutes: Int, pay: Money } where minutes > 0
+
+pub fn Pace.hourly(self) -> Money { pay.hourly(@pay, @minutes) else never }
 
 pub fn Pace.is_under(self, floor: Money) -> Bool { @pay.units * 60 < floor.units * @minutes }
 
 // Someone with no time in the block has no pace there, and isn't counted.
 pub fn paces(tally: Tally, block: Block) -> List<Pace> {
   shares = payroll.block_shares(tally.crews, block.id, tally.bin_rate(block))
-  all = shares.group_by(share => share.picker).map((picker, own) => Pace {
-    picker,
-    minutes: own.sum(share => Int(share.minutes)),
-    pay: own.sum(share => share.pay),
-  })
+  var found = List<Pace>()
+  for picker, own in shares.group_by(share => share.picker) {
+    minutes = own.sum(share => Int(share.minutes))
+    if minutes > 0 {
+      found.push(Pace { picker, minutes, pay: own.sum(share => share.pay) })
+    }
+  }
 
-  all.filter(pace => pace.minutes > 0)
+  found
 }
 
 // "Most" is more than half.

@@ -4,20 +4,14 @@ import widgets/tabs
 import ../rules/day { Day }
 import ../rules/payroll { Slip }
 import ./pay_tab { PayButtons, PayTab }
+import ./rates_tab { RatesTab }
+import ./sections { Section }
 import ./shed_tab { ShedTab }
 import ./summary { Summary }
 import ./tally_tab { TallyButtons, TallyTab }
 import ./terms_bar { TermsBar }
 
-table Section | label: Str {
-  tally       | "Tally"
-  pay         | "Pay"
-  shed        | "Shed"
-}
-
 pub view DayScreen(day: Day, slips: List<Slip>) {
-  var section = Section.tally
-
   <header class="day-heading">
     <h1>{locale.date(day.date, :full)}</h1>
     <TermsBar tally={day.tally}/>
@@ -28,21 +22,22 @@ pub view DayScreen(day: Day, slips: List<Slip>) {
       id="sections"
       aria-label="Sections"
       items={Section.all}
-      selected={@section}
-      on.select={@section = value}
+      selected={sections.current}
+      on.select={sections.open(value)}
     >
       view label(item) { {item.label} }
     </tabs.Tabs>
     <div class="row buttons">
-      if @section == :tally { <TallyButtons/> }
-      if @section == :pay { <PayButtons/> }
+      if sections.current == :tally { <TallyButtons/> }
+      if sections.current == :pay { <PayButtons/> }
     </div>
   </div>
   <tabs.Panel id="sections">
-    match @section {
+    match sections.current {
       :tally => <TallyTab day={day} slips={slips}/>
       :pay => <PayTab tally={day.tally} slips={slips}/>
       :shed => <ShedTab day={day}/>
+      :rates => <RatesTab day={day}/>
     }
   </tabs.Panel>
 }

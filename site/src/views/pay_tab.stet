@@ -8,7 +8,7 @@ import ../rules/payroll { Slip, Totals }
 import ../rules/tally { Tally }
 import ./dialogs
 import ./doubt_list { DoubtList }
-import ./words { money }
+import ./words { money, percent }
 
 data Row {
   picker: Text,
@@ -126,5 +126,3 @@ view HourlyBar(row: Row, floor: Money, widest: Money) {
     <span class="warning">"No hours"</span>
   }
 }
-
-fn percent(part: Money, whole: Money) -> F64 { (1000.0 * F64(part) / F64(whole)).round() / 10.0 }

@@ -1,4 +1,3 @@
-.blocks { display: grid; grid-template-columns: repeat(auto-fill, minmax(min(20rem, 100%), 1fr)); gap: 0.75rem }
 .shed-block { --gap: 0.7rem; display: flex; flex-direction: column }
 p { margin: 0 }
 

@@ -24,7 +24,7 @@ pub view ShedTab(day: Day) {
         " Pay always follows the tally, whatever the receipts say."
       </p>
     }
-    <div class="blocks">
+    <div class="cards">
       for comparison in @all key comparison.block.id {
         <BlockCard
           comparison={comparison}
