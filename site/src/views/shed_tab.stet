@@ -5,6 +5,7 @@ import ../rules/amounts
 import ../rules/day { Day }
 import ../rules/shed { Comparison, Load, Receipt }
 import ../rules/tally { Block }
+import ./shed_badge { ShedBadge }
 import ./words
 
 // Past this many, the little bins are too many to take in.
@@ -40,13 +41,7 @@ view BlockCard(comparison: Comparison, mix_up: Block?, receipts: List<Receipt>) 
   <section class="panel stack shed-block" aria-label={comparison.block.name}>
     <header>
       <h2>{comparison.block.name}</h2>
-      match comparison.verdict() {
-        :unpicked => <span class="badge">"Not picked"</span>
-        :waiting => <span class="badge">"No receipts yet"</span>
-        :agrees => <span class="badge success">"Agrees"</span>
-        :shed_has_fewer(bins) => <span class="badge danger">"Shed is {bins} short"</span>
-        :shed_has_more(bins) => <span class="badge warning">"Shed is {bins} over"</span>
-      }
+      <ShedBadge verdict={comparison.verdict()}/>
     </header>
     <p class="counts">
       <b>"{comparison.tallied}"</b>" tallied " <b>"{comparison.received}"</b>" received"

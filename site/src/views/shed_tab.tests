@@ -22,7 +22,7 @@ test "each block's receipts are compared with its tally" {
   expect tab.texts(css(".lead b")) == ["The tally has 48 bins, and the shed has 47."]
   expect tab.texts(css(".counts"))
     == ["25 tallied 25 received", "10 tallied 9 received", "13 tallied 13 received"]
-  expect verdicts(tab) == ["Agrees", "Shed is 1 short", "Agrees"]
+  expect verdicts(tab) == ["Shed agrees", "Shed is 1 short", "Shed agrees"]
   expect tab.texts(css("[aria-label='Gala North'] li"))
     == ["Ticket 4471 16 bins", "Ticket 4476 9 bins"]
   expect tab.count(css(".bins i")) == 48 and tab.count(css("[aria-label=Honeycrisp] .lost")) == 1
@@ -31,7 +31,8 @@ test "each block's receipts are compared with its tally" {
 test "the missing receipt settles it, and leaves the form ready for the next" {
   tab = open_shed()
   add_receipt(tab, "Honeycrisp", "4480", "1")
-  expect verdicts(tab) == ["Agrees", "Agrees", "Agrees"] and tab.count(css(".lost")) == 0
+  expect verdicts(tab) == ["Shed agrees", "Shed agrees", "Shed agrees"]
+    and tab.count(css(".lost")) == 0
   expect tab.is_focused("Ticket for Honeycrisp")
     and tab.value("Bins received from Honeycrisp") == ""
 }
@@ -39,7 +40,7 @@ test "the missing receipt settles it, and leaves the form ready for the next" {
 test "a load under the wrong block is reported, though the totals match" {
   tab = open_shed()
   add_receipt(tab, "Old Fuji", "", "1")
-  expect verdicts(tab) == ["Agrees", "Shed is 1 short", "Shed is 1 over"]
+  expect verdicts(tab) == ["Shed agrees", "Shed is 1 short", "Shed is 1 over"]
   expect tab.texts(css(".advice"))[0].starts_with("The shed is over by as many in Old Fuji")
   expect tab.count(css(".untallied")) == 1
   expect summary(tab)[2] == "Packing shed Disagrees On Honeycrisp and Old Fuji"
@@ -50,7 +51,7 @@ test "receipts that fall short don't change anyone's pay" {
   tab.click("Remove from Honeycrisp: Ticket 4472")
   expect summary(tab)[2] == "Packing shed Waiting No receipt for Honeycrisp"
   tab.click("Remove from Gala North: Ticket 4471")
-  expect verdicts(tab) == ["Shed is 16 short", "No receipts yet", "Agrees"]
+  expect verdicts(tab) == ["Shed is 16 short", "No receipts yet", "Shed agrees"]
   tab.click(role(:tab, "Tally"))
   expect totals(tab) == sample_totals
 }

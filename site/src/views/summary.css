@@ -7,6 +7,7 @@
 }
 
 li {
+  position: relative;
   display: flex;
   align-items: center;
   gap: 0.8rem;
@@ -16,6 +17,11 @@ li {
   border-radius: var(--radius);
   background: var(--card);
 }
+
+/* The label is a button that covers its whole card. */
+button { position: static; color: var(--muted-foreground); font: inherit; transform: none }
+button::after { content: ""; position: absolute; inset: 0 }
+li:hover { border-color: var(--input) }
 
 li div { min-width: 0; overflow-wrap: anywhere }
 p { margin: 0; font-size: 0.85rem; line-height: 1.3 }

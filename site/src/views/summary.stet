@@ -7,6 +7,7 @@ import ../rules/payroll { Slip }
 import ../rules/rates
 import ../rules/shed { Comparison }
 import ../rules/tally { Tally }
+import ./sections { Section }
 import ./words { money }
 
 type Tone = plain | good | caution | bad
@@ -17,10 +18,10 @@ pub view Summary(day: Day, slips: List<Slip>) {
   live topped_up = slips.count(slip => slip.pay.top_up > 0)
 
   <ul class="summary">
-    <Figure icon={icons.apple} label="Bins picked" figure={share_text(@totals.bins)}>
+    <Figure icon={icons.apple} opens={:tally} label="Bins picked" figure={share_text(@totals.bins)}>
       "{@at_work.with_noun("picker", "pickers")}, {hours_text(@totals.work_minutes)} hours"
     </Figure>
-    <Figure icon={icons.wallet} label="To pay" figure={money(@totals.total)}>
+    <Figure icon={icons.wallet} opens={:pay} label="To pay" figure={money(@totals.total)}>
       if @topped_up == 0 {
         "No top-ups"
       } else {
@@ -45,7 +46,9 @@ view ShedFigure(blocks: List<Comparison>) {
     ("–", "No bins to compare yet", :plain)
   }
 
-  <Figure icon={icons.warehouse} label="Packing shed" figure={figure} tone={tone}>{detail}</Figure>
+  <Figure icon={icons.warehouse} opens={:shed} label="Packing shed" figure={figure} tone={tone}>
+    {detail}
+  </Figure>
 }
 
 view RatesFigure(tally: Tally) {
@@ -58,14 +61,23 @@ view RatesFigure(tally: Tally) {
     ("–", "No hours to go by yet", :plain)
   }
 
-  <Figure icon={icons.scale} label="Block rates" figure={figure} tone={tone}>{detail}</Figure>
+  <Figure icon={icons.scale} opens={:rates} label="Block rates" figure={figure} tone={tone}>
+    {detail}
+  </Figure>
 }
 
-view Figure(icon: Drawing, label: Str, figure: Str, tone: Tone = :plain, children: view()) {
+view Figure(
+  icon: Drawing,
+  opens: Section,
+  label: Str,
+  figure: Str,
+  tone: Tone = :plain,
+  children: view(),
+) {
   <li data-tone={tone}>
     <span class="emblem"><Icon name={icon}/></span>
     <div>
-      <p class="muted">{label}</p>
+      <p><button class="plain muted" on.click={sections.open(opens)}>{label}</button></p>
       <p class="figure">{figure}</p>
       <p class="muted">children()</p>
     </div>

@@ -1,4 +1,4 @@
-import test_tabs { open_tab }
+import test_tabs { css, open_tab }
 import ../helpers { fill, summary }
 
 with test_tabs
@@ -21,4 +21,14 @@ test "the summary follows the tally and the floor" {
     "Packing shed Agrees On every block",
     "Block rates None too low At least half reach the floor in each",
   ]
+}
+
+test "each figure opens its tab" {
+  tab = open_tab("/")
+  for (label, section) in [
+    ("To pay", "Pay"), ("Packing shed", "Shed"), ("Block rates", "Rates"), ("Bins picked", "Tally"),
+  ] {
+    tab.click(label)
+    expect tab.texts(css("[role=tab][aria-selected=true]")) == [section]
+  }
 }

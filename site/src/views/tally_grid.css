@@ -61,4 +61,5 @@ tbody td:not(.typed, .day) { background: var(--muted); font-size: 0.85em }
 tbody tr:focus-within .name { background: var(--secondary) }
 
 .totals > *, .totals .name { border-top: 1px solid var(--input); font-weight: 650 }
+.checks div { display: flex; flex-wrap: wrap; justify-content: center; gap: 0.25rem; padding-block: 0.4rem }
 tfoot tr:last-child > * { border-bottom: 0 }

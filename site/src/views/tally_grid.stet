@@ -6,13 +6,16 @@ import ../rules/amounts { hours_text, share_text }
 import ../rules/doubts
 import ../rules/lines { Line }
 import ../rules/payroll { Slip }
+import ../rules/rates
+import ../rules/shed { Receipt }
 import ../rules/tally { Block, Crew, Tally }
 import ./dialogs
 import ./entry { Entry }
 import ./line_menu { LineMenu }
+import ./shed_badge { ShedBadge }
 import ./words { money }
 
-pub view TallyGrid(tally: Tally, slips: List<Slip>) {
+pub view TallyGrid(tally: Tally, slips: List<Slip>, receipts: List<Receipt>) {
   live all_lines = lines.lay_out(tally)
 
   <div class="scroller">
@@ -48,7 +51,10 @@ pub view TallyGrid(tally: Tally, slips: List<Slip>) {
           </tr>
         }
       </tbody>
-      <tfoot><TotalRow tally={tally} slips={slips}/></tfoot>
+      <tfoot>
+        <TotalRow tally={tally} slips={slips}/>
+        <ChecksRow tally={tally} receipts={receipts}/>
+      </tfoot>
     </table>
   </div>
 }
@@ -115,5 +121,22 @@ view TotalRow(tally: Tally, slips: List<Slip>) {
     <td class="day">{hours_text(totals.work_minutes)}</td>
     <td class="day top-up">{money(totals.top_up)}</td>
     <td class="day pay">{money(totals.total)}</td>
+  </tr>
+}
+
+view ChecksRow(tally: Tally, receipts: List<Receipt>) {
+  <tr class="checks">
+    <th scope="row" class="name">"Checks"</th>
+    for comparison in shed.compare(tally, receipts) key comparison.block.id {
+      <td colspan="2" class="edge">
+        <div>
+          <ShedBadge verdict={comparison.verdict()}/>
+          if rates.is_too_low(tally, comparison.block) {
+            " " <span class="badge warning">"Rate too low"</span>
+          }
+        </div>
+      </td>
+    }
+    <td colspan="4" class="edge day"></td>
   </tr>
 }

@@ -46,3 +46,11 @@ test "a picker whose bins are cleared is still paid the floor" {
   fill(tab, "Devon Clarke, bins in Old Fuji", "")
   expect tab.texts(css(".tally tbody tr"))[3] == "Devon Clarke 0 8:00 $148.00 $154.17"
 }
+
+test "the checks under each block follow the typing" {
+  tab = open_tab("/")
+  expect tab.texts(css(".checks div"))
+    == ["Shed agrees", "Shed is 1 short", "Shed agrees Rate too low"]
+  fill(tab, "Priya Nair & Joel Baptiste & Sione Tui, bins in Old Fuji", "6")
+  expect tab.texts(css(".checks div")) == ["Shed agrees", "Shed is 1 short", "Shed is 1 short"]
+}

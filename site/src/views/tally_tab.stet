@@ -8,7 +8,7 @@ import ./tally_grid { TallyGrid }
 
 pub view TallyTab(day: Day, slips: List<Slip>) {
   <div class="stack">
-    <TallyGrid tally={day.tally} slips={slips}/>
+    <TallyGrid tally={day.tally} slips={slips} receipts={day.receipts}/>
     <DoubtList tally={day.tally} slips={slips}/>
     <p class="muted hint">
       "Type hours as 7:30 or 7.5, leaving out breaks. "
