@@ -9,14 +9,28 @@ import ./views/slips { SlipsDialog }
 import ./views/people_forms { PickersForm, RenameForm, TeamForm }
 import ./views/top_bar { TopBar }
 import ./views/undo_keys
+import ./views/banners { Banners }
+import ./views/day_forms { NewDayForm }
 import ./views/block_form { BlockForm }
 import ./views/dialogs
 import ./views/day_screen { DayScreen }
 
+// Another tab may delete the open day, and a dialog about it mustn't go on to change the next one.
+task close_stale_dialog {
+  restart on harvest.day.date
+
+  dialogs.close()
+}
+
 view Page() {
   <div on.keydown={if not event.in_text_field { undo_keys.press(event) }}>
     <TopBar/>
-    <main><DayScreen day={harvest.day} slips={harvest.slips}/></main>
+    if not harvest.is_loading {
+      <main>
+        <Banners/>
+        <DayScreen key={harvest.day.date} day={harvest.day} slips={harvest.slips}/>
+      </main>
+    }
     if dialogs.current is some(kind) {
       <OpenDialog kind={kind} day={harvest.day} slips={harvest.slips}/>
     }
@@ -30,6 +44,7 @@ view OpenDialog(kind: dialogs.Kind, day: Day, slips: List<Slip>) {
   tally = day.tally
 
   match kind {
+    :new_day => <NewDayForm key={day.date} pattern={if harvest.is_sample { none } else { day }}/>
     :new_block => <BlockForm key="new" tally={tally} block={none}/>
     :new_pickers => <PickersForm known={tally.pickers()}/>
     :new_team => <TeamForm key="new" known={tally.pickers()} crew={none}/>

@@ -1,31 +1,82 @@
-// The day that's open. Other files change it only through `change`.
+// The days that are saved in this browser, and the one that's open. Until there are any, a sample
+// stands in, and that's never saved.
 import locale
-import time
+import storage
+import time { Date }
 import extra/undo { History }
 import ./rules/day { Day }
 import ./rules/sample
 
-pub var day = sample.day(today())
+// Each day is saved under its date. Undo mustn't erase what another tab has done.
+live saved = storage.records<Day>("days", shows_notice: false, on.outside_change: @history.clear())
+live last_opened = storage.slot("open-day", "", area: :tab, shows_notice: false)
+
+var sample_day = sample.day(today())
 var history = History<Day>.new(max_steps: 200)
 
+pub live is_loading = @saved.is_loading
+pub live is_sample = @saved.all.is_empty()
+pub live cannot_save = @saved.is_unavailable or @saved.has_failed
+pub live unreadable = @saved.unreadable
+
+pub live dates = @saved.all.map((_, it) => it.date).sorted()
+live latest = if @dates.last() is some(date) { "{date}" } else { "" }
+pub live day: Day = @saved.all.get(@last_opened.value) else @saved.all.get(@latest) else @sample_day
 pub live slips = @day.slips()
+
 pub live can_undo = @history.can_undo()
 pub live can_redo = @history.can_redo()
 
-pub fn today() -> time.Date { locale.local_date(Clock.now()) else time.date(Clock.now()) }
+// The latest day is only where a tab starts. It stays on that day if another tab adds a later one.
+task stay_on_day {
+  run while not @is_sample
+  restart on @day.date
 
-// If `make_change` fails, nothing changes.
+  open(@day.date)
+}
+
+pub fn today() -> Date { locale.local_date(Clock.now()) else time.date(Clock.now()) }
+
+pub fn open(date: Date) {
+  if "{date}" == @last_opened.value { return }
+  @last_opened.set("{date}")
+  @history.clear()
+}
+
+// A day that can't be read counts, so that nothing is saved over it.
+pub fn has_day(date: Date) -> Bool { @dates.has(date) or @unreadable.has("{date}") }
+
+// Returns false if there's a day with that date already.
+pub fn add_day(new_day: Day) -> Bool {
+  if has_day(new_day.date) { return false }
+  @saved.set("{new_day.date}", new_day)
+  @last_opened.set("{new_day.date}")
+  @history.clear()
+  true
+}
+
+// Changes the open day, as one step for Undo. If `make_change` fails, nothing changes.
 pub fn change<R: Owned, E>(make_change: fn(edit Day) -> R fails E) -> R fails E {
   var changed = copy @day
   answer = make_change(edit changed)
   if changed != @day {
     @history.record(@day)
-    @day = changed
+    save(changed)
   }
 
   answer
 }
 
-pub fn undo() { @history.undo(edit @day) }
+pub fn undo() {
+  var changed = copy @day
+  if @history.undo(edit changed) { save(changed) }
+}
 
-pub fn redo() { @history.redo(edit @day) }
+pub fn redo() {
+  var changed = copy @day
+  if @history.redo(edit changed) { save(changed) }
+}
+
+fn save(take changed: Day) {
+  if @is_sample { @sample_day = changed } else { @saved.set("{changed.date}", changed) }
+}

@@ -1,6 +1,6 @@
 // Steps that the page tests share. Their figures for the sample day were worked out apart from the
 // page, in exact fractions.
-import test_tabs { BrowserTab, css }
+import test_tabs { BrowserTab, css, open_tab }
 
 // Types in a cell of the grid, and leaves it.
 pub fn fill(tab: BrowserTab, cell: Str, text: Str) {
@@ -31,3 +31,23 @@ pub fn add_people(tab: BrowserTab, button: Str, names: Str) {
 }
 
 pub fn line_names(tab: BrowserTab) -> List<Text> { tab.texts(css(".line-name")) }
+
+// Opens September 24, on which Kai picked 6 bins at $30 in 8 hours, and Noor hasn't got any yet.
+pub fn open_own_day() -> BrowserTab {
+  tab = open_tab("/")
+  tab.click("Start your own tally")
+  tab.type("Date", "2026-09-24")
+  tab.type("Hourly floor for the day", "18")
+  tab.click("Start")
+  add_block(tab, "Gala", "30")
+  add_people(tab, "Add pickers", "Kai, Noor,")
+  fill(tab, "Kai, bins in Gala", "6")
+  fill(tab, "Kai, hours in Gala", "8")
+  tab
+}
+
+pub fn start_day(tab: BrowserTab, date: Str) {
+  tab.click("New day")
+  tab.type("Date", date)
+  tab.click("Start")
+}

@@ -1,10 +1,12 @@
 // One day of the harvest: the supervisor's tally, and beside it the shed's receipts.
+import json { Json }
 import time
 import ./payroll { Slip }
 import ./shed { Load, Receipt, ReceiptId }
 import ./tally { BlockId, Tally, is_same_name, tidy_name }
 
 pub data Day { key date: time.Date, tally: Tally, receipts: List<Receipt> = [] }
+pub Day is Json
 
 // All of the pay that the page shows, prints or exports comes from here.
 pub fn Day.slips(self) -> List<Slip> { payroll.slips(@tally) }

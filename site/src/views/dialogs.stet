@@ -2,6 +2,7 @@
 import ../rules/tally { BlockId, CrewId }
 
 pub type Kind =
+  | new_day
   | new_block
   | block(BlockId)
   | new_pickers

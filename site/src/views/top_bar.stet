@@ -1,5 +1,8 @@
 import icons { Icon }
+import locale
+import widgets/menus { Menu, RadioItem }
 import ../harvest
+import ./dialogs
 
 pub view TopBar() {
   <header>
@@ -22,5 +25,25 @@ pub view TopBar() {
     >
       <Icon name={icons.redo_2}/>
     </button>
+    if not harvest.is_sample {
+      <DaysMenu/>
+      <button class="ghost" aria-label="New day" on.click={dialogs.open(:new_day)}>
+        <Icon name={icons.calendar_plus}/>
+        <span class="wide-only">"New day"</span>
+      </button>
+    }
   </header>
+}
+
+view DaysMenu() {
+  <Menu class="ghost" aria-label="Days">
+    view label() {
+      <Icon name={icons.calendar_days}/><span class="wide-only">"Days"</span>
+    }
+    for date in harvest.dates.reversed() key date {
+      <RadioItem checked={date == harvest.day.date} on.click={harvest.open(date)}>
+        {locale.date(date, :full)}
+      </RadioItem>
+    }
+  </Menu>
 }

@@ -1,0 +1,28 @@
+// Tells the supervisor when what she types isn't being saved.
+import icons { Icon }
+import locale
+import ../harvest
+import ./dialogs
+
+pub view Banners() {
+  if harvest.cannot_save {
+    <p class="alert danger" role="alert">
+      "This browser isn't saving your changes. They'll be lost when the page closes."
+    </p>
+  }
+  if not harvest.unreadable.is_empty() {
+    <p class="alert warning">
+      "What's saved for {locale.list(harvest.unreadable)} can't be read, and has been left as it is."
+    </p>
+  }
+  if harvest.is_sample {
+    <div class="sample">
+      <Icon name={icons.sprout}/>
+      <p>
+        <b>"This is a sample day."</b>
+        " Change any number to see the pay follow. Nothing here is saved."
+      </p>
+      <button class="primary" on.click={dialogs.open(:new_day)}>"Start your own tally"</button>
+    </div>
+  }
+}
