@@ -46,10 +46,10 @@ view OpenDialog(kind: dialogs.Kind, day: Day, slips: List<Slip>) {
   match kind {
     :new_day => <NewDayForm key={day.date} pattern={if harvest.is_sample { none } else { day }}/>
     :new_block => <BlockForm key="new" tally={tally} block={none}/>
-    :new_pickers => <PickersForm known={tally.pickers()}/>
-    :new_team => <TeamForm key="new" known={tally.pickers()} crew={none}/>
+    :new_pickers => <PickersForm known={known_pickers()}/>
+    :new_team => <TeamForm key="new" known={known_pickers()} crew={none}/>
     :team(id) => if tally.crew(id) is some(crew) {
-      <TeamForm key={id} known={tally.pickers()} crew={crew}/>
+      <TeamForm key={id} known={known_pickers()} crew={crew}/>
     }
     :rename(name) => <RenameForm key={name} name={name}/>
     :slip(name) => <SlipsDialog day={day} slips={slips.filter(slip => slip.picker == name)}/>
@@ -58,4 +58,9 @@ view OpenDialog(kind: dialogs.Kind, day: Day, slips: List<Slip>) {
       <BlockForm key={id} tally={tally} block={block}/>
     }
   }
+}
+
+// The open day's spellings come first, and then those from the rest of the season.
+fn known_pickers() -> List<Text> {
+  Set.of(harvest.day.tally.pickers() + harvest.days.flat_map(day => day.tally.pickers())).keys()
 }

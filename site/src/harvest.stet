@@ -23,6 +23,7 @@ pub live dates = @saved.all.map((_, it) => it.date).sorted()
 live latest = if @dates.last() is some(date) { "{date}" } else { "" }
 pub live day: Day = @saved.all.get(@last_opened.value) else @saved.all.get(@latest) else @sample_day
 pub live slips = @day.slips()
+pub live days: List<Day> = if @is_sample { [@sample_day] } else { @saved.all.values() }
 
 pub live can_undo = @history.can_undo()
 pub live can_redo = @history.can_redo()
@@ -38,7 +39,7 @@ task stay_on_day {
 pub fn today() -> Date { locale.local_date(Clock.now()) else time.date(Clock.now()) }
 
 pub fn open(date: Date) {
-  if "{date}" == @last_opened.value { return }
+  if "{date}" == @last_opened.value or not @dates.has(date) { return }
   @last_opened.set("{date}")
   @history.clear()
 }

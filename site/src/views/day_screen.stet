@@ -5,6 +5,7 @@ import ../rules/day { Day }
 import ../rules/payroll { Slip }
 import ./pay_tab { PayButtons, PayTab }
 import ./rates_tab { RatesTab }
+import ./season_tab { SeasonTab }
 import ./sections { Section }
 import ./shed_tab { ShedTab }
 import ./summary { Summary }
@@ -29,7 +30,7 @@ pub view DayScreen(day: Day, slips: List<Slip>) {
     </tabs.Tabs>
     <div class="row buttons">
       if sections.current == :tally { <TallyButtons/> }
-      if sections.current == :pay { <PayButtons/> }
+      if sections.current == :pay { <PayButtons day={day}/> }
     </div>
   </div>
   <tabs.Panel id="sections">
@@ -38,6 +39,7 @@ pub view DayScreen(day: Day, slips: List<Slip>) {
       :pay => <PayTab tally={day.tally} slips={slips}/>
       :shed => <ShedTab day={day}/>
       :rates => <RatesTab day={day}/>
+      :season => <SeasonTab/>
     }
   </tabs.Panel>
 }

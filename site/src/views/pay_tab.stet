@@ -3,11 +3,13 @@ import fields
 import icons { Icon }
 import extra/data_table { Query, column }
 import ../rules/amounts { BinShare, Money, hours_text, share_text }
+import ../rules/day { Day }
 import ../rules/pay
 import ../rules/payroll { Slip, Totals }
 import ../rules/tally { Tally }
 import ./dialogs
 import ./doubt_list { DoubtList }
+import ./downloads
 import ./words { money, percent }
 
 data Row {
@@ -93,7 +95,8 @@ pub view PayTab(tally: Tally, slips: List<Slip>) {
   </div>
 }
 
-pub view PayButtons() {
+pub view PayButtons(day: Day) {
+  <button on.click={downloads.save_pay([day])}><Icon name={icons.download}/>"Download CSV"</button>
   <button on.click={dialogs.open(:all_slips)}><Icon name={icons.receipt_text}/>"Pay slips"</button>
 }
 

@@ -4,6 +4,7 @@ pub table Section | label: Str {
   pay             | "Pay"
   shed            | "Shed"
   rates           | "Rates"
+  season          | "Season"
 }
 
 pub var current = Section.tally

@@ -1,0 +1,68 @@
+import test_tabs { BrowserTab, css, open_tab, role }
+import ../helpers { add_people, line_names, open_own_day, start_day }
+
+with test_tabs
+
+// Kai made $187.50 on the 24th. On the 25th he's topped up from $126 to $150, and Noor makes $60.
+fn open_season() -> BrowserTab {
+  tab = open_own_day()
+  start_day(tab, "2026-09-25")
+  tab.paste("Kai, bins in Gala", "4\t8\n2\t2")
+  tab.click(role(:tab, "Season"))
+  tab
+}
+
+test "the season adds up each picker's days, and a good day doesn't cancel a top-up" {
+  tab = open_season()
+  expect tab.texts(css(".by-picker tr:has(b)"))
+    == ["Kai 2 10 16:00 $24.00 $337.50", "Noor 1 2 2:00 – $60.00"]
+  expect tab.texts(css(".days li")) == ["Sep 24 6 bins $187.50", "Sep 25 6 bins $210.00"]
+  expect tab.texts(css(".period .lead")) == ["$397.50 for 12 bins over 2 days"]
+
+  full = tab.bounding_boxes(css(".bar"))[0].width
+  widths = tab.bounding_boxes(css(".days li:last-child i")).map(box => box.width * 210.0 / full)
+  expect (widths[0] - 186.0).abs() < 1.0 and (widths[1] - 24.0).abs() < 1.0
+
+  tab.click("Sep 24")
+  expect tab.value("Kai, bins in Gala") == "6"
+}
+
+test "a pay period includes both of its ends" {
+  tab = open_season()
+  tab.type("To", "2026-09-24")
+  expect tab.texts(css(".period .lead")) == ["$187.50 for 6 bins over 1 day"]
+  tab.type("From", "2026-09-25")
+  expect tab.is_visible("There are no days between those dates.")
+    and tab.is_disabled("Download CSV")
+  tab.type("To", "2026-09-25")
+  expect tab.texts(css(".period .lead")) == ["$210.00 for 6 bins over 1 day"]
+}
+
+test "the CSV has a row for each picker on each day that they worked" {
+  tab = open_season()
+  tab.click("Download CSV")
+  file = tab.downloads()[0]
+  expect file.name == "pay-2026-09-24-to-2026-09-25.csv"
+  expect file.text().lines()[1..] == [
+    "2026-09-24,Kai,6,480,20,18.00,180.00,7.50,0.00,187.50",
+    "2026-09-25,Kai,4,480,20,18.00,120.00,6.00,24.00,150.00",
+    "2026-09-25,Noor,2,120,0,18.00,60.00,0.00,0.00,60.00",
+  ]
+}
+
+test "the Pay tab downloads its own day" {
+  tab = open_tab("/")
+  tab.click(role(:tab, "Pay"))
+  tab.click("Download CSV")
+  rows = tab.downloads()[0].text().lines()
+  expect rows.size == 10 and rows[2].ends_with(",Tomás Vega,8,480,20,18.50,230.00,9.59,0.00,239.59")
+}
+
+test "someone who comes back is spelled as they were before" {
+  tab = open_own_day()
+  start_day(tab, "2026-09-25")
+  tab.click("Kai")
+  tab.click("Remove the line")
+  add_people(tab, "Add pickers", "KAI,")
+  expect line_names(tab) == ["Noor", "Kai"]
+}
