@@ -56,6 +56,20 @@ pub fn add_day(new_day: Day) -> Bool {
   true
 }
 
+pub fn remove_day(date: Date) {
+  @saved.remove("{date}")
+  @history.clear()
+}
+
+// Gives the open day another date, unless that has a day already.
+pub fn move_day(to: Date) -> Bool {
+  from = copy @day.date
+  if to == from { return true }
+  if not add_day(Day { ..@day, date: to }) { return false }
+  remove_day(from)
+  true
+}
+
 // Changes the open day, as one step for Undo. If `make_change` fails, nothing changes.
 pub fn change<R: Owned, E>(make_change: fn(edit Day) -> R fails E) -> R fails E {
   var changed = copy @day

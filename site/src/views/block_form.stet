@@ -1,5 +1,4 @@
 // Adds a block, or changes or removes one.
-import widgets/dialog
 import ../harvest
 import ../rules/amounts { Rate, hours_text }
 import ../rules/tally { Block, Tally, is_same_name, tidy_name }
@@ -68,9 +67,7 @@ action remove(block: Block) {
   if bins > 0 or minutes > 0 or harvest.day.receipts.any(it => it.block == block.id) {
     detail = "Its {words.bins(bins)} and {hours_text(minutes)} hours won't be paid, and its receipts go too."
     question = "Remove {block.name} from this day?"
-    if not await dialog.confirm(question, detail: detail, accept: "Remove", is_destructive: true) {
-      return
-    }
+    if not await dialogs.confirm_removal(question, detail) { return }
   }
 
   harvest.change(day => day.remove_block(block.id))

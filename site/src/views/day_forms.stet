@@ -1,4 +1,4 @@
-// The form that starts a day.
+// The forms that start a day and change its date.
 import locale
 import time { Date }
 import ../harvest
@@ -11,7 +11,7 @@ import ./form_dialog { FormDialog }
 import ./sections
 
 // `pattern` is a day whose people, blocks and terms can be carried over.
-pub view NewDayForm(pattern: Day?) {
+pub view NewDayForm(pattern: read Day?) {
   var date: Date? = first_free_date()
   var floor: Rate? = pattern?.tally.terms.floor
   var carries_over = true
@@ -50,6 +50,27 @@ pub view NewDayForm(pattern: Day?) {
         "Keep the pickers, teams, blocks and rates of {locale.date(earlier.date, :month_and_day)}"
       </label>
     }
+  </FormDialog>
+}
+
+pub view DateForm(current: Date) {
+  var date: Date? = current
+  var problem: Text? = none
+
+  fn save() {
+    chosen = copy (@date else return refuse("Choose a date."))
+    if harvest.move_day(chosen) { dialogs.close() } else { refuse(already_there(chosen)) }
+  }
+
+  fn refuse(message: Str) { @problem = message }
+
+  <FormDialog
+    title="Change this day's date"
+    submit_label="Save"
+    problem={@problem}
+    on.submit={save()}
+  >
+    <label>"Date" <input autofocus type="date" value={edit @date}/></label>
   </FormDialog>
 }
 

@@ -1,7 +1,6 @@
 // The name at the start of a line, which opens a menu of what can be done with that line.
 import icons { Icon }
 import locale
-import widgets/dialog
 import widgets/menus { Menu, MenuItem }
 import ../harvest
 import ../rules/lines { Line }
@@ -43,9 +42,7 @@ action remove(crew: Crew) {
   if not crew.is_blank() {
     question = "Remove the line for {locale.list(crew.names())}?"
     detail = "The bins and hours on it won't be paid."
-    if not await dialog.confirm(question, detail: detail, accept: "Remove", is_destructive: true) {
-      return
-    }
+    if not await dialogs.confirm_removal(question, detail) { return }
   }
 
   harvest.change(day => day.tally.remove_crew(crew.id))

@@ -29,7 +29,7 @@ pub view PickersForm(known: List<Text>) {
 }
 
 // With a `crew`, this changes who's on its line.
-pub view TeamForm(known: List<Text>, crew: Crew?) {
+pub view TeamForm(known: List<Text>, crew: read Crew?) {
   var names: List<Text> = crew?.names() else []
   var problem: Text? = none
 

@@ -1,6 +1,6 @@
 import icons { Icon }
 import locale
-import widgets/menus { Menu, RadioItem }
+import widgets/menus { Menu, MenuItem, RadioItem }
 import ../harvest
 import ./dialogs
 
@@ -31,6 +31,7 @@ pub view TopBar() {
         <Icon name={icons.calendar_plus}/>
         <span class="wide-only">"New day"</span>
       </button>
+      <MoreMenu/>
     }
   </header>
 }
@@ -46,4 +47,22 @@ view DaysMenu() {
       </RadioItem>
     }
   </Menu>
+}
+
+view MoreMenu() {
+  <Menu class="ghost icon" aria-label="More">
+    view label() { <Icon name={icons.ellipsis}/> }
+    <MenuItem on.click={dialogs.open(:date)}>"Change this day's date"</MenuItem>
+    <MenuItem class="danger" on.click={delete_day()}>"Delete this day"</MenuItem>
+  </Menu>
+}
+
+action delete_day() {
+  skip if running
+
+  question = "Delete {locale.date(harvest.day.date, :full)}?"
+  detail = "Its bins, hours and receipts will be gone, and Undo won't bring them back."
+  if await dialogs.confirm_removal(question, detail, accept: "Delete") {
+    harvest.remove_day(harvest.day.date)
+  }
 }
