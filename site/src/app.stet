@@ -9,6 +9,7 @@ import ./views/slips { SlipsDialog }
 import ./views/people_forms { PickersForm, RenameForm, TeamForm }
 import ./views/top_bar { TopBar }
 import ./views/undo_keys
+import ./views/backup_dialog { BackupDialog }
 import ./views/banners { Banners }
 import ./views/day_forms { DateForm, NewDayForm }
 import ./views/block_form { BlockForm }
@@ -46,6 +47,7 @@ view OpenDialog(kind: dialogs.Kind, day: Day, slips: List<Slip>) {
   match kind {
     :new_day => <NewDayForm key={day.date} pattern={if harvest.is_sample { none } else { day }}/>
     :date => <DateForm key={day.date} current={day.date}/>
+    :backup => <BackupDialog/>
     :new_block => <BlockForm key="new" tally={tally} block={none}/>
     :new_pickers => <PickersForm known={known_pickers()}/>
     :new_team => <TeamForm key="new" known={known_pickers()} crew={none}/>

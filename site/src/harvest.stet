@@ -56,6 +56,14 @@ pub fn add_day(new_day: Day) -> Bool {
   true
 }
 
+// Adds those of these days that aren't here or can't be read, and returns how many that was.
+pub fn restore(backed_up: [Day]) -> Int {
+  missing = backed_up.filter(it => not @dates.has(it.date))
+  for it in missing { @saved.set("{it.date}", it) }
+  @history.clear()
+  missing.size
+}
+
 pub fn remove_day(date: Date) {
   @saved.remove("{date}")
   @history.clear()

@@ -7,6 +7,7 @@ import ../rules/tally { BlockId, CrewId }
 pub type Kind =
   | new_day
   | date
+  | backup
   | new_block
   | block(BlockId)
   | new_pickers

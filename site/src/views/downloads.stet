@@ -1,4 +1,6 @@
 import browser
+import ../harvest
+import ../rules/backup
 import ../rules/day { Day }
 import ../rules/season
 
@@ -9,4 +11,8 @@ pub fn save_pay(days: [Day]) {
 
   // The byte-order mark makes Excel read accented names properly.
   Files.download(File(["\u{feff}", season.to_csv(days)], "pay-{dates}.csv"))
+}
+
+pub fn save_backup(days: List<Day>) {
+  Files.download(File([backup.write(days)], "apple-picking-tally-{harvest.today()}.json"))
 }

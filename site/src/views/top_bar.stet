@@ -31,8 +31,8 @@ pub view TopBar() {
         <Icon name={icons.calendar_plus}/>
         <span class="wide-only">"New day"</span>
       </button>
-      <MoreMenu/>
     }
+    <MoreMenu/>
   </header>
 }
 
@@ -52,8 +52,11 @@ view DaysMenu() {
 view MoreMenu() {
   <Menu class="ghost icon" aria-label="More">
     view label() { <Icon name={icons.ellipsis}/> }
-    <MenuItem on.click={dialogs.open(:date)}>"Change this day's date"</MenuItem>
-    <MenuItem class="danger" on.click={delete_day()}>"Delete this day"</MenuItem>
+    <MenuItem on.click={dialogs.open(:backup)}>"Back up or restore"</MenuItem>
+    if not harvest.is_sample {
+      <MenuItem on.click={dialogs.open(:date)}>"Change this day's date"</MenuItem>
+      <MenuItem class="danger" on.click={delete_day()}>"Delete this day"</MenuItem>
+    }
   </Menu>
 }
 

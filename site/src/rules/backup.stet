@@ -1,0 +1,36 @@
+// A file that holds every day, to keep safe or to take to another device.
+import json { Json }
+import ./day { Day }
+import ./tally { Crew, Tally }
+
+data Backup { apple_picking_days: List<Day> }
+Backup is Json { is_saved = true }
+
+pub fn write(take days: List<Day>) -> Text { json.encode(Backup { apple_picking_days: days }) }
+
+// Returns none unless the whole file makes sense.
+pub fn read_days(text: Str) -> List<Day>? {
+  days = (try json.try_decode<Backup>(text)).apple_picking_days
+  if are_distinct(days.map(day => day.date)) and days.all(day => is_sound(day)) {
+    days
+  } else {
+    none
+  }
+}
+
+// The page never saves a day that fails this, but a file may have been edited by hand. A repeated
+// id could have bins paid twice, and one that names no block could leave them unpaid.
+fn is_sound(day: Day) -> Bool {
+  are_distinct(day.tally.blocks.map(block => block.id))
+    and are_distinct(day.tally.crews.map(crew => crew.id))
+    and are_distinct(day.receipts.map(receipt => receipt.id))
+    and day.tally.crews.all(crew => is_sound_crew(crew, day.tally))
+    and day.receipts.all(receipt => day.tally.block(receipt.block) is not none)
+}
+
+fn is_sound_crew(crew: Crew, of: Tally) -> Bool {
+  blocks = crew.bins.keys() + crew.members.flat_map(member => member.minutes.keys())
+  are_distinct(crew.names()) and blocks.all(id => of.block(id) is not none)
+}
+
+fn are_distinct<T: Key + Copy + Owned>(items: [T]) -> Bool { Set.of(items).size == items.size }

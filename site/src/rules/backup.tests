@@ -1,0 +1,28 @@
+import time
+import ./sample
+
+fn sample_day() -> Day {
+  sample.day(time.Date.of(2026, 9, 24) else panic("that's a date"))
+}
+
+test "a backup reads back as it was" { expect read_days(write([sample_day()])) == [sample_day()] }
+
+test "a file that's damaged or isn't a backup is refused" {
+  good = write([sample_day()])
+  expect read_days("\{}") is none and read_days(good.first_bytes(good.size - 1)) is none
+  expect read_days(good.replace("18.50", "0")) is none
+  expect read_days(write([sample_day(), sample_day()])) is none
+}
+
+test "a day whose ids don't fit together is refused" {
+  var day = sample_day()
+  match each(0..5) {
+    0 => day.tally.blocks.push(copy day.tally.blocks[0])
+    1 => day.tally.crews[1].id = day.tally.crews[0].id
+    2 => day.tally.crews[0].bins[9] = 1
+    3 => day.tally.crews[5].members[1].name = "Luis Ortega"
+    else => day.receipts[0].block = 9
+  }
+
+  expect read_days(write([day])) is none
+}
