@@ -3,9 +3,10 @@
 @palette { color: #2f6b3a; gray: warm }
 
 :root {
+  --background: var(--card);
   --radius: 10px;
   --font-heading: "Iowan Old Style", "Palatino Linotype", Palatino, Georgia, "Liberation Serif", serif;
-  --paper: light-dark(#faf6ee, #191614);
+  --paper: light-dark(#faf6ee, #100e0d);
   --orchard: #23402c;
   --on-orchard: #f7f2e4;
   --leaf: light-dark(#3f7d45, #79b87e);
@@ -35,13 +36,14 @@ main {
 .cards { display: grid; grid-template-columns: repeat(auto-fill, minmax(min(20rem, 100%), 1fr)); gap: 0.75rem }
 
 .panel {
-  --background: var(--card);
   min-width: 0;
   padding: 1rem 1.15rem;
   border: 1px solid var(--border);
   border-radius: var(--radius);
   background: var(--card);
 }
+
+.panel.empty { padding-block: 3rem }
 
 .hint { margin: 0; font-size: 0.85rem }
 .lead { margin: 0 }

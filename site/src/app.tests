@@ -1,0 +1,85 @@
+import json
+import test_tabs { BrowserTab, css, open_tab, role }
+import time
+import ./helpers { open_own_day, summary }
+import ./rules/pay { Terms }
+import ./rules/tally { Tally }
+import ./views/sections { Section }
+
+with test_tabs
+
+// Sixty pickers, a third of them in pairs, each work eight hours in one of eight blocks.
+fn busy_day(number: Int) -> Day {
+  var busy = Tally { terms: Terms { floor: 18 } }
+  for i in 1..=8 { busy.add_block("Block number {i}", 28, i > 6) }
+  for i in 0..50 {
+    names = ["Picker with a long name {i}", "Partner {i}"][..if i % 5 == 0 { 2 } else { 1 }].map(
+      it => copy it
+    )
+    busy.add_team(names)
+    (crew, block) = (busy.crews[i].id, busy.blocks[i % 8].id)
+    busy.set_bins(crew, block, (4 + i * number % 5) * names.size)
+    for name in names { busy.set_minutes(crew, name, block, 480) }
+  }
+
+  Day { date: time.Date.of(2026, 9, number) else panic("September has 30 days"), tally: busy }
+}
+
+fn open_busy_season(days: Int) -> BrowserTab {
+  tab = open_tab("/")
+  for number in 1..=days {
+    saved = busy_day(number)
+    tab.store_file("days/{saved.date}", json.encode(saved).bytes)
+  }
+
+  // A new tab starts on the latest day.
+  tab.close()
+  open_tab("/")
+}
+
+test "a large crew is all on the grid, the pay table and the season's" {
+  set_time_limit(120s)
+  tab = open_busy_season(5)
+
+  // On the fifth, everyone has 4 bins, and so is topped up to 8:20 hours at $18.
+  expect summary(tab)[0] == "Bins picked 240 60 pickers, 480:00 hours"
+  expect summary(tab)[1].starts_with("To pay $9,000.00 ")
+  expect summary(tab)[2] == "Packing shed Waiting No receipt for 8 blocks"
+  tab.click(role(:tab, "Pay"))
+  expect tab.count(css(".hourly")) == 60
+  tab.click(role(:tab, "Season"))
+  expect tab.count(css(".by-picker tr:has(b)")) == 60 and tab.count(css(".days li")) == 5
+}
+
+test "every tab fits a phone" {
+  set_time_limit(120s)
+  tab = if each(true, false) { open_tab("/") } else { open_own_day() }
+  tab.resize(360, 740)
+  for section in Section.all {
+    tab.click(role(:tab, section.label))
+    expect not tab.overflows_horizontally(css("html"))
+  }
+}
+
+test "every tab of an empty day says something helpful" {
+  tab = open_tab("/")
+  tab.click("Start your own tally")
+  tab.type("Hourly floor for the day", "18")
+  tab.click("Start")
+  for (section, words) in [
+    ("Pay", "Nobody has any bins or hours yet."),
+    ("Shed", "Add a block to the tally, and its receipts can go here."),
+    ("Rates", "Add a block to the tally, and its rate will be checked here."),
+    ("Season", "Nobody has any bins or hours yet."),
+    ("Tally", "Where was the picking?"),
+  ] {
+    tab.click(role(:tab, section))
+    expect tab.is_visible(words)
+  }
+}
+
+test "random clicks and keys never break the page" {
+  set_time_limit(120s)
+  tab = if each(true, false) { open_tab("/") } else { open_own_day() }
+  tab.run_random_steps(60)
+}

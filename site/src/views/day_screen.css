@@ -12,6 +12,13 @@ h1 { margin: 0; font-size: clamp(1.45rem, 4vw, 2rem) }
 .buttons :global(button:not(.primary)) { background: var(--card); box-shadow: inset 0 0 0 1px var(--border) }
 .buttons :global(button:not(.primary):hover) { background: var(--secondary) }
 
+@media (width < 40rem) {
+  .tab-row > :global(*) { flex: 1 1 100% }
+  .buttons { gap: 0.35rem }
+  .buttons:empty, .buttons :global(svg) { display: none }
+  .buttons :global(button) { flex: 1 1 auto; padding-inline: 0.5rem }
+}
+
 @media print {
   .buttons { display: none }
 }

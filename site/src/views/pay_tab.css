@@ -13,3 +13,8 @@
 .track { position: relative; flex: 1 }
 .bar { display: flex; height: 0.85rem; overflow: hidden; border-radius: 3px; print-color-adjust: exact }
 .track .floor { position: absolute; inset-block: -0.45rem; width: 2px }
+
+@media (width < 40rem) {
+  .pay-table :global(td.chart) { width: auto }
+  .hourly { flex: 1; min-width: 9rem; padding: 0 }
+}

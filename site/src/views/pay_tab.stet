@@ -46,8 +46,8 @@ pub view PayTab(tally: Tally, slips: List<Slip>) {
     column("picker", "Picker"),
     column("bins", "Bins"),
     column("minutes", "Hours"),
-    column("piece", "Piece pay"),
-    column("breaks", "Breaks"),
+    column("piece", "Piece pay", cell_class: "wide-only"),
+    column("breaks", "Breaks", cell_class: "wide-only"),
     column("top_up", "Top-up"),
     column("total", "Pay", cell_class: "card-top"),
     column("hourly", "For each paid hour", cell_class: "chart"),

@@ -45,7 +45,7 @@ test "the suggested rate costs what it says, and is then high enough" {
     "At $33.50 a bin, at least half would reach the floor. The day would cost $14.97 more, with $18.16 less in top-ups.",
   ]
   tab.click("Pay $33.50 a bin")
-  expect summary(tab)[1] == "To pay $1,636.65 With $14.00 to top up 1 picker"
+  expect summary(tab)[1] == "To pay $1,636.65 $14.00 tops up 1 picker"
   expect tab.texts(css(".finding"))[2] == "$33.50 a bin. Under the floor: 2 of 6."
   expect tab.count(css(".suggestion")) == 0
 }

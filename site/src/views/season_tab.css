@@ -1,6 +1,7 @@
+.period { align-items: center }
 .period label { display: flex; align-items: center; gap: 0.4rem }
 .period input { width: auto; background: var(--card) }
-.period .lead { margin-inline: 0.75rem }
+.period .lead { align-self: center; margin-inline: 0.75rem }
 .period button { background: var(--card); box-shadow: inset 0 0 0 1px var(--border) }
 
 .season { display: grid; grid-template-columns: minmax(0, 3fr) minmax(0, 2fr); align-items: start; gap: 0.75rem }

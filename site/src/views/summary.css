@@ -27,6 +27,9 @@ li div { min-width: 0; overflow-wrap: anywhere }
 p { margin: 0; font-size: 0.85rem; line-height: 1.3 }
 .figure { color: var(--tone, inherit); font: 600 1.6rem / 1.15 var(--font-heading) }
 
+/* A card keeps its height, so that the grid doesn't move while it's being typed in. */
+.detail { overflow: hidden; text-overflow: ellipsis; white-space: nowrap }
+
 .emblem {
   display: grid;
   flex: none;
@@ -44,8 +47,9 @@ p { margin: 0; font-size: 0.85rem; line-height: 1.3 }
 [data-tone="caution"] { --tone: var(--warning); --wash: var(--warning-soft) }
 [data-tone="bad"] { --tone: var(--destructive); --wash: var(--destructive-soft) }
 
-@media (width < 62rem) {
+@media (width < 75rem) {
   .emblem { display: none }
+  .detail { display: -webkit-box; height: 2lh; white-space: normal; -webkit-box-orient: vertical; -webkit-line-clamp: 2 }
 }
 
 @media (width < 40rem) {

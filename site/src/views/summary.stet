@@ -25,7 +25,7 @@ pub view Summary(day: Day, slips: List<Slip>) {
       if @topped_up == 0 {
         "No top-ups"
       } else {
-        "With {money(@totals.top_up)} to top up {@topped_up.with_noun("picker", "pickers")}"
+        "{money(@totals.top_up)} tops up {@topped_up.with_noun("picker", "pickers")}"
       }
     </Figure>
     <ShedFigure blocks={shed.compare(day.tally, day.receipts)}/>
@@ -37,9 +37,9 @@ view ShedFigure(blocks: List<Comparison>) {
   differing = blocks.filter(it => it.disagrees()).map(it => it.block.name)
   waiting = blocks.filter(it => it.verdict() == :waiting).map(it => it.block.name)
   (figure, detail, tone): (Text, Text, Tone) = if not differing.is_empty() {
-    ("Disagrees", "On {locale.list(differing)}", :bad)
+    ("Disagrees", "On {some_blocks(differing)}", :bad)
   } else if not waiting.is_empty() {
-    ("Waiting", "No receipt for {locale.list(waiting)}", :plain)
+    ("Waiting", "No receipt for {some_blocks(waiting)}", :plain)
   } else if blocks.any(it => it.verdict() == :agrees) {
     ("Agrees", "On every block", :good)
   } else {
@@ -56,7 +56,7 @@ view RatesFigure(tally: Tally) {
   (figure, detail, tone): (Text, Text, Tone) = if not low.is_empty() {
     ("{low.size} too low", locale.list(low), :caution)
   } else if tally.blocks.any(block => tally.minutes_in(block.id) > 0) {
-    ("None too low", "At least half reach the floor in each", :good)
+    ("None too low", "Half or more reach the floor", :good)
   } else {
     ("–", "No hours to go by yet", :plain)
   }
@@ -64,6 +64,10 @@ view RatesFigure(tally: Tally) {
   <Figure icon={icons.scale} opens={:rates} label="Block rates" figure={figure} tone={tone}>
     {detail}
   </Figure>
+}
+
+fn some_blocks(names: [Text]) -> Text {
+  if names.size > 3 { "{names.size} blocks" } else { locale.list(names) }
 }
 
 view Figure(
@@ -79,7 +83,7 @@ view Figure(
     <div>
       <p><button class="plain muted" on.click={sections.open(opens)}>{label}</button></p>
       <p class="figure">{figure}</p>
-      <p class="muted">children()</p>
+      <p class="muted detail">children()</p>
     </div>
   </li>
 }

@@ -6,7 +6,7 @@ with test_tabs
 test "the summary has the day's bins, pay, shed and rates" {
   expect summary(open_tab("/")) == [
     "Bins picked 48 9 pickers, 70:00 hours",
-    "To pay $1,621.68 With $32.16 to top up 4 pickers",
+    "To pay $1,621.68 $32.16 tops up 4 pickers",
     "Packing shed Disagrees On Honeycrisp",
     "Block rates 1 too low Old Fuji",
   ]
@@ -19,7 +19,7 @@ test "the summary follows the tally and the floor" {
   expect summary(tab)[1].ends_with("No top-ups")
   expect summary(tab)[2..] == [
     "Packing shed Agrees On every block",
-    "Block rates None too low At least half reach the floor in each",
+    "Block rates None too low Half or more reach the floor",
   ]
 }
 

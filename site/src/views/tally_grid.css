@@ -5,7 +5,7 @@
   background: var(--card);
 
   /* A cell that gets the focus mustn't be left under the headings or the names. */
-  scroll-padding: 6.5rem 0 0 12rem;
+  scroll-padding: 6.5rem 0 2.2rem 19rem;
 }
 
 @media screen {
@@ -13,6 +13,7 @@
 }
 
 table {
+  --rule: color-mix(in srgb, var(--input) 45%, var(--card));
   width: 100%;
   border-collapse: separate;
   border-spacing: 0;
@@ -41,9 +42,10 @@ thead tr:first-child th:not(.name) { border-bottom: 0; text-align: center }
 .block button :global(svg) { width: 0.75rem; height: 0.75rem; color: var(--muted-foreground) }
 .block small { color: var(--muted-foreground); font-weight: 400 }
 
-.name { position: sticky; left: 0; z-index: 1; color: var(--foreground); font-size: inherit; font-weight: 500; text-align: start }
+.name { position: sticky; left: 0; z-index: 1; border-inline-end: 1px solid var(--rule); color: var(--foreground); font-size: inherit; font-weight: 500; text-align: start }
 tbody td:not(.day) { border-inline-start: 1px solid color-mix(in srgb, var(--border) 55%, transparent) }
-.tally .edge { border-inline-start: 1px solid color-mix(in srgb, var(--input) 45%, var(--card)) }
+.tally .edge { border-inline-start: 1px solid var(--rule) }
+.tally .name + .edge, .tally .units .edge:first-child { border-inline-start: 0 }
 .day { background: color-mix(in srgb, var(--paper) 65%, var(--card)) }
 .pay { font-weight: 650 }
 .top-up { color: var(--warning); font-weight: 600 }
@@ -63,3 +65,8 @@ tbody tr:focus-within .name { background: var(--secondary) }
 .totals > *, .totals .name { border-top: 1px solid var(--input); font-weight: 650 }
 .checks div { display: flex; flex-wrap: wrap; justify-content: center; gap: 0.25rem; padding-block: 0.4rem }
 tfoot tr:last-child > * { border-bottom: 0 }
+
+@media (width < 40rem) {
+  .scroller { scroll-padding-left: 8.5rem }
+  [data-role="member"] .name { padding-inline-start: 1.2rem }
+}

@@ -23,6 +23,12 @@ header > :global(button:focus-visible) { outline-color: var(--on-orchard) }
 
 .title :global(svg) { width: 1.6rem; height: 1.6rem; fill: #e5483c; stroke-width: 1.5 }
 
+@media (width < 40rem) {
+  header { gap: 0 }
+  header > :global(button) { padding-inline: 0.5rem }
+  .title { min-width: 0; gap: 0.35rem; font-size: 1rem; line-height: 1; white-space: normal }
+}
+
 @media print {
   header { display: none }
 }
