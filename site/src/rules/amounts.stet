@@ -38,6 +38,12 @@ fn read_decimal_hours(typed: Str) -> Minutes? {
   Minutes.of(try (hours * 60.0).round().to_int())
 }
 
+// Someone who types 7.30 may well mean 7:30, most of all on a phone whose keypad has no colon.
+pub fn may_mean_minutes(typed: Str) -> Bool {
+  (_, decimals) = typed.trim().replace(",", ".").cut('.')
+  decimals is some("15" | "30" | "45")
+}
+
 pub fn hours_text(minutes: Int) -> Text { "{minutes / 60}:{(minutes % 60).zero_pad(2)}" }
 
 // Whole bins are written without their decimals.

@@ -5,6 +5,7 @@ import extra/data_table/cells { Cell, Move }
 import extra/data_table/clipboard_text
 import widgets/toasts
 import ../harvest
+import ../rules/amounts
 import ../rules/lines { Line, Problem }
 import ../rules/tally { Block }
 import ./undo_keys
@@ -27,6 +28,7 @@ pub view Entry(line: Line, block: Block, cell: Cell) {
       return false
     }
 
+    if kind == :hours and amounts.may_mean_minutes(typed) { point_out_decimal(typed) }
     true
   }
 
@@ -115,6 +117,15 @@ fn select_text(cell: Cell) {
 }
 
 fn complain(message: Str) { toasts.show(message, kind: :error, duration: 10s) }
+
+fn point_out_decimal(typed: Str) {
+  minutes = amounts.read_hours(typed) else return
+  toasts.show(
+    "“{typed}” was read as decimal hours, which is {amounts.hours_text(minutes)}. For a quarter, a half or three quarters, type .25, .5 or .75.",
+    kind: :warning,
+    duration: 10s,
+  )
+}
 
 fn explain(problem: Problem) -> Text {
   match problem {

@@ -1,5 +1,5 @@
 import test_tabs { css, open_tab }
-import ../helpers { sample_totals, totals }
+import ../helpers { fill, sample_totals, totals }
 
 with test_tabs
 
@@ -60,4 +60,12 @@ test "Tab goes from the end of a line to the first cell of the next" {
   expect tab.is_focused("Tomás Vega, bins in Gala North")
   tab.press_in("Luis Ortega & Marta Ortega, bins in Old Fuji", "tab")
   expect tab.is_focused("Luis Ortega, team hours in Gala North")
+}
+
+test "hours that look like a clock's, typed with a point, get a warning" {
+  tab = open_tab("/")
+  fill(tab, "Ana Ruiz, hours in Gala North", "4.25")
+  expect tab.count(css(".toast")) == 0
+  fill(tab, "Ana Ruiz, hours in Gala North", "4,30")
+  expect tab.has_text(css(".toast"), "“4,30” was read as decimal hours, which is 4:18.")
 }

@@ -89,7 +89,9 @@ view NamesField(edit names: List<Text>, known: List<Text>) {
       on.search={@search = value}
       on.change={@names = value.map(option => option.value)}
     />
-    <small class="muted">"Put a comma or Enter after each name, or paste a list."</small>
+    <small class="muted">
+      "Put a comma or Enter after each name, or paste a list. One name is one person, so tell namesakes apart."
+    </small>
   </div>
 }
 
@@ -107,5 +109,6 @@ pub view RenameForm(name: Str) {
 
   <FormDialog title="Rename {name}" submit_label="Save" problem={@problem} on.submit={save()}>
     <label>"Name" <input autofocus value={edit @typed}/></label>
+    <p class="muted">"This changes the open day only. The season's totals go by name."</p>
   </FormDialog>
 }
