@@ -70,6 +70,9 @@ pub fn slips(tally: Tally) -> List<Slip> {
   claim result.sum(slip => slip.pay.piece.units)
     == tally.blocks.sum(block => bins_typed(tally.crews, block.id) * tally.bin_rate(block).units)
 
+  // The rest of their pay goes by those shares and the terms, and by nothing of anyone else's.
+  claim every slip in result { slip.pay == pay_for(slip.shares, tally.terms) }
+
   // The fractions on the slips add back to the whole bins that were typed.
   claim result.sum(slip => slip.shares.sum(share => share.bins.units))
     == tally.blocks.sum(block => bins_typed(tally.crews, block.id) * 100)
@@ -104,7 +107,14 @@ fn pay_for(shares: [Share], terms: Terms) -> Pay {
   Pay(terms, shares.sum(share => Int(share.minutes)), shares.sum(share => share.pay))
 }
 
+// Whoever a floor tops up, and by however much, everyone's shares stay as they were.
+pub proof fn terms_never_change_shares(tally: Tally, other_terms: Terms) {
+  claim all_shares(Tally { ..tally, terms: other_terms }) == all_shares(tally)
+}
+
 fn all_shares(tally: Tally) -> List<Share> {
+  claim result
+    == tally.blocks.flat_map(block => block_shares(tally.crews, block.id, tally.bin_rate(block)))
   claim every share in result { share.pay >= 0 }
   claim every name: Text { minutes_of(result, name) == minutes_typed(tally, name) }
   claim result.sum(share => share.bins.units)
@@ -123,6 +133,7 @@ fn all_shares(tally: Tally) -> List<Share> {
 // The floor isn't among the arguments, so it has no effect on anyone's share.
 pub fn block_shares(crews: [Crew], block: BlockId, rate: Money) -> List<Share> {
   require rate >= 0
+  claim result == crews.flat_map(crew => crew_shares(crew, block, rate))
   claim every share in result { share.pay >= 0 }
   claim every name: Text {
     minutes_of(result, name) == crews.sum(crew => minutes_on_line(crew, block, name))

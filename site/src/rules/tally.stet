@@ -40,7 +40,8 @@ pub fn Crew.is_blank(self) -> Bool {
 
 // What one bin from this block pays.
 pub fn Tally.bin_rate(self, block: Block) -> Money {
-  claim if block.is_sparse { result > block.rate } else { result == block.rate }
+  claim result.units == block.rate.units + if block.is_sparse { @sparse_bonus.units } else { 0 }
+  claim if block.is_sparse { result > block.rate }
 
   if block.is_sparse { block.rate + @sparse_bonus } else { block.rate }
 }
