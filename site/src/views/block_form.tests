@@ -48,3 +48,13 @@ test "a block with work in it is removed only after a warning" {
 
   expect totals(tab).starts_with("25 28:00 10 17:30 35 45:30 ")
 }
+
+test "a new block can be sparse from the start" {
+  tab = open_tab("/")
+  tab.click("Add a block")
+  tab.type("Name", "Young trees")
+  tab.type("Rate for a bin", "30")
+  tab.click("Sparse: add $5.00 a bin")
+  tab.click("Add")
+  expect tab.texts(css(".block")).last() == "Young trees $35.00 a bin Sparse"
+}

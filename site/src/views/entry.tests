@@ -69,3 +69,10 @@ test "hours that look like a clock's, typed with a point, get a warning" {
   fill(tab, "Ana Ruiz, hours in Gala North", "4,30")
   expect tab.has_text(css(".toast"), "“4,30” was read as decimal hours, which is 4:18.")
 }
+
+test "Left moves the caret while there's text before it" {
+  tab = open_tab("/")
+  tab.type("Ana Ruiz, hours in Gala North", "7:30")
+  tab.press("left")
+  expect tab.is_focused("Ana Ruiz, hours in Gala North") and totals(tab) == sample_totals
+}

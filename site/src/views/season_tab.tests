@@ -66,3 +66,14 @@ test "someone who comes back is spelled as they were before" {
   add_people(tab, "Add pickers", "KAI,")
   expect line_names(tab) == ["Noor", "Kai"]
 }
+
+test "a name that's only changed in case is still one picker" {
+  tab = open_season()
+  tab.click(role(:tab, "Tally"))
+  tab.click("Kai")
+  tab.click("Rename")
+  tab.type("Name", "KAI")
+  tab.click("Save")
+  tab.click(role(:tab, "Season"))
+  expect tab.texts(css(".by-picker tr:has(b)"))[0] == "KAI 2 10 16:00 $24.00 $337.50"
+}

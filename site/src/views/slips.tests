@@ -1,5 +1,5 @@
 import test_tabs { css, open_tab, role }
-import ../helpers { add_people }
+import ../helpers { add_people, fill }
 
 with test_tabs
 
@@ -36,4 +36,17 @@ test "a printout has the slips of those who worked, and nothing else" {
   tab.set_printing(true)
   expect tab.count(css(".slip")) == 9
   expect not tab.is_visible("Print") and not tab.is_visible(css(".summary"))
+}
+
+test "bins with no hours are on the slip, and the Pay tab warns of them" {
+  tab = open_tab("/")
+  fill(tab, "Devon Clarke, hours in Old Fuji", "")
+  tab.click(role(:tab, "Pay"))
+  expect tab.has_text(css(".doubts"), "Devon Clarke has bins but no hours in Old Fuji")
+  tab.click(role(:button, "Devon Clarke"))
+  expect tab.texts(css(".slip dl > div")) == [
+    "Old Fuji (sparse) 4 bins at $31.00, in 0:00 hours $124.00",
+    "Paid breaks None today $0.00",
+    "Pay for the day No hours were entered $124.00",
+  ]
 }

@@ -54,3 +54,14 @@ test "a question about a day that another tab has deleted doesn't delete the nex
   expect first.has_text(css(".toast"), "nothing was removed")
   expect first.value("Kai, bins in Gala") == "6"
 }
+
+test "a form about a day closes when another tab deletes that day" {
+  first = open_own_day()
+  start_day(first, "2026-09-25")
+  second = open_tab("/")
+  first.click("Change Gala")
+  expect first.is_visible("Change block")
+  answer_delete(second, "Delete")
+  wait(1s)
+  expect not first.is_visible("Change block")
+}

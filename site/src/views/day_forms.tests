@@ -1,0 +1,31 @@
+import test_tabs { css, open_tab }
+import ../helpers { line_names, open_own_day }
+
+with test_tabs
+
+test "a new day takes the floor that's entered for it" {
+  tab = open_own_day()
+  tab.click("New day")
+  tab.type("Hourly floor for the day", "19.25")
+  tab.click("Start")
+  expect tab.value("Hourly floor") == "19.25" and line_names(tab) == ["Kai", "Noor"]
+}
+
+test "a new day can start from nothing" {
+  tab = open_own_day()
+  tab.click("New day")
+  tab.click("Keep the pickers, teams, blocks and rates of Sep 24")
+  tab.click("Start")
+  expect tab.count(css(".tally")) == 0 and tab.is_visible("Where was the picking?")
+}
+
+test "the date that's offered is today, or the next that's free" {
+  // A page test's clock starts on March 1, 2027.
+  tab = open_tab("/")
+  tab.click("Start your own tally")
+  expect tab.value("Date") == "2027-03-01"
+  tab.type("Hourly floor for the day", "18")
+  tab.click("Start")
+  tab.click("New day")
+  expect tab.value("Date") == "2027-03-02"
+}
