@@ -5,6 +5,7 @@ import time { Date }
 import extra/data_table { Query, column }
 import ../harvest
 import ../rules/amounts { hours_text, share_text }
+import ../rules/doubts
 import ../rules/payroll { Totals }
 import ../rules/season { PickerTotals }
 import ./downloads
@@ -16,6 +17,7 @@ pub view SeasonTab() {
   var to: Date? = none
   live days = season.between(harvest.days, @from, @to)
   live daily = @days.map(day => (day.date, payroll.totals(day.slips())))
+  live doubtful = @days.filter(day => not doubts.find(day.tally, day.slips()).is_empty())
 
   <div class="stack">
     <div class="row period">
@@ -29,6 +31,12 @@ pub view SeasonTab() {
         <Icon name={icons.download}/>"Download CSV"
       </button>
     </div>
+    if not @doubtful.is_empty() {
+      dates = @doubtful.map(day => locale.date(day.date, :month_and_day))
+      <p class="alert warning doubts">
+        "There are entries to check before you pay, on {locale.list(dates)}."
+      </p>
+    }
     if @days.is_empty() {
       <p class="panel empty">"There are no days between those dates."</p>
     } else {

@@ -1,5 +1,5 @@
 import test_tabs { BrowserTab, css, open_tab, role }
-import ../helpers { add_people, line_names, open_own_day, start_day }
+import ../helpers { add_people, fill, line_names, open_own_day, start_day }
 
 with test_tabs
 
@@ -76,4 +76,14 @@ test "a name that's only changed in case is still one picker" {
   tab.click("Save")
   tab.click(role(:tab, "Season"))
   expect tab.texts(css(".by-picker tr:has(b)"))[0] == "KAI 2 10 16:00 $24.00 $337.50"
+}
+
+test "a pay period warns of an earlier day that was left unfinished" {
+  tab = open_own_day()
+  fill(tab, "Noor, bins in Gala", "3")
+  start_day(tab, "2026-09-25")
+  tab.click(role(:tab, "Season"))
+  expect tab.texts(css(".doubts")) == ["There are entries to check before you pay, on Sep 24."]
+  tab.type("From", "2026-09-25")
+  expect tab.count(css(".doubts")) == 0
 }
