@@ -33,7 +33,11 @@ main {
 
 [role="tabpanel"] { padding: 0 }
 
-.cards { display: grid; grid-template-columns: repeat(auto-fill, minmax(min(20rem, 100%), 1fr)); gap: 0.75rem }
+.cards {
+  display: grid;
+  grid-template-columns: repeat(auto-fill, minmax(min(20rem, 100%), 1fr));
+  gap: 0.75rem;
+}
 
 .panel {
   min-width: 0;
@@ -48,5 +52,12 @@ main {
 .hint { margin: 0; font-size: 0.85rem }
 .lead { margin: 0 }
 
-.panel > header { display: flex; flex-wrap: wrap; align-items: center; justify-content: space-between; gap: 0.25rem 1rem }
+.panel > header {
+  display: flex;
+  flex-wrap: wrap;
+  align-items: center;
+  justify-content: space-between;
+  gap: 0.25rem 1rem;
+}
+
 .panel h2 { margin: 0; font: 600 1.25rem var(--font-heading); overflow-wrap: anywhere }

@@ -5,16 +5,16 @@ import widgets/tooltips
 import ./harvest
 import ./rules/day { Day }
 import ./rules/payroll { Slip }
-import ./views/slips { SlipsDialog }
-import ./views/people_forms { PickersForm, RenameForm, TeamForm }
-import ./views/top_bar { TopBar }
-import ./views/undo_keys
 import ./views/backup_dialog { BackupDialog }
 import ./views/banners { Banners }
-import ./views/day_forms { DateForm, NewDayForm }
 import ./views/block_form { BlockForm }
-import ./views/dialogs
+import ./views/day_forms { DateForm, NewDayForm }
 import ./views/day_screen { DayScreen }
+import ./views/dialogs
+import ./views/people_forms { PickersForm, RenameForm, TeamForm }
+import ./views/slips { SlipsDialog }
+import ./views/top_bar { TopBar }
+import ./views/undo_keys
 
 // Another tab may delete the open day, and a dialog about it mustn't go on to change the next one.
 task close_stale_dialog {

@@ -9,7 +9,12 @@
 h1 { margin: 0; font-size: clamp(1.45rem, 4vw, 2rem) }
 
 .tab-row :global([role="tab"]) { font-size: 1rem }
-.buttons :global(button:not(.primary)) { background: var(--card); box-shadow: inset 0 0 0 1px var(--border) }
+
+.buttons :global(button:not(.primary)) {
+  background: var(--card);
+  box-shadow: inset 0 0 0 1px var(--border);
+}
+
 .buttons :global(button:not(.primary):hover) { background: var(--secondary) }
 
 @media (width < 40rem) {

@@ -13,4 +13,9 @@ input {
 }
 
 input:hover { background: var(--secondary) }
-input:focus { outline: 2px solid var(--leaf); outline-offset: -2px; background: var(--success-soft) }
+
+input:focus {
+  outline: 2px solid var(--leaf);
+  outline-offset: -2px;
+  background: var(--success-soft);
+}

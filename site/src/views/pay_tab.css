@@ -1,5 +1,20 @@
-.sum { display: flex; flex-wrap: wrap; align-items: center; gap: 0.3rem 0.5rem; margin: 0 0 0.75rem }
-.sum i { display: inline-block; width: 0.75rem; height: 0.75rem; margin-inline: 0.25rem 0.35rem; border-radius: 3px; vertical-align: -1px }
+.sum {
+  display: flex;
+  flex-wrap: wrap;
+  align-items: center;
+  gap: 0.3rem 0.5rem;
+  margin: 0 0 0.75rem;
+}
+
+.sum i {
+  display: inline-block;
+  width: 0.75rem;
+  height: 0.75rem;
+  margin-inline: 0.25rem 0.35rem;
+  border-radius: 3px;
+  vertical-align: -1px;
+}
+
 .sum .floor { width: 2px; height: 1rem; vertical-align: -3px }
 
 .piece { background: var(--leaf) }
@@ -8,10 +23,26 @@
 .floor { background: var(--foreground) }
 
 .pay-table :global(td.chart) { width: 36% }
-.hourly { display: flex; align-items: center; gap: 0.5rem; min-width: 12rem; padding-inline-start: 1rem }
+
+.hourly {
+  display: flex;
+  align-items: center;
+  gap: 0.5rem;
+  min-width: 12rem;
+  padding-inline-start: 1rem;
+}
+
 .hourly span { min-width: 3.5rem }
 .track { position: relative; flex: 1 }
-.bar { display: flex; height: 0.85rem; overflow: hidden; border-radius: 3px; print-color-adjust: exact }
+
+.bar {
+  display: flex;
+  height: 0.85rem;
+  overflow: hidden;
+  border-radius: 3px;
+  print-color-adjust: exact;
+}
+
 .track .floor { position: absolute; inset-block: -0.45rem; width: 2px }
 
 @media (width < 40rem) {

@@ -20,7 +20,18 @@ li.under { --mark: var(--gold) }
 
 .track { position: relative; height: 100% }
 .stem { position: absolute; top: calc(50% - 1px); left: 0; height: 2px; background: var(--mark) }
-.stem :global(svg) { position: absolute; top: -9px; right: -8px; z-index: 1; width: 16px; height: 16px; color: var(--mark); fill: var(--mark) }
+
+.stem :global(svg) {
+  position: absolute;
+  top: -9px;
+  right: -8px;
+  z-index: 1;
+  width: 16px;
+  height: 16px;
+  color: var(--mark);
+  fill: var(--mark);
+}
+
 .floor { position: absolute; inset-block: 0; width: 1px; background: var(--foreground) }
 
 .suggestion {

@@ -7,7 +7,13 @@ p { margin: 0 }
 .advice { font-size: 0.9rem }
 
 /* Each bin is a slatted crate with a heap of fruit on top. */
-.bins { display: flex; flex-wrap: wrap; gap: 0.6rem 0.25rem; padding-top: 0.35rem; print-color-adjust: exact }
+.bins {
+  display: flex;
+  flex-wrap: wrap;
+  gap: 0.6rem 0.25rem;
+  padding-top: 0.35rem;
+  print-color-adjust: exact;
+}
 
 .bins i {
   position: relative;
@@ -29,7 +35,16 @@ p { margin: 0 }
 .bins .untallied { border: 1.5px dashed var(--warning); background: var(--gold) }
 
 .receipts { margin: auto 0 0; padding: 0; outline: 0 }
-.receipts li { display: flex; align-items: center; gap: 0.5rem; margin: 0; padding: 0.2rem 0; border-top: 1px solid var(--border) }
+
+.receipts li {
+  display: flex;
+  align-items: center;
+  gap: 0.5rem;
+  margin: 0;
+  padding: 0.2rem 0;
+  border-top: 1px solid var(--border);
+}
+
 .receipts .end { margin-inline-start: auto; white-space: nowrap }
 
 form { display: grid; grid-template-columns: minmax(0, 3fr) minmax(0, 2fr) auto; gap: 0.4rem }

@@ -49,7 +49,14 @@ p { margin: 0; font-size: 0.85rem; line-height: 1.3 }
 
 @media (width < 75rem) {
   .emblem { display: none }
-  .detail { display: -webkit-box; height: 2lh; white-space: normal; -webkit-box-orient: vertical; -webkit-line-clamp: 2 }
+
+  .detail {
+    display: -webkit-box;
+    height: 2lh;
+    white-space: normal;
+    -webkit-box-orient: vertical;
+    -webkit-line-clamp: 2;
+  }
 }
 
 @media (width < 40rem) {

@@ -37,13 +37,34 @@ thead tr:first-child th:not(.name) { border-bottom: 0; text-align: center }
 .units th { height: 1.6rem; color: var(--muted-foreground); font-size: 0.75rem; font-weight: 500 }
 
 .block { padding-block: 0.5rem 0.1rem; vertical-align: top }
-.block button { display: flex; align-items: center; gap: 0.35rem; margin-inline: auto; font: 600 1.05rem var(--font-heading) }
+
+.block button {
+  display: flex;
+  align-items: center;
+  gap: 0.35rem;
+  margin-inline: auto;
+  font: 600 1.05rem var(--font-heading);
+}
+
 .block button:hover { color: var(--primary-text) }
 .block button :global(svg) { width: 0.75rem; height: 0.75rem; color: var(--muted-foreground) }
 .block small { color: var(--muted-foreground); font-weight: 400 }
 
-.name { position: sticky; left: 0; z-index: 1; border-inline-end: 1px solid var(--rule); color: var(--foreground); font-size: inherit; font-weight: 500; text-align: start }
-tbody td:not(.day) { border-inline-start: 1px solid color-mix(in srgb, var(--border) 55%, transparent) }
+.name {
+  position: sticky;
+  left: 0;
+  z-index: 1;
+  border-inline-end: 1px solid var(--rule);
+  color: var(--foreground);
+  font-size: inherit;
+  font-weight: 500;
+  text-align: start;
+}
+
+tbody td:not(.day) {
+  border-inline-start: 1px solid color-mix(in srgb, var(--border) 55%, transparent);
+}
+
 .tally .edge { border-inline-start: 1px solid var(--rule) }
 .tally .name + .edge, .tally .units .edge:first-child { border-inline-start: 0 }
 .day { background: color-mix(in srgb, var(--paper) 65%, var(--card)) }
@@ -63,7 +84,15 @@ tbody td:not(.typed, .day) { background: var(--muted); font-size: 0.85em }
 tbody tr:focus-within .name { background: var(--secondary) }
 
 .totals > *, .totals .name { border-top: 1px solid var(--input); font-weight: 650 }
-.checks div { display: flex; flex-wrap: wrap; justify-content: center; gap: 0.25rem; padding-block: 0.4rem }
+
+.checks div {
+  display: flex;
+  flex-wrap: wrap;
+  justify-content: center;
+  gap: 0.25rem;
+  padding-block: 0.4rem;
+}
+
 tfoot tr:last-child > * { border-bottom: 0 }
 
 @media (width < 40rem) {

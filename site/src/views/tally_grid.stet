@@ -1,7 +1,6 @@
 // The grid of pickers against blocks.
 import icons { Icon }
 import extra/data_table/cells { Cell }
-
 import ../rules/amounts { hours_text, share_text }
 import ../rules/doubts
 import ../rules/lines { Line }
