@@ -28,7 +28,7 @@ main {
   :root { --paper: white; --page-margin: 0 }
 
   /* One picker's slip mustn't be printed with everyone else's pay behind it. */
-  :root:has(dialog[open]) main { display: none }
+  main:has(~ dialog[open]) { display: none }
 }
 
 [role="tabpanel"] { padding: 0 }
