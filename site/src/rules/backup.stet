@@ -1,7 +1,8 @@
 // A file that holds every day, to keep safe or to take to another device.
 import json { Json }
+import unicode
 import ./day { Day }
-import ./tally { Crew, Tally }
+import ./tally { Crew, Tally, tidy_name }
 
 data Backup { apple_picking_days: List<Day> }
 Backup is Json { is_saved = true }
@@ -24,8 +25,16 @@ fn is_sound(day: Day) -> Bool {
   are_distinct(day.tally.blocks.map(block => block.id))
     and are_distinct(day.tally.crews.map(crew => crew.id))
     and are_distinct(day.receipts.map(receipt => receipt.id))
+    and are_sound_names(day.tally.pickers())
     and day.tally.crews.all(crew => is_sound_crew(crew, day.tally))
     and day.receipts.all(receipt => day.tally.block(receipt.block) is not none)
+}
+
+// Pay goes by the exact name, so "Kai" and "kai" would get a slip each. A name that's blank or has
+// spare spaces wouldn't be found again when its team was changed, and would lose its hours.
+fn are_sound_names(names: [Text]) -> Bool {
+  are_distinct(names.map(name => unicode.name_key(name)))
+    and names.all(name => not name.is_empty() and name == tidy_name(name))
 }
 
 fn is_sound_crew(crew: Crew, of: Tally) -> Bool {

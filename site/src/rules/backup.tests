@@ -26,3 +26,31 @@ test "a day whose ids don't fit together is refused" {
 
   expect read_days(write([day])) is none
 }
+
+test "a day on which one picker is spelled in two ways is refused" {
+  var day = sample_day()
+  (line, position, name) =
+    each((6, 2, "sione tui"), (5, 1, "LUIS ORTEGA"), (0, 0, "Toma\u{301}s Vega"))
+
+  day.tally.crews[line].members[position].name = name
+  expect read_days(write([day])) is none
+}
+
+test "a name that couldn't have been typed is refused" {
+  var day = sample_day()
+  day.tally.crews[5].members[1].name = each("", " ", "Marta  Ortega", "Marta Ortega ")
+  expect read_days(write([day])) is none
+}
+
+test "a picker may be spelled differently on another day" {
+  var next = Day { ..sample_day(), date: time.Date.of(2026, 9, 25) else panic("that's a date") }
+  next.tally.rename_picker("Mei Lin", "MEI LIN")
+  expect read_days(write([sample_day(), next])) == [sample_day(), next]
+}
+
+test "any name that can be typed is restored" (typed: Text, renamed: Text) {
+  var day = sample_day()
+  day.tally.add_pickers([typed])
+  day.tally.rename_picker("Sione Tui", renamed)
+  expect read_days(write([day])) == [day]
+}
