@@ -40,6 +40,12 @@ pub fn Pay.new(terms: Terms, work_minutes: Size, piece: Money) -> Pay {
   claim result.breaks.units * 60 >= terms.floor.units * result.break_minutes
   claim result.breaks.units * work_minutes >= piece.units * result.break_minutes
 
+  // Nor is it paid at more: a cent less would be under one of those two.
+  claim (result.breaks.units - 1) * 60 < terms.floor.units * result.break_minutes
+    or (result.breaks.units - 1) * work_minutes < piece.units * result.break_minutes
+      and work_minutes > 0
+  claim if result.break_minutes == 0 { result.breaks == 0 }
+
   break_minutes = breaks_earned(terms, work_minutes) * terms.break_minutes
   at_own_pace = if work_minutes > 0 { pro_rata(piece, break_minutes, work_minutes) } else { 0 }
   breaks = max(at_own_pace, pro_rata(terms.floor, break_minutes, 60))
@@ -54,6 +60,12 @@ pub fn Pay.new(terms: Terms, work_minutes: Size, piece: Money) -> Pay {
     top_up: total - earned,
     total,
   }
+}
+
+// Filling another bin never costs a picker anything, even where it only replaces a top-up.
+pub proof fn more_piece_pay_never_pays_less(terms: Terms, minutes: Size, less: Money, more: Money) {
+  require 0 <= less <= more
+  claim Pay(terms, minutes, less).total <= Pay(terms, minutes, more).total
 }
 
 // There's a break for each interval that was worked, and one for what's left if that's over half.
@@ -78,6 +90,11 @@ pub fn Pay.paid_minutes(self) -> Int { @work_minutes + @break_minutes }
 
 // This rounds down, so that an amount just under the floor never looks as if it has reached it.
 pub fn hourly(amount: Money, minutes: Int) -> Money? {
+  claim (result is none) == (minutes <= 0)
+  claim if amount >= 0 and result is some(shown) {
+    shown.units * minutes <= amount.units * 60 < (shown.units + 1) * minutes
+  }
+
   if minutes <= 0 { return none }
   Money.units(amount.units * 60 / minutes)
 }
