@@ -20,6 +20,10 @@ test "bins with no hours yet are shared evenly" {
   expect share(5, 30, [0, 0]) == [Portion { bins: 2.5, pay: 75 }, Portion { bins: 2.5, pay: 75 }]
 }
 
+test "with no hours, the spare cents go to those who are listed first" {
+  expect share(2, 28, [0, 0, 0]).map(portion => portion.pay) == [18.67, 18.67, 18.66]
+}
+
 test "more time never gets less" (bins: Bins, rate: Rate, a: Minutes, b: Minutes, c: Minutes) {
   portions = share(bins, rate, [a, b, c])
   if a > b {
