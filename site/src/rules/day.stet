@@ -9,7 +9,28 @@ pub data Day { key date: time.Date, tally: Tally, receipts: List<Receipt> = [] }
 pub Day is Json
 
 // All of the pay that the page shows, prints or exports comes from here.
-pub fn Day.slips(self) -> List<Slip> { payroll.slips(@tally) }
+pub fn Day.slips(self) -> List<Slip> {
+  // So all that's claimed of `payroll.slips` is true of the page's pay.
+  claim result == payroll.slips(@tally)
+
+  // Nobody who has time on the day goes without pay, or gets less than its floor for that time.
+  claim every name: Text {
+    if payroll.minutes_typed(@tally, name) > 0 {
+      any slip in result {
+        slip.picker == name
+          and slip.pay.total.units * 60
+            >= @tally.terms.floor.units * payroll.minutes_typed(@tally, name)
+      }
+    }
+  }
+
+  // Nobody gets less than their bins earned, whoever else is topped up and whatever the shed says.
+  claim every slip in result {
+    slip.pay.total.units >= payroll.pay_earned(@tally, slip.picker)
+  }
+
+  payroll.slips(@tally)
+}
 
 pub proof fn receipts_never_change_pay(day: Day, other_receipts: List<Receipt>) {
   claim Day { ..day, receipts: other_receipts }.slips() == day.slips()

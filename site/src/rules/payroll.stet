@@ -67,13 +67,25 @@ pub fn slips(tally: Tally) -> List<Slip> {
       and slip.pay.piece.units == slip.shares.sum(share => share.pay.units)
   }
 
+  // Those shares are exactly what the tally gives them, and are never left without a slip.
+  claim every slip in result { slip.pay.piece.units == pay_earned(tally, slip.picker) }
+  claim every name: Text {
+    if pay_earned(tally, name) > 0 {
+      any slip in result { slip.picker == name }
+    }
+  }
+
   claim result.sum(slip => slip.pay.piece.units)
     == tally.blocks.sum(block => bins_typed(tally.crews, block.id) * tally.bin_rate(block).units)
 
   // The rest of their pay goes by those shares and the terms, and by nothing of anyone else's.
   claim every slip in result { slip.pay == pay_for(slip.shares, tally.terms) }
+  claim every slip in result {
+    slip.pay == Pay(tally.terms, slip.pay.work_minutes, slip.pay.piece)
+  }
 
   // The fractions on the slips add back to the whole bins that were typed.
+  claim every slip in result { slip.shares.all(share => share.bins >= 0) }
   claim result.sum(slip => slip.shares.sum(share => share.bins.units))
     == tally.blocks.sum(block => bins_typed(tally.crews, block.id) * 100)
 
@@ -96,7 +108,10 @@ pub fn slips(tally: Tally) -> List<Slip> {
         and slip.pay.work_minutes == minutes_of(shares, slip.picker)
     }
 
+    invariant every slip in found { slip.pay.piece.units == pay_of(shares, slip.picker) }
+
     prove own.sum(share => Int(share.minutes)) == minutes_of(shares, picker)
+    prove own.sum(share => share.pay.units) == pay_of(shares, picker)
     found.push(Slip { picker, shares: own, pay: pay_for(own, tally.terms) })
   }
 
@@ -115,8 +130,9 @@ pub proof fn terms_never_change_shares(tally: Tally, other_terms: Terms) {
 fn all_shares(tally: Tally) -> List<Share> {
   claim result
     == tally.blocks.flat_map(block => block_shares(tally.crews, block.id, tally.bin_rate(block)))
-  claim every share in result { share.pay >= 0 }
+  claim every share in result { share.pay >= 0 and share.bins >= 0 }
   claim every name: Text { minutes_of(result, name) == minutes_typed(tally, name) }
+  claim every name: Text { pay_of(result, name) == pay_earned(tally, name) }
   claim result.sum(share => share.bins.units)
     == tally.blocks.sum(block => bins_typed(tally.crews, block.id) * 100)
   claim result.sum(share => share.pay.units)
@@ -134,9 +150,13 @@ fn all_shares(tally: Tally) -> List<Share> {
 pub fn block_shares(crews: [Crew], block: BlockId, rate: Money) -> List<Share> {
   require rate >= 0
   claim result == crews.flat_map(crew => crew_shares(crew, block, rate))
-  claim every share in result { share.pay >= 0 }
+  claim every share in result { share.pay >= 0 and share.bins >= 0 }
   claim every name: Text {
-    minutes_of(result, name) == crews.sum(crew => minutes_on_line(crew, block, name))
+    minutes_of(result, name) == minutes_in_block(crews, block, name)
+  }
+
+  claim every name: Text {
+    pay_of(result, name) == pay_in_block(crews, block, rate.units, name)
   }
 
   claim result.sum(share => share.bins.units) == bins_typed(crews, block) * 100
@@ -151,9 +171,13 @@ pub fn block_shares(crews: [Crew], block: BlockId, rate: Money) -> List<Share> {
 pub fn crew_shares(crew: Crew, block: BlockId, rate: Money) -> List<Share> {
   require rate >= 0
   claim result.size == crew.members.size
-  claim every share in result { share.pay >= 0 }
+  claim every share in result { share.pay >= 0 and share.bins >= 0 }
   claim every name: Text {
     minutes_of(result, name) == minutes_on_line(crew, block, name)
+  }
+
+  claim every name: Text {
+    pay_of(result, name) == pay_on_line(crew, block, rate.units, name)
   }
 
   claim result.sum(share => share.bins.units) == crew.bins_in(block) * 100
@@ -179,6 +203,14 @@ pub fn crew_shares(crew: Crew, block: BlockId, rate: Money) -> List<Share> {
     }
   }
 
+  // That's exact, down to the spare cents, and also covers a crew that has no hours here.
+  claim every i, share in result {
+    share.bins.units == part_on_line(crew, block, 100, i)
+      and share.pay.units == part_on_line(crew, block, rate.units, i)
+  }
+
+  claim every share in result { share.crew == crew.id and share.block == block }
+
   times = crew.members.map(member => member.minutes_in(block))
   portions = sharing.share(crew.bins_in(block), rate, times)
   var shares = List<Share>()
@@ -190,8 +222,12 @@ pub fn crew_shares(crew: Crew, block: BlockId, rate: Money) -> List<Share> {
   shares
 }
 
-spec fn minutes_typed(tally: Tally, name: Str) -> Int {
-  tally.blocks.sum(block => tally.crews.sum(crew => minutes_on_line(crew, block.id, name)))
+pub spec fn minutes_typed(tally: Tally, name: Str) -> Int {
+  tally.blocks.sum(block => minutes_in_block(tally.crews, block.id, name))
+}
+
+pub spec fn minutes_in_block(crews: [Crew], block: BlockId, name: Str) -> Int {
+  crews.sum(crew => minutes_on_line(crew, block, name))
 }
 
 spec fn minutes_on_line(crew: Crew, block: BlockId, name: Str) -> Int {
@@ -202,10 +238,36 @@ spec fn minutes_on_line(crew: Crew, block: BlockId, name: Str) -> Int {
   })
 }
 
-spec fn minutes_of(shares: [Share], name: Str) -> Int {
+// A picker's piece pay in cents, worked out from the tally alone.
+pub spec fn pay_earned(tally: Tally, name: Str) -> Int {
+  tally.blocks.sum(block => pay_in_block(tally.crews, block.id, tally.bin_rate(block).units, name))
+}
+
+pub spec fn pay_in_block(crews: [Crew], block: BlockId, rate: Int, name: Str) -> Int {
+  crews.sum(crew => pay_on_line(crew, block, rate, name))
+}
+
+pub spec fn pay_on_line(crew: Crew, block: BlockId, rate: Int, name: Str) -> Int {
+  range_list(0, crew.members.size)
+    .sum(at => if crew.members[at].name == name { part_on_line(crew, block, rate, at) } else { 0 })
+}
+
+// What the member at this position gets of the crew's bins, if each is worth `per_bin`.
+pub spec fn part_on_line(crew: Crew, block: BlockId, per_bin: Int, at: Int) -> Int {
+  require 0 <= at < crew.members.size
+
+  times = crew.members.map(member => member.minutes.get(block) else 0)
+  sharing.part_by_time((crew.bins.get(block) else 0) * per_bin, times, at)
+}
+
+pub spec fn pay_of(shares: [Share], name: Str) -> Int {
+  shares.sum(share => if share.picker == name { share.pay.units } else { 0 })
+}
+
+pub spec fn minutes_of(shares: [Share], name: Str) -> Int {
   shares.sum(share => if share.picker == name { Int(share.minutes) } else { 0 })
 }
 
-spec fn bins_typed(crews: [Crew], block: BlockId) -> Int {
+pub spec fn bins_typed(crews: [Crew], block: BlockId) -> Int {
   crews.sum(crew => Int(crew.bins.get(block) else 0))
 }
