@@ -40,6 +40,22 @@ pub proof fn receipts_never_change_pay(day: Day, other_receipts: List<Receipt>) 
 // ticket may cover several blocks.
 pub fn Day.add_receipt(edit self, ticket: Str, block: BlockId, bins: Load) -> ignorable Bool {
   claim identical(@tally, old @tally)
+  claim if result {
+    @receipts.size == old @receipts.size + 1
+      and @receipts[..old @receipts.size] == old @receipts
+      and @receipts[old @receipts.size].block == block
+      and @receipts[old @receipts.size].bins == bins
+  } else {
+    identical(self, old self)
+  }
+
+  // A receipt that was turned away for any other reason could hide a difference.
+  claim result
+    == (@tally.blocks.any(it => it.id == block)
+      and (tidy_name(ticket).is_empty()
+        or not (old @receipts).any(
+          it => it.block == block and is_same_name(it.ticket, tidy_name(ticket))
+        )))
 
   number = tidy_name(ticket)
   is_repeat = @receipts.any(it => it.block == block and is_same_name(it.ticket, number))
@@ -51,6 +67,7 @@ pub fn Day.add_receipt(edit self, ticket: Str, block: BlockId, bins: Load) -> ig
 
 pub fn Day.remove_receipt(edit self, id: ReceiptId) {
   claim identical(@tally, old @tally)
+  claim every receipt in old @receipts { @receipts.has(receipt) == (receipt.id != id) }
 
   @receipts.retain(it => it.id != id)
 }

@@ -6,7 +6,7 @@ import ../rules/day { Day }
 import ../rules/payroll { Slip }
 import ../rules/rates
 import ../rules/shed { Comparison }
-import ../rules/tally { Tally }
+import ../rules/tally { Block, Tally }
 import ./sections { Section }
 import ./words { money }
 
@@ -34,16 +34,11 @@ pub view Summary(day: Day, slips: List<Slip>) {
 }
 
 view ShedFigure(blocks: List<Comparison>) {
-  differing = blocks.filter(it => it.disagrees()).map(it => it.block.name)
-  waiting = blocks.filter(it => it.verdict() == :waiting).map(it => it.block.name)
-  (figure, detail, tone): (Text, Text, Tone) = if not differing.is_empty() {
-    ("Disagrees", "On {some_blocks(differing)}", :bad)
-  } else if not waiting.is_empty() {
-    ("Waiting", "No receipt for {some_blocks(waiting)}", :plain)
-  } else if blocks.any(it => it.verdict() == :agrees) {
-    ("Agrees", "On every block", :good)
-  } else {
-    ("–", "No bins to compare yet", :plain)
+  (figure, detail, tone): (Text, Text, Tone) = match shed.standing(blocks) {
+    :differs(differing) => ("Disagrees", "On {some_blocks(differing)}", :bad)
+    :waits_for(waiting) => ("Waiting", "No receipt for {some_blocks(waiting)}", :plain)
+    :all_agree => ("Agrees", "On every block", :good)
+    :nothing_picked => ("–", "No bins to compare yet", :plain)
   }
 
   <Figure icon={icons.warehouse} opens={:shed} label="Packing shed" figure={figure} tone={tone}>
@@ -66,8 +61,12 @@ view RatesFigure(tally: Tally) {
   </Figure>
 }
 
-fn some_blocks(names: [Text]) -> Text {
-  if names.size > 3 { "{names.size} blocks" } else { locale.list(names) }
+fn some_blocks(blocks: [Block]) -> Text {
+  if blocks.size > 3 {
+    "{blocks.size} blocks"
+  } else {
+    locale.list(blocks.map(block => block.name))
+  }
 }
 
 view Figure(

@@ -1,5 +1,5 @@
 import test_tabs { css, open_tab }
-import ../helpers { fill, summary }
+import ../helpers { add_block, fill, open_own_day, summary }
 
 with test_tabs
 
@@ -21,6 +21,23 @@ test "the summary follows the tally and the floor" {
     "Packing shed Agrees On every block",
     "Block rates None too low Half or more reach the floor",
   ]
+}
+
+test "a block that's waiting hides no difference, and keeps the day from agreeing" {
+  tab = open_tab("/")
+  add_block(tab, "Pink Lady", "30")
+  fill(tab, "Ana Ruiz, bins in Pink Lady", "1")
+  fill(tab, "Ana Ruiz, bins in Gala North", "4")
+  expect summary(tab)[2] == "Packing shed Disagrees On Gala North and Honeycrisp"
+  fill(tab, "Ana Ruiz, bins in Gala North", "5")
+  fill(tab, "Ana Ruiz, bins in Honeycrisp", "2")
+  expect summary(tab)[2] == "Packing shed Waiting No receipt for Pink Lady"
+}
+
+test "a day with no bins has nothing to compare" {
+  tab = open_own_day()
+  fill(tab, "Kai, bins in Gala", "")
+  expect summary(tab)[2] == "Packing shed – No bins to compare yet"
 }
 
 test "each figure opens its tab" {
