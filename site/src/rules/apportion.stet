@@ -79,6 +79,13 @@ pub proof fn more_weight_never_gets_less(amount: Int, weights: [Int], more: Int,
   }
 }
 
+// A part can shrink when the amount grows, since the queue for spare units changes.
+pub proof fn less_in_all_gives_one_more_at_most(less: Int, more: Int, weights: [Int], at: Int) {
+  require 0 <= less <= more and weights.all(weight => weight >= 0) and weights.sum() > 0
+  require 0 <= at < weights.size
+  claim part(less, weights, at) <= part(more, weights, at) + 1
+}
+
 spec fn place_in_queue(losses: [Int], at: Int) -> Int {
   require 0 <= at < losses.size
 

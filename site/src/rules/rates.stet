@@ -1,7 +1,9 @@
 // Finds the blocks whose rate is too low for most of their pickers, and a rate that would do.
 import ./amounts { Money, Rate }
+import ./apportion
 import ./pay
-import ./payroll { minutes_in_block, pay_in_block }
+import ./payroll { minutes_in_block, part_on_line, pay_in_block, pay_on_line }
+import ./sharing
 import ./tally { Block, BlockId, Crew, Tally }
 
 // Rates are suggested in steps of this many cents.
@@ -56,7 +58,13 @@ pub fn is_too_low(tally: Tally, block: Block) -> Bool {
   claim result == leaves_most_under(tally, block.id, tally.bin_rate(block).units)
 
   found = paces(tally, block)
-  proof paces_decide(tally, block.id, tally.bin_rate(block).units, found)
+  spec rate = tally.bin_rate(block).units
+  proof count_by_paces(tally, block.id, rate, found)
+  proof count_same(
+    found,
+    pace => is_left_under(tally, block.id, rate, pace.picker),
+    pace => pace.pay.units * 60 < tally.terms.floor.units * pace.minutes,
+  )
   are_most_under(found, tally.terms.floor)
 }
 
@@ -65,15 +73,86 @@ pub fn is_too_low(tally: Tally, block: Block) -> Bool {
 pub fn with_fair_rate(tally: Tally, block: Block) -> Block? {
   claim if result is some(raised) { raised.rate > block.rate and not is_too_low(tally, raised) }
 
-  if not is_too_low(tally, block) { return none }
-  var low = block.rate.units / step + 1, high = most_steps, best: Block? = none
-  while low <= high {
-    middle = (low + high) / 2
-    raised = Block { ..block, rate: Money.units(middle * step) }
-    if is_too_low(tally, raised) { low = middle + 1 } else { (best, high) = (raised, middle - 1) }
+  claim if result is some(raised) {
+    is_too_low(tally, block)
+      and raised == Block { ..block, rate: raised.rate }
+      and raised.rate.units % 25 == 0
   }
 
-  best
+  // No quarter up to $1000 that would do is passed over, so there's an offer if there can be one.
+  spec bonus = tally.bin_rate(block).units - block.rate.units
+  claim if is_too_low(tally, block) {
+    every quarters in block.rate.units / 25 + 1..=4000 {
+      leaves_most_under(tally, block.id, quarters * 25 + bonus)
+        or (result is some(raised) and raised.rate.units <= quarters * 25)
+    }
+  }
+
+  if not is_too_low(tally, block) { return none }
+
+  // A higher rate can cost someone a spare cent, and so fail where a lower one passed. So halving
+  // only rules out the rates that are far too low, and the rest are tried in turn.
+  var low = block.rate.units / step + 1, high = most_steps
+  while low <= high {
+    invariant every steps in block.rate.units / step + 1..low {
+      leaves_most_under(tally, block.id, steps * step + bonus)
+    }
+
+    middle = (low + high) / 2
+    if is_far_too_low(tally, at_steps(block, middle)) {
+      low = middle + 1
+    } else {
+      high = middle - 1
+    }
+  }
+
+  for next in low..most_steps + 1 {
+    invariant every steps in block.rate.units / step + 1..next {
+      leaves_most_under(tally, block.id, steps * step + bonus)
+    }
+
+    raised = at_steps(block, next)
+    if not is_too_low(tally, raised) { return raised }
+  }
+
+  none
+}
+
+fn at_steps(block: Block, steps: Int) -> Block {
+  Block { ..block, rate: Money.units(steps * step) }
+}
+
+// Whether most would still be under the floor with a cent more for each line that they're on.
+fn is_far_too_low(tally: Tally, block: Block) -> Bool {
+  claim if result {
+    every lower in 0..=tally.bin_rate(block).units { leaves_most_under(tally, block.id, lower) }
+  }
+
+  found = paces(tally, block)
+  spec rate = tally.bin_rate(block).units
+  far_under = found.count(
+    pace => (pace.pay.units + lines_of(tally.crews, pace.picker)) * 60
+      < tally.terms.floor.units * pace.minutes
+  )
+  prove every lower in 0..=rate {
+    if 2 * far_under > found.size { leaves_most_under(tally, block.id, lower) }
+  } by {
+    prove every pace in found {
+      pay_in_block(tally.crews, block.id, lower, pace.picker)
+        <= pace.pay.units + lines_of(tally.crews, pace.picker)
+    } by {
+      lower_rate_pays_little_more(tally.crews, block.id, lower, rate, pace.picker)
+    }
+
+    prove far_under <= found.count(pace => is_left_under(tally, block.id, lower, pace.picker))
+    count_by_paces(tally, block.id, lower, found)
+  }
+
+  2 * far_under > found.size
+}
+
+fn lines_of(crews: [Crew], name: Str) -> Int {
+  crews.sum(crew => crew.members.count(member => member.name == name))
 }
 
 // Whether this many cents a bin would pay more than half of the block's pickers under the floor.
@@ -107,20 +186,14 @@ spec fn without_repeats(names: [Text]) -> List<Text> {
 }
 
 // Counting the paces that are under the floor is counting the pickers who are.
-proof fn paces_decide(tally: Tally, block: BlockId, rate: Int, found: [Pace]) {
+proof fn count_by_paces(tally: Tally, block: BlockId, rate: Int, found: [Pace]) {
   require found.all_distinct(pace => pace.picker)
   require every name: Text {
     found.any(pace => pace.picker == name) == (minutes_in_block(tally.crews, block, name) > 0)
   }
 
-  require every pace in found {
-    pace.minutes == minutes_in_block(tally.crews, block, pace.picker)
-      and pace.pay.units == pay_in_block(tally.crews, block, rate, pace.picker)
-  }
-
   claim leaves_most_under(tally, block, rate)
-    == (2 * found.count(pace => pace.pay.units * 60 < tally.terms.floor.units * pace.minutes)
-      > found.size)
+    == (2 * found.count(pace => is_left_under(tally, block, rate, pace.picker)) > found.size)
 
   names = found.map(pace => pace.picker)
   pickers = pickers_in(tally.crews, block)
@@ -130,11 +203,48 @@ proof fn paces_decide(tally: Tally, block: BlockId, rate: Int, found: [Pace]) {
     == pickers.count(name => is_left_under(tally, block, rate, name))
   prove names.count(name => is_left_under(tally, block, rate, name))
     == found.count(pace => is_left_under(tally, block, rate, pace.picker))
-  count_same(
-    found,
-    pace => is_left_under(tally, block, rate, pace.picker),
-    pace => pace.pay.units * 60 < tally.terms.floor.units * pace.minutes,
-  )
+}
+
+// Rounding can give a picker more at a lower rate, but by no more than a cent on each line.
+proof fn lower_rate_pays_little_more(
+  crews: [Crew],
+  block: BlockId,
+  lower: Int,
+  rate: Int,
+  name: Str,
+) {
+  require 0 <= lower <= rate
+  claim pay_in_block(crews, block, lower, name)
+    <= pay_in_block(crews, block, rate, name)
+      + crews.sum(crew => crew.members.count(member => member.name == name))
+
+  if crews.last() is some(crew) {
+    lower_rate_pays_little_more(crews[..crews.size - 1], block, lower, rate, name)
+    on_one_line(crew, block, lower, rate, name, crew.members.size)
+  }
+}
+
+proof fn on_one_line(crew: Crew, block: BlockId, lower: Int, rate: Int, name: Str, size: Int) {
+  require 0 <= lower <= rate and 0 <= size <= crew.members.size
+  claim range_list(0, size).sum(at => if crew.members[at].name == name {
+    part_on_line(crew, block, lower, at)
+  } else {
+    0
+  })
+    <= range_list(0, size).sum(at => if crew.members[at].name == name {
+      part_on_line(crew, block, rate, at)
+    } else {
+      0
+    }) + crew.members[..size].count(member => member.name == name)
+
+  if size > 0 {
+    on_one_line(crew, block, lower, rate, name, size - 1)
+    weights = sharing.weights_for(crew.members.map(member => member.minutes.get(block) else 0))
+    bins = crew.bins.get(block) else 0
+    apportion.less_in_all_gives_one_more_at_most(bins * lower, bins * rate, weights, size - 1)
+    prove part_on_line(crew, block, lower, size - 1)
+      <= part_on_line(crew, block, rate, size - 1) + 1
+  }
 }
 
 proof fn same_names(a: [Text], b: [Text]) {
