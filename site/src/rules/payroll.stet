@@ -16,9 +16,19 @@ pub data Share {
 
 pub data Slip { key picker: Text, shares: List<Share>, pay: Pay }
 
-pub fn Slip.bins(self) -> BinShare { @shares.sum(share => share.bins) }
+pub fn Slip.bins(self) -> BinShare {
+  claim result.units == @shares.sum(share => share.bins.units)
 
-pub fn Slip.has_worked(self) -> Bool { @pay.total > 0 or @bins() > 0 }
+  @shares.sum(share => share.bins)
+}
+
+// The tables, the printed slips and the CSV leave out those who haven't.
+pub fn Slip.has_worked(self) -> Bool {
+  claim result
+    == (@pay.work_minutes > 0 or @pay.total > 0 or @shares.sum(share => share.bins.units) > 0)
+
+  @pay.total > 0 or @bins() > 0
+}
 
 pub data Totals {
   bins: BinShare,
@@ -31,6 +41,9 @@ pub data Totals {
 }
 
 pub fn totals(of: [Slip]) -> Totals {
+  claim are_totals_of(result, of)
+  claim result.total.units == result.piece.units + result.breaks.units + result.top_up.units
+
   Totals {
     bins: of.sum(slip => slip.bins()),
     work_minutes: of.sum(slip => slip.pay.work_minutes),
@@ -40,6 +53,16 @@ pub fn totals(of: [Slip]) -> Totals {
     top_up: of.sum(slip => slip.pay.top_up),
     total: of.sum(slip => slip.pay.total),
   }
+}
+
+pub spec fn are_totals_of(sums: Totals, of: [Slip]) -> Bool {
+  sums.bins.units == of.sum(slip => slip.shares.sum(share => share.bins.units))
+    and sums.work_minutes == of.sum(slip => slip.pay.work_minutes)
+    and sums.break_minutes == of.sum(slip => slip.pay.break_minutes)
+    and sums.piece.units == of.sum(slip => slip.pay.piece.units)
+    and sums.breaks.units == of.sum(slip => slip.pay.breaks.units)
+    and sums.top_up.units == of.sum(slip => slip.pay.top_up.units)
+    and sums.total.units == of.sum(slip => slip.pay.total.units)
 }
 
 pub fn slips(tally: Tally) -> List<Slip> {

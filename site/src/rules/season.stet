@@ -4,27 +4,122 @@ import csv
 import fields
 import time { Date }
 import unicode
-import ./amounts
+import ./amounts { BinShare, Money }
 import ./day { Day }
-import ./payroll { Slip, Totals }
+import ./payroll { Slip, Totals, are_totals_of }
+import ./tally { is_same_name }
 
 pub data PickerTotals { picker: Text, days: Int, totals: Totals }
 pub PickerTotals is fields.Fields
 
+pub data Period { daily: List<(Date, Totals)>, bins: BinShare, total: Money }
+
+// The slip of someone who worked, and the day that it's for.
+data Payment { date: Date, slip: Slip }
+
 // Either end may be open, and both are included.
 pub fn between(days: [Day], from: Date?, to: Date?) -> List<Day> {
+  claim is_permutation(
+    result,
+    days.filter(
+      day => not (from is some(first) and day.date < first)
+        and not (to is some(last) and day.date > last)
+    ),
+  )
+  claim every i in 1..result.size { result[i - 1].date <= result[i].date }
+
   days
     .filter(day => (from else day.date) <= day.date <= (to else day.date))
     .sorted_by(day => day.date)
 }
 
+pub fn by_day(days: [Day]) -> Period {
+  claim result.daily.size == days.size
+  claim every i, day in days {
+    result.daily[i].0 == day.date and are_totals_of(result.daily[i].1, day.slips())
+  }
+
+  claim result.total.units == days.sum(day => day.slips().sum(slip => slip.pay.total.units))
+  claim result.bins.units
+    == days.sum(day => day.slips().sum(slip => slip.shares.sum(share => share.bins.units)))
+
+  daily = days.map(day => (day.date, payroll.totals(day.slips())))
+  Period {
+    daily,
+    bins: daily.sum(((_, totals)) => totals.bins),
+    total: daily.sum(((_, totals)) => totals.total),
+  }
+}
+
 pub fn by_picker(days: [Day]) -> List<PickerTotals> {
-  slips = days.flat_map(day => worked(day))
-  slips.group_by(slip => unicode.name_key(slip.picker)).map((_, own) => PickerTotals {
-    picker: own[own.size - 1].picker,
-    days: own.size,
-    totals: payroll.totals(own),
-  })
+  // Everyone who worked has one row, which adds up their own slips and counts their own days.
+  claim result.all_distinct(row => unicode.name_key(row.picker))
+  claim every paid in payments(days) {
+    any row in result {
+      unicode.name_key(row.picker) == unicode.name_key(paid.slip.picker)
+    }
+  }
+
+  claim every row in result {
+    is_row_for(row, payments(days).filter(paid => is_same_name(paid.slip.picker, row.picker)), days)
+  }
+
+  // So the rows come to just what the days' slips do.
+  claim result.sum(row => row.totals.total.units)
+    == days.sum(day => day.slips().sum(slip => slip.pay.total.units))
+
+  all = payments(days)
+  groups = all.group_by(paid => unicode.name_key(paid.slip.picker))
+  proof sum_by_groups(
+    all,
+    paid => unicode.name_key(paid.slip.picker),
+    groups,
+    paid => paid.slip.pay.total.units,
+  )
+  spec entries = groups.entry_list()
+  var rows = List<PickerTotals>()
+  for _, own in groups {
+    invariant rows.size + _rest.size() == groups.size
+    invariant every i, row in rows {
+      unicode.name_key(row.picker) == entries[i].key and is_row_for(row, entries[i].value, days)
+    }
+
+    invariant rows.sum(row => row.totals.total.units)
+      == entries[..rows.size].sum(entry => entry.value.sum(paid => paid.slip.pay.total.units))
+
+    rows.push(row_for(own, days))
+  }
+
+  prove every paid in all {
+    any entry in entries { entry.key == unicode.name_key(paid.slip.picker) }
+  }
+
+  prove every entry in entries {
+    any row in rows { entry.key == unicode.name_key(row.picker) }
+  }
+
+  rows
+}
+
+spec fn is_row_for(row: PickerTotals, own: [Payment], days: [Day]) -> Bool {
+  opaque
+  own.size > 0
+    and are_totals_of(row.totals, own.map(paid => paid.slip))
+    and row.days == days.count(day => own.any(paid => paid.date == day.date))
+}
+
+// The name is spelled as it was last.
+fn row_for(own: [Payment], days: [Day]) -> PickerTotals {
+  require own.size > 0
+  claim is_row_for(result, own, days) and result.picker == own[own.size - 1].slip.picker
+  claim result.totals.total.units == own.sum(paid => paid.slip.pay.total.units)
+
+  dates = Set.of(own.map(paid => paid.date))
+  PickerTotals {
+    picker: own[own.size - 1].slip.picker,
+    days: days.count(day => dates.has(day.date)),
+    totals: payroll.totals(own.map(paid => paid.slip)),
+  }
 }
 
 // Returns a spreadsheet for the payroll clerk, with a row for each picker on each day.
@@ -42,25 +137,39 @@ pub fn to_csv(days: [Day]) -> Text {
     "Top-up",
     "Pay",
   ])
-  for day in days {
-    for slip in worked(day) {
-      pay = slip.pay
-      out.write_row([
-        "{day.date}",
-        slip.picker,
-        amounts.share_text(slip.bins()),
-        "{pay.work_minutes}",
-        "{pay.break_minutes}",
-        "{pay.floor}",
-        "{pay.piece}",
-        "{pay.breaks}",
-        "{pay.top_up}",
-        "{pay.total}",
-      ])
-    }
+  for Payment { date, slip } in payments(days) {
+    pay = slip.pay
+    out.write_row([
+      "{date}",
+      slip.picker,
+      amounts.share_text(slip.bins()),
+      "{pay.work_minutes}",
+      "{pay.break_minutes}",
+      "{pay.floor}",
+      "{pay.piece}",
+      "{pay.breaks}",
+      "{pay.top_up}",
+      "{pay.total}",
+    ])
   }
 
   out.take_text()
 }
 
-fn worked(day: Day) -> List<Slip> { day.slips().filter(slip => slip.has_worked()) }
+fn payments(days: [Day]) -> List<Payment> {
+  claim result
+    == days.flat_map(day => day.slips()
+      .filter(slip => slip.has_worked())
+      .map(slip => Payment { date: day.date, slip }))
+  claim result.sum(paid => paid.slip.pay.total.units)
+    == days.sum(day => day.slips().sum(slip => slip.pay.total.units))
+
+  var found = List<Payment>()
+  for day in days {
+    found.append(day.slips()
+      .filter(slip => slip.has_worked())
+      .map(slip => Payment { date: day.date, slip }))
+  }
+
+  found
+}

@@ -16,7 +16,7 @@ pub view SeasonTab() {
   var from: Date? = none
   var to: Date? = none
   live days = season.between(harvest.days, @from, @to)
-  live daily = @days.map(day => (day.date, payroll.totals(day.slips())))
+  live period = season.by_day(@days)
   live doubtful = @days.filter(day => not doubts.find(day.tally, day.slips()).is_empty())
 
   <div class="stack">
@@ -24,8 +24,8 @@ pub view SeasonTab() {
       <label>"From" <input type="date" value={edit @from}/></label>
       <label>"To" <input type="date" value={edit @to}/></label>
       <p class="lead">
-        <b>"{money(@daily.sum(((_, totals)) => totals.total))}"</b>
-        " for {share_text(@daily.sum(((_, totals)) => totals.bins))} bins over {@days.size.with_noun("day", "days")}"
+        <b>"{money(@period.total)}"</b>
+        " for {share_text(@period.bins)} bins over {@days.size.with_noun("day", "days")}"
       </p>
       <button class="end" disabled={@days.is_empty()} on.click={downloads.save_pay(@days)}>
         <Icon name={icons.download}/>"Download CSV"
@@ -42,7 +42,7 @@ pub view SeasonTab() {
     } else {
       <div class="season">
         <PickerTable rows={season.by_picker(@days)}/>
-        <DayChart daily={@daily}/>
+        <DayChart daily={@period.daily}/>
       </div>
     }
   </div>

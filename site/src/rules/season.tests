@@ -1,0 +1,55 @@
+import ./amounts { Bins, Minutes }
+import ./pay { Terms }
+import ./tally { Crew, CrewId, Member, Tally }
+
+type Name = kai | big_kai | noor | formula | quoted
+data Work { who: Name, bins: Bins, minutes: Minutes }
+
+table spelling(name: Name) -> Str {
+  :kai     => "Kai"
+  :big_kai => "KAI"
+  :noor    => "Noor"
+  :formula => "=1+1"
+  :quoted  => "Ruiz, \"Ana\""
+}
+
+fn september(number: Int) -> Date { Date.of(2026, 9, number) else panic("that's a date") }
+
+// Everyone picks alone, at $30 a bin and with a floor of $18.
+fn day_of(number: Int, lines: [Work]) -> Day {
+  var tally = Tally { terms: Terms { floor: 18 } }
+  block = tally.add_block("Gala", 30, false)
+  for i, Work { who, bins, minutes } in lines {
+    tally.crews.push(Crew { id: CrewId(i), members: [Member { name: spelling(who) }] })
+    tally.set_bins(CrewId(i), block, bins)
+    tally.set_minutes(CrewId(i), spelling(who), block, minutes)
+  }
+
+  Day { date: september(number), tally }
+}
+
+test "a day that was restored with two spellings of a name still counts once" {
+  day = day_of(1, [
+    Work { who: :kai, bins: 3, minutes: 60 },
+    Work { who: :big_kai, bins: 2, minutes: 60 },
+  ])
+  expect by_picker([day]).map(row => (row.days, row.totals.total)) == [(1, 150)]
+}
+
+test "hours with no bins, and bins with no hours, are both days worked" {
+  days = [
+    day_of(1, [Work { who: :kai, bins: 0, minutes: 60 }]),
+    day_of(2, [Work { who: :kai, bins: 0, minutes: 0 }, Work { who: :noor, bins: 0, minutes: 0 }]),
+    day_of(3, [Work { who: :big_kai, bins: 1, minutes: 0 }]),
+  ]
+
+  expect by_picker(days).map(row => (row.picker, row.days, row.totals.total)) == [("KAI", 2, 48)]
+  expect by_day(days).daily.map(((_, totals)) => totals.total) == [18, 0, 30]
+}
+
+test "a period is in order of date, however the days were stored" {
+  days = [3, 1, 4, 2].map(number => day_of(number, []))
+  expect between(days, september(2), none).map(day => day.date.day) == [2, 3, 4]
+  expect between(days, none, september(3)).map(day => day.date.day) == [1, 2, 3]
+  expect between(days, september(3), september(2)).is_empty()
+}
