@@ -27,3 +27,7 @@ test "any text is either read or refused" (typed: Text) {
 }
 
 expect share_text(5) == "5" and share_text(5.5) == "5.50" and share_text(0) == "0"
+
+test "a share reads back as it's shown" (hundredths: u32) {
+  expect BinShare.read(share_text(BinShare.units(hundredths))) == BinShare.units(hundredths)
+}

@@ -124,36 +124,94 @@ fn row_for(own: [Payment], days: [Day]) -> PickerTotals {
 
 // Returns a spreadsheet for the payroll clerk, with a row for each picker on each day.
 pub fn to_csv(days: [Day]) -> Text {
+  // The text reads back as just these cells, whatever commas or quotes a name has.
+  claim csv.is_written_table(result, sheet(days), ',', true)
+
+  rows = sheet(days)
   var out = csv.Writer.for_people(',')
-  out.write_row([
-    "Date",
-    "Picker",
-    "Bins",
-    "Minutes picking",
-    "Minutes of paid breaks",
-    "Hourly floor",
-    "Piece pay",
-    "Break pay",
-    "Top-up",
-    "Pay",
-  ])
-  for Payment { date, slip } in payments(days) {
-    pay = slip.pay
-    out.write_row([
-      "{date}",
-      slip.picker,
-      amounts.share_text(slip.bins()),
-      "{pay.work_minutes}",
-      "{pay.break_minutes}",
-      "{pay.floor}",
-      "{pay.piece}",
-      "{pay.breaks}",
-      "{pay.top_up}",
-      "{pay.total}",
-    ])
+  for done, row in rows {
+    invariant out.escapes_formulas() and out.separator_byte() == ','
+    invariant csv.is_written_table(out.pending_text(), rows[..done], ',', true)
+
+    spec before = out.pending_text()
+    out.write_row(row)
+    proof csv.written_table_grows(out.pending_text(), before, rows, done, out)
   }
 
   out.take_text()
+}
+
+fn sheet(days: [Day]) -> List<List<Text>> {
+  claim result.size == 1 + payments(days).size and result.all(row => row.size == 10)
+  claim result[0] == headings
+  claim every i, paid in payments(days) { is_row_of(result[1 + i], paid) }
+
+  // The Pay column adds up to just what the days' slips do.
+  claim result[1..].sum(row => cents_in(row, 9))
+    == days.sum(day => day.slips().sum(slip => slip.pay.total.units))
+
+  all = payments(days)
+  var rows: List<List<Text>> = [headings]
+  for done, paid in all {
+    invariant rows.size == 1 + done and rows[0] == headings and rows.all(row => row.size == 10)
+    invariant every i in 0..done { is_row_of(rows[1 + i], all[i]) }
+    invariant rows[1..].sum(row => cents_in(row, 9))
+      == all[..done].sum(it => it.slip.pay.total.units)
+
+    rows.push(cells_for(paid))
+  }
+
+  rows
+}
+
+const headings: List<Text> = [
+  "Date",
+  "Picker",
+  "Bins",
+  "Minutes picking",
+  "Minutes of paid breaks",
+  "Hourly floor",
+  "Piece pay",
+  "Break pay",
+  "Top-up",
+  "Pay",
+]
+
+fn cells_for(paid: Payment) -> List<Text> {
+  claim is_row_of(result, paid)
+
+  pay = paid.slip.pay
+  [
+    "{paid.date}",
+    paid.slip.picker,
+    amounts.share_text(paid.slip.bins()),
+    "{pay.work_minutes}",
+    "{pay.break_minutes}",
+    "{pay.floor}",
+    "{pay.piece}",
+    "{pay.breaks}",
+    "{pay.top_up}",
+    "{pay.total}",
+  ]
+}
+
+// Whether the clerk would read this payment's date, name, minutes and amounts from the row.
+spec fn is_row_of(row: [Text], paid: Payment) -> Bool {
+  pay = paid.slip.pay
+  row.size == 10
+    and row[0] == "{paid.date}"
+    and row[1] == paid.slip.picker
+    and row[3].to_int() == pay.work_minutes
+    and row[4].to_int() == pay.break_minutes
+    and Money.read(row[5]) == pay.floor
+    and Money.read(row[6]) == pay.piece
+    and Money.read(row[7]) == pay.breaks
+    and Money.read(row[8]) == pay.top_up
+    and Money.read(row[9]) == pay.total
+}
+
+spec fn cents_in(row: [Text], column: Size) -> Int {
+  Money.read(row.get(column) else "")?.units else 0
 }
 
 fn payments(days: [Day]) -> List<Payment> {

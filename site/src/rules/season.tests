@@ -53,3 +53,47 @@ test "a period is in order of date, however the days were stored" {
   expect between(days, none, september(3)).map(day => day.date.day) == [1, 2, 3]
   expect between(days, september(3), september(2)).is_empty()
 }
+
+type Lines = List<Work> where it.size <= 5
+type Days = List<Lines> where it.size <= 4
+
+fn amount_in(file: csv.Reader, column: Str) -> Money {
+  Money.read(file.get(column) else "") else panic("{column} is an amount")
+}
+
+test "the CSV, as a program reads it, agrees with both of the season's tables" (drawn: Days) {
+  days = List.filled_by(drawn.size, i => day_of(i + 1, drawn[i]))
+  var file = csv.named_reader(to_csv(days), ',')
+  var by_name = Map<Text, (BinShare, Money)>(), by_date = Map<Text, Money>()
+  while file.next() {
+    bins = BinShare.read(file.get("Bins") else "") else panic("the bins are a number")
+    (piece, pay) = (amount_in(file, "Piece pay"), amount_in(file, "Pay"))
+    expect piece.units == bins.units * 30
+    expect pay == piece + amount_in(file, "Break pay") + amount_in(file, "Top-up")
+    edit sums =
+      by_name.get_or_insert(csv.unescape_formula(file.get("Picker") else "").lower_ascii(), (0, 0))
+    sums = (sums.0 + bins, sums.1 + pay)
+    by_date.get_or_insert(file.get("Date") else "", 0) += pay
+  }
+
+  expect by_name == Map.of(
+    by_picker(days),
+    row => (row.picker.lower_ascii(), (row.totals.bins, row.totals.total)),
+  )
+  expect by_date == Map.of(
+    by_day(days).daily.filter(((_, totals)) => totals.total > 0),
+    ((date, totals)) => ("{date}", totals.total),
+  )
+}
+
+test "the CSV has its headings, and a name can't break a row or run as a formula" {
+  day = day_of(1, [
+    Work { who: :quoted, bins: 1, minutes: 180 },
+    Work { who: :formula, bins: 2, minutes: 60 },
+  ])
+  expect to_csv([day]).lines() == [
+    "Date,Picker,Bins,Minutes picking,Minutes of paid breaks,Hourly floor,Piece pay,Break pay,Top-up,Pay",
+    `2026-09-01,"Ruiz, ""Ana""",1,180,10,18.00,30.00,3.00,24.00,57.00`,
+    `"2026-09-01","'=1+1","2","60","0","18.00","60.00","0.00","0.00","60.00"`,
+  ]
+}
