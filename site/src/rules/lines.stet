@@ -2,7 +2,7 @@
 import extra/data_table/cells { Cell, Move }
 import ./amounts
 import ./payroll
-import ./tally { BlockId, Crew, CrewId, Tally }
+import ./tally { BlockId, Crew, CrewId, Tally, only_bins_differ, only_hours_differ }
 
 // A team has one line for its bins, and then a line for each member's hours.
 pub type Role = solo | team | member
@@ -82,6 +82,25 @@ fn time_text(minutes: Int) -> Text {
 
 // Puts what was typed in a cell into the tally.
 pub fn enter(edit tally: Tally, line: Line, block: BlockId, field: Field, typed: Str) {
+  claim if fails or not takes(line.role, field) { identical(tally, old tally) }
+  claim match field {
+    :bins => only_bins_differ(tally, old tally, line.crew, block)
+    :hours => only_hours_differ(tally, old tally, line.crew, line.name, block)
+  }
+
+  // What's read from the text is what the cell then holds.
+  claim if succeeds
+      and takes(line.role, field)
+      and tally.blocks.any(it => it.id == block)
+      and tally.crew(line.crew) is some(crew) {
+    match field {
+      :bins => amounts.read_bins(typed) == (crew.bins.get(block) else 0)
+      :hours => if crew.members.first_where(it => it.name == line.name) is some(member) {
+        amounts.read_hours(typed) == (member.minutes.get(block) else 0)
+      }
+    }
+  }
+
   if not takes(line.role, field) {
     if typed.is_blank() { return }
     fail Problem.worked_out(typed)

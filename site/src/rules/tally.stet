@@ -3,6 +3,7 @@
 import unicode
 import ./amounts { Bins, Minutes, Money, Rate }
 import ./pay { Terms }
+import ./payroll
 
 pub type BlockId = distinct Int
 pub type CrewId = distinct Int
@@ -68,12 +69,29 @@ pub fn Tally.pickers(self) -> List<Text> {
 
 // Another tab may have removed the line or the block, and then these two do nothing.
 pub fn Tally.set_bins(edit self, crew_id: CrewId, block: BlockId, bins: Bins) {
+  claim only_bins_differ(self, old self, crew_id, block)
+  claim if @blocks.any(it => it.id == block) and @crew(crew_id) is some(line) {
+    (line.bins.get(block) else 0) == bins
+  }
+
   if @block(block) is none { return }
   edit crew = @crew(crew_id) else return
   if bins == 0 { _ = crew.bins.swap_remove(block) } else { crew.bins[block] = bins }
 }
 
 pub fn Tally.set_minutes(edit self, crew_id: CrewId, name: Str, block: BlockId, minutes: Minutes) {
+  claim only_hours_differ(self, old self, crew_id, name, block)
+  claim if @blocks.any(it => it.id == block)
+      and @crew(crew_id) is some(line)
+      and line.members.first_where(it => it.name == name) is some(found) {
+    (found.minutes.get(block) else 0) == minutes
+  }
+
+  // So the floor still covers all the time that it did for everyone else.
+  claim every other: Text {
+    other == name or payroll.minutes_typed(self, other) == payroll.minutes_typed(old self, other)
+  }
+
   if @block(block) is none { return }
   edit crew = @crew(crew_id) else return
   edit member = crew.members.first_where(member => member.name == name) else return
@@ -179,4 +197,44 @@ pub fn spelled_as_known(typed: [Text], known: [Text]) -> List<Text> {
   }
 
   names
+}
+
+// Whether two tallies are the same but for one line's bins in one block.
+pub spec fn only_bins_differ(after: Tally, before: Tally, id: CrewId, block: BlockId) -> Bool {
+  only_lines_differ(after, before)
+    and after.crews.size == before.crews.size
+    and every i, was in before.crews {
+      now = after.crews[i]
+      identical(now, Crew { ..was, bins: now.bins }) and every other: BlockId {
+        (was.id == id and other == block) or now.bins.get(other) == was.bins.get(other)
+      }
+    }
+}
+
+// Whether two tallies are the same but for one picker's hours on one line, in one block.
+pub spec fn only_hours_differ(
+  after: Tally,
+  before: Tally,
+  id: CrewId,
+  name: Str,
+  block: BlockId,
+) -> Bool {
+  only_lines_differ(after, before)
+    and after.crews.size == before.crews.size
+    and every i, was in before.crews {
+      now = after.crews[i]
+      now.id == was.id
+        and identical(now.bins, was.bins)
+        and now.members.size == was.members.size
+        and every j, member in was.members {
+          now.members[j].name == member.name and every other: BlockId {
+            (was.id == id and member.name == name and other == block)
+              or now.members[j].minutes.get(other) == member.minutes.get(other)
+          }
+        }
+    }
+}
+
+pub spec fn only_lines_differ(after: Tally, before: Tally) -> Bool {
+  identical(after, Tally { ..before, crews: after.crews })
 }
