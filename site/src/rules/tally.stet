@@ -59,6 +59,9 @@ pub fn Tally.crew(self, id: CrewId) -> edit Crew? { @crews.first_where(crew => c
 
 // Each name comes once, in the order of the lines.
 pub fn Tally.pickers(self) -> List<Text> {
+  claim result.all_distinct(name => name)
+  claim every name: Text { result.has(name) == is_listed(@crews, name) }
+
   var names = List<Text>()
   for name in @crews.flat_map(crew => crew.names()) {
     if not names.has(name) { names.push(name) }
@@ -119,19 +122,57 @@ pub fn Tally.remove_block(edit self, id: BlockId) {
 
 // Gives a line of their own to each of these people who hasn't got one.
 pub fn Tally.add_pickers(edit self, typed: [Text]) {
+  claim only_lines_differ(self, old self) and adds_blank_lines(@crews, old @crews)
+
   for name in spelled_as_known(typed, @pickers()) {
     if not @crews.any(crew => crew.names() == [name]) { @add_crew([name]) }
   }
 }
 
 pub fn Tally.add_team(edit self, typed: [Text]) {
+  claim only_lines_differ(self, old self)
+  claim identical(
+    @crews.filter(crew => has_work(crew)),
+    (old @crews).filter(crew => has_work(crew)),
+  )
+
   names = spelled_as_known(typed, @pickers())
-  if names.size < 2 { return @add_pickers(names) }
-  @drop_unused_lines(names, @add_crew(names))
+  if names.size < 2 {
+    @add_pickers(names)
+    proof blank_lines_add_no_work(@crews, old @crews, 0)
+    return
+  }
+
+  id = @add_crew(names)
+  spec added = @crews
+  @drop_unused_lines(names, id)
+  proof blank_lines_add_no_work(added, old @crews, id)
+  proof narrow_filter(
+    @crews,
+    added,
+    crew => crew.id == id or has_work(crew),
+    crew => has_work(crew),
+  )
 }
 
 // Those who stay keep their hours. Someone who leaves, and is on no other line, gets a blank one.
 pub fn Tally.set_members(edit self, id: CrewId, typed: [Text]) {
+  claim only_lines_differ(self, old self)
+  claim identical(
+    @crews.filter(crew => crew.id != id and has_work(crew)),
+    (old @crews).filter(crew => crew.id != id and has_work(crew)),
+  )
+
+  // The line itself keeps its bins, and whoever stays on it keeps their hours.
+  claim if (old self).crew(id) is some(was) { @crew(id) is some(now) and keeps_work(now, was) }
+
+  spec chosen = spelled_as_known(typed, (old self).pickers())
+  claim if chosen.size > 0 and @crew(id) is some(now) {
+    now.members.map(member => member.name) == chosen
+  }
+
+  claim if (old self).crew(id) is none { identical(self, old self) }
+
   before = @pickers()
   names = spelled_as_known(typed, before)
   if names.is_empty() { return }
@@ -140,20 +181,59 @@ pub fn Tally.set_members(edit self, id: CrewId, typed: [Text]) {
     crew.members.first_where(member => member.name == name) else Member { name }
   })
 
+  spec changed = @crews
+  prove identical(
+    changed.filter(it => it.id != id and has_work(it)),
+    (old @crews).filter(it => it.id != id and has_work(it)),
+  )
   @drop_unused_lines(names, id)
+  spec kept = @crews
+  proof narrow_filter(
+    kept,
+    changed,
+    it => it.id == id or has_work(it),
+    it => it.id != id and has_work(it),
+  )
+  proof narrow_filter(kept, changed, it => it.id == id or has_work(it), it => it.id == id)
   after = @pickers()
   @add_pickers(before.filter(name => not after.has(name)))
+  proof blank_lines_add_no_work(@crews, kept, id)
+  proof first_is_in_filter(changed, id)
+  proof first_is_in_filter(kept, id)
 }
 
 pub fn Tally.remove_crew(edit self, id: CrewId) { @crews.retain(crew => crew.id != id) }
 
 // Returns false if the name is blank or someone else's, since two people would then be paid as one.
 pub fn Tally.rename_picker(edit self, name: Str, typed: Str) -> ignorable Bool {
+  claim result or identical(self, old self)
+  claim only_lines_differ(self, old self) and @crews.size == old @crews.size
+  claim if result {
+    every i, was in old @crews { is_renamed(@crews[i], was, name, tidy_name(typed)) }
+  }
+
+  // Nobody's hours or bins end up under someone else's name.
+  claim if result and tidy_name(typed) != name { not is_listed(old @crews, tidy_name(typed)) }
+
   new_name = tidy_name(typed)
   is_taken = @pickers().any(other => other != name and is_same_name(other, new_name))
   if new_name.is_empty() or is_taken { return false }
-  for edit crew in @crews {
-    for edit member in crew.members {
+  for done, edit crew in @crews {
+    invariant only_lines_differ(self, old self) and @crews.size == old @crews.size
+    invariant every i, was in old @crews {
+      if i < done { is_renamed(@crews[i], was, name, new_name) } else { identical(@crews[i], was) }
+    }
+
+    spec line = crew
+    for at, edit member in crew.members {
+      invariant crew.id == line.id
+        and identical(crew.bins, line.bins)
+        and crew.members.size == line.members.size
+      invariant every j, was in line.members {
+        identical(crew.members[j].minutes, was.minutes)
+          and crew.members[j].name == if j < at and was.name == name { new_name } else { was.name }
+      }
+
       if member.name == name { member.name = new_name }
     }
   }
@@ -169,6 +249,9 @@ pub fn Tally.cleared(self) -> Tally {
 }
 
 fn Tally.add_crew(edit self, names: [Text]) -> ignorable CrewId {
+  require names.size >= 1
+  claim only_lines_differ(self, old self) and adds_blank_lines(@crews, old @crews)
+
   id = (@crews.map(crew => crew.id).max() else 0) + 1
   @crews.push(Crew { id, members: names.map(name => Member { name }) })
   id
@@ -176,12 +259,22 @@ fn Tally.add_crew(edit self, names: [Text]) -> ignorable CrewId {
 
 // People who join a crew no longer need a line of their own, unless something is typed on it.
 fn Tally.drop_unused_lines(edit self, names: [Text], joined: CrewId) {
-  @crews.retain(crew => {
-    crew.id == joined
-      or crew.is_team()
-      or not crew.is_blank()
-      or not names.has(crew.members[0].name)
-  })
+  claim only_lines_differ(self, old self)
+  claim identical(
+    @crews.filter(crew => crew.id == joined or has_work(crew)),
+    (old @crews).filter(crew => crew.id == joined or has_work(crew)),
+  )
+
+  proof filter_twice(
+    @crews,
+    crew => crew.id == joined or not is_unused(crew, names),
+    crew => crew.id == joined or has_work(crew),
+  )
+  @crews.retain(crew => crew.id == joined or not is_unused(crew, names))
+}
+
+fn is_unused(crew: Crew, names: [Text]) -> Bool {
+  not crew.is_team() and crew.is_blank() and names.has(crew.members[0].name)
 }
 
 pub fn tidy_name(typed: Str) -> Text { unicode.trim(typed).words().list().join(" ") }
@@ -190,6 +283,17 @@ pub fn is_same_name(a: Str, b: Str) -> Bool { unicode.name_key(a) == unicode.nam
 
 // Drops blanks and repeats, and makes " ana  ruiz" the "Ana Ruiz" who's already known.
 pub fn spelled_as_known(typed: [Text], known: [Text]) -> List<Text> {
+  claim result.all_distinct(name => unicode.name_key(name))
+  claim every name in typed {
+    tidy_name(name).is_empty()
+      or any kept in result { unicode.name_key(kept) == unicode.name_key(tidy_name(name)) }
+  }
+
+  // Someone who's known is never added again in another spelling.
+  claim every name in result {
+    known.has(name) or every other in known { unicode.name_key(other) != unicode.name_key(name) }
+  }
+
   var names = List<Text>()
   for name in typed.map(name => tidy_name(name)) {
     if name.is_empty() or names.any(other => is_same_name(other, name)) { continue }
@@ -237,4 +341,75 @@ pub spec fn only_hours_differ(
 
 pub spec fn only_lines_differ(after: Tally, before: Tally) -> Bool {
   identical(after, Tally { ..before, crews: after.crews })
+}
+
+// Whether any bins or hours are typed on this line.
+pub spec fn has_work(crew: Crew) -> Bool {
+  crew.bins.size > 0 or crew.members.any(member => member.minutes.size > 0)
+}
+
+spec fn is_listed(crews: [Crew], name: Str) -> Bool {
+  crews.any(crew => crew.members.any(member => member.name == name))
+}
+
+spec fn adds_blank_lines(after: [Crew], before: [Crew]) -> Bool {
+  after.size >= before.size
+    and identical(after[..before.size], before)
+    and after[before.size..].all(crew => not has_work(crew))
+}
+
+spec fn is_renamed(now: Crew, was: Crew, from: Str, to: Str) -> Bool {
+  now.id == was.id
+    and identical(now.bins, was.bins)
+    and now.members.size == was.members.size
+    and every j, member in was.members {
+      identical(now.members[j].minutes, member.minutes)
+        and now.members[j].name == if member.name == from { to } else { member.name }
+    }
+}
+
+// Whether the bins are the same, and each member has the hours that they had, or none if they're
+// new.
+spec fn keeps_work(now: Crew, was: Crew) -> Bool {
+  identical(now.bins, was.bins) and every member in now.members {
+    was.members.any(it => identical(it, member))
+      or (member.minutes.size == 0 and was.members.all(it => it.name != member.name))
+  }
+}
+
+proof fn blank_lines_add_no_work(after: [Crew], before: [Crew], id: CrewId) {
+  require adds_blank_lines(after, before)
+  claim identical(after.filter(crew => has_work(crew)), before.filter(crew => has_work(crew)))
+  claim identical(
+    after.filter(crew => crew.id != id and has_work(crew)),
+    before.filter(crew => crew.id != id and has_work(crew)),
+  )
+
+  prove identical(after, before + after[before.size..])
+}
+
+proof fn narrow_filter(a: [Crew], b: [Crew], wide: fn(Crew) -> Bool, narrow: fn(Crew) -> Bool) {
+  require identical(a.filter(wide), b.filter(wide))
+  require every crew in a + b {
+    if narrow(crew) { wide(crew) }
+  }
+
+  claim identical(a.filter(narrow), b.filter(narrow))
+
+  filter_twice(a, wide, narrow)
+  filter_twice(b, wide, narrow)
+}
+
+proof fn filter_twice(crews: [Crew], wide: fn(Crew) -> Bool, narrow: fn(Crew) -> Bool) {
+  require every crew in crews {
+    if narrow(crew) { wide(crew) }
+  }
+
+  claim identical(crews.filter(wide).filter(narrow), crews.filter(narrow))
+
+  if crews.size > 0 { filter_twice(crews[..crews.size - 1], wide, narrow) }
+}
+
+proof fn first_is_in_filter(crews: [Crew], id: CrewId) {
+  claim identical(crews.first_where(it => it.id == id), crews.filter(it => it.id == id).first())
 }
