@@ -11,6 +11,14 @@ pub fn write(take days: List<Day>) -> Text { json.encode(Backup { apple_picking_
 
 // Returns none unless the whole file makes sense.
 pub fn read_days(text: Str) -> List<Day>? {
+  // No restored day has one picker under two spellings, or two blocks that would pay the same bins.
+  claim if result is some(restored) {
+    every day in restored {
+      day.tally.pickers().all_distinct(name => unicode.name_key(name))
+        and day.tally.blocks.all_distinct(block => block.id)
+    }
+  }
+
   days = (try json.try_decode<Backup>(text)).apple_picking_days
   if are_distinct(days.map(day => day.date)) and days.all(day => is_sound(day)) {
     days

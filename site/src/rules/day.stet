@@ -73,6 +73,8 @@ pub fn Day.remove_receipt(edit self, id: ReceiptId) {
 }
 
 pub fn Day.remove_block(edit self, id: BlockId) {
+  claim every receipt in old @receipts { @receipts.has(receipt) == (receipt.block != id) }
+
   @tally.remove_block(id)
   @receipts.retain(it => it.block != id)
 }

@@ -102,22 +102,44 @@ pub fn Tally.set_minutes(edit self, crew_id: CrewId, name: Str, block: BlockId, 
 }
 
 pub fn Tally.add_block(edit self, name: Str, rate: Rate, is_sparse: Bool) -> ignorable BlockId {
+  claim identical(self, Tally { ..old self, blocks: @blocks })
+  claim @blocks == old @blocks + [Block { id: result, name, rate, is_sparse }]
+
+  // Two blocks with one id would each pay for the same bins.
+  claim (old @blocks).all(block => block.id != result)
+
   id = (@blocks.map(block => block.id).max() else 0) + 1
   @blocks.push(Block { id, name, rate, is_sparse })
   id
 }
 
 pub fn Tally.change_block(edit self, changed: Block) {
+  claim identical(self, Tally { ..old self, blocks: @blocks }) and @blocks.size == old @blocks.size
+  claim every i, was in old @blocks {
+    @blocks[i].id == was.id and (was.id == changed.id or @blocks[i] == was)
+  }
+
+  claim if @block(changed.id) is some(block) { block == changed }
+
   if edit @block(changed.id) is some(block) { block = changed }
 }
 
 // Its bins and hours go too, or the next block to get this id would inherit them.
 pub fn Tally.remove_block(edit self, id: BlockId) {
+  claim identical(self, Tally { ..old self, blocks: @blocks, crews: @crews })
+  claim every block in old @blocks { @blocks.has(block) == (block.id != id) }
+  claim @crews.size == old @crews.size
+    and every i, was in old @crews { loses_only(@crews[i], was, id) }
+
   @blocks.retain(block => block.id != id)
-  for edit crew in @crews {
-    _ = crew.bins.swap_remove(id)
-    for edit member in crew.members { _ = member.minutes.swap_remove(id) }
-  }
+  for edit crew in @crews { crew.forget(id) }
+}
+
+fn Crew.forget(edit self, block: BlockId) {
+  claim loses_only(self, old self, block)
+
+  _ = @bins.swap_remove(block)
+  for edit member in @members { _ = member.minutes.swap_remove(block) }
 }
 
 // Gives a line of their own to each of these people who hasn't got one.
@@ -202,7 +224,12 @@ pub fn Tally.set_members(edit self, id: CrewId, typed: [Text]) {
   proof first_is_in_filter(kept, id)
 }
 
-pub fn Tally.remove_crew(edit self, id: CrewId) { @crews.retain(crew => crew.id != id) }
+pub fn Tally.remove_crew(edit self, id: CrewId) {
+  claim only_lines_differ(self, old self) and @crews.all(crew => crew.id != id)
+  claim every was in old @crews { was.id == id or @crews.any(crew => identical(crew, was)) }
+
+  @crews.retain(crew => crew.id != id)
+}
 
 // Returns false if the name is blank or someone else's, since two people would then be paid as one.
 pub fn Tally.rename_picker(edit self, name: Str, typed: Str) -> ignorable Bool {
@@ -243,6 +270,15 @@ pub fn Tally.rename_picker(edit self, name: Str, typed: Str) -> ignorable Bool {
 
 // The same people, blocks and rates, with nothing picked yet.
 pub fn Tally.cleared(self) -> Tally {
+  claim only_lines_differ(result, self) and result.crews.size == @crews.size
+  claim every i, crew in result.crews {
+    crew.id == @crews[i].id
+      and crew.members.map(it => it.name) == @crews[i].members.map(it => it.name)
+  }
+
+  // Nothing from one day is paid again on the next.
+  claim result.crews.all(crew => not has_work(crew))
+
   crews =
     @crews.map(crew => Crew { id: crew.id, members: crew.names().map(name => Member { name }) })
   Tally { ..self, crews }
@@ -251,6 +287,7 @@ pub fn Tally.cleared(self) -> Tally {
 fn Tally.add_crew(edit self, names: [Text]) -> ignorable CrewId {
   require names.size >= 1
   claim only_lines_differ(self, old self) and adds_blank_lines(@crews, old @crews)
+  claim (old @crews).all(crew => crew.id != result)
 
   id = (@crews.map(crew => crew.id).max() else 0) + 1
   @crews.push(Crew { id, members: names.map(name => Member { name }) })
@@ -375,6 +412,21 @@ spec fn keeps_work(now: Crew, was: Crew) -> Bool {
     was.members.any(it => identical(it, member))
       or (member.minutes.size == 0 and was.members.all(it => it.name != member.name))
   }
+}
+
+// Whether the line is as it was, but with nothing in this block.
+spec fn loses_only(now: Crew, was: Crew, lost: BlockId) -> Bool {
+  now.id == was.id
+    and now.members.size == was.members.size
+    and (every block: BlockId {
+      now.bins.get(block) == if block == lost { none } else { was.bins.get(block) }
+    })
+    and every j, member in was.members {
+      now.members[j].name == member.name and every block: BlockId {
+        now.members[j].minutes.get(block)
+          == if block == lost { none } else { member.minutes.get(block) }
+      }
+    }
 }
 
 proof fn blank_lines_add_no_work(after: [Crew], before: [Crew], id: CrewId) {
