@@ -1,5 +1,8 @@
+import ./amounts { Bins, Minutes, Money }
+import ./backup
 import ./pay { Terms }
 import ./shed { Verdict }
+import ./tally { CrewId }
 
 // Ana has 6 bins of Gala and 4 of Fuji, and nobody has picked the Cosmic.
 fn picked() -> Day {
@@ -48,4 +51,118 @@ test "a removed block takes its receipts with it, and gets no more" {
   day.add_receipt("A1", 3, 3)
   day.remove_block(3)
   expect not day.add_receipt("A2", 3, 3) and day.receipts.is_empty()
+}
+
+type Person = ana | bo | cy | di
+data Typed { who: Person, is_shouted: Bool }
+
+// A line, a member or a block is chosen by its position, counting round if there are fewer.
+type Place = Int where 0 <= it <= 3
+
+type Edit =
+  | bins(line: Place, block: Place, bins: Bins)
+  | hours(line: Place, member: Place, block: Place, minutes: Minutes)
+  | add_team(List<Typed>)
+  | set_members(line: Place, names: List<Typed>)
+  | rename(line: Place, to: Typed)
+  | remove_line(Place)
+  | add_block
+  | remove_block(Place)
+  | add_receipt(block: Place)
+
+// What the supervisor has typed and not taken back. Names are in lower case.
+data Notebook {
+  bins: Map<(CrewId, BlockId), Int> = Map(),
+  minutes: Map<(CrewId, Text, BlockId), Int> = Map(),
+}
+
+fn spelled(typed: Typed) -> Text {
+  if typed.is_shouted { " {typed.who.name.upper_ascii()} " } else { typed.who.name }
+}
+
+fn apply(edit day: Day, edit notes: Notebook, change: Edit) {
+  Tally { crews, blocks, .. } = copy day.tally
+  match change {
+    :bins(line, block, bins) => {
+      cell = (crews[line % crews.size].id, blocks[block % blocks.size].id)
+      day.tally.set_bins(cell.0, cell.1, bins)
+      notes.bins[cell] = bins
+    }
+    :hours(line, member, block, minutes) => {
+      (crew, id) = (crews[line % crews.size], blocks[block % blocks.size].id)
+      name = crew.members[member % crew.members.size].name
+      day.tally.set_minutes(crew.id, name, id, minutes)
+      notes.minutes[(crew.id, name.lower_ascii(), id)] = minutes
+    }
+    :add_team(names) => day.tally.add_team(names.map(spelled))
+    :set_members(line, names) => {
+      id = crews[line % crews.size].id
+      day.tally.set_members(id, names.map(spelled))
+      notes.minutes.retain(
+        ((crew, name, _), _) => crew != id
+          or names.is_empty()
+          or names.any(it => it.who.name == name)
+      )
+    }
+    :rename(line, to) => {
+      from = crews[line % crews.size].members[0].name
+      is_free = from.lower_ascii() == to.who.name
+        or crews.all(crew => crew.members.all(it => it.name.lower_ascii() != to.who.name))
+      expect day.tally.rename_picker(from, spelled(to)) == is_free
+      if not is_free { return }
+      notes.minutes = Map.of(notes.minutes.keys(), ((crew, name, block)) => {
+        new_name: Text = if name == from.lower_ascii() { to.who.name } else { name }
+        ((crew, new_name, block), notes.minutes[(crew, name, block)])
+      })
+    }
+    :remove_line(line) => if crews.size > 1 {
+      id = crews[line % crews.size].id
+      day.tally.remove_crew(id)
+      notes.bins.retain(((crew, _), _) => crew != id)
+      notes.minutes.retain(((crew, _, _), _) => crew != id)
+    }
+    :add_block => _ = day.tally.add_block("Block", 28, false)
+    :remove_block(place) => if blocks.size > 1 {
+      id = blocks[place % blocks.size].id
+      day.remove_block(id)
+      notes.bins.retain(((_, block), _) => block != id)
+      notes.minutes.retain(((_, _, block), _) => block != id)
+    }
+    :add_receipt(place) => expect day.add_receipt("", blocks[place % blocks.size].id, 1)
+  }
+}
+
+// Ana and Bo have picked together, as well as Ana alone, so there's something to lose from the
+// start.
+const first_edits: List<Edit> = [
+  :bins(0, 0, 6),
+  :bins(0, 1, 4),
+  :hours(0, 0, 0, 240),
+  :add_team([Typed { who: :ana, is_shouted: true }, Typed { who: :bo, is_shouted: false }]),
+  :bins(1, 2, 5),
+  :hours(1, 0, 2, 200),
+  :hours(1, 1, 2, 300),
+]
+
+test "after any edits, just what's been typed is paid, and the day can be restored" (
+  edits: List<Edit>,
+) {
+  set_time_limit(120s)
+  var day = picked(), notes = Notebook {}
+  for change in first_edits { apply(edit day, edit notes, change) }
+  for change in edits {
+    apply(edit day, edit notes, change)
+    slips = day.slips()
+    expect slips.sum(slip => slip.pay.piece) == Money(28) * notes.bins.values().sum()
+    for who in Person.all {
+      typed = notes.minutes
+        .map(((_, name, _), minutes) => if name == who.name { minutes } else { 0 })
+        .sum()
+      own = slips.filter(slip => slip.picker.lower_ascii() == who.name)
+      expect own.size <= 1 and own.sum(slip => slip.pay.work_minutes) == typed
+      expect own.sum(slip => slip.pay.total.units) * 60 >= 1800 * typed
+    }
+
+    expect backup.read_days(backup.write([day])) == [day]
+  }
 }
