@@ -70,11 +70,7 @@ pub proof fn more_weight_never_gets_less(amount: Int, weights: [Int], more: Int,
 
   whole = weights.sum()
   losses = weights.map(weight => amount * weight % whole)
-  if amount == 0 {
-    is_near_exact_share(amount, weights, more)
-    is_near_exact_share(amount, weights, less)
-  } else if amount * weights[more] / whole == amount * weights[less] / whole {
-    prove is_ahead(losses, more, less)
+  if amount > 0 and amount * weights[more] / whole == amount * weights[less] / whole {
     prove place_in_queue(losses, more) <= place_in_queue(losses, less)
   }
 }
@@ -119,9 +115,7 @@ proof fn is_in_its_place(losses: [Int], queue: [Int], place: Int) {
   claim place_in_queue(losses, queue[place]) == place
 
   at = queue[place]
-  prove queue[..place].count(other => is_ahead(losses, other, at)) == place
   prove queue[place..].count(other => is_ahead(losses, other, at)) == 0
-  prove queue.count(other => is_ahead(losses, other, at)) == place
 }
 
 proof fn losers_come_first(losses: [Int], whole: Int, at: Int, size: Int) {

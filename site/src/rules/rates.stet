@@ -36,7 +36,6 @@ pub fn paces(tally: Tally, block: Block) -> List<Pace> {
   for picker, own in shares.group_by(share => share.picker) {
     minutes = own.sum(share => Int(share.minutes))
     prove minutes == payroll.minutes_of(shares, picker)
-    prove own.sum(share => share.pay.units) == payroll.pay_of(shares, picker)
     if minutes > 0 {
       found.push(Pace { picker, minutes, pay: own.sum(share => share.pay) })
     }
@@ -94,6 +93,7 @@ pub fn with_fair_rate(tally: Tally, block: Block) -> Block? {
   // only rules out the rates that are far too low, and the rest are tried in turn.
   var low = block.rate.units / step + 1, high = most_steps
   while low <= high {
+    // Every rate under `low` has been ruled out.
     invariant every steps in block.rate.units / step + 1..low {
       leaves_most_under(tally, block.id, steps * step + bonus)
     }
@@ -107,10 +107,6 @@ pub fn with_fair_rate(tally: Tally, block: Block) -> Block? {
   }
 
   for next in low..most_steps + 1 {
-    invariant every steps in block.rate.units / step + 1..next {
-      leaves_most_under(tally, block.id, steps * step + bonus)
-    }
-
     raised = at_steps(block, next)
     if not is_too_low(tally, raised) { return raised }
   }
@@ -198,11 +194,8 @@ proof fn count_by_paces(tally: Tally, block: BlockId, rate: Int, found: [Pace]) 
   names = found.map(pace => pace.picker)
   pickers = pickers_in(tally.crews, block)
   same_names(names, pickers)
-  prove names.size == pickers.size
   prove names.count(name => is_left_under(tally, block, rate, name))
     == pickers.count(name => is_left_under(tally, block, rate, name))
-  prove names.count(name => is_left_under(tally, block, rate, name))
-    == found.count(pace => is_left_under(tally, block, rate, pace.picker))
 }
 
 // Rounding can give a picker more at a lower rate, but by no more than a cent on each line.

@@ -159,16 +159,10 @@ pub fn Tally.add_team(edit self, typed: [Text]) {
   )
 
   names = spelled_as_known(typed, @pickers())
-  if names.size < 2 {
-    @add_pickers(names)
-    proof blank_lines_add_no_work(@crews, old @crews, 0)
-    return
-  }
-
+  if names.size < 2 { return @add_pickers(names) }
   id = @add_crew(names)
   spec added = @crews
   @drop_unused_lines(names, id)
-  proof blank_lines_add_no_work(added, old @crews, id)
   proof narrow_filter(
     @crews,
     added,
@@ -246,16 +240,12 @@ pub fn Tally.rename_picker(edit self, name: Str, typed: Str) -> ignorable Bool {
   is_taken = @pickers().any(other => other != name and is_same_name(other, new_name))
   if new_name.is_empty() or is_taken { return false }
   for done, edit crew in @crews {
-    invariant only_lines_differ(self, old self) and @crews.size == old @crews.size
     invariant every i, was in old @crews {
       if i < done { is_renamed(@crews[i], was, name, new_name) } else { identical(@crews[i], was) }
     }
 
     spec line = crew
     for at, edit member in crew.members {
-      invariant crew.id == line.id
-        and identical(crew.bins, line.bins)
-        and crew.members.size == line.members.size
       invariant every j, was in line.members {
         identical(crew.members[j].minutes, was.minutes)
           and crew.members[j].name == if j < at and was.name == name { new_name } else { was.name }
@@ -436,8 +426,6 @@ proof fn blank_lines_add_no_work(after: [Crew], before: [Crew], id: CrewId) {
     after.filter(crew => crew.id != id and has_work(crew)),
     before.filter(crew => crew.id != id and has_work(crew)),
   )
-
-  prove identical(after, before + after[before.size..])
 }
 
 proof fn narrow_filter(a: [Crew], b: [Crew], wide: fn(Crew) -> Bool, narrow: fn(Crew) -> Bool) {
