@@ -68,6 +68,7 @@ pub fn Day.add_receipt(edit self, ticket: Str, block: BlockId, bins: Load) -> ig
 pub fn Day.remove_receipt(edit self, id: ReceiptId) {
   claim identical(@tally, old @tally)
   claim every receipt in old @receipts { @receipts.has(receipt) == (receipt.id != id) }
+  claim @receipts.size == (old @receipts).count(receipt => receipt.id != id)
 
   @receipts.retain(it => it.id != id)
 }

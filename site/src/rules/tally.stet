@@ -129,6 +129,7 @@ pub fn Tally.change_block(edit self, changed: Block) {
 // Its bins and hours go too, or the next block to get this id would inherit them.
 pub fn Tally.remove_block(edit self, id: BlockId) {
   claim identical(self, Tally { ..old self, blocks: @blocks, crews: @crews })
+  claim @blocks.size == (old @blocks).count(block => block.id != id)
   claim every block in old @blocks { @blocks.has(block) == (block.id != id) }
   claim @crews.size == old @crews.size
     and every i, was in old @crews { loses_only(@crews[i], was, id) }
@@ -221,7 +222,9 @@ pub fn Tally.set_members(edit self, id: CrewId, typed: [Text]) {
 }
 
 pub fn Tally.remove_crew(edit self, id: CrewId) {
-  claim only_lines_differ(self, old self) and @crews.all(crew => crew.id != id)
+  claim only_lines_differ(self, old self)
+  claim @crews.all(crew => crew.id != id)
+    and @crews.size == (old @crews).count(crew => crew.id != id)
   claim every was in old @crews { was.id == id or @crews.any(crew => identical(crew, was)) }
 
   @crews.retain(crew => crew.id != id)
@@ -235,8 +238,12 @@ pub fn Tally.rename_picker(edit self, name: Str, typed: Str) -> ignorable Bool {
     every i, was in old @crews { is_renamed(@crews[i], was, name, tidy_name(typed)) }
   }
 
-  // Nobody's hours or bins end up under someone else's name.
+  // Nobody's hours or bins end up under someone else's name, and any other name is accepted.
   claim if result and tidy_name(typed) != name { not is_listed(old @crews, tidy_name(typed)) }
+  claim result
+    == (not tidy_name(typed).is_empty() and every other in (old self).pickers() {
+      other == name or unicode.name_key(other) != unicode.name_key(tidy_name(typed))
+    })
 
   new_name = tidy_name(typed)
   is_taken = @pickers().any(other => other != name and is_same_name(other, new_name))
