@@ -8,8 +8,9 @@ pub fn split(amount: Size, weights: [Int]) -> List<Int> {
 
   whole = weights.sum()
   var parts = weights.map(weight => amount * weight / whole)
-  losses = weights.map(weight => amount * weight % whole)
   spare = amount - parts.sum()
+  if spare == 0 { return parts }
+  losses = weights.map(weight => amount * weight % whole)
   queue = List.filled_by(weights.size, at => at).sorted_by(at => (-losses[at], at))
 
   proof spare_is_what_was_lost(amount, weights, whole)

@@ -128,10 +128,17 @@ fn is_far_too_low(tally: Tally, block: Block) -> Bool {
 
   found = paces(tally, block)
   spec rate = tally.bin_rate(block).units
-  far_under = found.count(
-    pace => (pace.pay.units + lines_of(tally.crews, pace.picker)) * 60
-      < tally.terms.floor.units * pace.minutes
-  )
+  seats = tally.crews.sum(crew => crew.members.size)
+  var far_under = 0
+  for done, pace in found {
+    invariant far_under == found[..done].count(
+      it => (it.pay.units + lines_of(tally.crews, it.picker)) * 60
+        < tally.terms.floor.units * it.minutes
+    )
+
+    if is_far_under(tally, pace, seats) { far_under += 1 }
+  }
+
   prove every lower in 0..=rate {
     if 2 * far_under > found.size { leaves_most_under(tally, block.id, lower) }
   } by {
@@ -149,7 +156,20 @@ fn is_far_too_low(tally: Tally, block: Block) -> Bool {
   2 * far_under > found.size
 }
 
-fn lines_of(crews: [Crew], name: Str) -> Int {
+// Nobody is on more lines than there are `seats`, so only those near the floor need theirs counted.
+fn is_far_under(tally: Tally, pace: Pace, seats: Int) -> Bool {
+  proved require seats == tally.crews.sum(crew => crew.members.size)
+  claim result
+    == ((pace.pay.units + lines_of(tally.crews, pace.picker)) * 60
+      < tally.terms.floor.units * pace.minutes)
+
+  short = tally.terms.floor.units * pace.minutes - pace.pay.units * 60
+  if short <= 0 { return false }
+  if short > seats * 60 { return true }
+  short > tally.crews.sum(crew => crew.members.count(member => member.name == pace.picker)) * 60
+}
+
+spec fn lines_of(crews: [Crew], name: Str) -> Int {
   crews.sum(crew => crew.members.count(member => member.name == name))
 }
 

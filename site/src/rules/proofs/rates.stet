@@ -27,8 +27,7 @@ proof fn lower_rate_pays_little_more(
 ) {
   require 0 <= lower <= rate
   claim pay_in_block(crews, block, lower, name)
-    <= pay_in_block(crews, block, rate, name)
-      + crews.sum(crew => crew.members.count(member => member.name == name))
+    <= pay_in_block(crews, block, rate, name) + lines_of(crews, name)
 
   if crews.last() is some(crew) {
     lower_rate_pays_little_more(crews[..crews.size - 1], block, lower, rate, name)
