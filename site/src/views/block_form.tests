@@ -49,6 +49,16 @@ test "a block with work in it is removed only after a warning" {
   expect totals(tab).starts_with("25 28:00 10 17:30 35 45:30 ")
 }
 
+test "a new block doesn't inherit a removed one's receipts" {
+  tab = open_tab("/")
+  tab.click("Change Old Fuji")
+  tab.click("Remove block")
+  tab.click("Remove")
+  add_block(tab, "Pink Lady", "30")
+  tab.click(role(:tab, "Shed"))
+  expect tab.texts(css(".counts")).last() == "0 tallied 0 received"
+}
+
 test "a new block can be sparse from the start" {
   tab = open_tab("/")
   tab.click("Add a block")

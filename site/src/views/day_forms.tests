@@ -1,5 +1,5 @@
 import test_tabs { css, open_tab }
-import ../helpers { line_names, open_own_day }
+import ../helpers { fill, line_names, open_own_day, start_day }
 
 with test_tabs
 
@@ -9,6 +9,14 @@ test "a new day takes the floor that's entered for it" {
   tab.type("Hourly floor for the day", "19.25")
   tab.click("Start")
   expect tab.value("Hourly floor") == "19.25" and line_names(tab) == ["Kai", "Noor"]
+}
+
+test "a new day keeps the terms for breaks and sparse blocks" {
+  tab = open_own_day()
+  terms = [("Paid break", "15"), ("For every", "3"), ("Sparse bonus", "7.50")]
+  for (field, text) in terms { fill(tab, field, text) }
+  start_day(tab, "2026-09-25")
+  for (field, text) in terms { expect tab.value(field) == text }
 }
 
 test "a new day can start from nothing" {

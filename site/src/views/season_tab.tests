@@ -38,6 +38,18 @@ test "a pay period includes both of its ends" {
   expect tab.texts(css(".period .lead")) == ["$210.00 for 6 bins over 1 day"]
 }
 
+test "a pay period's table and CSV leave out the days that were paid before it" {
+  tab = open_season()
+  tab.type("From", "2026-09-25")
+  expect tab.texts(css(".by-picker tr:has(b)"))
+    == ["Kai 1 4 8:00 $24.00 $150.00", "Noor 1 2 2:00 – $60.00"]
+  tab.click("Download CSV")
+  expect tab.downloads()[0].text().lines()[1..] == [
+    "2026-09-25,Kai,4,480,20,18.00,120.00,6.00,24.00,150.00",
+    "2026-09-25,Noor,2,120,0,18.00,60.00,0.00,0.00,60.00",
+  ]
+}
+
 test "the CSV has a row for each picker on each day that they worked" {
   tab = open_season()
   tab.click("Download CSV")

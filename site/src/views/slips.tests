@@ -1,5 +1,5 @@
 import test_tabs { css, open_tab, role }
-import ../helpers { add_people, fill }
+import ../helpers { add_people, fill, open_own_day }
 
 with test_tabs
 
@@ -49,4 +49,17 @@ test "bins with no hours are on the slip, and the Pay tab warns of them" {
     "Paid breaks None today $0.00",
     "Pay for the day No hours were entered $124.00",
   ]
+}
+
+test "someone with hours and no bins is on the pay table, and gets a slip for the floor" {
+  tab = open_own_day()
+  fill(tab, "Noor, hours in Gala", "3")
+  tab.click(role(:tab, "Pay"))
+
+  // With her break, that's 3:10 at $18.
+  expect tab.texts(css(".pay-table tr:has(.hourly)")).last()
+    == "Noor 0 3:00 $0.00 $3.00 $54.00 $57.00 $18.00"
+  tab.click("Pay slips")
+  expect tab.texts(css(".slip h2")) == ["Kai", "Noor"]
+  expect tab.texts(css(".slip dd")).last() == "$57.00"
 }

@@ -30,6 +30,16 @@ test "a day can be moved to a free date, and not onto another day" {
     == ["Thursday, September 24, 2026", "Wednesday, September 23, 2026"]
 }
 
+test "a day that's moved keeps its receipts" {
+  tab = open_own_day()
+  tab.click("Packing shed")
+  tab.type("Bins received from Gala", "5")
+  tab.press("enter")
+  change_date(tab, "2026-09-23")
+  expect tab.texts(css("h1")) == ["Wednesday, September 23, 2026"]
+  expect tab.texts(css(".counts")) == ["6 tallied 5 received"]
+}
+
 test "a day is deleted only after a warning, and the sample comes back after the last" {
   tab = open_own_day()
   start_day(tab, "2026-09-25")
