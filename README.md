@@ -21,17 +21,23 @@ It opens on a sample day. **Start your own tally**, enter the floor, and add you
 
 ## The rules, and what's proved
 
-These are proved of the code in site/src/rules, for every tally on which it gives an answer.
+These are proved of the code in site/src/rules, for every tally on which it gives an answer. The page gets all of its pay from `Day.slips`, which is proved to give the slips that are described here.
 
-- **Nobody's pay is under the floor.** Everyone who has hours gets one slip. It pays at least the entered floor for all the hours that were typed for them and for their paid breaks. A top-up is the least whole number of cents that gets there.
-- **A top-up never comes out of anyone else's earnings.** The piece pay on the slips adds up to exactly what the bins are worth, and changing the floor changes nobody's share of it. Breaks and top-ups are only ever added, and go by the picker's own shares and hours.
-- **Shared fractions add back to whole bins exactly,** for each team in each block and for the whole day. Once a team has hours in a block, each share is within a hundredth of a bin, and a cent, of the exact share by time.
-- **A disagreement with the shed is reported, and doesn't change pay.** A block agrees only if its receipts add up to its tally, and a difference is given at its true size. The slips are the same whatever the receipts are.
+- **Nobody's pay is under the floor.** Everyone who has hours gets one slip. It pays at least the entered floor for all the hours that were typed for them and for their paid breaks. A top-up is the least whole number of cents that gets there. The proof goes by exact names, and by the blocks that are on the tally.
+- **A top-up never comes out of anyone else's earnings.** Each slip's piece pay is exactly that picker's share of the bins, and changing the floor changes nobody's share. Together they're just what the bins are worth. Breaks and top-ups are only ever added, and go by the picker's own shares and hours. For the same hours, more piece pay never means less pay.
+- **Shared fractions add back to whole bins exactly,** for each team in each block and for the whole day. Each share is within a hundredth of a bin, and a cent, of the exact share by time, or of an even share if the team has no hours there. What's spare goes to those who lost most by rounding, and in a tie to the one who's listed first. More time never gets less of the team's pay.
+- **A disagreement with the shed is reported, and doesn't change pay.** A block agrees only if its receipts add up to its tally, and a difference is given at its true size. The day's verdict has every block whose receipts differ, and is never that the shed agrees while one differs or is waiting. The slips are the same whatever the receipts are.
 - **A sparse block pays more:** its own rate, plus the day's bonus for each bin.
-- **A break** is paid at no less than the floor, and no less than the picker's own piece rate for the day.
-- **A suggested rate** is higher than the block's own, and passes the test that the block failed. That test is whether more than half of its pickers are under the floor. Working out each one's earnings by the hour in the block, that a rate is found, and that it's the lowest, are only tested.
+- **A break** is paid at the higher of the floor and the picker's own piece rate for the day, rounded up to the cent, and no more.
+- **A rate is too low** just when more than half of those with hours in the block earned under the floor there, by the same shares that their slips have. The rate that's offered is the lowest higher one that isn't too low, in steps of 25 cents up to $1,000. If there's such a rate, it's offered. What the page says that it would cost is only tested.
+- **An edit leaves other work alone.** Typing in a cell sets that cell and no other. Renaming someone changes only their name, and never to another picker's. Adding pickers or a team changes no line that has bins or hours. Changing a team changes no other such line, and keeps its bins and the hours of those who stay. Removing a block or a line takes only its own bins and hours, and a tally that's carried over has none. Which line and block a cell stands for, pasting, and how a typed name is tidied and matched are only tested.
+- **The season adds up to the days' slips.** A period has just the days between its dates, and its total is the sum of their slips. Each picker who worked has one row, which adds up their own slips and counts their days.
+- **The CSV** has a row for each picker on each day that they worked. Its date, name, minutes and amounts read back as that slip's, and its Pay column adds up to the period's total. Its Bins column and the wording of its headings are only tested.
+- **A backup is refused** if one of its days has a name in two spellings, such as Kai and kai, or two blocks with one id. That a good backup is accepted, and the other reasons to refuse one, are only tested.
 
-Everything else is only tested: reading what's typed, editing the tally, the day's and the season's totals, the warnings, the CSV, saving, backups, Undo, and all that the page draws. The page tests read its figures and charts back, and compare them with answers that were worked out separately.
+The proofs stop at the rules. These are only tested: reading bins and hours from what's typed, the warnings, saving, Undo, what the views pass to the rules, and all that the page draws. So is that no run of edits leaves a picker under two spellings, an id used twice, or hours in a block that's gone. A generated test checks that after each edit, and compares the slips with a plain record of what was typed. The page tests read its figures and charts back, and compare them with answers that were worked out separately.
+
+The limits on bins, hours and rates are checked at run time, as they're typed or read. A sum that's too large for 64 bits stops the calculation, and gives no answer.
 
 ## Where the brief was silent
 
@@ -43,13 +49,14 @@ An orchard should check these against its own law. The page knows nothing of ove
 - Decimal hours go to the nearest minute.
 - Bins with no hours are still paid, and a team shares them evenly. The floor can't cover time that wasn't typed, so the page warns of them.
 - A block with no receipts at all is shown as waiting, and not as short.
-- A rate is judged on piece pay alone, among those who have hours in the block.
+- A rate is judged on piece pay alone, among those who have hours in the block. It goes by whole cents, so now and then a rate passes and one a quarter higher doesn't, because a teammate gets the spare cent.
 - A picker is known by their name, ignoring case. Renaming one changes only the open day.
+- A backup that was edited by hand is refused whole if a day has a name in two spellings, or one that's blank or has spare spaces. A day like that which was restored before this check keeps a slip for each spelling, and the season counts it once. Put its names right, or backups that have it will be refused too.
 - Undo goes back through the open day, until another day is opened or another tab makes a change. If two tabs change a day at the same instant, the later save wins.
 
 ## The code
 
-site/src/rules has the rules, with no vars or views. site/src/harvest.stet has the saved days, and site/src/views draws them.
+site/src/rules has the rules, with no vars or views, and the longer lemmas are in its proofs/ folder. Its apportion.stet takes the place of std's `split_by_weights`, whose claims don't say who gets a spare cent. site/src/harvest.stet has the saved days, and site/src/views draws them.
 
 The page uses Stet's look, icons, dialogs, toasts, tabs, menus, tooltips, MultiSelect, file button and undo, and extra/data_table for the Pay and Season tables. It leaves these:
 
