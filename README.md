@@ -32,7 +32,7 @@ These are proved of the code in site/src/rules, for every tally on which it give
 - **A rate is too low** just when more than half of those with hours in the block earned under the floor there, by the same shares that their slips have. The rate that's offered is the lowest higher one that isn't too low, in steps of 25 cents up to $1,000. If there's such a rate, it's offered. What the page says that it would cost is only tested.
 - **An edit leaves other work alone.** Typing in a cell sets that cell and no other. Renaming someone changes only their name, and never to another picker's. Adding pickers or a team changes no line that has bins or hours. Changing a team changes no other such line, and keeps its bins and the hours of those who stay. Removing a block or a line takes only its own bins and hours, and a tally that's carried over has none. Which line and block a cell stands for, pasting, and how a typed name is tidied and matched are only tested.
 - **The season adds up to the days' slips.** A period has just the days between its dates, and its total is the sum of their slips. Each picker who worked has one row, which adds up their own slips and counts their days.
-- **The CSV** has a row for each picker on each day that they worked. Its date, name, minutes and amounts read back as that slip's, and its Pay column adds up to the period's total. Its Bins column and the wording of its headings are only tested.
+- **The CSV** has a row for each picker on each day that they worked. Its date, name, minutes and amounts read back as that slip's, apart from a ' before a name that could run as a formula. Its Pay column adds up to the period's total. The Bins column and the wording of the headings are only tested.
 - **A backup is refused** if one of its days has a name in two spellings, such as Kai and kai, or two blocks with one id. That a good backup is accepted, and the other reasons to refuse one, are only tested.
 
 The proofs stop at the rules. These are only tested: reading bins and hours from what's typed, the warnings, saving, Undo, what the views pass to the rules, and all that the page draws. So is that no run of edits leaves a picker under two spellings, an id used twice, or hours in a block that's gone. A generated test checks that after each edit, and compares the slips with a plain record of what was typed. The page tests read its figures and charts back, and compare them with answers that were worked out separately.
