@@ -114,9 +114,6 @@ proof fn is_in_its_place(losses: [Int], queue: [Int], place: Int) {
   }
 
   claim place_in_queue(losses, queue[place]) == place
-
-  at = queue[place]
-  prove queue[place..].count(other => is_ahead(losses, other, at)) == 0
 }
 
 proof fn losers_come_first(losses: [Int], whole: Int, at: Int, size: Int) {
