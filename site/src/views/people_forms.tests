@@ -1,5 +1,5 @@
 import test_tabs { css, open_tab, role }
-import ../helpers { add_people, fill, line_names, sample_totals, totals }
+import ../helpers { add_people, fill, line_names, open_own_day, sample_totals, totals }
 
 with test_tabs
 
@@ -65,4 +65,25 @@ test "a line with work on it is removed only after a warning" {
   }
 
   expect totals(tab).ends_with(" 44 62:00 $8.16 $1,467.51")
+}
+
+test "Enter after a name adds that picker, and not one whose name has it inside" {
+  tab = open_own_day()
+  add_people(tab, "Add pickers", "Juliana, Ana,")
+  tab.click("Add a pair or team")
+  for name in ["Kai", "Ana"] {
+    tab.type("Names", name)
+    tab.press("enter")
+  }
+
+  tab.click("Add")
+  expect line_names(tab) == ["Kai", "Noor", "Juliana", "Pair", "Kai", "Ana"]
+}
+
+test "Enter after the last comma adds nobody else" {
+  tab = open_own_day()
+  tab.click("Add a pair or team")
+  tab.type("Names", "Yan, Zed,")
+  tab.press("enter")
+  expect line_names(tab) == ["Kai", "Noor", "Pair", "Yan", "Zed"]
 }
