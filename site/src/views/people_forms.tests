@@ -87,3 +87,36 @@ test "Enter after the last comma adds nobody else" {
   tab.press("enter")
   expect line_names(tab) == ["Kai", "Noor", "Pair", "Yan", "Zed"]
 }
+
+// Each is part of another, or differs from one only by an accent.
+table Namesake | spelling: Str {
+  juliana      | "Juliana"
+  ana          | "Ana"
+  ana_ruiz     | "Ana Ruiz"
+  ramon_accent | "Ramón"
+  ramon        | "Ramon"
+}
+
+type Ending = enter | comma
+type Namesakes = List<Namesake> where it.size <= 4
+type Entries = List<(Namesake, Ending)> where 1 <= it.size <= 4
+
+test "a team has just those whose names were typed, whoever else is known" (
+  known: Namesakes,
+  entries: Entries,
+) {
+  set_time_limit(120s)
+  tab = open_tab("/")
+  add_people(tab, "Add pickers", (["Kai"] + known.map(it => copy it.spelling)).join(","))
+  tab.click("Add a pair or team")
+  tab.type("Names", "Yan,")
+  for (who, ending) in entries {
+    tab.type("Names", who.spelling)
+    tab.press(if ending == :enter { "enter" } else { "," })
+  }
+
+  tab.press("enter")
+  team: List<Text> = ["Yan"] + Set.of(entries.map(((who, _)) => copy who.spelling)).keys()
+  expect tab.count(css("dialog")) == 0
+  expect tab.texts(css("[data-role=member] .line-name"))[5..] == team
+}
