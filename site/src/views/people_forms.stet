@@ -75,6 +75,14 @@ pub view TeamForm(known: List<Text>, crew: read Crew?) {
 view NamesField(edit names: List<Text>, known: List<Text>) {
   var search = ""
 
+  // The list stays open after a comma, and mustn't then offer someone for the next Enter to pick.
+  var asked_for_all = false
+  live offered = if @asked_for_all and @search.is_blank() {
+    copy known
+  } else {
+    suggestions(@search, known, @names)
+  }
+
   <div class="stack" style.gap="0.35rem">
     <label for="names">"Names"</label>
     <MultiSelect
@@ -83,16 +91,25 @@ view NamesField(edit names: List<Text>, known: List<Text>) {
       allows_custom={true}
       no_options=""
       chosen={@names.map(name => option_for(name))}
-      options={known
-        .filter(name => text_search.contains(name, @search))
-        .map(name => option_for(name))}
-      on.search={@search = value}
+      options={@offered.map(name => option_for(name))}
+      on.click={@asked_for_all = true}
+      on.keydown.down={@asked_for_all = true}
+      on.search={(@search, @asked_for_all) = (value, false)}
       on.change={@names = value.map(option => option.value)}
     />
     <small class="muted">
       "Put a comma or Enter after each name, or paste a list. One name is one person, so tell namesakes apart."
     </small>
   </div>
+}
+
+// Enter picks the first of these, so that has to be the name that was typed. MultiSelect leaves a
+// chosen name off its list, so there are none for that.
+fn suggestions(search: Str, known: [Text], chosen: [Text]) -> List<Text> {
+  typed = copy (tally.spelled_as_known([search], known).first() else return [])
+  matches = known.filter(name => text_search.contains(name, search))
+  if matches.is_empty() or chosen.any(name => is_same_name(name, typed)) { return [] }
+  [typed] + matches.filter(name => name != typed)
 }
 
 fn option_for(name: Str) -> Option { Option { value: name, label: name } }

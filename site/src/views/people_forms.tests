@@ -107,7 +107,9 @@ test "a team has just those whose names were typed, whoever else is known" (
 ) {
   set_time_limit(120s)
   tab = open_tab("/")
-  add_people(tab, "Add pickers", (["Kai"] + known.map(it => copy it.spelling)).join(","))
+  tab.click("Add pickers")
+  tab.paste("Names", (["Kai", "Noor"] + known.map(it => copy it.spelling)).join("\n"))
+  tab.press("enter")
   tab.click("Add a pair or team")
   tab.type("Names", "Yan,")
   for (who, ending) in entries {
@@ -119,4 +121,16 @@ test "a team has just those whose names were typed, whoever else is known" (
   team: List<Text> = ["Yan"] + Set.of(entries.map(((who, _)) => copy who.spelling)).keys()
   expect tab.count(css("dialog")) == 0
   expect tab.texts(css("[data-role=member] .line-name"))[5..] == team
+}
+
+test "a known picker can be chosen from the list" {
+  tab = open_own_day()
+  tab.click("Add a pair or team")
+  if each(true, false) { tab.click("Names") } else { tab.press("down") }
+  expect tab.texts(role(:option)) == ["Kai", "Noor"]
+  tab.click(role(:option, "Kai"))
+  tab.type("Names", "no")
+  expect tab.texts(role(:option)) == ["no", "Noor"]
+  for key in ["down", "enter", "enter"] { tab.press(key) }
+  expect line_names(tab) == ["Kai", "Pair", "Kai", "Noor"]
 }
