@@ -99,3 +99,20 @@ test "a saved day that can't be read is reported, and isn't saved over" {
   start_day(tab, "2026-09-25")
   expect tab.stored_file("days/2026-09-25")?.text() == "nonsense"
 }
+
+test "hours that are still in their cell are saved when the phone is put away" {
+  tab = open_own_day()
+  tab.type("Noor, hours in Gala", "8")
+  tab.hide()
+  wait(1s)
+  tab.close()
+  expect open_tab("/").value("Noor, hours in Gala") == "8:00"
+}
+
+test "the browser asks before a reload drops a floor that's still in its field" {
+  tab = open_own_day()
+  wait(1s)
+  tab.type("Hourly floor", "25")
+  tab.reload()
+  expect tab.browser_messages() == ["Leave site?"]
+}
