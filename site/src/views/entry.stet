@@ -9,6 +9,7 @@ import ../rules/amounts
 import ../rules/lines { Line, Problem }
 import ../rules/tally { Block }
 import ./undo_keys
+import ./unsaved { UnsavedTyping }
 
 pub view Entry(line: Line, block: Block, cell: Cell) {
   var draft: Text? = none
@@ -79,6 +80,7 @@ pub view Entry(line: Line, block: Block, cell: Cell) {
     on.paste={paste(event)}
     on.blur={_ = keep()}
   />
+  if @draft is not none { <UnsavedTyping/> }
 }
 
 // Left and Right move the caret while it has somewhere to go inside the text.

@@ -6,6 +6,7 @@ import ../rules/day { Day }
 import ../rules/shed { Comparison, Load, Receipt }
 import ../rules/tally { Block }
 import ./shed_badge { ShedBadge }
+import ./unsaved { UnsavedTyping }
 import ./words
 
 // Past this many, the little bins are too many to take in.
@@ -139,5 +140,6 @@ view ReceiptForm(block: Block) {
     />
     <button aria-label="Add receipt for {block.name}">"Add receipt"</button>
     if @problem is some(message) { <p class="danger" role="alert">{message}</p> }
+    if not @ticket.is_blank() or not @typed_bins.is_blank() { <UnsavedTyping/> }
   </form>
 }

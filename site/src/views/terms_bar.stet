@@ -1,9 +1,20 @@
 // The terms that apply to everyone on the day. Each is kept when its field is left.
 import ../harvest
 import ../rules/tally { Tally }
+import ./unsaved { UnsavedTyping }
 
 pub view TermsBar(tally: Tally) {
-  <div class="terms" role="group" aria-label="Pay terms">
+  var is_typing = false
+
+  <div
+    class="terms"
+    role="group"
+    aria-label="Pay terms"
+    on.input={@is_typing = true}
+    on.change={@is_typing = false}
+    on.focusout={@is_typing = false}
+  >
+    if @is_typing { <UnsavedTyping/> }
     <div class="term floor">
       <label for="floor">"Hourly floor"</label>
       <div class="input">
