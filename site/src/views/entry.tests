@@ -76,3 +76,9 @@ test "Left moves the caret while there's text before it" {
   tab.press("left")
   expect tab.is_focused("Ana Ruiz, hours in Gala North") and totals(tab) == sample_totals
 }
+
+test "pasted hours that look like a clock's get the warning too" {
+  tab = open_tab("/")
+  tab.paste("Ana Ruiz, bins in Gala North", "5\t7.30\n6\t5")
+  expect tab.count(css(".toast"), showing: "“7.30” was read as decimal hours, which is 7:18.") == 1
+}
