@@ -82,3 +82,15 @@ test "pasted hours that look like a clock's get the warning too" {
   tab.paste("Ana Ruiz, bins in Gala North", "5\t7.30\n6\t5")
   expect tab.count(css(".toast"), showing: "“7.30” was read as decimal hours, which is 7:18.") == 1
 }
+
+test "pasting hours has the same result and warning as typing them" {
+  text = each("7", "7:30", "7.5", "7.25", "7.15", "7.30", "7,45", " 7.30 ")
+  (corner, before) =
+    each(("Ana Ruiz, bins in Honeycrisp", "3\t"), ("Ana Ruiz, hours in Gala North", "4\t3\t"))
+
+  (typed, pasted) = (open_tab("/"), open_tab("/", browser: "other"))
+  fill(typed, "Ana Ruiz, hours in Honeycrisp", text)
+  pasted.paste(corner, before + text)
+  expect totals(pasted) == totals(typed)
+  expect pasted.texts(css(".toast")) == typed.texts(css(".toast"))
+}
