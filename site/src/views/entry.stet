@@ -29,7 +29,7 @@ pub view Entry(line: Line, block: Block, cell: Cell) {
       return false
     }
 
-    if kind == :hours and amounts.may_mean_minutes(typed) { point_out_decimal(typed) }
+    point_out_decimals([typed])
     true
   }
 
@@ -64,8 +64,10 @@ pub view Entry(line: Line, block: Block, cell: Cell) {
     event.prevent_default()
     @draft = none
     harvest.change(day => lines.paste(edit day.tally, cell, values)) catch problem {
-      complain("{explain(problem)} Nothing was pasted.")
+      return complain("{explain(problem)} Nothing was pasted.")
     }
+
+    point_out_decimals(values.flat_map(row => row))
   }
 
   <input
@@ -120,10 +122,14 @@ fn select_text(cell: Cell) {
 
 fn complain(message: Str) { toasts.show(message, kind: :error, duration: 10s) }
 
-fn point_out_decimal(typed: Str) {
-  minutes = amounts.read_hours(typed) else return
+// Only hours can have been entered with decimals, since bins are whole.
+fn point_out_decimals(entered: [Text]) {
+  doubtful = entered.filter(text => amounts.may_mean_minutes(text))
+  first = doubtful.first() else return
+  minutes = amounts.read_hours(first) else panic("these were entered as hours")
+  more = if doubtful.size > 1 { " Check {doubtful.size - 1} more like it." } else { "" }
   toasts.show(
-    "“{typed}” was read as decimal hours, which is {amounts.hours_text(minutes)}. For a quarter, a half or three quarters, type .25, .5 or .75.",
+    "“{first}” was read as decimal hours, which is {amounts.hours_text(minutes)}.{more} For a quarter, a half or three quarters, type .25, .5 or .75.",
     kind: :warning,
     duration: 10s,
   )

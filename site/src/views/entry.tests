@@ -94,3 +94,10 @@ test "pasting hours has the same result and warning as typing them" {
   expect totals(pasted) == totals(typed)
   expect pasted.texts(css(".toast")) == typed.texts(css(".toast"))
 }
+
+test "a paste gets one warning, however many of its hours look like a clock's" {
+  tab = open_tab("/")
+  tab.paste("Ana Ruiz, hours in Gala North", "4.30\n5\n3.45\n1.30")
+  expect tab.count(css(".toast")) == 1
+  expect tab.has_text(css(".toast"), "which is 4:18. Check 2 more like it.")
+}
