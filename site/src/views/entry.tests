@@ -101,3 +101,10 @@ test "a paste gets one warning, however many of its hours look like a clock's" {
   expect tab.count(css(".toast")) == 1
   expect tab.has_text(css(".toast"), "which is 4:18. Check 2 more like it.")
 }
+
+test "a count that's typed after Escape replaces the old one" {
+  tab = open_tab("/")
+  tab.type("Ana Ruiz, bins in Gala North", "9")
+  for key in ["escape", "7", "enter"] { tab.press(key) }
+  expect tab.value("Ana Ruiz, bins in Gala North") == "7"
+}
