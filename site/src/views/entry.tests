@@ -1,4 +1,4 @@
-import test_tabs { css, open_tab }
+import test_tabs { BrowserTab, css, open_tab }
 import ../helpers { fill, sample_totals, totals }
 
 with test_tabs
@@ -107,4 +107,30 @@ test "a count that's typed after Escape replaces the old one" {
   tab.type("Ana Ruiz, bins in Gala North", "9")
   for key in ["escape", "7", "enter"] { tab.press(key) }
   expect tab.value("Ana Ruiz, bins in Gala North") == "7"
+}
+
+// The ways in which the page writes to the cell that has the focus, or turns down what's in it.
+type Step = escape | refused_text | paste | refused_paste | undo | redo
+
+fn take_step(tab: BrowserTab, cell: Str, step: Step) {
+  match step {
+    :escape => for key in ["9", "escape"] { tab.press(key) }
+    :refused_text => for key in ["x", "enter"] { tab.press(key) }
+    :paste => tab.paste(cell, "1\t2")
+    :refused_paste => {
+      tab.press("9")
+      tab.paste(cell, "x\t2")
+    }
+    :undo => tab.press("ctrl+z")
+    :redo => tab.press("ctrl+y")
+  }
+}
+
+test "whatever the page has just done to a cell, the next count replaces what's in it" {
+  cell = "Ana Ruiz, bins in Gala North"
+  tab = open_tab("/")
+  tab.focus(cell)
+  for _ in 0..2 { take_step(tab, cell, Step.all[each(0..Step.all.size)]) }
+  for key in ["7", "enter"] { tab.press(key) }
+  expect tab.value(cell) == "7"
 }
