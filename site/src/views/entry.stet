@@ -33,8 +33,13 @@ pub view Entry(line: Line, block: Block, cell: Cell) {
     true
   }
 
+  fn drop_draft() {
+    @draft = none
+    go_to(cell)
+  }
+
   fn press(event: KeyEvent) {
-    if event.key == "Escape" { @draft = none }
+    if event.key == "Escape" { return drop_draft() }
 
     // While something is being typed, Undo is the browser's, and takes back the typing.
     if @draft is none and undo_keys.press(event) { return go_to(cell) }
@@ -62,7 +67,7 @@ pub view Entry(line: Line, block: Block, cell: Cell) {
     values = clipboard_text.read(event.text)
     if values is [] | [[_]] { return }
     event.prevent_default()
-    @draft = none
+    drop_draft()
     harvest.change(day => lines.paste(edit day.tally, cell, values)) catch problem {
       return complain("{explain(problem)} Nothing was pasted.")
     }
