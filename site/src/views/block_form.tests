@@ -1,5 +1,5 @@
-import test_tabs { css, open_tab, role }
-import ../helpers { add_block, fill, sample_totals, totals }
+import test_tabs { css, open_tab, role, wait }
+import ../helpers { add_block, fill, open_own_day, sample_totals, totals }
 
 with test_tabs
 
@@ -67,4 +67,18 @@ test "a new block can be sparse from the start" {
   tab.click("Sparse: add $5.00 a bin")
   tab.click("Add")
   expect tab.texts(css(".block")).last() == "Young trees $35.00 a bin Sparse"
+}
+
+test "renaming a block doesn't put back a rate that another tab has raised" {
+  first = open_own_day()
+  second = open_tab("/")
+  first.click("Change Gala")
+  second.click("Change Gala")
+  second.type("Rate for a bin", "40")
+  second.click("Save")
+  wait(1s)
+  first.type("Name", "Gala North")
+  first.click("Save")
+  wait(1s)
+  expect second.has_text(css(".block"), "$40.00 a bin")
 }
