@@ -1,4 +1,5 @@
 import widgets/dialog
+import ../harvest
 import ./dialogs
 import ./unsaved { UnsavedTyping }
 
@@ -12,13 +13,27 @@ pub view FormDialog(
   other_buttons: view(),
 ) {
   var is_typed_in = false
+  var seen = copy harvest.day
+  var was_stale = false
+
+  // The fields still hold what they started with, which may be what another tab has replaced.
+  fn submit() {
+    @was_stale = harvest.day != @seen
+    if @was_stale { @seen = harvest.day } else { on.submit() }
+  }
 
   <dialog.AlertDialog aria-label={title} on.close={dialogs.close()}>
-    <form on.input={@is_typed_in = true} on.submit={on.submit()}>
+    <form on.input={@is_typed_in = true} on.submit={submit()}>
       if @is_typed_in { <UnsavedTyping/> }
       <h2>{title}</h2>
       children()
-      if problem is some(message) { <p class="alert danger" role="alert">{message}</p> }
+      if @was_stale {
+        <p class="alert warning" role="alert">
+          "Another tab has changed this day, and this form could undo that. Cancel to look first, or press {submit_label} again to go on."
+        </p>
+      } else if problem is some(message) {
+        <p class="alert danger" role="alert">{message}</p>
+      }
       <footer class="row">
         other_buttons()
         <button type="button" class="end" on.click={dialogs.close()}>"Cancel"</button>
