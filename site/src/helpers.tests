@@ -51,3 +51,12 @@ pub fn start_day(tab: BrowserTab, date: Str) {
   tab.type("Date", date)
   tab.click("Start")
 }
+
+// Opens that day as an earlier version could restore it, with Noor's line under this name.
+pub fn open_with_twin(spelling: Str) -> BrowserTab {
+  tab = open_own_day()
+  saved = tab.stored_file("days/2026-09-24")?.text() else panic("the day was saved")
+  tab.store_file("days/2026-09-24", saved.replace("Noor", spelling).bytes)
+  tab.reload()
+  tab
+}

@@ -1,5 +1,7 @@
 import test_tabs { css, open_tab, role }
-import ../helpers { add_people, fill, line_names, open_own_day, sample_totals, totals }
+import ../helpers {
+  add_people, fill, line_names, open_own_day, open_with_twin, sample_totals, totals,
+}
 
 with test_tabs
 
@@ -133,4 +135,26 @@ test "a known picker can be chosen from the list" {
   expect tab.texts(role(:option)) == ["no", "Noor"]
   for key in ["down", "enter", "enter"] { tab.press(key) }
   expect line_names(tab) == ["Kai", "Pair", "Kai", "Noor"]
+}
+
+test "a saved day with two spellings is pointed out, and renaming pays them as one" {
+  tab = open_with_twin("kai")
+  tab.paste("Kai, bins in Gala", "1\t2\n1\t2")
+  expect tab.count(css(".doubts"), showing: "“Kai” and “kai” look like one picker") == 1
+  tab.click("kai")
+  tab.click("Rename")
+  tab.type("Name", "Kai")
+  tab.click("Save")
+
+  // Four hours earn a break, which two hours twice didn't.
+  expect totals(tab) == "2 4:00 2 4:00 $12.00 $75.00" and tab.count(css(".doubts")) == 0
+}
+
+test "saving a line as it is keeps the hours that are under a second spelling" {
+  tab = open_with_twin("kai")
+  fill(tab, "kai, hours in Gala", "2")
+  tab.click("kai")
+  tab.click("Share with a partner")
+  tab.click("Save")
+  expect totals(tab).starts_with("6 10:00 ")
 }
