@@ -330,6 +330,12 @@ pub fn spelled_as_known(typed: [Text], known: [Text]) -> List<Text> {
     known.has(name) or every other in known { unicode.name_key(other) != unicode.name_key(name) }
   }
 
+  // Nor is a spelling that's known swapped for another, which would lose the hours that it has.
+  claim every name in result {
+    typed.any(it => tidy_name(it) == name)
+      or typed.any(it => is_same_name(tidy_name(it), name) and not known.has(tidy_name(it)))
+  }
+
   var names = List<Text>()
   for name in typed.map(name => tidy_name(name)) {
     if name.is_empty() or names.any(other => is_same_name(other, name)) { continue }
