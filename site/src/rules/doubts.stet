@@ -1,4 +1,5 @@
 // Finds entries that look unfinished or mistyped. They're paid as they stand, and pointed out.
+import unicode
 import ./lines { Field }
 import ./payroll { Slip }
 import ./tally { BlockId, Crew, Tally }
@@ -10,6 +11,7 @@ pub type Doubt =
   | no_bins(names: List<Text>, block: Text)
   | no_share(name: Text)
   | long_day(name: Text, minutes: Int)
+  | spellings(List<Text>)
 
 // Returns the half of a crew's entry for a block that's blank, if the other half isn't.
 pub fn missing_field(crew: Crew, block: BlockId) -> Field? {
@@ -22,8 +24,10 @@ pub fn missing_field(crew: Crew, block: BlockId) -> Field? {
 
 pub fn find(tally: Tally, slips: [Slip]) -> List<Doubt> {
   long_days = slips.filter(slip => slip.pay.work_minutes > long_day_minutes)
+  spellings = tally.pickers().group_by(name => unicode.name_key(name)).values()
   tally.crews.flat_map(crew => about_crew(tally, crew))
     + long_days.map(slip => Doubt.long_day(slip.picker, slip.pay.work_minutes))
+    + spellings.filter(names => names.size > 1).map(names => Doubt.spellings(names))
 }
 
 fn about_crew(tally: Tally, crew: Crew) -> List<Doubt> {

@@ -231,6 +231,8 @@ pub fn Tally.remove_crew(edit self, id: CrewId) {
 }
 
 // Returns false if the name is blank or someone else's, since two people would then be paid as one.
+// Two spellings of one name, which only an old day can have, may be joined unless they share a
+// line.
 pub fn Tally.rename_picker(edit self, name: Str, typed: Str) -> ignorable Bool {
   claim result or identical(self, old self)
   claim only_lines_differ(self, old self) and @crews.size == old @crews.size
@@ -239,14 +241,23 @@ pub fn Tally.rename_picker(edit self, name: Str, typed: Str) -> ignorable Bool {
   }
 
   // Nobody's hours or bins end up under someone else's name, and any other name is accepted.
-  claim if result and tidy_name(typed) != name { not is_listed(old @crews, tidy_name(typed)) }
+  spec new_key = unicode.name_key(tidy_name(typed))
+  claim if result and new_key != unicode.name_key(name) {
+    not is_listed(old @crews, tidy_name(typed))
+  }
+
   claim result
-    == (not tidy_name(typed).is_empty() and every other in (old self).pickers() {
-      other == name or unicode.name_key(other) != unicode.name_key(tidy_name(typed))
+    == (not tidy_name(typed).is_empty() and every crew in old @crews {
+      (new_key == unicode.name_key(name) and crew.members.all(it => it.name != name))
+        or crew.members.all(it => it.name == name or unicode.name_key(it.name) != new_key)
     })
 
   new_name = tidy_name(typed)
-  is_taken = @pickers().any(other => other != name and is_same_name(other, new_name))
+  is_respelling = is_same_name(name, new_name)
+  is_taken = @crews.any(
+    crew => (not is_respelling or crew.members.any(it => it.name == name))
+      and crew.members.any(it => it.name != name and is_same_name(it.name, new_name))
+  )
   if new_name.is_empty() or is_taken { return false }
   for done, edit crew in @crews {
     invariant every i, was in old @crews {
@@ -339,7 +350,9 @@ pub fn spelled_as_known(typed: [Text], known: [Text]) -> List<Text> {
   var names = List<Text>()
   for name in typed.map(name => tidy_name(name)) {
     if name.is_empty() or names.any(other => is_same_name(other, name)) { continue }
-    names.push(known.first_where(other => is_same_name(other, name)) else name)
+    spelling = known.first_where(other => other == name)
+      else known.first_where(other => is_same_name(other, name))
+    names.push(spelling else name)
   }
 
   names

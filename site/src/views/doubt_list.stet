@@ -28,5 +28,6 @@ fn explain(doubt: Doubt) -> Text {
     :no_bins(names, block) => "{locale.list(names)} have hours but no bins in {block}."
     :no_share(name) => "{name} has no hours with their team, and so gets none of its bins."
     :long_day(name, minutes) => "{name} has {hours_text(minutes)} hours in one day."
+    :spellings(names) => "{locale.list(names.map(name => "“{name}”"))} look like one picker, but get a slip each. Rename each of them, alike or apart."
   }
 }
