@@ -158,3 +158,11 @@ test "saving a line as it is keeps the hours that are under a second spelling" {
   tab.click("Save")
   expect totals(tab).starts_with("6 10:00 ")
 }
+
+test "a name that's pasted with a no-break space is the picker who's already there" {
+  tab = open_tab("/")
+  tab.click("Add pickers")
+  tab.paste("Names", "Mei\u{a0}Lin\nKai\n")
+  tab.press("enter")
+  expect line_names(tab)[11..] == ["Sione Tui", "Kai"]
+}
