@@ -1,6 +1,7 @@
 import ./amounts { Bins, Minutes }
 import ./pay { Terms }
 import ./tally { Crew, CrewId, Member, Tally }
+import ./sample
 
 type Name = kai | big_kai | noor | formula | quoted
 data Work { who: Name, bins: Bins, minutes: Minutes }
@@ -96,4 +97,29 @@ test "the CSV has its headings, and a name can't break a row or run as a formula
     `2026-09-01,"Ruiz, ""Ana""",1,180,10,18.00,30.00,3.00,24.00,57.00`,
     `"2026-09-01","'=1+1","2","60","0","18.00","60.00","0.00","0.00","60.00"`,
   ]
+}
+
+type Gap = Int where 0 <= it <= 4
+type Mark = Int where 0 <= it <= 5
+type Position = Int where 0 <= it <= 10
+
+const gaps: List<Text> = [" ", "\u{a0}", "\u{202f}", "\u{3000}", " \u{a0}"]
+const unseen: List<Text> = ["", "\u{200b}", "\u{200e}", "\u{202c}", "\u{ad}", "\u{feff}"]
+
+test "names that look the same are one picker, on a day and over the season" (
+  gap: Gap,
+  mark: Mark,
+  at: Position,
+  is_curly: Bool,
+) {
+  plain = "Pat O'Neil"
+  twin = "{plain[..at]}{unseen[mark]}{plain[at..]}"
+    .replace(" ", gaps[gap])
+    .replace("'", if is_curly { "’" } else { "'" })
+  var first = sample.day(time.Date.of(2026, 9, 24) else panic("that's a date"))
+  var second = sample.day(time.Date.of(2026, 9, 25) else panic("that's a date"))
+  expect first.tally.rename_picker("Mei Lin", plain) and second.tally.rename_picker("Mei Lin", twin)
+  first.tally.add_team([twin, "Ana Ruiz"])
+  expect not first.tally.rename_picker("Devon Clarke", twin)
+  expect first.slips().size == 9 and by_picker([first, second]).size == 9
 }
