@@ -40,6 +40,8 @@ fn is_sound(day: Day) -> Bool {
 
 // Pay goes by the exact name, so "Kai" and "kai" would get a slip each. A name that's blank or has
 // spare spaces wouldn't be found again when its team was changed, and would lose its hours.
+// Names that differ only in ways that can't be seen are let in, since the page used to accept them
+// as they were typed. The day then has a warning.
 fn are_sound_names(names: [Text]) -> Bool {
   are_distinct(names.map(name => unicode.name_key(name)))
     and names.all(name => not name.is_empty() and name == tidy_name(name))

@@ -1,8 +1,7 @@
 // Finds entries that look unfinished or mistyped. They're paid as they stand, and pointed out.
-import unicode
 import ./lines { Field }
 import ./payroll { Slip }
-import ./tally { BlockId, Crew, Tally }
+import ./tally { BlockId, Crew, Tally, name_key }
 
 const long_day_minutes = 14 * 60
 
@@ -24,7 +23,7 @@ pub fn missing_field(crew: Crew, block: BlockId) -> Field? {
 
 pub fn find(tally: Tally, slips: [Slip]) -> List<Doubt> {
   long_days = slips.filter(slip => slip.pay.work_minutes > long_day_minutes)
-  spellings = tally.pickers().group_by(name => unicode.name_key(name)).values()
+  spellings = tally.pickers().group_by(name => name_key(name)).values()
   tally.crews.flat_map(crew => about_crew(tally, crew))
     + long_days.map(slip => Doubt.long_day(slip.picker, slip.pay.work_minutes))
     + spellings.filter(names => names.size > 1).map(names => Doubt.spellings(names))

@@ -3,11 +3,10 @@
 import csv
 import fields
 import time { Date }
-import unicode
 import ./amounts { BinShare, Money }
 import ./day { Day }
 import ./payroll { Slip, Totals, are_totals_of }
-import ./tally { is_same_name }
+import ./tally { is_same_name, name_key }
 
 pub data PickerTotals { picker: Text, days: Int, totals: Totals }
 pub PickerTotals is fields.Fields
@@ -53,11 +52,9 @@ pub fn by_day(days: [Day]) -> Period {
 
 pub fn by_picker(days: [Day]) -> List<PickerTotals> {
   // Everyone who worked has one row, which adds up their own slips and counts their own days.
-  claim result.all_distinct(row => unicode.name_key(row.picker))
+  claim result.all_distinct(row => name_key(row.picker))
   claim every paid in payments(days) {
-    any row in result {
-      unicode.name_key(row.picker) == unicode.name_key(paid.slip.picker)
-    }
+    any row in result { name_key(row.picker) == name_key(paid.slip.picker) }
   }
 
   claim every row in result {
@@ -69,10 +66,10 @@ pub fn by_picker(days: [Day]) -> List<PickerTotals> {
     == days.sum(day => day.slips().sum(slip => slip.pay.total.units))
 
   all = payments(days)
-  groups = all.group_by(paid => unicode.name_key(paid.slip.picker))
+  groups = all.group_by(paid => name_key(paid.slip.picker))
   proof sum_by_groups(
     all,
-    paid => unicode.name_key(paid.slip.picker),
+    paid => name_key(paid.slip.picker),
     groups,
     paid => paid.slip.pay.total.units,
   )
@@ -81,7 +78,7 @@ pub fn by_picker(days: [Day]) -> List<PickerTotals> {
   for _, own in groups {
     invariant rows.size + _rest.size() == groups.size
     invariant every i, row in rows {
-      unicode.name_key(row.picker) == entries[i].key and is_row_for(row, entries[i].value, days)
+      name_key(row.picker) == entries[i].key and is_row_for(row, entries[i].value, days)
     }
 
     invariant rows.sum(row => row.totals.total.units)
@@ -91,11 +88,11 @@ pub fn by_picker(days: [Day]) -> List<PickerTotals> {
   }
 
   prove every paid in all {
-    any entry in entries { entry.key == unicode.name_key(paid.slip.picker) }
+    any entry in entries { entry.key == name_key(paid.slip.picker) }
   }
 
   prove every entry in entries {
-    any row in rows { entry.key == unicode.name_key(row.picker) }
+    any row in rows { entry.key == name_key(row.picker) }
   }
 
   rows

@@ -241,15 +241,13 @@ pub fn Tally.rename_picker(edit self, name: Str, typed: Str) -> ignorable Bool {
   }
 
   // Nobody's hours or bins end up under someone else's name, and any other name is accepted.
-  spec new_key = unicode.name_key(tidy_name(typed))
-  claim if result and new_key != unicode.name_key(name) {
-    not is_listed(old @crews, tidy_name(typed))
-  }
+  spec new_key = name_key(tidy_name(typed))
+  claim if result and new_key != name_key(name) { not is_listed(old @crews, tidy_name(typed)) }
 
   claim result
     == (not tidy_name(typed).is_empty() and every crew in old @crews {
-      (new_key == unicode.name_key(name) and crew.members.all(it => it.name != name))
-        or crew.members.all(it => it.name == name or unicode.name_key(it.name) != new_key)
+      (new_key == name_key(name) and crew.members.all(it => it.name != name))
+        or crew.members.all(it => it.name == name or name_key(it.name) != new_key)
     })
 
   new_name = tidy_name(typed)
@@ -326,19 +324,31 @@ fn is_unused(crew: Crew, names: [Text]) -> Bool {
 
 pub fn tidy_name(typed: Str) -> Text { unicode.trim(typed).words().list().join(" ") }
 
-pub fn is_same_name(a: Str, b: Str) -> Bool { unicode.name_key(a) == unicode.name_key(b) }
+// Names that look alike, apart from case, have one key. A pasted name may bring odd spaces or
+// invisible marks, and a phone types a curly apostrophe.
+pub fn name_key(name: Str) -> Text {
+  var visible = ""
+  for char in name.chars {
+    if not unicode.is_default_ignorable(char) {
+      visible.push_char(if char == '’' { '\'' } else { char })
+    }
+  }
+
+  unicode.name_key(unicode.words(visible).join(" "))
+}
+
+pub fn is_same_name(a: Str, b: Str) -> Bool { name_key(a) == name_key(b) }
 
 // Drops blanks and repeats, and makes " ana  ruiz" the "Ana Ruiz" who's already known.
 pub fn spelled_as_known(typed: [Text], known: [Text]) -> List<Text> {
-  claim result.all_distinct(name => unicode.name_key(name))
+  claim result.all_distinct(name => name_key(name))
   claim every name in typed {
-    tidy_name(name).is_empty()
-      or any kept in result { unicode.name_key(kept) == unicode.name_key(tidy_name(name)) }
+    tidy_name(name).is_empty() or any kept in result { name_key(kept) == name_key(tidy_name(name)) }
   }
 
   // Someone who's known is never added again in another spelling.
   claim every name in result {
-    known.has(name) or every other in known { unicode.name_key(other) != unicode.name_key(name) }
+    known.has(name) or every other in known { name_key(other) != name_key(name) }
   }
 
   // Nor is a spelling that's known swapped for another, which would lose the hours that it has.
