@@ -166,3 +166,13 @@ test "a name that's pasted with a no-break space is the picker who's already the
   tab.press("enter")
   expect line_names(tab)[11..] == ["Sione Tui", "Kai"]
 }
+
+test "taking someone off a team that has no hours yet warns of the bins that they'll lose" {
+  tab = open_own_day()
+  add_people(tab, "Add a pair or team", "Yan, Zed,")
+  fill(tab, "Yan & Zed, bins in Gala", "4")
+  tab.click("Yan & Zed")
+  tab.click("Change the team")
+  tab.click("Remove: Zed")
+  expect tab.texts(css("dialog .warning")) == ["Zed will lose their share of this line's bins."]
+}
