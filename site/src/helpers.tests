@@ -52,11 +52,9 @@ pub fn start_day(tab: BrowserTab, date: Str) {
   tab.click("Start")
 }
 
-// Opens that day as an earlier version could restore it, with Noor's line under this name.
-pub fn open_with_twin(spelling: Str) -> BrowserTab {
-  tab = open_own_day()
+// Changes a name in what's saved for September 24, as an earlier version's restore could have.
+pub fn respell(tab: BrowserTab, name: Str, spelling: Str) {
   saved = tab.stored_file("days/2026-09-24")?.text() else panic("the day was saved")
-  tab.store_file("days/2026-09-24", saved.replace("Noor", spelling).bytes)
+  tab.store_file("days/2026-09-24", saved.replace(name, spelling).bytes)
   tab.reload()
-  tab
 }

@@ -1,7 +1,5 @@
 import test_tabs { css, open_tab, role }
-import ../helpers {
-  add_people, fill, line_names, open_own_day, open_with_twin, sample_totals, totals,
-}
+import ../helpers { add_people, fill, line_names, open_own_day, respell, sample_totals, totals }
 
 with test_tabs
 
@@ -138,7 +136,8 @@ test "a known picker can be chosen from the list" {
 }
 
 test "a saved day with two spellings is pointed out, and renaming pays them as one" {
-  tab = open_with_twin("kai")
+  tab = open_own_day()
+  respell(tab, "Noor", "kai")
   tab.paste("Kai, bins in Gala", "1\t2\n1\t2")
   expect tab.count(css(".doubts"), showing: "“Kai” and “kai” look like one picker") == 1
   tab.click("kai")
@@ -151,7 +150,8 @@ test "a saved day with two spellings is pointed out, and renaming pays them as o
 }
 
 test "saving a line as it is keeps the hours that are under a second spelling" {
-  tab = open_with_twin("kai")
+  tab = open_own_day()
+  respell(tab, "Noor", "kai")
   fill(tab, "kai, hours in Gala", "2")
   tab.click("kai")
   tab.click("Share with a partner")
@@ -175,4 +175,33 @@ test "taking someone off a team that has no hours yet warns of the bins that the
   tab.click("Change the team")
   tab.click("Remove: Zed")
   expect tab.texts(css("dialog .warning")) == ["Zed will lose their share of this line's bins."]
+}
+
+test "the team form warns of just those who'd lose pay" {
+  set_time_limit(120s)
+  (bins, yan_hours, zed_hours) = (each("", "4"), each("", "2"), each("", "3"))
+  leaver = each("Yan", "Zed")
+  tab = open_own_day()
+  add_people(tab, "Add a pair or team", "Yan, Zed,")
+  tab.paste("Yan & Zed, bins in Gala", "{bins}\t\n\t{yan_hours}\n\t{zed_hours}")
+  was_paid =
+    tab.texts(css("[data-role=member]", showing: leaver)).any(row => not row.ends_with("$0.00"))
+  tab.click("Yan & Zed")
+  tab.click("Change the team")
+  tab.click("Remove: {leaver}")
+  warned = tab.texts(css("dialog .warning")).map(text => copy text.cut(' ').0)
+  expect warned.join(" ") == if was_paid { leaver } else { "" }
+}
+
+test "the team form warns if it's about to drop one of two spellings" {
+  tab = open_own_day()
+  tab.click("Kai")
+  tab.click("Share with a partner")
+  tab.type("Names", "Noor,")
+  tab.click("Save")
+  fill(tab, "Noor, team hours in Gala", "2")
+  respell(tab, "Noor", "kai")
+  tab.click("Kai & kai")
+  tab.click("Change the team")
+  expect tab.count(css("dialog .warning"), showing: "kai will lose the 2:00 hours") == 1
 }
