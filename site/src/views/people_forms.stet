@@ -3,6 +3,7 @@ import text_search
 import widgets/combobox { MultiSelect, Option }
 import ../harvest
 import ../rules/amounts { hours_text }
+import ../rules/doubts
 import ../rules/tally { Crew, is_same_name }
 import ./dialogs
 import ./form_dialog { FormDialog }
@@ -61,15 +62,26 @@ pub view TeamForm(known: List<Text>, crew: read Crew?) {
   >
     <NamesField names={edit @names} known={known}/>
     <p class="muted">"In each block, they share their bins by the hours that each spent there."</p>
-    for member in crew?.members else [] {
-      minutes = member.minutes.values().sum(time => Int(time))
-      if minutes > 0 and not @names.any(name => is_same_name(name, member.name)) {
-        <p class="alert warning">
-          "{member.name} will lose the {hours_text(minutes)} hours on this line, and their share of its bins."
-        </p>
-      }
-    }
+    if crew is some(found) { <Losses crew={found} names={@names}/> }
   </FormDialog>
+}
+
+// What it would cost those who are on the line now, if it were left with these names.
+view Losses(crew: Crew, names: List<Text>) {
+  staying = tally.spelled_as_known(names, harvest.day.tally.pickers())
+  shares_evenly = crew.bins.any((block, _) => doubts.missing_field(crew, block) == :hours)
+
+  for member in crew.members {
+    if staying.has(member.name) { continue }
+    minutes = member.minutes.values().sum(time => Int(time))
+    if minutes > 0 {
+      <p class="alert warning">
+        "{member.name} will lose the {hours_text(minutes)} hours on this line, and their share of its bins."
+      </p>
+    } else if shares_evenly {
+      <p class="alert warning">"{member.name} will lose their share of this line's bins."</p>
+    }
+  }
 }
 
 view NamesField(edit names: List<Text>, known: List<Text>) {
