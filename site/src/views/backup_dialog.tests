@@ -1,5 +1,5 @@
 import test_tabs { BrowserTab, css, open_tab, wait }
-import ../helpers { fill, open_own_day, sample_totals, start_day, totals }
+import ../helpers { fill, open_own_day, respell, sample_totals, start_day, totals }
 
 with test_tabs
 
@@ -37,4 +37,20 @@ test "the wrong file restores nothing" {
   tab = open_tab("/")
   choose_backup(tab, "Date,Picker".bytes)
   expect tab.has_text(css(".toast"), "Nothing was restored.") and totals(tab) == sample_totals
+}
+
+test "the dialog says so if its backup would be refused" {
+  tab = open_own_day()
+  respell(tab, "Noor", "kai")
+  open_backups(tab)
+  expect tab.texts(css("dialog .alert"))
+    == ["A backup can't be restored until the names on Sep 24 are put right."]
+}
+
+test "the dialog says so if its backup would leave out a day" {
+  tab = open_own_day()
+  tab.store_file("days/2026-09-25", "nonsense".bytes)
+  tab.reload()
+  open_backups(tab)
+  expect tab.count(css("dialog .alert"), showing: "A backup leaves out 2026-09-25") == 1
 }
