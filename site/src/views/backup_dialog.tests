@@ -54,3 +54,20 @@ test "the dialog says so if its backup would leave out a day" {
   open_backups(tab)
   expect tab.count(css("dialog .alert"), showing: "A backup leaves out 2026-09-25") == 1
 }
+
+test "a backup restores every saved day, or else the dialog has warned that it won't" {
+  set_time_limit(120s)
+  office = open_own_day()
+  start_day(office, "2026-09-25")
+  respell(office, "Noor", each("Nur", "kai", " Noor", "No  or", "", "Kai\u{200b}", "\""))
+  open_backups(office)
+  was_warned = office.count(css("dialog .alert")) > 0
+  office.click("Download a backup")
+
+  phone = open_tab("/", browser: "phone")
+  choose_backup(phone, office.downloads()[0].body)
+  has_all = ["days/2026-09-24", "days/2026-09-25"].all(
+    key => phone.stored_file(key)?.text() == office.stored_file(key)?.text()
+  )
+  expect was_warned == not has_all
+}
