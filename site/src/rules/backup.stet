@@ -27,9 +27,10 @@ pub fn read_days(text: Str) -> List<Day>? {
   }
 }
 
-// The page never saves a day that fails this, but a file may have been edited by hand. A repeated
-// id could have bins paid twice, and one that names no block could leave them unpaid.
-fn is_sound(day: Day) -> Bool {
+// No edit makes a day fail this, but a file may have been edited by hand, and an earlier version
+// restored those whatever their names were. A repeated id could have bins paid twice, and one that
+// names no block could leave them unpaid.
+pub fn is_sound(day: Day) -> Bool {
   are_distinct(day.tally.blocks.map(block => block.id))
     and are_distinct(day.tally.crews.map(crew => crew.id))
     and are_distinct(day.receipts.map(receipt => receipt.id))

@@ -1,4 +1,5 @@
 import icons { Icon }
+import locale
 import uploads { FileButton }
 import widgets/dialog
 import widgets/toasts
@@ -8,6 +9,8 @@ import ./dialogs
 import ./downloads
 
 pub view BackupDialog() {
+  live unsound = harvest.days.filter(day => not backup.is_sound(day)).map(day => day.date).sorted()
+
   <dialog.Dialog aria-label="Backup" on.close={dialogs.close()}>
     <div class="stack">
       <h2>"Back up or restore"</h2>
@@ -15,6 +18,17 @@ pub view BackupDialog() {
         "Your days are kept in this browser alone. A backup has all of them, to keep safe or to take to another device."
       </p>
       <p>"Restoring one adds the days that aren't here, and leaves those that are."</p>
+      if not @unsound.is_empty() {
+        dates = locale.list(@unsound.map(date => locale.date(date, :month_and_day)))
+        <p class="alert danger">
+          "A backup can't be restored until the names on {dates} are put right."
+        </p>
+      }
+      if not harvest.unreadable.is_empty() {
+        <p class="alert warning">
+          "A backup leaves out {locale.list(harvest.unreadable)}, which can't be read. Restoring one replaces any such day that it has."
+        </p>
+      }
       <div class="row">
         <button
           class="primary"
