@@ -1,5 +1,6 @@
 import time
 import ./sample
+import ./tally { CrewId }
 
 fn sample_day() -> Day {
   sample.day(time.Date.of(2026, 9, 24) else panic("that's a date"))
@@ -53,4 +54,12 @@ test "any name that can be typed is restored" (typed: Text, renamed: Text) {
   day.tally.add_pickers([typed])
   day.tally.rename_picker("Sione Tui", renamed)
   expect read_days(write([day])) == [day]
+}
+
+test "a picker can be added to a restored day whose line has the largest id" {
+  var day = sample_day()
+  day.tally.crews[0].id = CrewId(Int.max_value())
+  var restored = copy (read_days(write([day])) else panic("its ids are distinct"))[0]
+  restored.tally.add_pickers(["Kai"])
+  expect restored.tally.pickers().last() == "Kai"
 }
