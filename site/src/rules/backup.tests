@@ -1,6 +1,7 @@
 import time
 import ./sample
-import ./tally { CrewId }
+import ./shed { ReceiptId }
+import ./tally { Block, BlockId, CrewId }
 
 fn sample_day() -> Day {
   sample.day(time.Date.of(2026, 9, 24) else panic("that's a date"))
@@ -62,4 +63,20 @@ test "a picker can be added to a restored day whose line has the largest id" {
   var restored = copy (read_days(write([day])) else panic("its ids are distinct"))[0]
   restored.tally.add_pickers(["Kai"])
   expect restored.tally.pickers().last() == "Kai"
+}
+
+test "whatever ids a restored day has, it takes a new block, line and receipt" (
+  block: Int,
+  line: Int,
+  receipt: Int,
+) {
+  var day = sample_day()
+  day.tally.blocks.push(Block { id: BlockId(block), name: "Cosmic", rate: 30 })
+  day.tally.crews[0].id = CrewId(line)
+  day.receipts[0].id = ReceiptId(receipt)
+  if not is_sound(day) { return }
+  added = day.tally.add_block("Pink Lady", 30, false)
+  day.tally.add_pickers(["Kai"])
+  expect day.add_receipt("", added, 1) and is_sound(day)
+  expect (day.tally.blocks.size, day.tally.crews.size, day.receipts.size) == (5, 8, 5)
 }
