@@ -3,7 +3,7 @@ import json { Json }
 import time
 import ./payroll { Slip }
 import ./shed { Load, Receipt, ReceiptId }
-import ./tally { BlockId, Tally, is_same_name, tidy_name }
+import ./tally { BlockId, Tally, is_same_name, tidy_name, unused_id }
 
 pub data Day { key date: time.Date, tally: Tally, receipts: List<Receipt> = [] }
 pub Day is Json
@@ -60,7 +60,7 @@ pub fn Day.add_receipt(edit self, ticket: Str, block: BlockId, bins: Load) -> ig
   number = tidy_name(ticket)
   is_repeat = @receipts.any(it => it.block == block and is_same_name(it.ticket, number))
   if @tally.block(block) is none or (is_repeat and not number.is_empty()) { return false }
-  id = (@receipts.map(it => it.id).max() else 0) + 1
+  id = ReceiptId(unused_id(@receipts.map(it => Int(it.id))))
   @receipts.push(Receipt { id, ticket: number, block, bins })
   true
 }

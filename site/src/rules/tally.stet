@@ -110,7 +110,7 @@ pub fn Tally.add_block(edit self, name: Str, rate: Rate, is_sparse: Bool) -> ign
   // Two blocks with one id would each pay for the same bins.
   claim (old @blocks).all(block => block.id != result)
 
-  id = (@blocks.map(block => block.id).max() else 0) + 1
+  id = BlockId(unused_id(@blocks.map(block => Int(block.id))))
   @blocks.push(Block { id, name, rate, is_sparse })
   id
 }
@@ -297,7 +297,7 @@ fn Tally.add_crew(edit self, names: [Text]) -> ignorable CrewId {
   claim only_lines_differ(self, old self) and adds_blank_lines(@crews, old @crews)
   claim (old @crews).all(crew => crew.id != result)
 
-  id = (@crews.map(crew => crew.id).max() else 0) + 1
+  id = CrewId(unused_id(@crews.map(crew => Int(crew.id))))
   @crews.push(Crew { id, members: names.map(name => Member { name }) })
   id
 }
@@ -320,6 +320,15 @@ fn Tally.drop_unused_lines(edit self, names: [Text], joined: CrewId) {
 
 fn is_unused(crew: Crew, names: [Text]) -> Bool {
   not crew.is_team() and crew.is_blank() and names.has(crew.members[0].name)
+}
+
+// This doesn't count on from the largest, since a restored day's ids may be any numbers.
+pub fn unused_id(taken: [Int]) -> Int {
+  claim not taken.has(result)
+
+  var id = taken.size + 1
+  while taken.has(id) { id += 1 }
+  id
 }
 
 pub fn tidy_name(typed: Str) -> Text { unicode.trim(typed).words().list().join(" ") }
