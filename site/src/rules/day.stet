@@ -3,7 +3,7 @@ import json { Json }
 import time
 import ./payroll { Slip }
 import ./shed { Load, Receipt, ReceiptId }
-import ./tally { BlockId, Tally, is_same_name, tidy_name, unused_id }
+import ./tally { BlockId, Tally, is_same_name, loses_only_block, tidy_name, unused_id }
 
 pub data Day { key date: time.Date, tally: Tally, receipts: List<Receipt> = [] }
 pub Day is Json
@@ -75,6 +75,8 @@ pub fn Day.remove_receipt(edit self, id: ReceiptId) {
 
 pub fn Day.remove_block(edit self, id: BlockId) {
   claim every receipt in old @receipts { @receipts.has(receipt) == (receipt.block != id) }
+  claim @receipts.size == (old @receipts).count(receipt => receipt.block != id)
+  claim @date == old @date and loses_only_block(@tally, old @tally, id)
 
   @tally.remove_block(id)
   @receipts.retain(it => it.block != id)

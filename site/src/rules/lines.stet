@@ -88,6 +88,20 @@ pub fn enter(edit tally: Tally, line: Line, block: BlockId, field: Field, typed:
     :hours => only_hours_differ(tally, old tally, line.crew, line.name, block)
   }
 
+  // Nothing that reads as bins or hours is turned down, unless the page works out that cell.
+  claim succeeds == match field {
+    :bins => if line.role == :member {
+      typed.is_blank()
+    } else {
+      amounts.read_bins(typed) is not none
+    }
+    :hours => if line.role == :team {
+      typed.is_blank()
+    } else {
+      amounts.read_hours(typed) is not none
+    }
+  }
+
   // What's read from the text is what the cell then holds.
   claim if succeeds
       and takes(line.role, field)

@@ -128,11 +128,7 @@ pub fn Tally.change_block(edit self, changed: Block) {
 
 // Its bins and hours go too, or the next block to get this id would inherit them.
 pub fn Tally.remove_block(edit self, id: BlockId) {
-  claim identical(self, Tally { ..old self, blocks: @blocks, crews: @crews })
-  claim @blocks.size == (old @blocks).count(block => block.id != id)
-  claim every block in old @blocks { @blocks.has(block) == (block.id != id) }
-  claim @crews.size == old @crews.size
-    and every i, was in old @crews { loses_only(@crews[i], was, id) }
+  claim loses_only_block(self, old self, id)
 
   @blocks.retain(block => block.id != id)
   for edit crew in @crews { crew.forget(id) }
@@ -148,8 +144,12 @@ fn Crew.forget(edit self, block: BlockId) {
 // Gives a line of their own to each of these people who hasn't got one.
 pub fn Tally.add_pickers(edit self, typed: [Text]) {
   claim only_lines_differ(self, old self) and adds_blank_lines(@crews, old @crews)
+  claim every name in spelled_as_known(typed, (old self).pickers()) { has_line_for(@crews, [name]) }
 
-  for name in spelled_as_known(typed, @pickers()) {
+  names = spelled_as_known(typed, @pickers())
+  for done, name in names {
+    invariant every added in names[..done] { has_line_for(@crews, [added]) }
+
     if not @crews.any(crew => crew.names() == [name]) { @add_crew([name]) }
   }
 }
@@ -161,11 +161,17 @@ pub fn Tally.add_team(edit self, typed: [Text]) {
     (old @crews).filter(crew => has_work(crew)),
   )
 
+  spec chosen = spelled_as_known(typed, (old self).pickers())
+  claim if chosen.size >= 2 { has_line_for(@crews, chosen) }
+
   names = spelled_as_known(typed, @pickers())
   if names.size < 2 { return @add_pickers(names) }
   id = @add_crew(names)
   spec added = @crews
   @drop_unused_lines(names, id)
+  proof narrow_filter(@crews, added, crew => crew.id == id or has_work(crew), crew => crew.id == id)
+  proof first_is_in_filter(added, id)
+  proof first_is_in_filter(@crews, id)
   proof narrow_filter(
     @crews,
     added,
@@ -296,6 +302,8 @@ fn Tally.add_crew(edit self, names: [Text]) -> ignorable CrewId {
   require names.size >= 1
   claim only_lines_differ(self, old self) and adds_blank_lines(@crews, old @crews)
   claim (old @crews).all(crew => crew.id != result)
+  claim @crews.size == old @crews.size + 1 and @crews[old @crews.size].id == result
+  claim @crews[old @crews.size].members.map(member => member.name) == names
 
   id = CrewId(unused_id(@crews.map(crew => Int(crew.id))))
   @crews.push(Crew { id, members: names.map(name => Member { name }) })
@@ -426,6 +434,10 @@ spec fn is_listed(crews: [Crew], name: Str) -> Bool {
   crews.any(crew => crew.members.any(member => member.name == name))
 }
 
+spec fn has_line_for(crews: [Crew], names: [Text]) -> Bool {
+  crews.any(crew => crew.members.map(member => member.name) == names)
+}
+
 spec fn adds_blank_lines(after: [Crew], before: [Crew]) -> Bool {
   after.size >= before.size
     and identical(after[..before.size], before)
@@ -449,6 +461,15 @@ spec fn keeps_work(now: Crew, was: Crew) -> Bool {
     was.members.any(it => identical(it, member))
       or (member.minutes.size == 0 and was.members.all(it => it.name != member.name))
   }
+}
+
+// Whether the tally is as it was, but without this block and its bins and hours.
+pub spec fn loses_only_block(after: Tally, before: Tally, id: BlockId) -> Bool {
+  identical(after, Tally { ..before, blocks: after.blocks, crews: after.crews })
+    and after.blocks.size == before.blocks.count(block => block.id != id)
+    and (every block in before.blocks { after.blocks.has(block) == (block.id != id) })
+    and after.crews.size == before.crews.size
+    and every i, was in before.crews { loses_only(after.crews[i], was, id) }
 }
 
 // Whether the line is as it was, but with nothing in this block.
