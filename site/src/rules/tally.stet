@@ -169,9 +169,6 @@ pub fn Tally.add_team(edit self, typed: [Text]) {
   id = @add_crew(names)
   spec added = @crews
   @drop_unused_lines(names, id)
-  proof narrow_filter(@crews, added, crew => crew.id == id or has_work(crew), crew => crew.id == id)
-  proof first_is_in_filter(added, id)
-  proof first_is_in_filter(@crews, id)
   proof narrow_filter(
     @crews,
     added,
