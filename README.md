@@ -9,11 +9,22 @@ It's written in Stet, whose pages are experimental, and it has only been tried i
     stet prove          # proves the claims
     stet release        # writes the site to site/dist
 
+## Questions for the owner
+
+The brief doesn't settle these, and each can leave someone paid wrongly. They need an answer before the page is used for real pay.
+
+1. **Should part of a minute go to the picker?** Decimal hours go to the nearest minute, so that 7.67 is 7:40. But then 1.34 is 1:20, which an $18 floor pays $24.00 and not $24.12. Rounding up would make 7.67 into 7:41.
+2. **Should a teammate with no hours in one of the team's blocks get a warning?** They get none of its bins, and the floor misses that time. The page warns only if they have no hours with the team at all, since people do leave early. A warning for each block would catch a forgotten cell, and would show for them too.
+3. **Should more decimal hours get the warning that 7.15, 7.30 and 7.45 do?** 7.20 is taken as 7:12 without one, and so is 7.3 as 7:18, which is how a spreadsheet may show 7.30.
+4. **Should a restore ask which days to add?** It adds every date that isn't here. So an older backup brings back a day that was deleted, and a day whose date was changed is then in the season twice.
+5. **Is a block with no receipts a disagreement?** It's shown as waiting however old the day is, so a block whose only load was lost is never called short.
+
 ## Using it
 
 It opens on a sample day. **Start your own tally**, enter the floor, and add your blocks, pickers and teams. **New day** carries them over.
 
-- **Tally.** Type whole bins, and hours as `7:30` or `7.5`. A team's bins go on its own line, and each member's hours on theirs. Someone can pick alone and in a team on one day. Tab, Enter and the arrows move, cells can be pasted from a spreadsheet, and Ctrl+Z undoes. Click a name or a block to change it.
+- **Tally.** Type whole bins, and hours as `7:30` or `7.5`. A team's bins go on its own line, and each member's hours on theirs. Someone can pick alone and in a team on one day. Tab, Enter and the arrows move, cells can be pasted from a spreadsheet, and Ctrl+Z undoes. Click a name or a block to change it. A cell is saved when it's left or the page is hidden, and the browser asks before a reload or a close would drop any typing.
+- **Names** end at a comma, a tab or Enter, which adds just what was typed. Down or a click takes a suggestion. A pasted "Ruiz, Ana" is two pickers, so use Rename to put a comma in a name.
 - **Pay** shows everyone against the floor, prints slips that explain each amount, and downloads a CSV.
 - **Shed** takes the receipts, and shows where they differ from the tally.
 - **Rates** shows what each block paid by the hour. If that's too low, it offers a better rate and says what that would cost.
@@ -23,17 +34,17 @@ It opens on a sample day. **Start your own tally**, enter the floor, and add you
 
 These are proved of the code in site/src/rules, for every tally on which it gives an answer. The page gets all of its pay from `Day.slips`, which is proved to give the slips that are described here.
 
-- **Nobody's pay is under the floor.** Everyone who has hours gets one slip. It pays at least the entered floor for all the hours that were typed for them and for their paid breaks. A top-up is the least whole number of cents that gets there. The proof goes by exact names, and by the blocks that are on the tally.
+- **Nobody's pay is under the floor.** Everyone who has hours gets one slip. It pays at least the entered floor for all the hours that the grid has for them, which are whole minutes, and for their paid breaks. A top-up is the least whole number of cents that gets there. The proof goes by exact names, and by the blocks that are on the tally.
 - **A top-up never comes out of anyone else's earnings.** Each slip's piece pay is exactly that picker's share of the bins, and changing the floor changes nobody's share. Together they're just what the bins are worth. Breaks and top-ups are only ever added, and go by the picker's own shares and hours. For the same hours, more piece pay never means less pay.
 - **Shared fractions add back to whole bins exactly,** for each team in each block and for the whole day. Each share is within a hundredth of a bin, and a cent, of the exact share by time, or of an even share if the team has no hours there. What's spare goes to those who lost most by rounding, and in a tie to the one who's listed first. More time never gets less of the team's pay.
 - **A disagreement with the shed is reported, and doesn't change pay.** A block agrees only if its receipts add up to its tally, and a difference is given at its true size. The day's verdict has every block whose receipts differ, and is never that the shed agrees while one differs or is waiting. The slips are the same whatever the receipts are.
 - **A sparse block pays more:** its own rate, plus the day's bonus for each bin.
 - **A break** is paid at the higher of the floor and the picker's own piece rate for the day, rounded up to the cent, and no more.
 - **A rate is too low** just when more than half of those with hours in the block earned under the floor there, by the same shares that their slips have. The rate that's offered is the lowest higher one that isn't too low, in steps of 25 cents up to $1,000. If there's such a rate, it's offered. What the page says that it would cost is only tested.
-- **An edit leaves other work alone.** Typing in a cell sets that cell and no other. Renaming someone changes only their name, and never to another picker's. Adding pickers or a team changes no line that has bins or hours. Changing a team changes no other such line, and keeps its bins and the hours of those who stay. Removing a block or a line takes only its own bins and hours, and a tally that's carried over has none. Which line and block a cell stands for, pasting, and how a typed name is tidied and matched are only tested.
+- **An edit leaves other work alone.** Typing in a cell sets that cell and no other, and is turned down only if it can't be read or the page works that cell out. Renaming someone changes only their name, and never to another picker's, though it can join two spellings of one name. Adding pickers or a team gives them a line, and changes no line that has bins or hours. Changing a team changes no other such line, and keeps its bins and the hours of those who stay. Removing a block or a line takes only its own bins and hours, and a tally that's carried over has none. Which line and block a cell stands for, pasting, and how a typed name is tidied and matched are only tested.
 - **The season adds up to the days' slips.** A period has just the days between its dates, and its total is the sum of their slips. Each picker who worked has one row, which adds up their own slips and counts their days.
 - **The CSV** has a row for each picker on each day that they worked. Its date, name, minutes and amounts read back as that slip's, apart from a ' before a name that could run as a formula. Its Pay column adds up to the period's total. The Bins column and the wording of the headings are only tested.
-- **A backup is refused** if one of its days has a name in two spellings, such as Kai and kai, or two blocks with one id. That a good backup is accepted, and the other reasons to refuse one, are only tested.
+- **A backup is refused** if one of its days has names that differ only in case or in how an accent was typed, such as Kai and kai, or two blocks with one id. That a good backup is accepted, and the other reasons to refuse one, are only tested.
 
 The proofs stop at the rules. These are only tested: reading bins and hours from what's typed, the warnings, saving, Undo, what the views pass to the rules, and all that the page draws. So is that no run of edits leaves a picker under two spellings, an id used twice, or hours in a block that's gone. A generated test checks that after each edit, and compares the slips with a plain record of what was typed. The page tests read its figures and charts back, and compare them with answers that were worked out separately.
 
@@ -46,13 +57,12 @@ An orchard should check these against its own law. The page knows nothing of ove
 - The floor applies to each picker's whole day. A good block can make up for a poor one, but a good day never makes up for another day.
 - Typed hours leave out breaks. A paid break is added for each 4 hours, and for what's left over if that's more than half of 4. It's 10 minutes long, and both numbers can be changed for each day.
 - Part of a cent in a break or a top-up goes to the picker. Among teammates, a spare cent or hundredth of a bin goes to whoever lost most by rounding, and in a tie to the one who's listed first. Money is shared by time, so it may not equal the rounded bins times the rate.
-- Decimal hours go to the nearest minute.
 - Bins with no hours are still paid, and a team shares them evenly. The floor can't cover time that wasn't typed, so the page warns of them.
-- A block with no receipts at all is shown as waiting, and not as short.
 - A rate is judged on piece pay alone, among those who have hours in the block. It goes by whole cents, so now and then a rate passes and one a quarter higher doesn't, because a teammate gets the spare cent.
-- A picker is known by their name, ignoring case. Renaming one changes only the open day.
-- A backup that was edited by hand is refused whole if a day has a name in two spellings, or one that's blank or has spare spaces. A day like that which was restored before this check keeps a slip for each spelling, and the season counts it once. Put its names right, or backups that have it will be refused too.
-- Undo goes back through the open day, until another day is opened or another tab makes a change. If two tabs change a day at the same instant, the later save wins.
+- A picker is known by their name, ignoring case, the kind of space or apostrophe, and marks that can't be seen. Renaming one changes only the open day.
+- A day that an earlier version saved may have one picker in two spellings. It has a warning, and a slip for each until both are renamed alike. The season counts it once.
+- A backup is refused whole if a day has names such as Kai and kai, or one that's blank or has spare spaces. It leaves out a saved day that can't be read, and restoring replaces such a day. The backup dialog warns of both before the download.
+- Undo goes back through the open day, until another day is opened or another tab makes a change. If two tabs change a day at the same instant, the later save wins. A form stops once to say so if another tab changed the day while it was open.
 
 ## The code
 
