@@ -1,6 +1,6 @@
 // Finds entries that look unfinished or mistyped. They're paid as they stand, and pointed out.
 import ./lines { Field }
-import ./payroll { Slip }
+import ./payroll { Slip, minutes_in_block }
 import ./tally { BlockId, Crew, Tally, name_key }
 
 const long_day_minutes = 14 * 60
@@ -9,6 +9,7 @@ pub type Doubt =
   | no_hours(names: List<Text>, block: Text)
   | no_bins(names: List<Text>, block: Text)
   | no_share(name: Text)
+  | no_share_in(name: Text, block: Text)
   | long_day(name: Text, minutes: Int)
   | spellings(List<Text>)
 
@@ -22,6 +23,8 @@ pub fn missing_field(crew: Crew, block: BlockId) -> Field? {
 }
 
 pub fn find(tally: Tally, slips: [Slip]) -> List<Doubt> {
+  claim every crew in tally.crews { warns_of_missed_bins(result, tally, crew) }
+
   long_days = slips.filter(slip => slip.pay.work_minutes > long_day_minutes)
   spellings = tally.pickers().group_by(name => name_key(name)).values()
   tally.crews.flat_map(crew => about_crew(tally, crew))
@@ -45,4 +48,18 @@ fn about_crew(tally: Tally, crew: Crew) -> List<Doubt> {
   }
 
   doubts
+}
+
+// Whether everyone who misses this crew's bins in a block, for want of any hours there, is named.
+spec fn warns_of_missed_bins(doubts: [Doubt], tally: Tally, crew: Crew) -> Bool {
+  every block in tally.blocks {
+    every member in crew.members {
+      if crew.bins_in(block.id) > 0
+          and crew.members.any(it => it.minutes_in(block.id) > 0)
+          and minutes_in_block(tally.crews, block.id, member.name) == 0 {
+        doubts.has(:no_share_in(member.name, block.name))
+          or (member.minutes.size == 0 and doubts.has(:no_share(member.name)))
+      }
+    }
+  }
 }

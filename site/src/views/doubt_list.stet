@@ -27,6 +27,8 @@ fn explain(doubt: Doubt) -> Text {
     :no_bins([name], block) => "{name} has hours but no bins in {block}."
     :no_bins(names, block) => "{locale.list(names)} have hours but no bins in {block}."
     :no_share(name) => "{name} has no hours with their team, and so gets none of its bins."
+    :no_share_in(name, block) =>
+      "{name} has no hours in {block}, and so gets none of their team's bins there."
     :long_day(name, minutes) => "{name} has {hours_text(minutes)} hours in one day."
     :spellings(names) => "{locale.list(names.map(name => "“{name}”"))} look like one picker, but get a slip each. Rename each of them, alike or apart."
   }
