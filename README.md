@@ -37,6 +37,7 @@ These are proved of the code in site/src/rules, for every tally on which it give
 - **Nobody's pay is under the floor.** Everyone who has hours gets one slip. It pays at least the entered floor for all the hours that the grid has for them, which are whole minutes, and for their paid breaks. A top-up is the least whole number of cents that gets there. The proof goes by exact names, and by the blocks that are on the tally.
 - **A top-up never comes out of anyone else's earnings.** Each slip's piece pay is exactly that picker's share of the bins, and changing the floor changes nobody's share. Together they're just what the bins are worth. Breaks and top-ups are only ever added, and go by the picker's own shares and hours. For the same hours, more piece pay never means less pay.
 - **Shared fractions add back to whole bins exactly,** for each team in each block and for the whole day. Each share is within a hundredth of a bin, and a cent, of the exact share by time, or of an even share if the team has no hours there. What's spare goes to those who lost most by rounding, and in a tie to the one who's listed first. More time never gets less of the team's pay.
+- **Nobody misses their team's bins for want of hours without a warning.** Where a team has bins and hours in a block, a member who has no hours there on any line is named with that block, or else as having no hours with the team at all. That the page shows the warning, and doesn't give it twice or to anyone else, is only tested.
 - **A disagreement with the shed is reported, and doesn't change pay.** A block agrees only if its receipts add up to its tally, and a difference is given at its true size. The day's verdict has every block whose receipts differ, and is never that the shed agrees while one differs or is waiting. The slips are the same whatever the receipts are.
 - **A sparse block pays more:** its own rate, plus the day's bonus for each bin.
 - **A break** is paid at the higher of the floor and the picker's own piece rate for the day, rounded up to the cent, and no more.
@@ -46,7 +47,7 @@ These are proved of the code in site/src/rules, for every tally on which it give
 - **The CSV** has a row for each picker on each day that they worked. Its date, name, minutes and amounts read back as that slip's, apart from a ' before a name that could run as a formula. Its Pay column adds up to the period's total. The Bins column and the wording of the headings are only tested.
 - **A backup is refused** if one of its days has names that differ only in case or in how an accent was typed, such as Kai and kai, or two blocks with one id. That a good backup is accepted, and the other reasons to refuse one, are only tested.
 
-The proofs stop at the rules. These are only tested: reading bins and hours from what's typed, the warnings, saving, Undo, what the views pass to the rules, and all that the page draws. So is that no run of edits leaves a picker under two spellings, an id used twice, or hours in a block that's gone. A generated test checks that after each edit, and compares the slips with a plain record of what was typed. The page tests read its figures and charts back, and compare them with answers that were worked out separately.
+The proofs stop at the rules. These are only tested: reading bins and hours from what's typed, the other warnings, saving, Undo, what the views pass to the rules, and all that the page draws. So is that no run of edits leaves a picker under two spellings, an id used twice, or hours in a block that's gone. A generated test checks that after each edit, and compares the slips with a plain record of what was typed. The page tests read its figures and charts back, and compare them with answers that were worked out separately.
 
 The limits on bins, hours and rates are checked at run time, as they're typed or read. A sum that's too large for 64 bits stops the calculation, and gives no answer.
 
@@ -58,6 +59,7 @@ An orchard should check these against its own law. The page knows nothing of ove
 - Typed hours leave out breaks. A paid break is added for each 4 hours, and for what's left over if that's more than half of 4. It's 10 minutes long, and both numbers can be changed for each day.
 - Part of a cent in a break or a top-up goes to the picker. Among teammates, a spare cent or hundredth of a bin goes to whoever lost most by rounding, and in a tie to the one who's listed first. Money is shared by time, so it may not equal the rounded bins times the rate.
 - Bins with no hours are still paid, and a team shares them evenly. The floor can't cover time that wasn't typed, so the page warns of them.
+- A teammate with no hours in one of the team's blocks gets none of its bins there. The warning also shows for someone who left early. No warning changes anyone's pay.
 - A rate is judged on piece pay alone, among those who have hours in the block. It goes by whole cents, so now and then a rate passes and one a quarter higher doesn't, because a teammate gets the spare cent.
 - A picker is known by their name, ignoring case, the kind of space or apostrophe, and marks that can't be seen. Renaming one changes only the open day.
 - A day that an earlier version saved may have one picker in two spellings. It has a warning, and a slip for each until both are renamed alike. The season counts it once.

@@ -1,7 +1,7 @@
 // Finds entries that look unfinished or mistyped. They're paid as they stand, and pointed out.
 import ./lines { Field }
 import ./payroll { Slip, minutes_in_block }
-import ./tally { BlockId, Crew, Tally, name_key }
+import ./tally { BlockId, Crew, Member, Tally, name_key }
 
 const long_day_minutes = 14 * 60
 
@@ -23,7 +23,9 @@ pub fn missing_field(crew: Crew, block: BlockId) -> Field? {
 }
 
 pub fn find(tally: Tally, slips: [Slip]) -> List<Doubt> {
-  claim every crew in tally.crews { warns_of_missed_bins(result, tally, crew) }
+  claim every crew in tally.crews {
+    every member in crew.members { warns_of_missed_bins(result, tally, crew, member) }
+  }
 
   long_days = slips.filter(slip => slip.pay.work_minutes > long_day_minutes)
   spellings = tally.pickers().group_by(name => name_key(name)).values()
@@ -33,6 +35,10 @@ pub fn find(tally: Tally, slips: [Slip]) -> List<Doubt> {
 }
 
 fn about_crew(tally: Tally, crew: Crew) -> List<Doubt> {
+  claim if tally.crews.has(crew) {
+    every member in crew.members { warns_of_missed_bins(result, tally, crew, member) }
+  }
+
   var doubts = List<Doubt>()
   for block in tally.blocks {
     match missing_field(crew, block.id) else continue {
@@ -41,25 +47,52 @@ fn about_crew(tally: Tally, crew: Crew) -> List<Doubt> {
     }
   }
 
+  doubts + crew.members.flat_map(member => about_member(tally, crew, member))
+}
+
+fn about_member(tally: Tally, crew: Crew, member: Member) -> List<Doubt> {
+  claim if tally.crews.has(crew) and crew.members.has(member) {
+    warns_of_missed_bins(result, tally, crew, member)
+  }
+
   // While a block has no hours at all its bins are shared evenly, so nobody is left out yet.
   is_shared_by_time = crew.bins.size > 0 and crew.bins.all((block, _) => crew.minutes_in(block) > 0)
-  for member in crew.members {
-    if is_shared_by_time and member.minutes.is_empty() { doubts.push(:no_share(member.name)) }
+  if is_shared_by_time and member.minutes.is_empty() { return [:no_share(member.name)] }
+  var doubts = List<Doubt>()
+  for block in tally.blocks {
+    if misses_bins(tally, crew, member, block.id) {
+      doubts.push(:no_share_in(member.name, block.name))
+    }
   }
 
   doubts
 }
 
-// Whether everyone who misses this crew's bins in a block, for want of any hours there, is named.
-spec fn warns_of_missed_bins(doubts: [Doubt], tally: Tally, crew: Crew) -> Bool {
+// Someone who worked the block on another line wasn't forgotten there.
+fn misses_bins(tally: Tally, crew: Crew, member: Member, block: BlockId) -> Bool {
+  claim if tally.crews.has(crew) and crew.members.has(member) {
+    result
+      == (crew.bins_in(block) > 0
+        and crew.members.any(it => it.minutes_in(block) > 0)
+        and minutes_in_block(tally.crews, block, member.name) == 0)
+  }
+
+  crew.bins_in(block) > 0
+    and member.minutes_in(block) == 0
+    and crew.minutes_in(block) > 0
+    and not tally.crews.any(
+      line => line.members.any(it => it.name == member.name and it.minutes_in(block) > 0)
+    )
+}
+
+// Whether this member is named wherever they miss the crew's bins for want of any hours in a block.
+spec fn warns_of_missed_bins(doubts: [Doubt], tally: Tally, crew: Crew, member: Member) -> Bool {
   every block in tally.blocks {
-    every member in crew.members {
-      if crew.bins_in(block.id) > 0
-          and crew.members.any(it => it.minutes_in(block.id) > 0)
-          and minutes_in_block(tally.crews, block.id, member.name) == 0 {
-        doubts.has(:no_share_in(member.name, block.name))
-          or (member.minutes.size == 0 and doubts.has(:no_share(member.name)))
-      }
+    if crew.bins_in(block.id) > 0
+        and crew.members.any(it => it.minutes_in(block.id) > 0)
+        and minutes_in_block(tally.crews, block.id, member.name) == 0 {
+      doubts.has(:no_share_in(member.name, block.name))
+        or (member.minutes.size == 0 and doubts.has(:no_share(member.name)))
     }
   }
 }
