@@ -58,3 +58,16 @@ pub fn respell(tab: BrowserTab, name: Str, spelling: Str) {
   tab.store_file("days/2026-09-24", saved.replace(name, spelling).bytes)
   tab.reload()
 }
+
+pub fn change_date(tab: BrowserTab, date: Str) {
+  tab.click("More")
+  tab.click("Change this day's date")
+  tab.type("Date", date)
+  tab.click("Save")
+}
+
+pub fn answer_delete(tab: BrowserTab, answer: Str) {
+  tab.click("More")
+  tab.click("Delete this day")
+  tab.click(answer)
+}

@@ -1,5 +1,7 @@
-import test_tabs { BrowserTab, css, open_tab, wait }
-import ../helpers { fill, open_own_day, respell, sample_totals, start_day, totals }
+import test_tabs { BrowserTab, css, open_tab, role, wait }
+import ../helpers {
+  answer_delete, change_date, fill, open_own_day, respell, sample_totals, start_day, totals,
+}
 
 with test_tabs
 
@@ -14,6 +16,24 @@ fn choose_backup(tab: BrowserTab, contents: [u8]) {
   tab.type(css("input[type=file]"), "backup.json")
   wait(1s)
 }
+
+fn back_up(tab: BrowserTab) -> List<u8> {
+  open_backups(tab)
+  tab.click("Download a backup")
+  tab.click("Close")
+  copy tab.downloads()[0].body
+}
+
+fn season_total(tab: BrowserTab) -> Text {
+  tab.click(role(:tab, "Season"))
+  tab.texts(css(".period .lead b")).join(" ")
+}
+
+// The rows of the list of days to restore, or just the ticked ones.
+fn listed(tab: BrowserTab) -> List<Text> { tab.texts(css("dialog li")) }
+fn ticked(tab: BrowserTab) -> List<Text> { tab.texts(css("dialog li:has(:checked)")) }
+
+fn toggle(tab: BrowserTab, date: Str) { tab.click(css("dialog li label", showing: date)) }
 
 test "a backup takes the days to another device, and never replaces a day" {
   office = open_own_day()
@@ -70,4 +90,66 @@ test "a backup restores every saved day, or else the dialog has warned that it w
     key => phone.stored_file(key)?.text() == office.stored_file(key)?.text()
   )
   expect was_warned == not has_all
+}
+
+test "a day whose date was changed is restored only if it's ticked" {
+  tab = open_own_day()
+  contents = back_up(tab)
+  change_date(tab, "2026-09-23")
+  choose_backup(tab, contents)
+  expect listed(tab) == [
+    "September 24, 2026 6 bins $187.50 Everyone has the same bins and hours on September 23, 2026.",
+  ]
+  expect ticked(tab).is_empty()
+  tab.click("Restore")
+  expect tab.is_visible("Restored 0 days.") and season_total(tab) == "$187.50"
+
+  choose_backup(tab, contents)
+  toggle(tab, "September 24")
+  tab.click("Restore")
+  expect season_total(tab) == "$375.00"
+}
+
+test "deleted days come back only once they're confirmed, or if there are no others" {
+  tab = open_own_day()
+  for (date, cells) in [("2026-09-25", "4\t8"), ("2026-09-26", "5\t8")] {
+    start_day(tab, date)
+    tab.paste("Kai, bins in Gala", cells)
+  }
+
+  contents = back_up(tab)
+  for _ in 0..2 { answer_delete(tab, "Delete") }
+  choose_backup(tab, contents)
+  expect listed(tab) == ["September 25, 2026 4 bins $150.00", "September 26, 2026 5 bins $156.25"]
+  expect ticked(tab) == listed(tab)
+  tab.click("Cancel")
+  expect season_total(tab) == "$187.50"
+
+  choose_backup(tab, contents)
+  toggle(tab, "September 25")
+  tab.click("Restore")
+  expect tab.is_visible("Restored 1 day, and left the 1 that you already had.")
+  expect season_total(tab) == "$343.75"
+
+  phone = open_tab("/", browser: "phone")
+  choose_backup(phone, contents)
+  expect phone.count(css("dialog")) == 0 and season_total(phone) == "$493.75"
+}
+
+test "the list says that a day would replace one that can't be read, even if none can" {
+  office = open_own_day()
+  start_day(office, "2026-09-25")
+  contents = back_up(office)
+  tab = if each(true, false) { office } else { open_tab("/", browser: "phone") }
+  tab.store_file("days/2026-09-25", "nonsense".bytes)
+  tab.reload()
+  choose_backup(tab, contents)
+  expect ticked(tab).last()
+    == "September 25, 2026 0 bins $0.00 It would replace the saved day that can't be read."
+  expect tab.count(css("dialog li"), showing: "would replace") == 1
+  is_wanted = each(true, false)
+  if not is_wanted { toggle(tab, "September 25") }
+  tab.click("Restore")
+  wait(1s)
+  expect (tab.stored_file("days/2026-09-25")?.text() == "nonsense") == not is_wanted
 }

@@ -1,20 +1,7 @@
-import test_tabs { BrowserTab, css, open_tab, wait }
-import ../helpers { fill, open_own_day, start_day }
+import test_tabs { css, open_tab, wait }
+import ../helpers { answer_delete, change_date, fill, open_own_day, start_day }
 
 with test_tabs
-
-fn change_date(tab: BrowserTab, date: Str) {
-  tab.click("More")
-  tab.click("Change this day's date")
-  tab.type("Date", date)
-  tab.click("Save")
-}
-
-fn answer_delete(tab: BrowserTab, answer: Str) {
-  tab.click("More")
-  tab.click("Delete this day")
-  tab.click(answer)
-}
 
 test "a day can be moved to a free date, and not onto another day" {
   tab = open_own_day()
