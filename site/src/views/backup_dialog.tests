@@ -1,7 +1,13 @@
+import json
 import test_tabs { BrowserTab, css, open_tab, role, wait }
+import time
 import ../helpers {
   answer_delete, change_date, fill, open_own_day, respell, sample_totals, start_day, totals,
 }
+import ../rules/amounts { Bins }
+import ../rules/day { Day }
+import ../rules/pay { Terms }
+import ../rules/tally { Tally }
 
 with test_tabs
 
@@ -152,4 +158,84 @@ test "the list says that a day would replace one that can't be read, even if non
   tab.click("Restore")
   wait(1s)
   expect (tab.stored_file("days/2026-09-25")?.text() == "nonsense") == not is_wanted
+}
+
+// What may have become of a day since it was backed up.
+type Fate = kept | changed | deleted | moved | damaged
+type Answer = cancel | confirm | confirm_the_opposite
+
+fn stored(tab: BrowserTab, number: Int) -> Text? {
+  tab.stored_file("days/2026-09-{number}")?.text()
+}
+
+fn save_day(tab: BrowserTab, number: Int, bins: Bins) {
+  var tally = Tally { terms: Terms { floor: 18 } }
+  block = tally.add_block("Gala", 30, false)
+  tally.add_pickers(["Kai"])
+  tally.set_bins(tally.crews[0].id, block, bins)
+  date = time.Date.of(2026, 9, number) else panic("that's a date")
+  tab.store_file("days/{date}", json.encode(Day { date, tally }).bytes)
+}
+
+// Kai picked as many bins as each date says, so that no two days are alike.
+fn back_up_three_days() -> (BrowserTab, List<u8>) {
+  tab = open_tab("/")
+  for number in 24..=26 { save_day(tab, number, number) }
+  tab.reload()
+  (tab, back_up(tab))
+}
+
+test "a restore adds just the days that were ticked, and changes no day that can be read" {
+  set_time_limit(120s)
+  (office, contents) = back_up_three_days()
+
+  fates = [(24, Fate.all[each(0..Fate.all.size)]), (25, each(Fate.deleted, Fate.moved))]
+  tab = open_tab("/", browser: "phone")
+  save_day(tab, 26, 1)
+  for (number, fate) in fates {
+    match fate {
+      :kept => save_day(tab, number, number)
+      :changed => save_day(tab, number, 2)
+      :deleted => {}
+      :moved => save_day(tab, number - 10, number)
+      :damaged => tab.store_file("days/2026-09-{number}", "nonsense".bytes)
+    }
+  }
+
+  tab.reload()
+  var expected = Map.of([14, 15, 24, 25, 26], number => (number, stored(tab, number)))
+  answer = Answer.all[each(0..Answer.all.size)]
+  choose_backup(tab, contents)
+  for number, was in expected { expect stored(tab, number) == was }
+  for (number, fate) in fates {
+    if fate is :kept | :changed { continue }
+    if answer == :confirm_the_opposite { toggle(tab, "September {number}") }
+    if answer == (if fate == :moved { Answer.confirm_the_opposite } else { :confirm }) {
+      expected[number] = stored(office, number)
+    }
+  }
+
+  tab.click(if answer == :cancel { "Cancel" } else { "Restore" })
+  wait(1s)
+  for number, text in expected { expect stored(tab, number) == text }
+}
+
+test "what another tab does while the list is open is left as it is" {
+  (office, contents) = back_up_three_days()
+
+  tab = open_tab("/", browser: "phone")
+  for number in [25, 27] { save_day(tab, number, 1) }
+  tab.reload()
+  other = open_tab("/", browser: "phone")
+  other.click("Days")
+  other.click("Friday, September 25, 2026")
+  choose_backup(tab, contents)
+  answer_delete(other, "Delete")
+  start_day(other, "2026-09-24")
+  wait(1s)
+  started = stored(other, 24)
+  tab.click("Restore")
+  wait(1s)
+  expect stored(tab, 24) == started and stored(tab, 25) is none
+  expect stored(tab, 26) == stored(office, 26)
 }
