@@ -28,7 +28,8 @@ It opens on a sample day. **Start your own tally**, enter the floor, and add you
 - **Pay** shows everyone against the floor, prints slips that explain each amount, and downloads a CSV.
 - **Shed** takes the receipts, and shows where they differ from the tally.
 - **Rates** shows what each block paid by the hour. If that's too low, it offers a better rate and says what that would cost.
-- **Season** adds up any run of days. The **⋯** menu has backups.
+- **Season** adds up any run of days.
+- **Backups** are in the **⋯** menu. If the browser has saved days, even unreadable ones, a restore lists the days that it would add, and adds the ticked ones once you confirm.
 
 ## The rules, and what's proved
 
@@ -45,6 +46,7 @@ These are proved of the code in site/src/rules, for every tally on which it give
 - **An edit leaves other work alone.** Typing in a cell sets that cell and no other, and is turned down only if it can't be read or the page works that cell out. Renaming someone changes only their name, and never to another picker's, though it can join two spellings of one name. Adding pickers or a team gives them a line, and changes no line that has bins or hours. Changing a team changes no other such line, and keeps its bins and the hours of those who stay. Removing a block or a line takes only its own bins and hours, and a tally that's carried over has none. Which line and block a cell stands for, pasting, and how a typed name is tidied and matched are only tested.
 - **The season adds up to the days' slips.** A period has just the days between its dates, and its total is the sum of their slips. Each picker who worked has one row, which adds up their own slips and counts their days.
 - **The CSV** has a row for each picker on each day that they worked. Its date, name, minutes and amounts read back as that slip's, apart from a ' before a name that could run as a formula. Its Pay column adds up to the period's total. The Bins column and the wording of the headings are only tested.
+- **A restore never changes a readable day that's here, and never adds one that's unticked.** It offers just the backup's days whose dates aren't here, and adds each ticked one whose date is still free. Which days start ticked, what the list shows, and saving them are only tested.
 - **A backup is refused** if one of its days has names that differ only in case or in how an accent was typed, such as Kai and kai, or two blocks with one id. That a good backup is accepted, and the other reasons to refuse one, are only tested.
 
 The proofs stop at the rules. These are only tested: reading bins and hours from what's typed, the other warnings, saving, Undo, what the views pass to the rules, and all that the page draws. So is that no run of edits leaves a picker under two spellings, an id used twice, or hours in a block that's gone. A generated test checks that after each edit, and compares the slips with a plain record of what was typed. The page tests read its figures and charts back, and compare them with answers that were worked out separately.
@@ -63,7 +65,8 @@ An orchard should check these against its own law. The page knows nothing of ove
 - A rate is judged on piece pay alone, among those who have hours in the block. It goes by whole cents, so now and then a rate passes and one a quarter higher doesn't, because a teammate gets the spare cent.
 - A picker is known by their name, ignoring case, the kind of space or apostrophe, and marks that can't be seen. Renaming one changes only the open day.
 - A day that an earlier version saved may have one picker in two spellings. It has a warning, and a slip for each until both are renamed alike. The season counts it once.
-- A backup is refused whole if a day has names such as Kai and kai, or one that's blank or has spare spaces. It leaves out a saved day that can't be read, and restoring replaces such a day. The backup dialog warns of both before the download.
+- A backup is refused whole if a day has names such as Kai and kai, or one that's blank or has spare spaces. It leaves out a saved day that can't be read, and restoring can replace such a day, which the list of days then says. The backup dialog warns of both before the download.
+- In a restore, a day starts unticked if it has bins or hours, and every picker's bins and hours for the day equal those of a day that's here. The list names each such date. **A day that was moved and then changed isn't recognized,** and starts ticked, as a deleted day does.
 - Undo goes back through the open day, until another day is opened or another tab makes a change. If two tabs change a day at the same instant, the later save wins. A form stops once to say so if another tab changed the day while it was open.
 
 ## The code
@@ -73,5 +76,6 @@ site/src/rules has the rules, with no vars or views, and the longer lemmas are i
 The page uses Stet's look, icons, dialogs, toasts, tabs, menus, tooltips, MultiSelect, file button and undo, and extra/data_table for the Pay and Season tables. It leaves these:
 
 - **extra/data_table's `Grid`,** for the tally. Its editable columns have to be fields of the row's type, and a day has any number of blocks. The tally is a table of real fields instead, which also brings up a phone's keypad. It does use that package's cursor moves and clipboard reader.
+- **extra/data_table,** for the days to restore. That's a form's list of tick boxes, some ticked from the start and some with a sentence under them, and has nothing to sort or search.
 - **widgets/shortcuts,** which leaves Ctrl+Z to a text field, and the focus here is nearly always in one.
 - **extra/sortable,** since a line's place matters little, and the grid's rows have to stay rows of one table.

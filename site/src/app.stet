@@ -5,7 +5,7 @@ import widgets/tooltips
 import ./harvest
 import ./rules/day { Day }
 import ./rules/payroll { Slip }
-import ./views/backup_dialog { BackupDialog }
+import ./views/backup_dialog { BackupDialog, RestoreDialog }
 import ./views/banners { Banners }
 import ./views/block_form { BlockForm }
 import ./views/day_forms { DateForm, NewDayForm }
@@ -48,6 +48,7 @@ view OpenDialog(kind: dialogs.Kind, day: Day, slips: List<Slip>) {
     :new_day => <NewDayForm key={day.date} pattern={if harvest.is_sample { none } else { day }}/>
     :date => <DateForm key={day.date} current={day.date}/>
     :backup => <BackupDialog/>
+    :restore(offers, days_in_file) => <RestoreDialog offers={offers} days_in_file={days_in_file}/>
     :new_block => <BlockForm key="new" tally={tally} block={none}/>
     :new_pickers => <PickersForm known={known_pickers()}/>
     :new_team => <TeamForm key="new" known={known_pickers()} crew={none}/>

@@ -5,6 +5,7 @@ import storage
 import time { Date }
 import extra/undo { History }
 import ./rules/day { Day }
+import ./rules/restoring { Offer }
 import ./rules/sample
 
 // Each day is saved under its date. Undo mustn't erase what another tab has done.
@@ -56,9 +57,12 @@ pub fn add_day(new_day: Day) -> Bool {
   true
 }
 
-// Adds those of these days that aren't here or can't be read, and returns how many that was.
-pub fn restore(backed_up: [Day]) -> Int {
-  missing = backed_up.filter(it => not @dates.has(it.date))
+// Returns those of these days that aren't here or can't be read.
+pub fn offers(backed_up: [Day]) -> List<Offer> { restoring.offers(backed_up, @saved.all.values()) }
+
+// Adds the ticked days that still aren't here, and returns how many that was.
+pub fn restore(offered: [Offer]) -> Int {
+  missing = restoring.to_add(offered, @saved.all.values())
   for it in missing { @saved.set("{it.date}", it) }
   @history.clear()
   missing.size

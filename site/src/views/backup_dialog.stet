@@ -1,12 +1,17 @@
 import icons { Icon }
 import locale
+import time { Date }
 import uploads { FileButton }
 import widgets/dialog
 import widgets/toasts
 import ../harvest
 import ../rules/backup
+import ../rules/day { Day }
+import ../rules/payroll
+import ../rules/restoring { Offer }
 import ./dialogs
 import ./downloads
+import ./words { money }
 
 pub view BackupDialog() {
   live unsound = harvest.days.filter(day => not backup.is_sound(day)).map(day => day.date).sorted()
@@ -17,7 +22,7 @@ pub view BackupDialog() {
       <p>
         "Your days are kept in this browser alone. A backup has all of them, to keep safe or to take to another device."
       </p>
-      <p>"Restoring one adds the days that aren't here, and leaves those that are."</p>
+      <p>"Restoring one offers the days that aren't here, and leaves those that are."</p>
       if not @unsound.is_empty() {
         dates = locale.list(@unsound.map(date => locale.date(date, :month_and_day)))
         <p class="alert danger">
@@ -26,7 +31,7 @@ pub view BackupDialog() {
       }
       if not harvest.unreadable.is_empty() {
         <p class="alert warning">
-          "A backup leaves out {locale.list(harvest.unreadable)}, which can't be read. Restoring one replaces any such day that it has."
+          "A backup leaves out {locale.list(harvest.unreadable)}, which can't be read. Restoring one can replace any such day that it has."
         </p>
       }
       <div class="row">
@@ -57,13 +62,61 @@ action restore(file: File) {
     return
   }
 
-  added = harvest.restore(days)
-  left = if added < days.size {
-    ", and left the {days.size - added} that you already had"
+  offers = harvest.offers(days)
+  has_saved_days = not harvest.is_sample or not harvest.unreadable.is_empty()
+  if has_saved_days and not offers.is_empty() {
+    dialogs.open(:restore(offers, days.size))
   } else {
-    ""
+    add_ticked(offers, days.size)
   }
+}
 
+fn add_ticked(offers: [Offer], days_in_file: Int) {
+  added = harvest.restore(offers)
+  already_here = days_in_file - added - offers.count(offer => not offer.is_ticked)
+  left = if already_here > 0 { ", and left the {already_here} that you already had" } else { "" }
   toasts.show("Restored {added.with_noun("day", "days")}{left}.", kind: :success)
   dialogs.close()
+}
+
+pub view RestoreDialog(offers: List<Offer>, days_in_file: Int) {
+  var answers = copy offers
+
+  <dialog.AlertDialog aria-label="Days to restore" on.close={dialogs.close()}>
+    <form on.submit={add_ticked(@answers, days_in_file)}>
+      <h2>"Which days should be added?"</h2>
+      <ul class="list">
+        for i, offer in @answers key i {
+          <li>
+            <label>
+              <input type="checkbox" checked={edit @answers[i].is_ticked}/>
+              <OfferedDay day={offer.day} same_as={offer.same_as}/>
+            </label>
+          </li>
+        }
+      </ul>
+      <footer class="row">
+        <button type="button" class="end" on.click={dialogs.close()}>"Cancel"</button>
+        <button class="primary">"Restore"</button>
+      </footer>
+    </form>
+  </dialog.AlertDialog>
+}
+
+view OfferedDay(day: Day, same_as: List<Date>) {
+  live bins = day.tally.blocks.sum(block => day.tally.bins_in(block.id))
+  live pay = payroll.totals(day.slips()).total
+
+  <span class="offered">
+    <b>{locale.date(day.date, :long)}</b>
+    <span class="muted">" {words.bins(@bins)} "</span>
+    <span>{money(@pay)}</span>
+    if not same_as.is_empty() {
+      dates = locale.list(same_as.map(date => locale.date(date, :long)))
+      <small>" Everyone has the same bins and hours on {dates}."</small>
+    }
+    if harvest.unreadable.has("{day.date}") {
+      <small>" It would replace the saved day that can't be read."</small>
+    }
+  </span>
 }

@@ -168,29 +168,27 @@ fn stored(tab: BrowserTab, number: Int) -> Text? {
   tab.stored_file("days/2026-09-{number}")?.text()
 }
 
-fn save_day(tab: BrowserTab, number: Int, bins: Bins) {
+fn picked(number: Int, bins: Bins) -> Day {
   var tally = Tally { terms: Terms { floor: 18 } }
   block = tally.add_block("Gala", 30, false)
   tally.add_pickers(["Kai"])
   tally.set_bins(tally.crews[0].id, block, bins)
-  date = time.Date.of(2026, 9, number) else panic("that's a date")
-  tab.store_file("days/{date}", json.encode(Day { date, tally }).bytes)
+  Day { date: time.Date.of(2026, 9, number) else panic("that's a date"), tally }
+}
+
+fn save_day(tab: BrowserTab, number: Int, bins: Bins) {
+  tab.store_file("days/2026-09-{number}", json.encode(picked(number, bins)).bytes)
 }
 
 // Kai picked as many bins as each date says, so that no two days are alike.
-fn back_up_three_days() -> (BrowserTab, List<u8>) {
-  tab = open_tab("/")
-  for number in 24..=26 { save_day(tab, number, number) }
-  tab.reload()
-  (tab, back_up(tab))
+fn three_days() -> Text {
+  backup.write([picked(24, 24), picked(25, 25), picked(26, 26)])
 }
 
 test "a restore adds just the days that were ticked, and changes no day that can be read" {
   set_time_limit(120s)
-  (office, contents) = back_up_three_days()
-
   fates = [(24, Fate.all[each(0..Fate.all.size)]), (25, each(Fate.deleted, Fate.moved))]
-  tab = open_tab("/", browser: "phone")
+  tab = open_tab("/")
   save_day(tab, 26, 1)
   for (number, fate) in fates {
     match fate {
@@ -205,13 +203,13 @@ test "a restore adds just the days that were ticked, and changes no day that can
   tab.reload()
   var expected = Map.of([14, 15, 24, 25, 26], number => (number, stored(tab, number)))
   answer = Answer.all[each(0..Answer.all.size)]
-  choose_backup(tab, contents)
+  choose_backup(tab, three_days())
   for number, was in expected { expect stored(tab, number) == was }
   for (number, fate) in fates {
     if fate is :kept | :changed { continue }
     if answer == :confirm_the_opposite { toggle(tab, "September {number}") }
     if answer == (if fate == :moved { Answer.confirm_the_opposite } else { :confirm }) {
-      expected[number] = stored(office, number)
+      expected[number] = json.encode(picked(number, number))
     }
   }
 
@@ -221,15 +219,15 @@ test "a restore adds just the days that were ticked, and changes no day that can
 }
 
 test "what another tab does while the list is open is left as it is" {
-  (office, contents) = back_up_three_days()
+  tab = open_tab("/")
 
-  tab = open_tab("/", browser: "phone")
-  for number in [25, 27] { save_day(tab, number, 1) }
+  // The tab stays on the first day that it sees, and would close the list if that were deleted.
+  for number in [27, 25] { save_day(tab, number, 1) }
   tab.reload()
-  other = open_tab("/", browser: "phone")
+  other = open_tab("/")
   other.click("Days")
   other.click("Friday, September 25, 2026")
-  choose_backup(tab, contents)
+  choose_backup(tab, three_days())
   answer_delete(other, "Delete")
   start_day(other, "2026-09-24")
   wait(1s)
@@ -237,5 +235,5 @@ test "what another tab does while the list is open is left as it is" {
   tab.click("Restore")
   wait(1s)
   expect stored(tab, 24) == started and stored(tab, 25) is none
-  expect stored(tab, 26) == stored(office, 26)
+  expect stored(tab, 26) == json.encode(picked(26, 26))
 }

@@ -2,12 +2,14 @@
 import widgets/dialog
 import widgets/toasts
 import ../harvest
+import ../rules/restoring { Offer }
 import ../rules/tally { BlockId, CrewId }
 
 pub type Kind =
   | new_day
   | date
   | backup
+  | restore(offers: List<Offer>, days_in_file: Int)
   | new_block
   | block(BlockId)
   | new_pickers
