@@ -205,3 +205,25 @@ test "the team form warns if it's about to drop one of two spellings" {
   tab.click("Change the team")
   expect tab.count(css("dialog .warning"), showing: "kai will lose the 2:00 hours") == 1
 }
+
+// Returns the lines that pasting this adds to the sample day.
+fn lines_from_paste(button: Str, clipboard: Str) -> List<Text> {
+  tab = open_tab("/")
+  tab.click(button)
+  tab.paste("Names", clipboard)
+  tab.click("Add")
+  copy line_names(tab)[12..]
+}
+
+test "a pasted list is one person to a line" {
+  crew = "Ruiz, Ana\nRuiz, Luis\nVega, Ana"
+  expect lines_from_paste("Add pickers", crew) == ["Ruiz, Ana", "Ruiz, Luis", "Vega, Ana"]
+  expect lines_from_paste("Add a pair or team", crew)
+    == ["Team of 3", "Ruiz, Ana", "Ruiz, Luis", "Vega, Ana"]
+  expect lines_from_paste("Add pickers", "Lin\tMei\nTui\tSione") == ["Lin Mei", "Tui Sione"]
+}
+
+test "one pasted line is still split at its commas" {
+  clipboard = each("", " \t\n") + "Ana, Luis, Mei" + each("", "\n", "\r\n\u{a0}\r\n")
+  expect lines_from_paste("Add pickers", clipboard) == ["Ana", "Luis", "Mei"]
+}
