@@ -227,3 +227,41 @@ test "one pasted line is still split at its commas" {
   clipboard = each("", " \t\n") + "Ana, Luis, Mei" + each("", "\n", "\r\n\u{a0}\r\n")
   expect lines_from_paste("Add pickers", clipboard) == ["Ana", "Luis", "Mei"]
 }
+
+test "whatever is inside a list's lines or between them, each line is one picker" {
+  set_time_limit(120s)
+  (inside, kept) = each((", ", ", "), (";", ";"), ("\t", " "), (",\t\t", ", "), (" \"", " \""))
+  between = each("\n", "\r\n", "\r", "\t\n \n")
+  people = [("Ruiz", "Ana"), ("Ruiz", "Luis"), ("Vega", "Ana")][..each(2, 3)]
+  clipboard = people.map(((last, first)) => "{last}{inside}{first}").join(between)
+  expect lines_from_paste("Add pickers", clipboard)
+    == people.map(((last, first)) => "{last}{kept}{first}")
+}
+
+test "a pasted list joins the names that are there, and adds nobody twice" {
+  tab = open_own_day()
+  tab.click("Kai")
+  tab.click("Share with a partner")
+  tab.type("Names", each("Yan,", "Yan"))
+  tab.paste("Names", "Ruiz, Ana\nkai\nRuiz, Ana\n")
+  tab.click("Save")
+  expect line_names(tab)[0] == "Team of 3" and totals(tab).starts_with("6 8:00 ")
+  expect line_names(tab)[1..4].sorted() == ["Kai", "Ruiz, Ana", "Yan"]
+}
+
+test "a pasted name that's opened for correction stays one name" {
+  tab = open_own_day()
+  tab.click("Add pickers")
+  tab.paste("Names", "Ruiz, Ana\nVega, Ana")
+  tab.press("backspace")
+  expect tab.value("Names") == "Vega, Ana"
+  is_corrected = each(false, true)
+  if is_corrected {
+    for key in ["end", "s"] { tab.press(key) }
+  }
+
+  if each(false, true) { tab.press("enter") }
+  tab.click("Add")
+  expect line_names(tab)[2..]
+    == ["Ruiz, Ana", if is_corrected { "Vega, Anas" } else { "Vega, Ana" }]
+}
