@@ -1,10 +1,11 @@
 // The forms that add pickers, make or change a team, and rename someone.
+import browser
 import text_search
 import widgets/combobox { MultiSelect, Option }
 import ../harvest
 import ../rules/amounts { hours_text }
 import ../rules/doubts
-import ../rules/tally { Crew, is_same_name }
+import ../rules/tally { Crew, is_same_name, tidy_name }
 import ./dialogs
 import ./form_dialog { FormDialog }
 
@@ -95,7 +96,25 @@ view NamesField(edit names: List<Text>, known: List<Text>) {
     suggestions(@search, known, @names)
   }
 
-  <div class="stack" style.gap="0.35rem">
+  // This has to hear a list before MultiSelect does, which would end a name at each comma and tab.
+  fn paste(event: ClipboardEvent) {
+    listed = names_by_line(event.clipboard_data?.get_data("text/plain") else "")
+    if listed.size < 2 { return }
+    event.prevent_default()
+    event.stop_propagation()
+    if event.target?.as<HTMLInputElement>() is some(field)
+        and field.selection_start != field.selection_end {
+      _ = document.exec_command(:delete)
+    }
+
+    @names = Set.of(@names + listed).keys()
+  }
+
+  <div
+    class="stack"
+    style.gap="0.35rem"
+    on.mount={element.on_paste(it => paste(it), capture: true)}
+  >
     <label for="names">"Names"</label>
     <MultiSelect
       id="names"
@@ -110,9 +129,13 @@ view NamesField(edit names: List<Text>, known: List<Text>) {
       on.change={@names = value.map(option => option.value)}
     />
     <small class="muted">
-      "Put a comma or Enter after each name, or paste a list. One name is one person, so tell namesakes apart."
+      "Put a comma or Enter after each name, or paste a list with one to a line. One name is one person, so tell namesakes apart."
     </small>
   </div>
+}
+
+fn names_by_line(text: Str) -> List<Text> {
+  text.replace("\r", "\n").lines().map(line => tidy_name(line)).filter(name => not name.is_empty())
 }
 
 // Enter picks the first of these, so that has to be the name that was typed. MultiSelect leaves a

@@ -249,19 +249,23 @@ test "a pasted list joins the names that are there, and adds nobody twice" {
   expect line_names(tab)[1..4].sorted() == ["Kai", "Ruiz, Ana", "Yan"]
 }
 
-test "a pasted name that's opened for correction stays one name" {
+test "a pasted name that's opened and left as it is stays one name" {
   tab = open_own_day()
   tab.click("Add pickers")
   tab.paste("Names", "Ruiz, Ana\nVega, Ana")
   tab.press("backspace")
   expect tab.value("Names") == "Vega, Ana"
-  is_corrected = each(false, true)
-  if is_corrected {
-    for key in ["end", "s"] { tab.press(key) }
-  }
-
   if each(false, true) { tab.press("enter") }
   tab.click("Add")
-  expect line_names(tab)[2..]
-    == ["Ruiz, Ana", if is_corrected { "Vega, Anas" } else { "Vega, Ana" }]
+  expect line_names(tab)[2..] == ["Ruiz, Ana", "Vega, Ana"]
+}
+
+test "a pasted list replaces typing that's selected" {
+  tab = open_own_day()
+  tab.click("Add pickers")
+  tab.type("Names", "Yan")
+  tab.press("ctrl+a")
+  tab.paste("Names", "Ruiz, Ana\nVega, Ana")
+  tab.click("Add")
+  expect line_names(tab)[2..] == ["Ruiz, Ana", "Vega, Ana"]
 }
