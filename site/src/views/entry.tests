@@ -134,3 +134,34 @@ test "whatever the page has just done to a cell, the next count replaces what's 
   for key in ["7", "enter"] { tab.press(key) }
   expect tab.value(cell) == "7"
 }
+
+test "the warning says what was read, and which decimal to type for the clock time" {
+  (typed, taken, clock, decimal) = each(
+    ("7.20", "7:12", "7:20", "7.33"),
+    ("7.3", "7:18", "7:30", "7.5"),
+    ("7,05", "7:03", "7:05", "7.08"),
+  )
+
+  cell = "Ana Ruiz, hours in Gala North"
+  tab = open_tab("/")
+  if each(true, false) {
+    fill(tab, cell, typed)
+  } else {
+    tab.paste("Ana Ruiz, bins in Gala North", "5\t{typed}")
+  }
+
+  warning =
+    "“{typed}” was read as decimal hours, which is {taken}. Type {decimal} if you meant {clock}."
+  expect tab.count(css(".toast"), showing: warning) == 1 and tab.value(cell) == taken
+}
+
+test "other hours get no warning" {
+  cell = "Ana Ruiz, hours in Gala North"
+  tab = open_tab("/")
+  for typed in ["7.25", "7.5", "7.50", "7.33", "7.6", "7.75", "7.00", "7:20", "1.34"] {
+    fill(tab, cell, typed)
+    expect tab.count(css(".toast")) == 0
+  }
+
+  expect tab.value(cell) == "1:20"
+}
