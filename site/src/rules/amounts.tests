@@ -31,3 +31,17 @@ expect share_text(5) == "5" and share_text(5.5) == "5.50" and share_text(0) == "
 test "a share reads back as it's shown" (hundredths: u32) {
   expect BinShare.read(share_text(BinShare.units(hundredths))) == BinShare.units(hundredths)
 }
+
+// A spreadsheet drops a zero from either end, and some keypads have a comma for the point.
+fn spellings(hours: Int, decimals: Int) -> List<Text> {
+  full = "{hours}.{decimals.zero_pad(2)}"
+  short = full.strip_prefix("0") else full
+  [full, " {full} ", full.replace(".", ","), short.strip_suffix("0") else short]
+}
+
+test "a clock time that's typed with a point is pointed out, unless it's a usual decimal" {
+  (hours, decimals) = (each(0, 7, 23), each(0..100))
+  for typed in spellings(hours, decimals) {
+    expect may_mean_minutes(typed) == [5, 10, 15, 20, 30, 35, 40, 45, 55].has(decimals)
+  }
+}
