@@ -58,6 +58,8 @@ The limits on bins, hours and rates are checked at run time, as they're typed or
 An orchard should check these against its own law. The page knows nothing of overtime, tax or deductions, and shows dollars.
 
 - The floor applies to each picker's whole day. A good block can make up for a poor one, but a good day never makes up for another day.
+- Decimal hours go to the nearest minute, so 7.67 is 7:40 and 1.34 is 1:20.
+- 7.20 is read as decimal hours, which is 7:12. There's a warning, typed or pasted, when one or two decimals, filled out to two places, are a multiple of five from 05 to 55, except 25 and 50. It says what was read, and which decimal to type for the clock time. A paste gets one warning, which explains the first such cell and counts the rest.
 - Typed hours leave out breaks. A paid break is added for each 4 hours, and for what's left over if that's more than half of 4. It's 10 minutes long, and both numbers can be changed for each day.
 - Part of a cent in a break or a top-up goes to the picker. Among teammates, a spare cent or hundredth of a bin goes to whoever lost most by rounding, and in a tie to the one who's listed first. Money is shared by time, so it may not equal the rounded bins times the rate.
 - Bins with no hours are still paid, and a team shares them evenly. The floor can't cover time that wasn't typed, so the page warns of them.

@@ -38,13 +38,21 @@ fn read_decimal_hours(typed: Str) -> Minutes? {
   Minutes.of(try (hours * 60.0).round().to_int())
 }
 
-// Someone who types 7.30 may well mean 7:30, most of all on a phone whose keypad has no colon.
-pub fn may_mean_minutes(typed: Str) -> Bool {
-  (_, decimals) = typed.trim().replace(",", ".").cut('.')
-  decimals is some("15" | "30" | "45")
+// Someone who types 7.30 or 7.3 may well mean 7:30, most of all on a phone whose keypad has no
+// colon. Returns that time, or none if these are likelier to be decimal hours, as 7.25 and 7.5 are.
+pub fn likely_clock_time(typed: Str) -> Minutes? {
+  (hours, decimals) = typed.trim().replace(",", ".").cut('.')
+  time = try read_clock(hours, (try decimals).pad_end(2, '0'))
+  if time % 5 == 0 and time % 60 is not 0 | 25 | 50 { time } else { none }
 }
 
 pub fn hours_text(minutes: Int) -> Text { "{minutes / 60}:{(minutes % 60).zero_pad(2)}" }
+
+// Two decimals are enough to read back as the same minute.
+pub fn decimal_hours_text(minutes: Minutes) -> Text {
+  text = (F64(minutes) / 60.0).to_fixed(2)
+  text.strip_suffix("0") else text
+}
 
 // Whole bins are written without their decimals.
 pub fn share_text(bins: BinShare) -> Text {

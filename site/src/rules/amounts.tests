@@ -23,7 +23,7 @@ test "hours read back as they're shown" (minutes: Minutes) {
 }
 
 test "any text is either read or refused" (typed: Text) {
-  _ = (read_bins(typed), read_hours(typed))
+  _ = (read_bins(typed), read_hours(typed), likely_clock_time(typed))
 }
 
 expect share_text(5) == "5" and share_text(5.5) == "5.50" and share_text(0) == "0"
@@ -41,7 +41,21 @@ fn spellings(hours: Int, decimals: Int) -> List<Text> {
 
 test "a clock time that's typed with a point is pointed out, unless it's a usual decimal" {
   (hours, decimals) = (each(0, 7, 23), each(0..100))
+  is_doubtful = [5, 10, 15, 20, 30, 35, 40, 45, 55].has(decimals)
   for typed in spellings(hours, decimals) {
-    expect may_mean_minutes(typed) == [5, 10, 15, 20, 30, 35, 40, 45, 55].has(decimals)
+    expect likely_clock_time(typed)
+      == if is_doubtful { Minutes.of(hours * 60 + decimals) } else { none }
   }
+}
+
+test "a whole number, a clock time or a longer decimal isn't pointed out" {
+  for typed in ["", "20", "7.", "7:20", "7.005", "7.205", "7.300"] {
+    expect likely_clock_time(typed) is none
+  }
+}
+
+test "the decimal that's offered reads as that very time, and gets no warning itself" {
+  minutes: Minutes = 5 * each(0..=24 * 12)
+  offered = decimal_hours_text(minutes)
+  expect read_hours(offered) == minutes and likely_clock_time(offered) is none
 }

@@ -129,12 +129,13 @@ fn complain(message: Str) { toasts.show(message, kind: :error, duration: 10s) }
 
 // Only hours can have been entered with decimals, since bins are whole.
 fn point_out_decimals(entered: [Text]) {
-  doubtful = entered.filter(text => amounts.may_mean_minutes(text))
-  first = doubtful.first() else return
+  doubtful =
+    entered.filter_map(text => amounts.likely_clock_time(text).map(time => (copy text, time)))
+  (first, meant) = doubtful.first() else return
   minutes = amounts.read_hours(first) else panic("these were entered as hours")
   more = if doubtful.size > 1 { " Check {doubtful.size - 1} more like it." } else { "" }
   toasts.show(
-    "“{first}” was read as decimal hours, which is {amounts.hours_text(minutes)}.{more} For a quarter, a half or three quarters, type .25, .5 or .75.",
+    "“{first}” was read as decimal hours, which is {amounts.hours_text(minutes)}.{more} Type {amounts.decimal_hours_text(meant)} if you meant {amounts.hours_text(meant)}.",
     kind: :warning,
     duration: 10s,
   )
