@@ -1,5 +1,9 @@
-import test_tabs { css, open_tab }
+import json
+import test_tabs { BrowserTab, css, open_tab }
+import time
 import ../helpers { fill, sample_totals, totals }
+import ../rules/day { Day }
+import ../rules/pay { Terms }
 
 with test_tabs
 
@@ -53,4 +57,38 @@ test "the checks under each block follow the typing" {
     == ["Shed agrees", "Shed is 1 short", "Shed agrees Rate too low"]
   fill(tab, "Priya Nair & Joel Baptiste & Sione Tui, bins in Old Fuji", "6")
   expect tab.texts(css(".checks div")) == ["Shed agrees", "Shed is 1 short", "Shed is 1 short"]
+}
+
+fn print_tally(tally: Tally, width: Int) -> BrowserTab {
+  day = Day { date: time.Date.of(2026, 9, 24) else panic("that's a date"), tally }
+  tab = open_tab("/")
+  tab.store_file("days/{day.date}", json.encode(day).bytes)
+  tab.reload()
+  tab.resize(width, 960)
+  tab.set_printing(true)
+  tab
+}
+
+fn right_edge(tab: BrowserTab) -> F64 {
+  tab.bounding_boxes(css(".tally :is(th, td)")).map(box => box.x + box.width).max() else 0.0
+}
+
+test "a printout has all of eight blocks, and the whole day" {
+  var tally = Tally { terms: Terms { floor: 18 } }
+  tally.add_pickers(["Kai"])
+  names = ["Gala", "Fuji", "Cosmic", "Envy", "Jazz", "Ambrosia", "Braeburn", "Honeycrisp"]
+  for i, name in names {
+    block = tally.add_block(name, 30, false)
+    tally.set_bins(1, block, if i == 0 { 6 } else { 1 })
+    tally.set_minutes(1, "Kai", block, if i == 0 { 480 } else { 60 })
+  }
+
+  tab = print_tally(tally, 720)
+  expect right_edge(tab) <= 720.0 and not tab.overflows_horizontally(css("html"))
+  expect tab.texts(css(".block")) == names.map(name => "{name} $30.00 a bin")
+  expect tab.texts(css(".tally tbody .typed")).join(" ") == "6 8:00" + " 1 1:00".repeat(7)
+  expect tab.texts(css(".tally tbody .day")) == ["13", "15:00", "", "$407.34"]
+
+  tab.set_printing(false)
+  expect tab.count(css(".tally")) == 1 and tab.value("Kai, bins in Honeycrisp") == "1"
 }
