@@ -92,3 +92,30 @@ test "a printout has all of eight blocks, and the whole day" {
   tab.set_printing(false)
   expect tab.count(css(".tally")) == 1 and tab.value("Kai, bins in Honeycrisp") == "1"
 }
+
+// Upright A4 is 718 pixels wide inside a browser's usual margins, and 640 inside ones of 2 cm.
+test "however many blocks there are, each is printed once, on the paper and beside the names" {
+  set_time_limit(120s)
+  (block_count, width) = (each(0, 1, 3, 4, 5, 6, 8, 9, 10, 23), each(640, 718))
+  names: List<Text> = ["María Guadalupe Hernández de la Cruz", "W".repeat(60)]
+  var tally = Tally { terms: Terms { floor: 18 } }
+  tally.add_team(names)
+  for i in 1..=block_count {
+    block = tally.add_block("{"Honeycrisp".repeat(1 + i % 4)} {i}", 1000, i % 2 == 0)
+    tally.set_bins(1, block, 1000 - i)
+    for name in names { tally.set_minutes(1, name, block, 1440 - i) }
+  }
+
+  tab = print_tally(tally, width)
+  expect right_edge(tab) <= F64(width)
+  expect not tab.overflows_horizontally(css("html, .tally :is(th, td)"))
+  expect tab.texts(css(".tally tbody th")).chunks(3).all(it => it == ["Pair", names[0], names[1]])
+  expect tab.count(css(".tally tbody th")) == 3 * tab.count(css(".tally"))
+  expect tab.texts(css("[data-role=team] .typed")).join(" ")
+    == tally.blocks.map(block => "{tally.bins_in(block.id)}").join(" ")
+
+  parts = [".block", ".totals td", ".checks div", ".tally .day"]
+  printed = parts.map(part => tab.texts(css(part)))
+  tab.set_printing(false)
+  expect printed == parts.map(part => tab.texts(css(part)))
+}
