@@ -23,7 +23,8 @@ The brief doesn't settle these, and each can leave someone paid wrongly. They ne
 
 It opens on a sample day. **Start your own tally**, enter the floor, and add your blocks, pickers and teams. **New day** carries them over.
 
-- **Tally.** Type whole bins, and hours as `7:30` or `7.5`. A team's bins go on its own line, and each member's hours on theirs. Someone can pick alone and in a team on one day. Tab, Enter and the arrows move, cells can be pasted from a spreadsheet, and Ctrl+Z undoes. Click a name or a block to change it. A cell is saved when it's left or the page is hidden, and the browser asks before a reload or a close would drop any typing.
+- **Tally.** Type whole bins, and hours as `7:30` or `7.5`. A team's bins go on its own line, and each member's hours on theirs. Someone can pick alone and in a team on one day. Tab, Enter and the arrows move, cells can be pasted from a spreadsheet, and Ctrl+Z undoes. Click a name or a block to change it. A cell is saved when it's left or the page is hidden or printed, and the browser asks before a reload or a close would drop any typing.
+- **A printed tally** fits upright letter or A4 paper. It has up to five blocks to a table, each table has the pickers' names, and the last has the whole day.
 - **Names** end at a comma, a tab or Enter, which adds just what was typed. Down or a click takes a suggestion. A paste with two or more lines that aren't blank is one person to a line, with its commas kept and each tab made a space. One pasted line is split as typing is, and so is a name that's retyped in that field, so use Rename to add or correct a single "Ruiz, Ana".
 - **Pay** shows everyone against the floor, prints slips that explain each amount, and downloads a CSV.
 - **Shed** takes the receipts, and shows where they differ from the tally.

@@ -27,6 +27,9 @@ main {
 @media print {
   :root { --paper: white; --page-margin: 0 }
 
+  /* A long name in a warning mustn't make the page wider than the paper. */
+  .doubts { overflow-wrap: anywhere }
+
   /* One picker's slip mustn't be printed with everyone else's pay behind it. */
   main:has(~ dialog[open]) { display: none }
 }

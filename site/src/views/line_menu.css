@@ -23,3 +23,8 @@
   .more { display: none }
   .line-name span { width: max-content; line-height: 1.15; text-align: start; white-space: normal }
 }
+
+@media print {
+  .line-name { min-height: 0 }
+  .line-name span { width: auto; overflow-wrap: anywhere }
+}

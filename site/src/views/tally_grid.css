@@ -99,3 +99,25 @@ tfoot tr:last-child > * { border-bottom: 0 }
   .scroller { scroll-padding-left: 8.5rem }
   [data-role="member"] .name { padding-inline-start: 1.2rem }
 }
+
+.paper { display: none }
+
+@media print {
+  .screen-only { display: none }
+  .paper { display: block; font-size: 9.5pt }
+  .paper table { margin-bottom: 1rem; border: 1px solid var(--rule); font-size: inherit }
+  .paper tr { break-inside: avoid }
+  .paper :is(thead, .name) { position: static }
+
+  /* A footer would be repeated on each sheet, and read as that sheet's total. */
+  .paper tfoot { display: table-row-group }
+
+  /* Names wrap so that the figures needn't. */
+  .paper :is(th, td) { height: 1.5rem; min-width: 0; padding-inline: 0.3rem }
+  .paper .name { width: 22%; padding-inline-start: 0.5rem }
+  .paper tbody td:not(.day) { width: auto; font-size: inherit }
+  .paper [data-role="member"] .name { padding-inline-start: 1.2rem }
+  .paper .block { white-space: normal; overflow-wrap: anywhere }
+  .paper .block b { display: block; min-width: 5rem; font: 600 1.1em var(--font-heading) }
+  .paper .checks div > :global(*) { max-width: 100%; text-align: center; white-space: normal }
+}

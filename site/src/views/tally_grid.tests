@@ -86,11 +86,22 @@ test "a printout has all of eight blocks, and the whole day" {
   tab = print_tally(tally, 720)
   expect right_edge(tab) <= 720.0 and not tab.overflows_horizontally(css("html"))
   expect tab.texts(css(".block")) == names.map(name => "{name} $30.00 a bin")
+
+  // A button would be missing from the heading on a second sheet.
+  expect not tab.is_visible("Change Gala")
   expect tab.texts(css(".tally tbody .typed")).join(" ") == "6 8:00" + " 1 1:00".repeat(7)
   expect tab.texts(css(".tally tbody .day")) == ["13", "15:00", "", "$407.34"]
 
   tab.set_printing(false)
+  expect tab.is_visible("Change Gala")
   expect tab.count(css(".tally")) == 1 and tab.value("Kai, bins in Honeycrisp") == "1"
+}
+
+test "a printout has the count that's still in its cell" {
+  tab = open_tab("/")
+  tab.type("Ana Ruiz, bins in Gala North", "7")
+  tab.set_printing(true)
+  expect tab.texts(css(".tally tbody tr"))[0].starts_with("Ana Ruiz 7 4:00 3 4:00 10 8:00 ")
 }
 
 // Upright A4 is 718 pixels wide inside a browser's usual margins, and 640 inside ones of 2 cm.
@@ -109,8 +120,8 @@ test "however many blocks there are, each is printed once, on the paper and besi
   tab = print_tally(tally, width)
   expect right_edge(tab) <= F64(width)
   expect not tab.overflows_horizontally(css("html, .tally :is(th, td)"))
-  expect tab.texts(css(".tally tbody th")).chunks(3).all(it => it == ["Pair", names[0], names[1]])
-  expect tab.count(css(".tally tbody th")) == 3 * tab.count(css(".tally"))
+  expect tab.texts(css(".tally tbody th"))
+    == tab.texts(css(".tally")).flat_map(_ => ["Pair"] + names)
   expect tab.texts(css("[data-role=team] .typed")).join(" ")
     == tally.blocks.map(block => "{tally.bins_in(block.id)}").join(" ")
 
