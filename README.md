@@ -9,16 +9,6 @@ It's written in Stet, whose pages are experimental, and it has only been tried i
     stet prove          # proves the claims
     stet release        # writes the site to site/dist
 
-## Questions for the owner
-
-The brief doesn't settle these, and each can leave someone paid wrongly. They need an answer before the page is used for real pay.
-
-1. **Should part of a minute go to the picker?** Decimal hours go to the nearest minute, so that 7.67 is 7:40. But then 1.34 is 1:20, which an $18 floor pays $24.00 and not $24.12. Rounding up would make 7.67 into 7:41.
-2. **Should a teammate with no hours in one of the team's blocks get a warning?** They get none of its bins, and the floor misses that time. The page warns only if they have no hours with the team at all, since people do leave early. A warning for each block would catch a forgotten cell, and would show for them too.
-3. **Should more decimal hours get the warning that 7.15, 7.30 and 7.45 do?** 7.20 is taken as 7:12 without one, and so is 7.3 as 7:18, which is how a spreadsheet may show 7.30.
-4. **Should a restore ask which days to add?** It adds every date that isn't here. So an older backup brings back a day that was deleted, and a day whose date was changed is then in the season twice.
-5. **Is a block with no receipts a disagreement?** It's shown as waiting however old the day is, so a block whose only load was lost is never called short.
-
 ## Using it
 
 It opens on a sample day. **Start your own tally**, enter the floor, and add your blocks, pickers and teams. **New day** carries them over.
@@ -50,7 +40,7 @@ These are proved of the code in site/src/rules, for every tally on which it give
 - **A restore never changes a readable day that's here, and never adds one that's unticked.** It offers just the backup's days whose dates aren't here, and adds each ticked one whose date is still free. Which days start ticked, what the list shows, and saving them are only tested.
 - **A backup is refused** if one of its days has names that differ only in case or in how an accent was typed, such as Kai and kai, or two blocks with one id. That a good backup is accepted, and the other reasons to refuse one, are only tested.
 
-The proofs stop at the rules. These are only tested: reading bins and hours from what's typed, the other warnings, saving, Undo, what the views pass to the rules, and all that the page draws. So is that no run of edits leaves a picker under two spellings, an id used twice, or hours in a block that's gone. A generated test checks that after each edit, and compares the slips with a plain record of what was typed. The page tests read its figures and charts back, and compare them with answers that were worked out separately.
+The proofs stop at the rules. These are only tested: reading bins and hours from what's typed, the other warnings, saving, Undo, what the views pass to the rules, and all that the page draws or prints. So is that no run of edits leaves a picker under two spellings, an id used twice, or hours in a block that's gone. A generated test checks that after each edit, and compares the slips with a plain record of what was typed. The page tests read its figures and charts back, and compare them with answers that were worked out separately.
 
 The limits on bins, hours and rates are checked at run time, as they're typed or read. A sum that's too large for 64 bits stops the calculation, and gives no answer.
 
@@ -65,6 +55,7 @@ An orchard should check these against its own law. The page knows nothing of ove
 - Part of a cent in a break or a top-up goes to the picker. Among teammates, a spare cent or hundredth of a bin goes to whoever lost most by rounding, and in a tie to the one who's listed first. Money is shared by time, so it may not equal the rounded bins times the rate.
 - Bins with no hours are still paid, and a team shares them evenly. The floor can't cover time that wasn't typed, so the page warns of them.
 - A teammate with no hours in one of the team's blocks gets none of its bins there. The warning also shows for someone who left early. No warning changes anyone's pay.
+- A block with bins and no receipts stays "waiting", however old the day is, and is never called short.
 - A rate is judged on piece pay alone, among those who have hours in the block. It goes by whole cents, so now and then a rate passes and one a quarter higher doesn't, because a teammate gets the spare cent.
 - A picker is known by their name, ignoring case, the kind of space or apostrophe, and marks that can't be seen. Renaming one changes only the open day.
 - A day that an earlier version saved may have one picker in two spellings. It has a warning, and a slip for each until both are renamed alike. The season counts it once.
