@@ -269,3 +269,15 @@ test "a pasted list replaces typing that's selected" {
   tab.click("Add")
   expect line_names(tab)[2..] == ["Ruiz, Ana", "Vega, Ana"]
 }
+
+test "Enter after a pasted list adds nobody else, however the suggestions were opened" {
+  tab = open_own_day()
+  tab.click("Add a pair or team")
+  if each(true, false) { tab.click("Names") } else { tab.press("down") }
+  tab.paste("Names", each("Yan\nZed", "Yan, Zed"))
+  for _ in 0..2 {
+    if tab.is_visible("Names") { tab.press("enter") }
+  }
+
+  expect line_names(tab) == ["Kai", "Noor", "Pair", "Yan", "Zed"]
+}
