@@ -108,6 +108,7 @@ view NamesField(edit names: List<Text>, known: List<Text>) {
     }
 
     @names = Set.of(@names + listed).keys()
+    @asked_for_all = false
   }
 
   <div
