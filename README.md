@@ -22,6 +22,16 @@ It opens on a sample day. **Start your own tally**, enter the floor, and add you
 - **Season** adds up any run of days.
 - **Backups** are in the **⋯** menu. If the browser has saved days, even unreadable ones, a restore lists the days that it would add, and adds the ticked ones once you confirm.
 
+## Paying by the week
+
+- **Weeks** run Monday to Sunday, and people are matched across days as in Season. Daily pay, Season and their CSV leave out overtime.
+- **Overtime.** Paid hours are typed hours plus paid breaks. Each minute over the week's limit earns an extra half of the picker's average pay, which is their days' pay divided by their paid hours. Only the week's overtime pay is rounded, up to the cent. It's added to the days' pay, and never replaces a top-up.
+- **A week's limit** is whole hours from 1 to 168, or none. Until it's set or a payment is recorded for that week, it follows the week before, and at first it's 40.
+- **A payment** gives each ticked picker exactly what they've earned that week, less what they've been paid for it, and never an amount other than the one that was shown. Warnings, unreadable days and the shed don't stop it. The sample day can't be paid.
+- **No edit, Undo or restore changes a recorded payment,** or makes it count twice. One that's cancelled stays listed, and no longer counts.
+- **Corrections.** A day in a paid week can still be changed or deleted, and each picker is then due the difference or overpaid. An overpayment never comes out of another week, or another picker's pay. A rename or a change of date is refused if it would make anyone overpaid, or more so.
+- **Backups** carry payments and limits. A restore lists the payments that aren't here, and changes no payment or limit that is.
+
 ## The rules, and what's proved
 
 These are proved of the code in site/src/rules, for every tally on which it gives an answer. The page gets all of its pay from `Day.slips`, which is proved to give the slips that are described here.
@@ -46,7 +56,7 @@ The limits on bins, hours and rates are checked at run time, as they're typed or
 
 ## Where the brief was silent
 
-An orchard should check these against its own law. The page knows nothing of overtime, tax or deductions, and shows dollars.
+An orchard should check these against its own law. The page knows nothing of daily overtime, tax or deductions, and shows dollars.
 
 - The floor applies to each picker's whole day. A good block can make up for a poor one, but a good day never makes up for another day.
 - Decimal hours go to the nearest minute, so 7.67 is 7:40 and 1.34 is 1:20.
