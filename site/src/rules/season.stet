@@ -14,7 +14,7 @@ pub PickerTotals is fields.Fields
 pub data Period { daily: List<(Date, Totals)>, bins: BinShare, total: Money }
 
 // The slip of someone who worked, and the day that it's for.
-data Payment { date: Date, slip: Slip }
+pub data DaySlip { date: Date, slip: Slip }
 
 // Either end may be open, and both are included.
 pub fn between(days: [Day], from: Date?, to: Date?) -> List<Day> {
@@ -53,19 +53,23 @@ pub fn by_day(days: [Day]) -> Period {
 pub fn by_picker(days: [Day]) -> List<PickerTotals> {
   // Everyone who worked has one row, which adds up their own slips and counts their own days.
   claim result.all_distinct(row => name_key(row.picker))
-  claim every paid in payments(days) {
+  claim every paid in day_slips(days) {
     any row in result { name_key(row.picker) == name_key(paid.slip.picker) }
   }
 
   claim every row in result {
-    is_row_for(row, payments(days).filter(paid => is_same_name(paid.slip.picker, row.picker)), days)
+    is_row_for(
+      row,
+      day_slips(days).filter(paid => is_same_name(paid.slip.picker, row.picker)),
+      days,
+    )
   }
 
   // So the rows come to just what the days' slips do.
   claim result.sum(row => row.totals.total.units)
     == days.sum(day => day.slips().sum(slip => slip.pay.total.units))
 
-  all = payments(days)
+  all = day_slips(days)
   groups = all.group_by(paid => name_key(paid.slip.picker))
   proof sum_by_groups(
     all,
@@ -98,7 +102,7 @@ pub fn by_picker(days: [Day]) -> List<PickerTotals> {
   rows
 }
 
-spec fn is_row_for(row: PickerTotals, own: [Payment], days: [Day]) -> Bool {
+spec fn is_row_for(row: PickerTotals, own: [DaySlip], days: [Day]) -> Bool {
   opaque
   own.size > 0
     and are_totals_of(row.totals, own.map(paid => paid.slip))
@@ -106,7 +110,7 @@ spec fn is_row_for(row: PickerTotals, own: [Payment], days: [Day]) -> Bool {
 }
 
 // The name is spelled as it was last.
-fn row_for(own: [Payment], days: [Day]) -> PickerTotals {
+fn row_for(own: [DaySlip], days: [Day]) -> PickerTotals {
   require own.size > 0
   claim is_row_for(result, own, days) and result.picker == own[own.size - 1].slip.picker
   claim result.totals.total.units == own.sum(paid => paid.slip.pay.total.units)
@@ -136,15 +140,15 @@ pub fn to_csv(days: [Day]) -> Text {
 }
 
 fn sheet(days: [Day]) -> List<List<Text>> {
-  claim result.size == 1 + payments(days).size and result.all(row => row.size == 10)
+  claim result.size == 1 + day_slips(days).size and result.all(row => row.size == 10)
   claim result[0] == headings
-  claim every i, paid in payments(days) { is_row_of(result[1 + i], paid) }
+  claim every i, paid in day_slips(days) { is_row_of(result[1 + i], paid) }
 
   // The Pay column adds up to just what the days' slips do.
   claim result[1..].sum(row => cents_in(row, 9))
     == days.sum(day => day.slips().sum(slip => slip.pay.total.units))
 
-  all = payments(days)
+  all = day_slips(days)
   var rows: List<List<Text>> = [headings]
   for paid in all { rows.push(cells_for(paid)) }
 
@@ -164,7 +168,7 @@ const headings: List<Text> = [
   "Pay",
 ]
 
-fn cells_for(paid: Payment) -> List<Text> {
+fn cells_for(paid: DaySlip) -> List<Text> {
   claim is_row_of(result, paid)
 
   pay = paid.slip.pay
@@ -182,8 +186,8 @@ fn cells_for(paid: Payment) -> List<Text> {
   ]
 }
 
-// Whether the clerk would read this payment's date, name, minutes and amounts from the row.
-spec fn is_row_of(row: [Text], paid: Payment) -> Bool {
+// Whether the clerk would read this slip's date, name, minutes and amounts from the row.
+spec fn is_row_of(row: [Text], paid: DaySlip) -> Bool {
   pay = paid.slip.pay
   row.size == 10
     and row[0] == "{paid.date}"
@@ -201,19 +205,19 @@ spec fn cents_in(row: [Text], column: Size) -> Int {
   Money.read(row.get(column) else "")?.units else 0
 }
 
-fn payments(days: [Day]) -> List<Payment> {
+pub fn day_slips(days: [Day]) -> List<DaySlip> {
   claim result
     == days.flat_map(day => day.slips()
       .filter(slip => slip.has_worked())
-      .map(slip => Payment { date: day.date, slip }))
+      .map(slip => DaySlip { date: day.date, slip }))
   claim result.sum(paid => paid.slip.pay.total.units)
     == days.sum(day => day.slips().sum(slip => slip.pay.total.units))
 
-  var found = List<Payment>()
+  var found = List<DaySlip>()
   for day in days {
     found.append(day.slips()
       .filter(slip => slip.has_worked())
-      .map(slip => Payment { date: day.date, slip }))
+      .map(slip => DaySlip { date: day.date, slip }))
   }
 
   found
