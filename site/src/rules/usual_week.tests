@@ -1,0 +1,26 @@
+// The week that the tests of weekly pay start from. On each day from Monday, September 21 to
+// Saturday the 26th, Kai makes $187.50, and Noor $150.00 with her top-up.
+import time { Date }
+import ./amounts { Bins, Minutes }
+import ./day { Day }
+import ./pay { Terms }
+import ./tally { Crew, CrewId, Member, Tally }
+
+pub fn september(number: Int) -> Date { Date.of(2026, 9, number) else panic("that's a date") }
+
+// Everyone picks alone, at $30 a bin and with a floor of $18.
+pub fn day_of(number: Int, lines: List<(Text, Bins, Minutes)>) -> Day {
+  var tally = Tally { terms: Terms { floor: 18 } }
+  block = tally.add_block("Gala", 30, false)
+  for i, (name, bins, minutes) in lines {
+    tally.crews.push(Crew { id: CrewId(i), members: [Member { name }] })
+    tally.set_bins(CrewId(i), block, bins)
+    tally.set_minutes(CrewId(i), name, block, minutes)
+  }
+
+  Day { date: september(number), tally }
+}
+
+pub fn usual_day(number: Int) -> Day { day_of(number, [("Kai", 6, 480), ("Noor", 4, 480)]) }
+
+pub fn usual_days() -> List<Day> { List.filled_by(6, i => usual_day(21 + i)) }
