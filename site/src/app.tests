@@ -70,6 +70,7 @@ test "every tab of an empty day says something helpful" {
     ("Pay", "Nobody has any bins or hours yet."),
     ("Shed", "Add a block to the tally, and its receipts can go here."),
     ("Rates", "Add a block to the tally, and its rate will be checked here."),
+    ("Payday", "Nobody has any bins or hours yet."),
     ("Season", "Nobody has any bins or hours yet."),
     ("Tally", "Where was the picking?"),
   ] {

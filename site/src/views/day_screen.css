@@ -19,6 +19,7 @@ h1 { margin: 0; font-size: clamp(1.45rem, 4vw, 2rem) }
 
 @media (width < 40rem) {
   .tab-row > :global(*) { flex: 1 1 100% }
+  .tab-row :global([role="tablist"]) { justify-content: space-between; gap: 0.5rem }
   .buttons { gap: 0.35rem }
   .buttons:empty, .buttons :global(svg) { display: none }
   .buttons :global(button) { flex: 1 1 auto; padding-inline: 0.5rem }

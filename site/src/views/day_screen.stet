@@ -4,6 +4,7 @@ import widgets/tabs
 import ../rules/day { Day }
 import ../rules/payroll { Slip }
 import ./pay_tab { PayButtons, PayTab }
+import ./payday_tab { PaydayTab }
 import ./rates_tab { RatesTab }
 import ./season_tab { SeasonTab }
 import ./sections { Section }
@@ -39,6 +40,7 @@ pub view DayScreen(day: Day, slips: List<Slip>) {
       :pay => <PayTab tally={day.tally} slips={slips}/>
       :shed => <ShedTab day={day}/>
       :rates => <RatesTab day={day}/>
+      :payday => <PaydayTab/>
       :season => <SeasonTab/>
     }
   </tabs.Panel>

@@ -1,4 +1,4 @@
-// The totals for a run of days, such as a week's pay period or the whole harvest.
+// The totals for a run of days, such as the whole harvest, without overtime.
 import icons { Icon }
 import locale
 import time { Date }
@@ -31,6 +31,7 @@ pub view SeasonTab() {
         <Icon name={icons.download}/>"Download CSV"
       </button>
     </div>
+    <p class="muted hint">"These totals leave out overtime, which is on the Payday tab."</p>
     if not @doubtful.is_empty() {
       dates = @doubtful.map(day => locale.date(day.date, :month_and_day))
       <p class="alert warning doubts">

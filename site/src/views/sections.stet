@@ -4,6 +4,7 @@ pub table Section | label: Str {
   pay             | "Pay"
   shed            | "Shed"
   rates           | "Rates"
+  payday          | "Payday"
   season          | "Season"
 }
 

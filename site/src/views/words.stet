@@ -1,10 +1,13 @@
 // How amounts are written on the page.
 import locale
+import time { Date }
 import ../rules/amounts { Money }
 
 pub fn money(amount: Money) -> Text { locale.money(amount, "USD") }
 
 pub fn bins(count: Int) -> Text { count.with_noun("bin", "bins") }
+
+pub fn week_title(week: Date) -> Text { "Week of {locale.date(week, :long)}" }
 
 // This is for the length of a bar. `whole` mustn't be 0.
 pub fn percent(part: Money, whole: Money) -> F64 {

@@ -1,0 +1,55 @@
+// Pay by the week: what each picker has earned with overtime, and what they've been paid.
+import locale
+import time { Date }
+import ../harvest
+import ../rules/ledger { Ledger }
+import ../rules/weekly
+import ./week_table { WeekTable }
+import ./words { money }
+
+pub view PaydayTab() {
+  var chosen = harvest.day.date.monday()
+  live weeks = Set.of(harvest.days.map(day => day.date.monday())).keys().sorted()
+  live open_week = if @weeks.has(@chosen) { @chosen } else { @weeks.last() else @chosen }
+
+  <div class="payday">
+    <section class="panel weeks">
+      <h2>"Weeks"</h2>
+      <ul>
+        for week in @weeks.reversed() key week {
+          <WeekItem week={week} is_open={week == @open_week} on.open={@chosen = week}/>
+        }
+      </ul>
+    </section>
+    <Week key={@open_week} week={@open_week}/>
+  </div>
+}
+
+view WeekItem(week: Date, is_open: Bool, on.open) {
+  live totals = weekly.totals(weekly.accounts(week, harvest.days, Ledger {}))
+
+  <li>
+    <button class="plain" aria-pressed={is_open} on.click={on.open()}>{locale.date(week)}</button>
+    if @totals.due > 0 {
+      <small>" {money(@totals.due)} due"</small>
+    } else {
+      <small class="muted">" Nothing due"</small>
+    }
+    if @totals.overpaid > 0 {
+      <small class="danger">" {money(@totals.overpaid)} overpaid"</small>
+    }
+  </li>
+}
+
+view Week(week: Date) {
+  live accounts = weekly.accounts(week, harvest.days, Ledger {})
+
+  <div class="stack week">
+    <section class="panel stack">
+      <header>
+        <h2>{words.week_title(week)}</h2>
+      </header>
+      <WeekTable accounts={@accounts}/>
+    </section>
+  </div>
+}
