@@ -2,6 +2,7 @@
 import widgets/dialog
 import widgets/toasts
 import widgets/tooltips
+import ./books
 import ./harvest
 import ./rules/day { Day }
 import ./rules/payroll { Slip }
@@ -26,7 +27,7 @@ task close_stale_dialog {
 view Page() {
   <div on.keydown={if not event.in_text_field { undo_keys.press(event) }}>
     <TopBar/>
-    if not harvest.is_loading {
+    if not harvest.is_loading and not books.is_loading {
       <main>
         <Banners/>
         <DayScreen key={harvest.day.date} day={harvest.day} slips={harvest.slips}/>

@@ -125,6 +125,7 @@ table Typing | opener: Str    | field: Str                | text: Str | has_butt
   break_time | "Bins picked"  | "Paid break"              | "15"      | false
   interval   | "Bins picked"  | "For every"               | "3"       | false
   bonus      | "Bins picked"  | "Sparse bonus"            | "7.50"    | false
+  limit      | "Payday"       | "Overtime limit"          | "48"      | false
   receipt    | "Packing shed" | "Bins received from Gala" | "6"       | true
   names      | "Add pickers"  | "Names"                   | "Yan,"    | true
   rate       | "Change Gala"  | "Rate for a bin"          | "35"      | true
@@ -145,10 +146,13 @@ test "a field with no button is saved when the page is hidden, and keeps the foc
   fields = Typing.all.filter(it => not it.has_button)
   typing = fields[each(0..fields.size)]
   tab = open_own_day()
+  tab.click(typing.opener)
   tab.type(typing.field, typing.text)
   tab.hide()
   wait(1s)
-  expect open_tab("/").value(typing.field) == typing.text
+  other = open_tab("/")
+  other.click(typing.opener)
+  expect other.value(typing.field) == typing.text
   tab.show()
   expect tab.is_focused(typing.field)
 }

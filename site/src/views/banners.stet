@@ -1,11 +1,12 @@
 // Tells the supervisor when what she types isn't being saved.
 import icons { Icon }
 import locale
+import ../books
 import ../harvest
 import ./dialogs
 
 pub view Banners() {
-  if harvest.cannot_save {
+  if harvest.cannot_save or books.cannot_save {
     <p class="alert danger" role="alert">
       "This browser isn't saving your changes. They'll be lost when the page closes."
     </p>
@@ -13,6 +14,11 @@ pub view Banners() {
   if not harvest.unreadable.is_empty() {
     <p class="alert warning">
       "What's saved for {locale.list(harvest.unreadable)} can't be read, and has been left as it is."
+    </p>
+  }
+  for week in books.unreadable_limits key week {
+    <p class="alert warning">
+      "The overtime limit for the week of {locale.date(week, :long)} can't be read. Set it again on the Payday tab."
     </p>
   }
   if harvest.is_sample {

@@ -1,9 +1,10 @@
 // Pay by the week: what each picker has earned with overtime, and what they've been paid.
 import locale
 import time { Date }
+import ../books
 import ../harvest
-import ../rules/ledger { Ledger }
 import ../rules/weekly
+import ./limit_field { LimitField }
 import ./week_table { WeekTable }
 import ./words { money }
 
@@ -26,7 +27,7 @@ pub view PaydayTab() {
 }
 
 view WeekItem(week: Date, is_open: Bool, on.open) {
-  live totals = weekly.totals(weekly.accounts(week, harvest.days, Ledger {}))
+  live totals = weekly.totals(weekly.accounts(week, harvest.days, books.current))
 
   <li>
     <button class="plain" aria-pressed={is_open} on.click={on.open()}>{locale.date(week)}</button>
@@ -42,13 +43,14 @@ view WeekItem(week: Date, is_open: Bool, on.open) {
 }
 
 view Week(week: Date) {
-  live accounts = weekly.accounts(week, harvest.days, Ledger {})
+  live accounts = weekly.accounts(week, harvest.days, books.current)
 
   <div class="stack week">
     <section class="panel stack">
       <header>
         <h2>{words.week_title(week)}</h2>
       </header>
+      <LimitField week={week}/>
       <WeekTable accounts={@accounts}/>
     </section>
   </div>

@@ -1,0 +1,49 @@
+// A week's overtime limit, which is kept when its field is left.
+import time { Date }
+import widgets/toasts
+import ../books
+import ../rules/overtime
+import ./unsaved { UnsavedTyping }
+
+pub view LimitField(week: Date) {
+  var draft: Text? = none
+  live saved = if books.current.limit(week) is :hours(hours) { "{hours}" } else { "" }
+
+  // Retyping the limit that the week follows makes it the week's own, so this can't wait for a
+  // change.
+  fn keep() {
+    typed = replace(edit @draft, none) else return
+    limit = overtime.read_limit(typed) else {
+      toasts.show(
+        "“{typed}” can't be a limit. Type whole hours from 1 to 168, or leave it blank for no limit.",
+        kind: :error,
+        duration: 10s,
+      )
+      return
+    }
+
+    books.set_limit(week, limit)
+  }
+
+  <div class="row limit">
+    <label for="limit">"Overtime limit"</label>
+    <div class="input">
+      <input
+        id="limit"
+        inputmode="numeric"
+        autocomplete="off"
+        placeholder="None"
+        value={@draft else @saved}
+        on.input={@draft = value}
+        on.keydown.enter={keep()}
+        on.blur={keep()}
+      />
+      <span>"hours"</span>
+    </div>
+    <small class="muted">
+      if not books.current.has_own_limit(week) { "It follows the week before until you set it. " }
+      "Leave it blank for no limit."
+    </small>
+    if @draft is not none { <UnsavedTyping/> }
+  </div>
+}
