@@ -12,6 +12,7 @@ import ./views/block_form { BlockForm }
 import ./views/day_forms { DateForm, NewDayForm }
 import ./views/day_screen { DayScreen }
 import ./views/dialogs
+import ./views/payment_form { PaymentForm }
 import ./views/people_forms { PickersForm, RenameForm, TeamForm }
 import ./views/slips { SlipsDialog }
 import ./views/top_bar { TopBar }
@@ -59,6 +60,7 @@ view OpenDialog(kind: dialogs.Kind, day: Day, slips: List<Slip>) {
     :rename(name) => <RenameForm key={name} name={name}/>
     :slip(name) => <SlipsDialog day={day} slips={slips.filter(slip => slip.picker == name)}/>
     :all_slips => <SlipsDialog day={day} slips={slips.filter(slip => slip.has_worked())}/>
+    :new_payment(week) => <PaymentForm key={week} week={week}/>
     :block(id) => if tally.block(id) is some(block) {
       <BlockForm key={id} tally={tally} block={block}/>
     }

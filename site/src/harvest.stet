@@ -19,12 +19,14 @@ pub live is_loading = @saved.is_loading
 pub live is_sample = @saved.all.is_empty()
 pub live cannot_save = @saved.is_unavailable or @saved.has_failed
 pub live unreadable = @saved.unreadable
+pub live unreadable_dates = @unreadable.filter_map(key => Date.parse(key))
 
 pub live dates = @saved.all.map((_, it) => it.date).sorted()
 live latest = if @dates.last() is some(date) { "{date}" } else { "" }
 pub live day: Day = @saved.all.get(@last_opened.value) else @saved.all.get(@latest) else @sample_day
 pub live slips = @day.slips()
-pub live days: List<Day> = if @is_sample { [@sample_day] } else { @saved.all.values() }
+pub live saved_days = @saved.all.values()
+pub live days: List<Day> = if @is_sample { [@sample_day] } else { @saved_days }
 
 pub live can_undo = @history.can_undo()
 pub live can_redo = @history.can_redo()

@@ -6,11 +6,15 @@ import ./rules/day { Day }
 // Opens Payday in a browser that has these days, on the latest of them.
 pub fn open_payday(days: [Day]) -> BrowserTab {
   first = open_tab("/")
-  for day in days { first.store_file("days/{day.date}", json.encode(day).bytes) }
+  store_days(first, days)
   first.close()
   tab = open_tab("/")
   go_to(tab, "Payday")
   tab
+}
+
+pub fn store_days(tab: BrowserTab, days: [Day]) {
+  for day in days { tab.store_file("days/{day.date}", json.encode(day).bytes) }
 }
 
 pub fn go_to(tab: BrowserTab, section: Str) { tab.click(role(:tab, section)) }
@@ -23,3 +27,16 @@ pub fn open_day(tab: BrowserTab, date: Str) {
 pub fn weeks(tab: BrowserTab) -> List<Text> { tab.texts(css(".weeks li")) }
 
 pub fn week_rows(tab: BrowserTab) -> List<Text> { tab.texts(css(".week-table tbody tr")) }
+
+pub fn pay_in_full(tab: BrowserTab) {
+  tab.click("Record a payment")
+  tab.click("Confirm")
+}
+
+// Gives Kai 7 bins on the usual week's Tuesday, and Noor 7 hours.
+pub fn correct_tuesday(tab: BrowserTab) {
+  open_day(tab, "September 22")
+  go_to(tab, "Tally")
+  tab.paste("Kai, bins in Gala", "7\t8\n4\t7")
+  go_to(tab, "Payday")
+}

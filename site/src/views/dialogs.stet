@@ -1,4 +1,5 @@
 // Which dialog is open. There's at most one, and any view can open it.
+import time { Date }
 import widgets/dialog
 import widgets/toasts
 import ../harvest
@@ -18,6 +19,7 @@ pub type Kind =
   | rename(Text)
   | slip(picker: Text)
   | all_slips
+  | new_payment(week: Date)
 
 pub var current: Kind? = none
 

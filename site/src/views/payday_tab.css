@@ -33,5 +33,5 @@
 
 @media print {
   .payday { display: block }
-  .weeks { display: none }
+  .weeks, .buttons { display: none }
 }

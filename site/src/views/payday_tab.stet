@@ -4,13 +4,19 @@ import time { Date }
 import ../books
 import ../harvest
 import ../rules/weekly
+import ./dialogs
 import ./limit_field { LimitField }
 import ./week_table { WeekTable }
+import ./week_warnings { WeekWarnings }
 import ./words { money }
 
 pub view PaydayTab() {
   var chosen = harvest.day.date.monday()
-  live weeks = Set.of(harvest.days.map(day => day.date.monday())).keys().sorted()
+  live dates = books.days.map(day => day.date)
+    + books.current.payments.map((_, payment) => payment.week)
+    + harvest.unreadable_dates
+    + books.unreadable_payments
+  live weeks = Set.of(@dates.map(date => date.monday())).keys().sorted()
   live open_week = if @weeks.has(@chosen) { @chosen } else { @weeks.last() else @chosen }
 
   <div class="payday">
@@ -27,7 +33,7 @@ pub view PaydayTab() {
 }
 
 view WeekItem(week: Date, is_open: Bool, on.open) {
-  live totals = weekly.totals(weekly.accounts(week, harvest.days, books.current))
+  live totals = weekly.totals(weekly.accounts(week, books.days, books.current))
 
   <li>
     <button class="plain" aria-pressed={is_open} on.click={on.open()}>{locale.date(week)}</button>
@@ -43,13 +49,24 @@ view WeekItem(week: Date, is_open: Bool, on.open) {
 }
 
 view Week(week: Date) {
-  live accounts = weekly.accounts(week, harvest.days, books.current)
+  live accounts = weekly.accounts(week, books.days, books.current)
 
   <div class="stack week">
     <section class="panel stack">
       <header>
         <h2>{words.week_title(week)}</h2>
+        <div class="row buttons">
+          <button
+            class="primary"
+            disabled={books.shows_sample or @accounts.all(account => account.figures.due == 0)}
+            on.click={dialogs.open(:new_payment(week))}
+          >
+            "Record a payment"
+          </button>
+        </div>
       </header>
+      if books.shows_sample { <p class="muted hint">"The sample day can't be paid."</p> }
+      <WeekWarnings week={week}/>
       <LimitField week={week}/>
       <WeekTable accounts={@accounts}/>
     </section>
