@@ -18,6 +18,9 @@ import ./views/slips { SlipsDialog }
 import ./views/top_bar { TopBar }
 import ./views/undo_keys
 
+// Nothing brings back a payment that was cancelled.
+claim before books.cancel(_) { dialog.confirm returned true }
+
 // Another tab may delete the open day, and a dialog about it mustn't go on to change the next one.
 task close_stale_dialog {
   restart on harvest.day.date

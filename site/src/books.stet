@@ -41,6 +41,8 @@ pub fn record(week: Date, ticked: [Payout]) -> Bool {
   true
 }
 
+pub fn cancel(payment: Payment) { @payments.change(key_of(payment), it => it.is_cancelled = true) }
+
 pub fn set_limit(week: Date, limit: Limit) {
   own = OwnLimit { week, limit }
   if @shows_sample { @sample_limits = [own] } else { @limits.set("{week}", own) }

@@ -40,3 +40,13 @@ pub fn correct_tuesday(tab: BrowserTab) {
   tab.paste("Kai, bins in Gala", "7\t8\n4\t7")
   go_to(tab, "Payday")
 }
+
+pub fn payments(tab: BrowserTab) -> List<Text> { tab.texts(css(".payments summary")) }
+
+pub fn open_payment(tab: BrowserTab, total: Str) { tab.click(css(".payments summary", showing: total)) }
+
+pub fn cancel_payment(tab: BrowserTab, total: Str) {
+  open_payment(tab, total)
+  tab.click("Cancel this payment")
+  tab.click("Cancel the payment")
+}

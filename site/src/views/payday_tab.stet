@@ -6,6 +6,7 @@ import ../harvest
 import ../rules/weekly
 import ./dialogs
 import ./limit_field { LimitField }
+import ./payment_list { PaymentList }
 import ./week_table { WeekTable }
 import ./week_warnings { WeekWarnings }
 import ./words { money }
@@ -70,5 +71,6 @@ view Week(week: Date) {
       <LimitField week={week}/>
       <WeekTable accounts={@accounts}/>
     </section>
+    <PaymentList week={week}/>
   </div>
 }

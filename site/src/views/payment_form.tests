@@ -1,7 +1,7 @@
 import test_tabs { BrowserTab, css, open_tab, wait }
 import ../helpers { answer_delete, fill, start_day }
 import ../payday_steps {
-  correct_tuesday, go_to, open_payday, pay_in_full, store_days, week_rows, weeks,
+  correct_tuesday, go_to, open_payday, pay_in_full, payments, store_days, week_rows, weeks,
 }
 import ../rules/usual_week { day_of, usual_day, usual_days }
 
@@ -114,6 +114,7 @@ test "a week that another tab has paid isn't paid again, even a moment later" {
   wait(1s)
   expect first.has_text(css("dialog .alert"), "Nothing was recorded, since the week was paid")
   expect first.has_text(css("dialog .alert"), "Nobody is due anything now.")
+  expect payments(second) == ["$2,227.50 to 2 pickers on March 1, 2027"]
   expect week_rows(second)[2] == "Total 100:00 $2,025.00 20:00 $202.50 $2,227.50 $2,227.50 – –"
 }
 
