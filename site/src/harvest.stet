@@ -4,6 +4,8 @@ import locale
 import storage
 import time { Date }
 import extra/undo { History }
+import ./books
+import ./rules/corrections
 import ./rules/day { Day }
 import ./rules/restoring { Offer }
 import ./rules/sample
@@ -79,9 +81,26 @@ pub fn remove_day(date: Date) {
 pub fn move_day(to: Date) -> Bool {
   from = copy @day.date
   if to == from { return true }
-  if not add_day(Day { ..@day, date: to }) { return false }
+  if has_day(to) { return false }
+  moved = Day { ..@day, date: to }
+  check_move(moved)
+  _ = add_day(moved)
   remove_day(from)
   true
+}
+
+// Returns false if the name is blank or someone else's.
+pub fn rename_picker(name: Str, new_name: Str) -> Bool {
+  change(day => {
+    is_renamed = day.tally.rename_picker(name, new_name)
+    check_move(day)
+    is_renamed
+  })
+}
+
+// Fails if giving the open day this date or these names would have the same work paid twice.
+fn check_move(moved: Day) {
+  corrections.check_move(@day, moved, @saved_days, books.saved)
 }
 
 // Changes the open day, as one step for Undo. If `make_change` fails, nothing changes.
@@ -96,14 +115,24 @@ pub fn change<R: Owned, E>(make_change: fn(edit Day) -> R fails E) -> R fails E 
   answer
 }
 
-pub fn undo() {
+pub type Step = undo | redo
+
+// A step that renames someone is refused just as that rename would be.
+pub fn take_step(step: Step) {
   var changed = copy @day
-  if @history.undo(edit changed) { save(changed) }
+  if not move_history(step, edit changed) { return }
+  if corrections.is_rename(@day, changed) {
+    check_move(changed) catch refusal {
+      _ = move_history(if step == :undo { :redo } else { :undo }, edit changed)
+      fail refusal
+    }
+  }
+
+  save(changed)
 }
 
-pub fn redo() {
-  var changed = copy @day
-  if @history.redo(edit changed) { save(changed) }
+fn move_history(step: Step, edit changed: Day) -> Bool {
+  if step == :undo { @history.undo(edit changed) } else { @history.redo(edit changed) }
 }
 
 fn save(take changed: Day) {

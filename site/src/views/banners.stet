@@ -1,4 +1,4 @@
-// Tells the supervisor when what she types isn't being saved.
+// Tells the supervisor when what she types isn't being saved, or would correct a paid week.
 import icons { Icon }
 import locale
 import ../books
@@ -19,6 +19,11 @@ pub view Banners() {
   for week in books.unreadable_limits key week {
     <p class="alert warning">
       "The overtime limit for the week of {locale.date(week, :long)} can't be read. Set it again on the Payday tab."
+    </p>
+  }
+  if not harvest.is_sample and not books.saved.payouts_for(harvest.day.date.monday()).is_empty() {
+    <p class="alert paid-week">
+      "A payment has been recorded for this day's week. If you change the day, Payday will show who's due more or overpaid."
     </p>
   }
   if harvest.is_sample {

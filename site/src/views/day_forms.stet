@@ -8,6 +8,7 @@ import ../rules/pay { Terms }
 import ../rules/tally { Tally }
 import ./dialogs
 import ./form_dialog { FormDialog }
+import ./paid_twice
 import ./sections
 
 // `pattern` is a day whose people, blocks and terms can be carried over.
@@ -59,7 +60,8 @@ pub view DateForm(current: Date) {
 
   fn save() {
     chosen = copy (@date else return refuse("Choose a date."))
-    if harvest.move_day(chosen) { dialogs.close() } else { refuse(already_there(chosen)) }
+    is_moved = harvest.move_day(chosen) catch refusal { return refuse(paid_twice.explain(refusal)) }
+    if is_moved { dialogs.close() } else { refuse(already_there(chosen)) }
   }
 
   fn refuse(message: Str) { @problem = message }

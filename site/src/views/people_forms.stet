@@ -8,6 +8,7 @@ import ../rules/doubts
 import ../rules/tally { Crew, is_same_name, tidy_name }
 import ./dialogs
 import ./form_dialog { FormDialog }
+import ./paid_twice
 
 pub view PickersForm(known: List<Text>) {
   var names: List<Text> = []
@@ -156,7 +157,12 @@ pub view RenameForm(name: Str) {
 
   fn save() {
     new_name = copy @typed
-    if harvest.change(day => day.tally.rename_picker(name, new_name)) { return dialogs.close() }
+    is_renamed = harvest.rename_picker(name, new_name) catch refusal {
+      @problem = paid_twice.explain(refusal)
+      return
+    }
+
+    if is_renamed { return dialogs.close() }
     @problem = "Each picker needs a name of their own."
   }
 

@@ -3,6 +3,7 @@ import locale
 import widgets/menus { Menu, MenuItem, RadioItem }
 import ../harvest
 import ./dialogs
+import ./undo_keys
 
 pub view TopBar() {
   <header>
@@ -12,7 +13,7 @@ pub view TopBar() {
       aria-label="Undo"
       data-tip="Undo"
       disabled={not harvest.can_undo}
-      on.click={harvest.undo()}
+      on.click={undo_keys.take_step(:undo)}
     >
       <Icon name={icons.undo_2}/>
     </button>
@@ -21,7 +22,7 @@ pub view TopBar() {
       aria-label="Redo"
       data-tip="Redo"
       disabled={not harvest.can_redo}
-      on.click={harvest.redo()}
+      on.click={undo_keys.take_step(:redo)}
     >
       <Icon name={icons.redo_2}/>
     </button>
