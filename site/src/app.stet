@@ -17,6 +17,7 @@ import ./views/people_forms { PickersForm, RenameForm, TeamForm }
 import ./views/slips { SlipsDialog }
 import ./views/top_bar { TopBar }
 import ./views/undo_keys
+import ./views/week_slips { WeekSlipsDialog }
 
 // Nothing brings back a payment that was cancelled.
 claim before books.cancel(_) { dialog.confirm returned true }
@@ -63,6 +64,7 @@ view OpenDialog(kind: dialogs.Kind, day: Day, slips: List<Slip>) {
     :rename(name) => <RenameForm key={name} name={name}/>
     :slip(name) => <SlipsDialog day={day} slips={slips.filter(slip => slip.picker == name)}/>
     :all_slips => <SlipsDialog day={day} slips={slips.filter(slip => slip.has_worked())}/>
+    :week_slips(week) => <WeekSlipsDialog week={week}/>
     :new_payment(week) => <PaymentForm key={week} week={week}/>
     :block(id) => if tally.block(id) is some(block) {
       <BlockForm key={id} tally={tally} block={block}/>

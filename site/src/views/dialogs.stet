@@ -19,6 +19,7 @@ pub type Kind =
   | rename(Text)
   | slip(picker: Text)
   | all_slips
+  | week_slips(week: Date)
   | new_payment(week: Date)
 
 pub var current: Kind? = none

@@ -1,4 +1,5 @@
 // Pay by the week: what each picker has earned with overtime, and what they've been paid.
+import icons { Icon }
 import locale
 import time { Date }
 import ../books
@@ -57,6 +58,9 @@ view Week(week: Date) {
       <header>
         <h2>{words.week_title(week)}</h2>
         <div class="row buttons">
+          <button on.click={dialogs.open(:week_slips(week))}>
+            <Icon name={icons.receipt_text}/>"Pay slips"
+          </button>
           <button
             class="primary"
             disabled={books.shows_sample or @accounts.all(account => account.figures.due == 0)}

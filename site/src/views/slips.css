@@ -15,7 +15,7 @@ header {
   gap: 0 1rem;
 }
 
-h2 { margin: 0; font: 600 1.35rem var(--font-heading) }
+h2 { margin: 0; font: 600 1.35rem var(--font-heading); overflow-wrap: anywhere }
 header p { margin: 0 }
 
 dl { display: grid; grid-template-columns: 1fr; gap: 0.5rem; margin: 0.75rem 0 0 }

@@ -11,39 +11,51 @@ import ./dialogs
 import ./words { money }
 
 pub view SlipsDialog(day: Day, slips: List<Slip>) {
+  <Printout is_empty={slips.is_empty()}>
+    for slip in slips { <PaySlip day={day} slip={slip}/> }
+  </Printout>
+}
+
+pub view Printout(is_empty: Bool, children: view()) {
   <dialog.Dialog class="slips" aria-label="Pay slips" on.close={dialogs.close()}>
     <div class="row actions">
-      <button class="primary" disabled={slips.is_empty()} on.click={Window.print()}>
+      <button class="primary" disabled={is_empty} on.click={Window.print()}>
         <Icon name={icons.printer}/>"Print"
       </button>
       <button class="end" on.click={dialogs.close()}>"Close"</button>
     </div>
-    if slips.is_empty() { <p class="empty">"Nobody has any bins or hours yet."</p> }
-    for slip in slips { <PaySlip day={day} slip={slip}/> }
+    if is_empty { <p class="empty">"Nobody has any bins or hours yet."</p> }
+    children()
   </dialog.Dialog>
 }
 
-view PaySlip(day: Day, slip: Slip) {
+// `children` are its items, the last of which stands out, and `top` goes above them.
+pub view SlipFrame(picker: Str, period: Str, children: view(), top: view()) {
   <article class="slip">
     <header>
-      <h2>{slip.picker}</h2>
-      <p class="muted">{locale.date(day.date, :full)}</p>
+      <h2>{picker}</h2>
+      <p class="muted">{period}</p>
     </header>
-    <dl>
-      for i, share in slip.shares key i {
-        if share.minutes > 0 or share.pay > 0 { <ShareItem tally={day.tally} share={share}/> }
-      }
-      <Item title="Paid breaks" detail={about_breaks(slip.pay)} amount={money(slip.pay.breaks)}/>
-      if slip.pay.top_up > 0 {
-        <Item
-          title="Top-up"
-          detail="To reach the floor of {money(slip.pay.floor)} an hour"
-          amount={money(slip.pay.top_up)}
-        />
-      }
-      <Item title="Pay for the day" detail={about_total(slip.pay)} amount={money(slip.pay.total)}/>
-    </dl>
+    top()
+    <dl>children()</dl>
   </article>
+}
+
+view PaySlip(day: Day, slip: Slip) {
+  <SlipFrame picker={slip.picker} period={locale.date(day.date, :full)}>
+    for i, share in slip.shares key i {
+      if share.minutes > 0 or share.pay > 0 { <ShareItem tally={day.tally} share={share}/> }
+    }
+    <Item title="Paid breaks" detail={about_breaks(slip.pay)} amount={money(slip.pay.breaks)}/>
+    if slip.pay.top_up > 0 {
+      <Item
+        title="Top-up"
+        detail="To reach the floor of {money(slip.pay.floor)} an hour"
+        amount={money(slip.pay.top_up)}
+      />
+    }
+    <Item title="Pay for the day" detail={about_total(slip.pay)} amount={money(slip.pay.total)}/>
+  </SlipFrame>
 }
 
 view ShareItem(tally: Tally, share: Share) {
@@ -57,7 +69,7 @@ view ShareItem(tally: Tally, share: Share) {
   />
 }
 
-view Item(title: Str, detail: Str, amount: Str) {
+pub view Item(title: Str, detail: Str, amount: Str) {
   <div>
     <dt>{title} " " <small>{detail}</small></dt>
     <dd>{amount}</dd>
