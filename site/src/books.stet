@@ -1,5 +1,6 @@
 // The payments and overtime limits that are saved in this browser. They're kept apart from the
 // days, so no edit or Undo can reach them.
+import locale
 import storage
 import time { Date }
 import uuid
@@ -8,6 +9,7 @@ import ./rules/day { Day }
 import ./rules/ledger { Ledger, OwnLimit, Payment, Payout }
 import ./rules/overtime { Limit }
 import ./rules/paying
+import ./rules/weekly { Account }
 
 // Each key starts with its week, which is then known even if the record can't be read.
 live payments = storage.records<Payment>("payments", shows_notice: false)
@@ -30,6 +32,13 @@ pub live saved = Ledger {
 pub live shows_sample = harvest.is_sample and @payments.all.is_empty()
 pub live current = if @shows_sample { Ledger { limits: @sample_limits } } else { @saved }
 pub live days: List<Day> = if @shows_sample { harvest.days } else { harvest.saved_days }
+
+// They're in order of name.
+pub fn accounts(week: Date) -> List<Account> {
+  var found = weekly.accounts(week, @days, @current)
+  locale.sort_by(edit found, account => account.picker)
+  found
+}
 
 // Returns false, and records nothing, unless each of these amounts is just what's due.
 pub fn record(week: Date, ticked: [Payout]) -> Bool {

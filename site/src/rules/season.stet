@@ -128,7 +128,13 @@ pub fn to_csv(days: [Day]) -> Text {
   // The text reads back as just these cells, whatever commas or quotes a name has.
   claim csv.is_written_table(result, sheet(days), ',', true)
 
-  rows = sheet(days)
+  csv_text(sheet(days))
+}
+
+pub fn csv_text(rows: [List<Text>]) -> Text {
+  require rows.all(row => row.size > 1)
+  claim csv.is_written_table(result, rows, ',', true)
+
   var out = csv.Writer.for_people(',')
   for done, row in rows {
     spec before = out.pending_text()

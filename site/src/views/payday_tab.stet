@@ -6,6 +6,7 @@ import ../books
 import ../harvest
 import ../rules/weekly
 import ./dialogs
+import ./downloads
 import ./limit_field { LimitField }
 import ./payment_list { PaymentList }
 import ./week_table { WeekTable }
@@ -35,7 +36,7 @@ pub view PaydayTab() {
 }
 
 view WeekItem(week: Date, is_open: Bool, on.open) {
-  live totals = weekly.totals(weekly.accounts(week, books.days, books.current))
+  live totals = weekly.totals(books.accounts(week))
 
   <li>
     <button class="plain" aria-pressed={is_open} on.click={on.open()}>{locale.date(week)}</button>
@@ -51,13 +52,16 @@ view WeekItem(week: Date, is_open: Bool, on.open) {
 }
 
 view Week(week: Date) {
-  live accounts = weekly.accounts(week, books.days, books.current)
+  live accounts = books.accounts(week)
 
   <div class="stack week">
     <section class="panel stack">
       <header>
         <h2>{words.week_title(week)}</h2>
         <div class="row buttons">
+          <button on.click={downloads.save_week(week, @accounts)}>
+            <Icon name={icons.download}/>"Download CSV"
+          </button>
           <button on.click={dialogs.open(:week_slips(week))}>
             <Icon name={icons.receipt_text}/>"Pay slips"
           </button>

@@ -1,9 +1,11 @@
 // A week's payments, each of which opens to show who got what.
+import icons { Icon }
 import locale
 import time { Date }
 import widgets/dialog
 import ../books
 import ../rules/ledger { Payment }
+import ./downloads
 import ./words { money }
 
 pub view PaymentList(week: Date) {
@@ -12,11 +14,11 @@ pub view PaymentList(week: Date) {
   <section class="panel payments">
     <h2>"Payments"</h2>
     if @payments.is_empty() { <p class="muted">"None has been recorded for this week."</p> }
-    for payment in @payments { <PaymentItem payment={payment}/> }
+    for i, payment in @payments { <PaymentItem payment={payment} number={i + 1}/> }
   </section>
 }
 
-view PaymentItem(payment: Payment) {
+view PaymentItem(payment: Payment, number: Int) {
   <details>
     <summary>
       <span>
@@ -34,6 +36,9 @@ view PaymentItem(payment: Payment) {
       }
     </ul>
     <div class="row">
+      <button class="small" on.click={downloads.save_payment(payment, number)}>
+        <Icon name={icons.download}/>"Download its CSV"
+      </button>
       if not payment.is_cancelled {
         <button class="small" on.click={ask_to_cancel(payment)}>"Cancel this payment"</button>
       }

@@ -43,3 +43,20 @@ test "a cancelled payment stays listed, and no longer counts" {
     == ["$2,227.50 to 2 pickers on March 1, 2027 Cancelled", "$34.38 to 1 picker on March 1, 2027"]
   expect weeks(tab) == ["Sep 21, 2026 $2,200.50 due"]
 }
+
+test "the week's table downloads as a CSV, and so does each payment" {
+  tab = open_payday(usual_days())
+  pay_in_full(tab)
+  correct_tuesday(tab)
+  tab.click("Download CSV")
+  open_payment(tab, "$2,227.50")
+  tab.click("Download its CSV")
+  files = tab.downloads()
+  expect files.map(file => file.name) == ["week-2026-09-21.csv", "week-2026-09-21-payment-1.csv"]
+  expect files[0].text().lines()[1..] == [
+    "2026-09-21,Kai,3000,1156.25,600,115.63,1271.88,1237.50,34.38,0.00",
+    "2026-09-21,Noor,2940,882.00,540,81.00,963.00,990.00,0.00,27.00",
+  ]
+  expect files[1].text().lines()[1..]
+    == ["2026-09-21,2027-03-01,Kai,1237.50,Paid", "2026-09-21,2027-03-01,Noor,990.00,Paid"]
+}

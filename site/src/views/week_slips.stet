@@ -14,7 +14,7 @@ import ./words { money }
 data Received { picker: Text, paid_on: Date, amount: Money }
 
 pub view WeekSlipsDialog(week: Date) {
-  live accounts = by_name(weekly.accounts(week, books.days, books.current))
+  live accounts = books.accounts(week)
   live worked = weekly.slips_in(week, books.days).group_by(it => name_key(it.slip.picker))
   live received = received_for(week).group_by(it => name_key(it.picker))
 
@@ -81,11 +81,6 @@ view Days(worked: List<DaySlip>) {
       }
     </tbody>
   </table>
-}
-
-fn by_name(take accounts: List<Account>) -> List<Account> {
-  locale.sort_by(edit accounts, account => account.picker)
-  accounts
 }
 
 fn received_for(week: Date) -> List<Received> {
