@@ -1,30 +1,50 @@
-// A file that holds every day, to keep safe or to take to another device.
+// A file that holds every day, payment and limit, to keep safe or to take to another device.
 import json { Json }
 import unicode
 import ./day { Day }
-import ./tally { Crew, Tally, tidy_name }
+import ./ledger { Ledger, OwnLimit, Payment }
+import ./tally { Crew, Tally, name_key, tidy_name }
 
-data Backup { apple_picking_days: List<Day> }
+pub data Backup {
+  apple_picking_days: List<Day>,
+  payments: List<Payment> = [],
+  limits: List<OwnLimit> = [],
+}
+
 Backup is Json { is_saved = true }
 
-pub fn write(take days: List<Day>) -> Text { json.encode(Backup { apple_picking_days: days }) }
+pub fn write(take days: List<Day>, ledger: Ledger) -> Text {
+  json.encode(Backup {
+    apple_picking_days: days,
+    payments: ledger.payments.values(),
+    limits: ledger.limits,
+  })
+}
 
 // Returns none unless the whole file makes sense.
-pub fn read_days(text: Str) -> List<Day>? {
+pub fn parse(text: Str) -> Backup? {
   // No restored day has one picker under two spellings, or two blocks that would pay the same bins.
   claim if result is some(restored) {
-    every day in restored {
+    every day in restored.apple_picking_days {
       day.tally.pickers().all_distinct(name => unicode.name_key(name))
         and day.tally.blocks.all_distinct(block => block.id)
     }
   }
 
-  days = (try json.try_decode<Backup>(text)).apple_picking_days
-  if are_distinct(days.map(day => day.date)) and days.all(day => is_sound(day)) {
-    days
-  } else {
-    none
-  }
+  file = try json.try_decode<Backup>(text)
+  days = file.apple_picking_days
+  makes_sense = are_distinct(days.map(day => day.date))
+    and days.all(day => is_sound(day))
+    and are_distinct(file.payments.map(payment => payment.id))
+    and file.payments.all(payment => is_sound_payment(payment))
+    and are_distinct(file.limits.map(own => own.week))
+    and file.limits.all(own => own.week == own.week.monday())
+  if makes_sense { file } else { none }
+}
+
+fn is_sound_payment(payment: Payment) -> Bool {
+  payment.week == payment.week.monday()
+    and are_distinct(payment.payouts.map(it => name_key(it.picker)))
 }
 
 // No edit makes a day fail this, but a file may have been edited by hand, and an earlier version

@@ -1,19 +1,28 @@
 import time
+import uuid
+import ./ledger { Payout }
 import ./sample
 import ./shed { ReceiptId }
 import ./tally { Block, BlockId, CrewId }
+import ./usual_week { september }
 
 fn sample_day() -> Day {
   sample.day(time.Date.of(2026, 9, 24) else panic("that's a date"))
 }
 
-test "a backup reads back as it was" { expect read_days(write([sample_day()])) == [sample_day()] }
+fn write_days(days: List<Day>) -> Text { write(days, Ledger {}) }
+
+fn read_days(text: Str) -> List<Day>? { parse(text)?.apple_picking_days }
+
+test "a backup reads back as it was" {
+  expect read_days(write_days([sample_day()])) == [sample_day()]
+}
 
 test "a file that's damaged or isn't a backup is refused" {
-  good = write([sample_day()])
+  good = write_days([sample_day()])
   expect read_days("\{}") is none and read_days(good.first_bytes(good.size - 1)) is none
   expect read_days(good.replace("18.50", "0")) is none
-  expect read_days(write([sample_day(), sample_day()])) is none
+  expect read_days(write_days([sample_day(), sample_day()])) is none
 }
 
 test "a day whose ids don't fit together is refused" {
@@ -26,7 +35,7 @@ test "a day whose ids don't fit together is refused" {
     else => day.receipts[0].block = 9
   }
 
-  expect read_days(write([day])) is none
+  expect read_days(write_days([day])) is none
 }
 
 test "a day on which one picker is spelled in two ways is refused" {
@@ -35,32 +44,32 @@ test "a day on which one picker is spelled in two ways is refused" {
     each((6, 2, "sione tui"), (5, 1, "LUIS ORTEGA"), (0, 0, "Toma\u{301}s Vega"))
 
   day.tally.crews[line].members[position].name = name
-  expect read_days(write([day])) is none
+  expect read_days(write_days([day])) is none
 }
 
 test "a name that couldn't have been typed is refused" {
   var day = sample_day()
   day.tally.crews[5].members[1].name = each("", " ", "Marta  Ortega", "Marta Ortega ")
-  expect read_days(write([day])) is none
+  expect read_days(write_days([day])) is none
 }
 
 test "a picker may be spelled differently on another day" {
   var next = Day { ..sample_day(), date: time.Date.of(2026, 9, 25) else panic("that's a date") }
   next.tally.rename_picker("Mei Lin", "MEI LIN")
-  expect read_days(write([sample_day(), next])) == [sample_day(), next]
+  expect read_days(write_days([sample_day(), next])) == [sample_day(), next]
 }
 
 test "any name that can be typed is restored" (typed: Text, renamed: Text) {
   var day = sample_day()
   day.tally.add_pickers([typed])
   day.tally.rename_picker("Sione Tui", renamed)
-  expect read_days(write([day])) == [day]
+  expect read_days(write_days([day])) == [day]
 }
 
 test "a picker can be added to a restored day whose line has the largest id" {
   var day = sample_day()
   day.tally.crews[0].id = CrewId(Int.max_value())
-  var restored = copy (read_days(write([day])) else panic("its ids are distinct"))[0]
+  var restored = copy (read_days(write_days([day])) else panic("its ids are distinct"))[0]
   restored.tally.add_pickers(["Kai"])
   expect restored.tally.pickers().last() == "Kai"
 }
@@ -79,4 +88,39 @@ test "whatever ids a restored day has, it takes a new block, line and receipt" (
   day.tally.add_pickers(["Kai"])
   expect day.add_receipt("", added, 1) and is_sound(day)
   expect (day.tally.blocks.size, day.tally.crews.size, day.receipts.size) == (5, 8, 5)
+}
+
+fn paid_backup() -> Backup {
+  week = september(21)
+  payouts: List<Payout> = [Payout { picker: "Kai", amount: 187.50 }]
+  Backup {
+    apple_picking_days: [],
+    payments: [Payment { id: uuid.nil, week, paid_on: september(28), payouts, is_cancelled: true }],
+    limits: [
+      OwnLimit { week, limit: :hours(48) },
+      OwnLimit { week: september(28), limit: :unlimited },
+    ],
+  }
+}
+
+test "payments and limits read back as they were" {
+  file = paid_backup()
+  ledger = Ledger { payments: Map.of(file.payments, it => (it.id, copy it)), limits: file.limits }
+  expect parse(write([], ledger)) == file
+}
+
+test "a payment or a limit that the page couldn't have recorded is refused" {
+  var file = paid_backup()
+  good = json.encode(file)
+  expect parse(good.replace("187.50", "-187.50")) is none
+    and parse(good.replace("48", "169")) is none
+  match each(0..5) {
+    0 => file.payments.push(copy file.payments[0])
+    1 => file.payments[0].week = september(22)
+    2 => file.payments[0].payouts.push(Payout { picker: "KAI", amount: 1 })
+    3 => file.limits[1].week = september(21)
+    else => file.limits[1].week = september(29)
+  }
+
+  expect parse(json.encode(file)) is none
 }

@@ -1,5 +1,6 @@
 import ./amounts { Bins, Minutes, Money }
 import ./backup
+import ./ledger { Ledger }
 import ./pay { Terms }
 import ./shed { Verdict }
 import ./tally { CrewId }
@@ -163,6 +164,6 @@ test "after any edits, just what's been typed is paid, and the day can be restor
       expect own.sum(slip => slip.pay.total.units) * 60 >= 1800 * typed
     }
 
-    expect backup.read_days(backup.write([day])) == [day]
+    expect backup.parse(backup.write([day], Ledger {}))?.apple_picking_days == [day]
   }
 }

@@ -1,7 +1,10 @@
-// Which of a backup's days a restore adds. `here` is always the saved days that can be read.
+// Which of a backup's days, payments and limits a restore adds. `here` is always what's saved and
+// can be read.
 import time { Date }
 import ./amounts { BinShare }
 import ./day { Day }
+import ./ledger { Ledger, OwnLimit, Payment }
+import ./overtime { Limit }
 import ./tally { name_key }
 
 // `same_as` has the dates of the days here that this may be a copy of, from before a change of
@@ -39,6 +42,63 @@ pub fn to_add(offered: [Offer], here: [Day]) -> List<Day> {
   offered
     .filter(offer => offer.is_ticked and here.all(other => other.date != offer.day.date))
     .map(offer => offer.day)
+}
+
+pub data PaymentOffer { payment: Payment, is_ticked: Bool = true }
+
+// `followed` is the limit that the week has here, from the week before.
+pub data LimitOffer { own: OwnLimit, followed: Limit, is_ticked: Bool = true }
+
+pub data LedgerOffers { payments: List<PaymentOffer>, limits: List<LimitOffer> }
+
+pub fn ledger_offers(payments: [Payment], limits: [OwnLimit], here: Ledger) -> LedgerOffers {
+  claim is_permutation(
+    result.payments.map(offer => offer.payment),
+    payments.filter(payment => not here.payments.has(payment.id)),
+  )
+  claim result.payments.all(offer => offer.is_ticked)
+
+  LedgerOffers {
+    payments: payments
+      .filter(payment => not here.payments.has(payment.id))
+      .sorted_by(payment => (payment.week, payment.paid_on))
+      .map(payment => PaymentOffer { payment }),
+    limits: limits
+      .filter(own => not here.has_own_limit(own.week))
+      .sorted_by(own => own.week)
+      .map(own => LimitOffer { own, followed: here.limit(own.week) }),
+  }
+}
+
+// There's no need to ask about a limit that its week follows already.
+pub fn LimitOffer.is_a_change(self) -> Bool { @own.limit != @followed }
+
+pub fn LedgerOffers.payments_to_add(self, here: Ledger) -> List<Payment> {
+  // No payment that's here is replaced or added again, even one that has been cancelled since.
+  claim every payment: Payment {
+    result.has(payment)
+      == (not here.payments.has(payment.id)
+        and @payments.any(offer => offer.is_ticked and offer.payment == payment))
+  }
+
+  @payments
+    .filter(offer => offer.is_ticked and not here.payments.has(offer.payment.id))
+    .map(offer => offer.payment)
+}
+
+// A payment brings its week's limit, or that week would go on following the one before.
+pub fn LedgerOffers.needs_limit(self, week: Date) -> Bool {
+  @payments.any(offer => offer.is_ticked and offer.payment.week == week)
+}
+
+pub fn LedgerOffers.limits_to_add(self, here: Ledger) -> List<OwnLimit> {
+  // No limit that's here is replaced.
+  claim every own in result { here.limits.all(other => other.week != own.week) }
+
+  @limits
+    .filter(offer => offer.is_ticked or @needs_limit(offer.own.week))
+    .map(offer => offer.own)
+    .filter(own => not here.has_own_limit(own.week))
 }
 
 // The bins and minutes of everyone who has any, under the key of their name.

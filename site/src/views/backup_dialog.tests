@@ -4,10 +4,13 @@ import time
 import ../helpers {
   answer_delete, change_date, fill, open_own_day, respell, sample_totals, start_day, totals,
 }
+import ../payday_steps { cancel_payment, go_to, open_payday, pay_in_full, payments, weeks }
 import ../rules/amounts { Bins }
 import ../rules/day { Day }
+import ../rules/ledger { Ledger }
 import ../rules/pay { Terms }
 import ../rules/tally { Tally }
+import ../rules/usual_week { usual_day, usual_days }
 
 with test_tabs
 
@@ -27,7 +30,8 @@ fn back_up(tab: BrowserTab) -> List<u8> {
   open_backups(tab)
   tab.click("Download a backup")
   tab.click("Close")
-  copy tab.downloads()[0].body
+  files = tab.downloads()
+  copy files[files.size - 1].body
 }
 
 fn season_total(tab: BrowserTab) -> Text {
@@ -182,7 +186,7 @@ fn save_day(tab: BrowserTab, number: Int, bins: Bins) {
 
 // Kai picked as many bins as each date says, so that no two days are alike.
 fn three_days() -> Text {
-  backup.write([picked(24, 24), picked(25, 25), picked(26, 26)])
+  backup.write([picked(24, 24), picked(25, 25), picked(26, 26)], Ledger {})
 }
 
 test "a restore adds just the days that were ticked, and changes no day that can be read" {
@@ -236,4 +240,108 @@ test "what another tab does while the list is open is left as it is" {
   wait(1s)
   expect stored(tab, 24) == started and stored(tab, 25) is none
   expect stored(tab, 26) == json.encode(picked(26, 26))
+}
+
+fn restore_in_empty_browser(name: Str, contents: [u8]) -> BrowserTab {
+  tab = open_tab("/", browser: name)
+  choose_backup(tab, contents)
+  go_to(tab, "Payday")
+  tab
+}
+
+test "a backup carries a payment, which is never added twice or brought back once cancelled" {
+  set_time_limit(120s)
+  office = open_payday(usual_days())
+  unpaid = back_up(office)
+  pay_in_full(office)
+  paid = back_up(office)
+
+  phone = restore_in_empty_browser("phone", paid)
+  expect weeks(phone) == ["Sep 21, 2026 Nothing due"]
+  choose_backup(phone, paid)
+  expect phone.is_visible("Restored 0 days, and left the 6 that you already had.")
+  expect payments(phone) == payments(office)
+
+  laptop = restore_in_empty_browser("laptop", unpaid)
+  expect weeks(laptop) == ["Sep 21, 2026 $2,227.50 due"]
+  choose_backup(laptop, paid)
+  expect listed(laptop) == ["Payment for the week of September 21, 2026 Mar 1, 2027 $2,227.50"]
+  expect ticked(laptop) == listed(laptop)
+  laptop.click("Restore")
+  expect weeks(laptop) == ["Sep 21, 2026 Nothing due"]
+
+  cancel_payment(laptop, "$2,227.50")
+  choose_backup(laptop, paid)
+  expect payments(laptop) == ["$2,227.50 to 2 pickers on March 1, 2027 Cancelled"]
+  expect weeks(laptop) == ["Sep 21, 2026 $2,227.50 due"]
+
+  choose_backup(office, back_up(laptop))
+  expect payments(office) == ["$2,227.50 to 2 pickers on March 1, 2027"]
+}
+
+// A day of the usual week, as the page wrote it before it had payments.
+const old_day = `{"date":"2026-09-24","tally":{"terms":{"floor":18.00,"break_minutes":10,"break_every_hours":4},"sparse_bonus":5.00,"blocks":[{"id":1,"name":"Gala","rate":30.00,"is_sparse":false}],"crews":[{"id":1,"members":[{"name":"Kai","minutes":[[1,480]]}],"bins":[[1,6]]},{"id":2,"members":[{"name":"Noor","minutes":[[1,480]]}],"bins":[[1,4]]}]},"receipts":[]}`
+
+test "a backup from before there were payments still opens" {
+  days = List.filled_by(6, i => old_day.replace("09-24", "09-{21 + i}")).join(",")
+  tab = restore_in_empty_browser("phone", "\{\"apple_picking_days\":[{days}]}")
+  expect weeks(tab) == ["Sep 21, 2026 $2,227.50 due"]
+}
+
+test "a limit that would change a week is listed, and a ticked payment brings it" {
+  set_time_limit(120s)
+  office = open_payday(usual_days())
+  phone = restore_in_empty_browser("phone", back_up(office))
+  fill(office, "Overtime limit", "48")
+  pay_in_full(office)
+  choose_backup(phone, back_up(office))
+  expect ticked(phone)[1]
+    == "Overtime limit for the week of September 21, 2026 40 hours → 48 hours It comes with that week's payment."
+
+  (clicks, due): (List<Text>, Text) = each(
+    (["Payment for"], "$2,065.50"),
+    (["Payment for", "Overtime limit"], "$2,227.50"),
+    (["Payment for", "Overtime limit", "Payment for"], "Nothing"),
+  )
+  for item in clicks { toggle(phone, item) }
+  phone.click("Restore")
+  expect weeks(phone) == ["Sep 21, 2026 {due} due"]
+}
+
+test "a week that was paid on two devices keeps the limit that's here, and the list warns" {
+  office = open_payday(usual_days())
+  phone = restore_in_empty_browser("phone", back_up(office))
+  fill(office, "Overtime limit", "48")
+  pay_in_full(office)
+  pay_in_full(phone)
+  choose_backup(phone, back_up(office))
+  expect listed(phone) == [
+    "Payment for the week of September 21, 2026 Mar 1, 2027 $2,065.50 That week has another payment here, and both would count.",
+  ]
+  phone.click("Restore")
+  expect phone.value("Overtime limit") == "40"
+  expect weeks(phone) == ["Sep 21, 2026 Nothing due $2,065.50 overpaid"]
+}
+
+test "payments are backed up without the sample once every day has been deleted" {
+  office = open_payday([usual_day(21)])
+  pay_in_full(office)
+  answer_delete(office, "Delete")
+  phone = restore_in_empty_browser("phone", back_up(office))
+  expect weeks(phone) == ["Sep 21, 2026 Nothing due $337.50 overpaid"]
+}
+
+test "a restore mends a payment that can't be read" {
+  tab = open_payday(usual_days())
+  pay_in_full(tab)
+  contents = back_up(tab)
+  id = (backup.parse(contents.utf8_lossy()) else panic("the page wrote it")).payments[0].id
+  tab.store_file("payments/2026-09-21 {id}", "nonsense".bytes)
+  wait(1s)
+  open_backups(tab)
+  expect tab.has_text(css("dialog .alert"), "A backup leaves out the payments")
+  tab.click("Close")
+  choose_backup(tab, contents)
+  tab.click("Restore")
+  expect weeks(tab) == ["Sep 21, 2026 Nothing due"] and tab.count(css(".alert.danger")) == 0
 }

@@ -3,7 +3,7 @@ import time { Date }
 import ../harvest
 import ../rules/backup
 import ../rules/day { Day }
-import ../rules/ledger { Payment }
+import ../rules/ledger { Ledger, Payment }
 import ../rules/season
 import ../rules/week_csv
 import ../rules/weekly { Account }
@@ -27,6 +27,6 @@ pub fn save_payment(payment: Payment, number: Int) {
 // The byte-order mark makes Excel read accented names properly.
 fn save_csv(name: Str, text: Str) { Files.download(File(["\u{feff}", text], "{name}.csv")) }
 
-pub fn save_backup(days: List<Day>) {
-  Files.download(File([backup.write(days)], "apple-picking-tally-{harvest.today()}.json"))
+pub fn save_backup(days: List<Day>, ledger: Ledger) {
+  Files.download(File([backup.write(days, ledger)], "apple-picking-tally-{harvest.today()}.json"))
 }
