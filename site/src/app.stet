@@ -54,7 +54,11 @@ view OpenDialog(kind: dialogs.Kind, day: Day, slips: List<Slip>) {
     :new_day => <NewDayForm key={day.date} pattern={if harvest.is_sample { none } else { day }}/>
     :date => <DateForm key={day.date} current={day.date}/>
     :backup => <BackupDialog/>
-    :restore(offers, ledger_offers, days_in_file) => <RestoreDialog offers={offers} ledger_offers={ledger_offers} days_in_file={days_in_file}/>
+    :restore(offers, ledger_offers, days_in_file) => <RestoreDialog
+      offers={offers}
+      ledger_offers={ledger_offers}
+      days_in_file={days_in_file}
+    />
     :new_block => <BlockForm key="new" tally={tally} block={none}/>
     :new_pickers => <PickersForm known={known_pickers()}/>
     :new_team => <TeamForm key="new" known={known_pickers()} crew={none}/>

@@ -20,7 +20,10 @@ live limits = storage.records<OwnLimit>("limits", shows_notice: false)
 var sample_limits: List<OwnLimit> = []
 
 pub live is_loading = @payments.is_loading or @limits.is_loading
-pub live cannot_save = @payments.is_unavailable or @payments.has_failed or @limits.is_unavailable or @limits.has_failed
+
+pub live cannot_save =
+  @payments.is_unavailable or @payments.has_failed or @limits.is_unavailable or @limits.has_failed
+
 pub live unreadable_payments = @payments.unreadable.filter_map(key => Date.parse(key.cut(' ').0))
 pub live unreadable_limits = @limits.unreadable.filter_map(key => Date.parse(key))
 
@@ -51,7 +54,9 @@ pub fn record(week: Date, ticked: [Payout]) -> Bool {
   true
 }
 
-pub fn cancel(payment: Payment) { @payments.change(key_of(payment), it => it.is_cancelled = true) }
+pub fn cancel(payment: Payment) {
+  @payments.change(key_of(payment), it => it.is_cancelled = true)
+}
 
 pub fn set_limit(week: Date, limit: Limit) {
   own = OwnLimit { week, limit }

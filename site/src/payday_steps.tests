@@ -43,7 +43,9 @@ pub fn correct_tuesday(tab: BrowserTab) {
 
 pub fn payments(tab: BrowserTab) -> List<Text> { tab.texts(css(".payments summary")) }
 
-pub fn open_payment(tab: BrowserTab, total: Str) { tab.click(css(".payments summary", showing: total)) }
+pub fn open_payment(tab: BrowserTab, total: Str) {
+  tab.click(css(".payments summary", showing: total))
+}
 
 pub fn cancel_payment(tab: BrowserTab, total: Str) {
   open_payment(tab, total)

@@ -1,5 +1,6 @@
 // A rename or a change of date moves work to another picker or week, where it would be due again.
 import time { Date }
+import ./amounts { Money }
 import ./day { Day }
 import ./ledger { Ledger }
 import ./paying { cents_owed }
@@ -28,14 +29,21 @@ fn check_week(week: Date, before: [Day], after: [Day], ledger: Ledger) {
   claim fails == overpays(week, before, after, ledger)
 
   if ledger.payouts_for(week).is_empty() { return }
-  already = Map.of(
-    weekly.accounts(week, before, ledger),
-    it => (name_key(it.picker), it.figures.overpaid),
-  )
-  accounts = weekly
-    .accounts(week, after, ledger)
+  already = overpaid_by_name(week, before, ledger)
+  accounts = weekly.accounts(week, after, ledger)
     .filter(it => it.figures.overpaid > (already.get(name_key(it.picker)) else 0))
-  if not accounts.is_empty() { fail PaidTwice { week, accounts } }
+  if accounts.is_empty() { return }
+  spec who = name_key(accounts[0].picker)
+  prove cents_owed(week, after, ledger, who) < min(cents_owed(week, before, ledger, who), 0)
+  fail PaidTwice { week, accounts }
+}
+
+fn overpaid_by_name(week: Date, days: [Day], ledger: Ledger) -> Map<Text, Money> {
+  claim every who: Text {
+    (result.get(who) else 0).units == max(-cents_owed(week, days, ledger, who), 0)
+  }
+
+  Map.of(weekly.accounts(week, days, ledger), it => (name_key(it.picker), it.figures.overpaid))
 }
 
 // Whether two days differ in nothing but their pickers' names.

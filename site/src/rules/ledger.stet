@@ -4,6 +4,7 @@ import time { Date }
 import uuid { Uuid }
 import ./amounts { Money }
 import ./overtime { Limit }
+import ./tally { name_key }
 
 pub type Amount = Money where it > 0
 
@@ -58,7 +59,34 @@ pub fn Ledger.payments_for(self, week: Date) -> List<Payment> {
 
 // Returns all that counts as paid for the week.
 pub fn Ledger.payouts_for(self, week: Date) -> List<Payout> {
-  @payments.values()
-    .filter(payment => payment.week == week and not payment.is_cancelled)
-    .flat_map(payment => payment.payouts)
+  claim every who: Text { cents_for(result, who) == cents_paid(week, self, who) }
+
+  payments = @payments.values()
+  var found = List<Payout>()
+  for done, payment in payments {
+    invariant every who: Text {
+      cents_for(found, who) == payments[..done].sum(it => cents_counted(it, week, who))
+    }
+
+    if payment.week == week and not payment.is_cancelled { found.extend(payment.payouts) }
+  }
+
+  found
+}
+
+// In each of these, `who` is the key of a picker's name.
+pub spec fn cents_paid(week: Date, ledger: Ledger, who: Str) -> Int {
+  ledger.payments.values().sum(it => cents_counted(it, week, who))
+}
+
+spec fn cents_counted(payment: Payment, week: Date, who: Str) -> Int {
+  if payment.week == week and not payment.is_cancelled {
+    cents_for(payment.payouts, who)
+  } else {
+    0
+  }
+}
+
+pub spec fn cents_for(payouts: [Payout], who: Str) -> Int {
+  payouts.sum(it => if name_key(it.picker) == who { it.amount.units } else { 0 })
 }

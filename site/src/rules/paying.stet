@@ -1,9 +1,9 @@
 // What a payment for a week may hold.
 import time { Date }
 import ./day { Day }
-import ./ledger { Ledger, Payout }
+import ./ledger { Ledger, Payment, Payout, cents_for, cents_paid }
 import ./tally { name_key }
-import ./weekly { cents_earned, cents_paid }
+import ./weekly { cents_earned }
 
 // Returns everyone who's due something for the week, with the amount.
 pub fn owed(week: Date, days: [Day], ledger: Ledger) -> List<Payout> {
@@ -12,8 +12,7 @@ pub fn owed(week: Date, days: [Day], ledger: Ledger) -> List<Payout> {
     if cents_owed(week, days, ledger, who) > 0 { result.any(it => name_key(it.picker) == who) }
   }
 
-  weekly
-    .accounts(week, days, ledger)
+  weekly.accounts(week, days, ledger)
     .filter(account => account.figures.due > 0)
     .map(account => Payout { picker: account.picker, amount: account.figures.due })
 }
@@ -32,6 +31,27 @@ pub fn can_record(ticked: [Payout], week: Date, days: [Day], ledger: Ledger) -> 
   not ticked.is_empty()
     and Set.of(ticked.map(it => it.picker)).size == ticked.size
     and ticked.all(it => now.has(it))
+}
+
+// A payment counts once, for its own pickers and week, and not at all if it's cancelled. So however
+// large it is, it takes nothing from what's owed to anyone else, or for any other week.
+pub proof fn counts_once(
+  payment: Payment,
+  week: Date,
+  days: [Day],
+  before: Ledger,
+  after: Ledger,
+  who: Text,
+) {
+  require identical(after.payments.values(), before.payments.values() + [payment])
+  require after.limit(week) == before.limit(week)
+  claim cents_owed(week, days, after, who)
+    == cents_owed(week, days, before, who)
+      - if payment.week == week and not payment.is_cancelled {
+        cents_for(payment.payouts, who)
+      } else {
+        0
+      }
 }
 
 // Whether each of these pickers comes once, with what they've earned less what they've been paid.

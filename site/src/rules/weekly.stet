@@ -3,7 +3,7 @@ import fields
 import time { Date }
 import ./amounts { Money }
 import ./day { Day }
-import ./ledger { Ledger, Payout }
+import ./ledger { Ledger, Payout, cents_for, cents_paid }
 import ./overtime { Limit }
 import ./season { DaySlip }
 import ./tally { name_key }
@@ -37,8 +37,17 @@ pub fn accounts(week: Date, days: [Day], ledger: Ledger) -> List<Account> {
   claim result.all_distinct(account => name_key(account.picker))
   claim every worked in slips_in(week, days) { has_account(result, worked.slip.picker) }
   claim every payout in ledger.payouts_for(week) { has_account(result, payout.picker) }
+  claim every who: Text {
+    result.any(account => name_key(account.picker) == who)
+      or (cents_earned(week, days, ledger.limit(week), who) == 0
+        and cents_paid(week, ledger, who) == 0)
+  }
 
   // It goes by their own slips and payments for this week, and by nothing else.
+  claim every account in result {
+    is_own(account, slips_in(week, days), ledger.payouts_for(week), ledger.limit(week))
+  }
+
   claim every account in result {
     is_balance(
       account.figures,
@@ -47,13 +56,37 @@ pub fn accounts(week: Date, days: [Day], ledger: Ledger) -> List<Account> {
     )
   }
 
-  (slips, payouts, limit) = (slips_in(week, days), ledger.payouts_for(week), ledger.limit(week))
+  by_picker(slips_in(week, days), ledger.payouts_for(week), ledger.limit(week))
+}
+
+fn by_picker(slips: [DaySlip], payouts: [Payout], limit: Limit) -> List<Account> {
+  claim result.all_distinct(account => name_key(account.picker))
+  claim every it in slips { has_account(result, it.slip.picker) }
+  claim every it in payouts { has_account(result, it.picker) }
+  claim every account in result { is_own(account, slips, payouts, limit) }
+  claim every who: Text {
+    result.any(account => name_key(account.picker) == who)
+      or (slips.filter(it => name_key(it.slip.picker) == who).size == 0
+        and cents_for(payouts, who) == 0)
+  }
+
   worked = slips.group_by(it => name_key(it.slip.picker))
   paid = payouts.group_by(it => name_key(it.picker))
-  last_spellings(payouts.map(it => it.picker) + slips.map(it => it.slip.picker)).map(picker => {
-    key = name_key(picker)
-    Account { picker, figures: figures_for(worked.get(key) else [], paid.get(key) else [], limit) }
-  })
+  names = last_spellings(payouts.map(it => it.picker) + slips.map(it => it.slip.picker))
+  var found = List<Account>()
+  for picker in names {
+    invariant every account in found { is_own(account, slips, payouts, limit) }
+
+    who = name_key(picker)
+    own_slips: List<DaySlip> = worked.get(who) else []
+    own_payouts: List<Payout> = paid.get(who) else []
+    prove identical(own_slips, slips.filter(it => name_key(it.slip.picker) == who))
+    prove identical(own_payouts, payouts.filter(it => name_key(it.picker) == who))
+    prove own_payouts.sum(it => it.amount.units) == cents_for(payouts, who)
+    found.push(Account { picker, figures: figures_for(own_slips, own_payouts, limit) })
+  }
+
+  found
 }
 
 fn last_spellings(names: [Text]) -> List<Text> {
@@ -65,8 +98,7 @@ fn last_spellings(names: [Text]) -> List<Text> {
 
 // This is given nothing about any other picker or week, so an overpayment can't come out of them.
 fn figures_for(slips: [DaySlip], payouts: [Payout], limit: Limit) -> Figures {
-  claim result.paid_minutes == slips.sum(it => it.slip.pay.work_minutes + it.slip.pay.break_minutes)
-  claim result.days_pay.units == slips.sum(it => it.slip.pay.total.units)
+  claim adds_up(result, slips, limit)
   claim is_balance(result, with_overtime(slips, limit), payouts.sum(it => it.amount.units))
 
   // Overtime never replaces a top-up, or any other part of a day's pay.
@@ -110,6 +142,20 @@ spec fn has_account(all: [Account], name: Str) -> Bool {
   all.any(account => name_key(account.picker) == name_key(name))
 }
 
+spec fn is_own(account: Account, slips: [DaySlip], payouts: [Payout], limit: Limit) -> Bool {
+  who = name_key(account.picker)
+  own = slips.filter(it => name_key(it.slip.picker) == who)
+  adds_up(account.figures, own, limit)
+    and is_balance(account.figures, with_overtime(own, limit), cents_for(payouts, who))
+}
+
+spec fn adds_up(figures: Figures, slips: [DaySlip], limit: Limit) -> Bool {
+  figures.paid_minutes == slips.sum(it => it.slip.pay.work_minutes + it.slip.pay.break_minutes)
+    and figures.days_pay.units == slips.sum(it => it.slip.pay.total.units)
+    and figures.overtime_minutes == overtime.minutes_over(limit, figures.paid_minutes)
+    and figures.earned.units == figures.days_pay.units + figures.overtime_pay.units
+}
+
 spec fn is_balance(figures: Figures, earned: Int, paid: Int) -> Bool {
   figures.earned.units == earned
     and figures.paid.units == paid
@@ -117,24 +163,14 @@ spec fn is_balance(figures: Figures, earned: Int, paid: Int) -> Bool {
     and figures.overpaid.units == (if paid > earned { paid - earned } else { 0 })
 }
 
-// Here and in `cents_paid`, `who` is the key of a picker's name.
+// `who` is the key of a picker's name.
 pub spec fn cents_earned(week: Date, days: [Day], limit: Limit, who: Str) -> Int {
   with_overtime(slips_in(week, days).filter(it => name_key(it.slip.picker) == who), limit)
 }
 
-pub spec fn cents_paid(week: Date, ledger: Ledger, who: Str) -> Int {
-  ledger.payments.values().sum(payment => if payment.week == week and not payment.is_cancelled {
-    cents_for(payment.payouts, who)
-  } else {
-    0
-  })
-}
-
-pub spec fn cents_for(payouts: [Payout], who: Str) -> Int {
-  payouts.sum(it => if name_key(it.picker) == who { it.amount.units } else { 0 })
-}
-
 spec fn with_overtime(slips: [DaySlip], limit: Limit) -> Int {
+  claim result >= 0
+
   cents = slips.sum(it => it.slip.pay.total.units)
   minutes = slips.sum(it => it.slip.pay.work_minutes + it.slip.pay.break_minutes)
   if limit is :hours(hours) and minutes > hours * 60 {

@@ -54,7 +54,11 @@ pub view WeekTable(accounts: List<Account>) {
 }
 
 view Cell(account: Account, field: Text) {
-  if field == "picker" { "{account.picker}" } else { <Figure figures={account.figures} field={field}/> }
+  if field == "picker" {
+    "{account.picker}"
+  } else {
+    <Figure figures={account.figures} field={field}/>
+  }
 }
 
 view Figure(figures: Figures, field: Str) {
