@@ -1,8 +1,8 @@
 # Apple Picking Tally
 
-A page for an orchard supervisor's evening at harvest. She types each picker's bins and hours into a grid of pickers against blocks. The page shares out team bins, pays each block's rate, adds paid breaks, and tops up anyone who's under the hourly floor. It also checks the tally against the packing shed's receipts, and finds blocks whose rate is too low.
+A page for an orchard supervisor's evening at harvest. She types each picker's bins and hours into a grid of pickers against blocks. The page shares out team bins, pays each block's rate, adds paid breaks, and tops up anyone who's under the hourly floor. It also checks the tally against the packing shed's receipts, and finds blocks whose rate is too low. On payday it adds each week's overtime, and records what she paid.
 
-It's written in Stet, whose pages are experimental, and it has only been tried in Chromium. There's no server, and the days are kept in the browser.
+It's written in Stet, whose pages are experimental, and it has only been tried in Chromium. There's no server, and the days and payments are kept in the browser.
 
     stet run --watch    # serves it at http://127.0.0.1:8080
     stet test           # runs the tests, some of them in Chromium
@@ -19,8 +19,9 @@ It opens on a sample day. **Start your own tally**, enter the floor, and add you
 - **Pay** shows everyone against the floor, prints slips that explain each amount, and downloads a CSV.
 - **Shed** takes the receipts, and shows where they differ from the tally.
 - **Rates** shows what each block paid by the hour. If that's too low, it offers a better rate and says what that would cost.
-- **Season** adds up any run of days.
-- **Backups** are in the **⋯** menu. If the browser has saved days, even unreadable ones, a restore lists the days that it would add, and adds the ticked ones once you confirm.
+- **Payday** lists the weeks, and shows what each picker has earned, been paid and is due in one. It sets the overtime limit, records a payment, prints a slip for each picker's week, and downloads a CSV. Open a payment to see who got what, download it or cancel it.
+- **Season** adds up any run of days, without overtime.
+- **Backups** are in the **⋯** menu. If the browser has saved days or payments, even unreadable ones, a restore lists what it would add, and adds the ticked ones once you confirm.
 
 ## Paying by the week
 
@@ -34,7 +35,7 @@ It opens on a sample day. **Start your own tally**, enter the floor, and add you
 
 ## The rules, and what's proved
 
-These are proved of the code in site/src/rules, for every tally on which it gives an answer. The page gets all of its pay from `Day.slips`, which is proved to give the slips that are described here.
+These are proved of the code in site/src/rules, for every tally on which it gives an answer. The page gets all of its daily pay from `Day.slips`, which is proved to give the slips that are described here.
 
 - **Nobody's pay is under the floor.** Everyone who has hours gets one slip. It pays at least the entered floor for all the hours that the grid has for them, which are whole minutes, and for their paid breaks. A top-up is the least whole number of cents that gets there. The proof goes by exact names, and by the blocks that are on the tally.
 - **A top-up never comes out of anyone else's earnings.** Each slip's piece pay is exactly that picker's share of the bins, and changing the floor changes nobody's share. Together they're just what the bins are worth. Breaks and top-ups are only ever added, and go by the picker's own shares and hours. For the same hours, more piece pay never means less pay.
@@ -46,11 +47,16 @@ These are proved of the code in site/src/rules, for every tally on which it give
 - **A rate is too low** just when more than half of those with hours in the block earned under the floor there, by the same shares that their slips have. The rate that's offered is the lowest higher one that isn't too low, in steps of 25 cents up to $1,000. If there's such a rate, it's offered. What the page says that it would cost is only tested.
 - **An edit leaves other work alone.** Typing in a cell sets that cell and no other, and is turned down only if it can't be read or the page works that cell out. Renaming someone changes only their name, and never to another picker's, though it can join two spellings of one name. Adding pickers or a team gives them a line, and changes no line that has bins or hours. Changing a team changes no other such line, and keeps its bins and the hours of those who stay. Removing a block or a line takes only its own bins and hours, and a tally that's carried over has none. Which line and block a cell stands for, pasting, and how a typed name is tidied and matched are only tested.
 - **The season adds up to the days' slips.** A period has just the days between its dates, and its total is the sum of their slips. Each picker who worked has one row, which adds up their own slips and counts their days.
-- **The CSV** has a row for each picker on each day that they worked. Its date, name, minutes and amounts read back as that slip's, apart from a ' before a name that could run as a formula. Its Pay column adds up to the period's total. The Bins column and the wording of the headings are only tested.
+- **The days' CSV** has a row for each picker on each day that they worked. Its date, name, minutes and amounts read back as that slip's, apart from a ' before a name that could run as a formula. Its Pay column adds up to the period's total. The Bins column and the wording of the headings are only tested.
+- **A week has one row for everyone who worked in it or has a payment that counts.** Its figures go by that picker's own slips and payments for that week, and by the limit, so an overpayment never comes out of another week or picker. Overtime pay is as the rule above says, to the cent, and is only ever added. The total due and the total overpaid are each the sum of their column. The other totals, and which weeks are listed, are only tested.
+- **A week's limit** is that of the latest week up to it that has its own, or else 40. That setting it or recording a payment makes it the week's own is only tested.
+- **A payment is accepted only if each amount is just what that picker has earned in the week, less what they've been paid for it.** Everyone who's due something is offered, and any choice of them is accepted. A payment counts once, for its own pickers and week, and not at all once it's cancelled, which takes a confirmation. That what's saved is what was shown, and that no edit or Undo changes it, are only tested.
+- **A rename or a change of date is refused as paid twice** just when it would make someone overpaid, or more so, in the day's old week or its new one. That the forms, Undo and Redo make that check is only tested.
+- **A restore never replaces a readable payment or limit that's here.** It offers the payments that aren't here, ticked, and adds just the ticked ones that still aren't. Which limits it adds is only tested.
 - **A restore never changes a readable day that's here, and never adds one that's unticked.** It offers just the backup's days whose dates aren't here, and adds each ticked one whose date is still free. Which days start ticked, what the list shows, and saving them are only tested.
 - **A backup is refused** if one of its days has names that differ only in case or in how an accent was typed, such as Kai and kai, or two blocks with one id. That a good backup is accepted, and the other reasons to refuse one, are only tested.
 
-The proofs stop at the rules. These are only tested: reading bins and hours from what's typed, the other warnings, saving, Undo, what the views pass to the rules, and all that the page draws or prints. So is that no run of edits leaves a picker under two spellings, an id used twice, or hours in a block that's gone. A generated test checks that after each edit, and compares the slips with a plain record of what was typed. The page tests read its figures and charts back, and compare them with answers that were worked out separately.
+The proofs stop at the rules. These are only tested: reading bins, hours and limits from what's typed, the other warnings, the CSVs of a week and of a payment, saving, Undo, what the views pass to the rules, and all that the page draws or prints. So is that no run of edits leaves a picker under two spellings, an id used twice, or hours in a block that's gone. A generated test checks that after each edit, and compares the slips with a plain record of what was typed. The page tests read its figures and charts back, and compare them with answers that were worked out separately.
 
 The limits on bins, hours and rates are checked at run time, as they're typed or read. A sum that's too large for 64 bits stops the calculation, and gives no answer.
 
@@ -71,15 +77,23 @@ An orchard should check these against its own law. The page knows nothing of dai
 - A day that an earlier version saved may have one picker in two spellings. It has a warning, and a slip for each until both are renamed alike. The season counts it once.
 - A backup is refused whole if a day has names such as Kai and kai, or one that's blank or has spare spaces. It leaves out a saved day that can't be read, and restoring can replace such a day, which the list of days then says. The backup dialog warns of both before the download.
 - In a restore, a day starts unticked if it has bins or hours, and every picker's bins and hours for the day equal those of a day that's here. The list names each such date. **A day that was moved and then changed isn't recognized,** and starts ticked, as a deleted day does.
+- A blank limit is no limit. A week keeps its own limit if its payment is cancelled. A paid week's limit can still be changed, which leaves people due or overpaid, and Undo doesn't cover limits.
+- A limit that's tried on the sample day isn't saved. If every day is deleted, the payments stay, and Payday leaves out the sample.
+- If a ticked amount changes while a payment's list is open, nothing is recorded until the new amounts have been shown. Tabs hear of each other's payments a moment after they're saved, so two that were confirmed in the same instant would both be listed, and show as overpaid.
+- An Undo or a Redo that only changes names is refused just as a rename is. To correct a name that has been paid, cancel the payment, rename, and record it again. Changing a team or removing a line is a correction, and is never refused.
+- The CSVs of a week and a payment give time in minutes and have no row of totals, like the days' CSV. A cancelled payment's says so on every row.
+- A saved payment that can't be read isn't counted. Its week and the list for a new payment warn of that, and a backup can restore it. A limit that can't be read has a warning too, and its week follows the one before.
+- A restore gives a week the backup's limit only if it has none of its own here. That's listed, ticked, if it differs from the one that the week follows, and can't be unticked while a payment for that week is ticked. Payments that were recorded on two devices are two payments, so the list says when a week has another here. A cancellation doesn't reach a browser that already has the payment.
 - Undo goes back through the open day, until another day is opened or another tab makes a change. If two tabs change a day at the same instant, the later save wins. A form stops once to say so if another tab changed the day while it was open.
 
 ## The code
 
-site/src/rules has the rules, with no vars or views, and the longer lemmas are in its proofs/ folder. Its apportion.stet takes the place of std's `split_by_weights`, whose claims don't say who gets a spare cent. site/src/harvest.stet has the saved days, and site/src/views draws them.
+site/src/rules has the rules, with no vars or views, and the longer lemmas are in its proofs/ folder. Its apportion.stet takes the place of std's `split_by_weights`, whose claims don't say who gets a spare cent. site/src/harvest.stet has the saved days, site/src/books.stet the saved payments and limits, and site/src/views draws them.
 
-The page uses Stet's look, icons, dialogs, toasts, tabs, menus, tooltips, MultiSelect, file button and undo, and extra/data_table for the Pay and Season tables. It leaves these:
+The page uses Stet's look, icons, dialogs, toasts, tabs, menus, tooltips, MultiSelect, file button and undo, and extra/data_table for the Pay, Payday and Season tables. It leaves these:
 
 - **extra/data_table's `Grid`,** for the tally. Its editable columns have to be fields of the row's type, and a day has any number of blocks. The tally is a table of real fields instead, which also brings up a phone's keypad. It does use that package's cursor moves and clipboard reader.
-- **extra/data_table,** for the days to restore. That's a form's list of tick boxes, some ticked from the start and some with a sentence under them, and has nothing to sort or search.
+- **extra/data_table,** for what to restore and whom to pay. Each is a form's list of tick boxes, some ticked from the start and some with a sentence under them, and has nothing to sort or search.
+- **extra/data_table,** for the days on a week's slip and the names in a payment. A slip is for paper, and a payment's names run in several columns.
 - **widgets/shortcuts,** which leaves Ctrl+Z to a text field, and the focus here is nearly always in one.
 - **extra/sortable,** since a line's place matters little, and the grid's rows have to stay rows of one table.
