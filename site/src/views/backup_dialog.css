@@ -10,3 +10,7 @@ li label { flex: 1; align-items: start }
 
 .offered > span { font-weight: 400; text-align: end }
 .offered small { grid-column: 1 / -1; color: var(--warning) }
+
+.of-week { grid-template-columns: auto 1fr; column-gap: 0.4rem }
+.of-week b { grid-column: 1 / -1 }
+.of-week > span { text-align: start }

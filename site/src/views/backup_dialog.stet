@@ -174,7 +174,7 @@ view LedgerItems(edit offers: LedgerOffers) {
 }
 
 view OfferedPayment(payment: Payment) {
-  <span class="offered">
+  <span class="offered of-week">
     <b>"Payment for the week of {locale.date(payment.week, :long)}"</b>
     <span class="muted">" {locale.date(payment.paid_on)} "</span>
     <span>{money(payment.total())}</span>
@@ -187,7 +187,7 @@ view OfferedPayment(payment: Payment) {
 }
 
 view OfferedLimit(offer: LimitOffer, is_needed: Bool) {
-  <span class="offered">
+  <span class="offered of-week">
     <b>"Overtime limit for the week of {locale.date(offer.own.week, :long)}"</b>
     <span class="muted">" {limit_text(offer.followed)} → "</span>
     <span>{limit_text(offer.own.limit)}</span>

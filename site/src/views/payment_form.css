@@ -1,3 +1,3 @@
-li label, .name { flex: 1 }
-.name { overflow-wrap: anywhere }
+li label { display: flex; flex: 1 }
+.name { flex: 1; overflow-wrap: anywhere }
 .to-pay { margin: 0; text-align: end }
