@@ -51,6 +51,25 @@ test "a large crew is all on the grid, the pay table and the season's" {
   expect tab.count(css(".by-picker tr:has(b)")) == 60 and tab.count(css(".days li")) == 5
 }
 
+test "one of a large crew can be paid alone, and then the rest" {
+  set_time_limit(120s)
+  tab = open_busy_season(5)
+  tab.click(role(:tab, "Payday"))
+  tab.click("Record a payment")
+  tab.click("Everyone")
+
+  // That's five days at the floor, and an extra $9 an hour for 1:40.
+  tab.click("Partner 0 $765.00")
+  expect tab.texts(css(".to-pay")) == ["$765.00 to 1 picker"]
+  tab.click("Confirm")
+  tab.click("Record a payment")
+  expect tab.count(css("dialog li :checked")) == 59
+  tab.click("Confirm")
+  expect tab.texts(css(".weeks li")) == ["Aug 31, 2026 Nothing due"]
+  tab.click("Pay slips")
+  expect tab.count(css(".slip")) == 60
+}
+
 test "every tab fits a phone" {
   set_time_limit(120s)
   tab = if each(true, false) { open_tab("/") } else { open_own_day() }

@@ -52,6 +52,14 @@ pub view PaymentForm(week: Date) {
         }
       } else {
         <WeekWarnings week={week}/>
+        <label>
+          <input
+            type="checkbox"
+            checked={@ticked.size == @listed.size}
+            on.change={for payout in @listed { tick(payout.picker, checked) }}
+          />
+          <b>"Everyone"</b>
+        </label>
         <ul class="list">
           for payout in @listed {
             <li>
