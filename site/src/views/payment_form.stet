@@ -58,7 +58,7 @@ pub view PaymentForm(week: Date) {
             checked={@ticked.size == @listed.size}
             on.change={for payout in @listed { tick(payout.picker, checked) }}
           />
-          <b>"Everyone"</b>
+          "Everyone"
         </label>
         <ul class="list">
           for payout in @listed {
