@@ -22,6 +22,9 @@ pub fn check_move(was: Day, now: Day, days: [Day], ledger: Ledger) {
 }
 
 fn replaced(days: [Day], was: Day, now: Day) -> List<Day> {
+  claim result.has(now) and result.size == 1 + days.count(day => day.date != was.date)
+  claim every day in days { day.date == was.date or result.has(day) }
+
   days.filter(day => day.date != was.date) + [now]
 }
 

@@ -29,7 +29,15 @@ pub fn days_in(week: Date, days: [Day]) -> List<Day> {
   days.filter(day => day.date.monday() == week).sorted_by(day => day.date)
 }
 
-pub fn slips_in(week: Date, days: [Day]) -> List<DaySlip> { season.day_slips(days_in(week, days)) }
+pub fn slips_in(week: Date, days: [Day]) -> List<DaySlip> {
+  // No pay from the week's days is left out, and none comes from another week's.
+  claim result.sum(it => it.slip.pay.total.units)
+    == days
+      .filter(day => day.date.monday() == week)
+      .sum(day => day.slips().sum(slip => slip.pay.total.units))
+
+  season.day_slips(days_in(week, days))
+}
 
 // A name is spelled as on the picker's last day, or else as it was paid.
 pub fn accounts(week: Date, days: [Day], ledger: Ledger) -> List<Account> {
