@@ -9,12 +9,17 @@ It's written in Stet, whose pages are experimental, and it has only been tried i
     stet prove          # proves the claims
     stet release        # writes the site to site/dist
 
+## A question for the owner
+
+**Should the floor cover standby time?** Here it does, since the brief says that nobody's pay falls below the floor, and standby counts in paid hours. That matters only when the standby rate is under the floor, and a picker's day is at or near it. Say that Noor is topped up to $150.00 for 8:20 at a floor of $18. An hour's standby at $15.00 would give her $165.00 for 9:20, which is $17.68 an hour. So her top-up grows by $3.00, and she gets $168.00. The ticket's words alone would pay $165.00, and none of its cases differ.
+
 ## Using it
 
 It opens on a sample day. **Start your own tally**, enter the floor, and add your blocks, pickers and teams. **New day** carries them over.
 
 - **Tally.** Type whole bins, and hours as `7:30` or `7.5`. A team's bins go on its own line, and each member's hours on theirs. Someone can pick alone and in a team on one day. Tab, Enter and the arrows move, cells can be pasted from a spreadsheet, and Ctrl+Z undoes. Click a name or a block to change it. A cell is saved when it's left or the page is hidden or printed, and the browser asks before a reload or a close would drop any typing.
 - **A printed tally** fits upright letter or A4 paper. It has up to five blocks to a table, each table has the pickers' names, and the last has the whole day.
+- **The day's settings** and its four figures are above every tab but Payday and Season. A setting that's refused says what's allowed, and changes nothing.
 - **Names** end at a comma, a tab or Enter, which adds just what was typed. Down or a click takes a suggestion. A paste with two or more lines that aren't blank is one person to a line, with its commas kept and each tab made a space. One pasted line is split as typing is, and so is a name that's retyped in that field, so use Rename to add or correct a single "Ruiz, Ana".
 - **Pay** shows everyone against the floor, prints slips that explain each amount, and downloads a CSV.
 - **Shed** takes the receipts, and shows where they differ from the tally.
@@ -23,10 +28,17 @@ It opens on a sample day. **Start your own tally**, enter the floor, and add you
 - **Season** adds up any run of days, without overtime.
 - **Backups** are in the **⋯** menu. If the browser has saved days or payments, even unreadable ones, a restore lists what it would add, and adds the ticked ones once you confirm.
 
+## Standby
+
+- **Each day has a standby time and rate,** for when frost, rain or a late truck stops the whole crew. The time is up to 12 hours, blank at first, and typed as in the grid. The rate is from $0.01 to $1,000 an hour, and $15.00 at first. A new day keeps the rate but not the time.
+- **Everyone who has hours in the grid gets it once,** rounded up to the cent, on top of the day's other pay. It never replaces a top-up, and adds to one only if the day would otherwise be under the floor for its paid hours.
+- **It earns no breaks,** and stays out of the grid's hours, the sharing of bins and the check on a block's rate. It counts in paid hours and in every total of pay, and so towards overtime.
+- **The day's slip** has its time, rate and amount. Pay and Season show standby pay where there's any, and the days' CSV ends with "Standby minutes" and "Standby pay".
+
 ## Paying by the week
 
 - **Weeks** run Monday to Sunday, and people are matched across days as in Season. Daily pay, Season and their CSV leave out overtime.
-- **Overtime.** Paid hours are typed hours plus paid breaks. Each minute over the week's limit earns an extra half of the picker's average pay, which is their days' pay divided by their paid hours. Only the week's overtime pay is rounded, up to the cent. It's added to the days' pay, and never replaces a top-up.
+- **Overtime.** Paid hours are typed hours, paid breaks and standby. Each minute over the week's limit earns an extra half of the picker's average pay, which is their days' pay divided by their paid hours. Only the week's overtime pay is rounded, up to the cent. It's added to the days' pay, and never replaces a top-up.
 - **A week's limit** is whole hours from 1 to 168, or none. Until it's set or a payment is recorded for that week, it follows the week before, and at first it's 40.
 - **A payment** gives each ticked picker exactly what they've earned that week, less what they've been paid for it, and never an amount other than the one that was shown. Warnings, unreadable days and the shed don't stop it. The sample day can't be paid.
 - **No edit, Undo or restore changes a recorded payment,** or makes it count twice. One that's cancelled stays listed, and no longer counts.
@@ -68,13 +80,14 @@ An orchard should check these against its own law. The page knows nothing of dai
 - Decimal hours go to the nearest minute, so 7.67 is 7:40 and 1.34 is 1:20.
 - 7.20 is read as decimal hours, which is 7:12. There's a warning, typed or pasted, when one or two decimals, filled out to two places, are a multiple of five from 05 to 55, except 25 and 50. It says what was read, and which decimal to type for the clock time. A paste gets one warning, which explains the first such cell and counts the rest.
 - Typed hours leave out breaks. A paid break is added for each 4 hours, and for what's left over if that's more than half of 4. It's 10 minutes long, and both numbers can be changed for each day.
+- A new day that doesn't keep the last one's pickers and rates starts with a standby rate of $15.00.
 - Part of a cent in a break or a top-up goes to the picker. Among teammates, a spare cent or hundredth of a bin goes to whoever lost most by rounding, and in a tie to the one who's listed first. Money is shared by time, so it may not equal the rounded bins times the rate.
 - Bins with no hours are still paid, and a team shares them evenly. The floor can't cover time that wasn't typed, so the page warns of them.
 - A teammate with no hours in one of the team's blocks gets none of its bins there. The warning also shows for someone who left early. No warning changes anyone's pay.
 - A block with bins and no receipts stays "waiting", however old the day is, and is never called short.
 - A rate is judged on piece pay alone, among those who have hours in the block. It goes by whole cents, so now and then a rate passes and one a quarter higher doesn't, because a teammate gets the spare cent.
 - A picker is known by their name, ignoring case, the kind of space or apostrophe, and marks that can't be seen. Renaming one changes only the open day.
-- A day that an earlier version saved may have one picker in two spellings. It has a warning, and a slip for each until both are renamed alike. The season counts it once.
+- A day that an earlier version saved may have one picker in two spellings. It has a warning, and a slip for each until both are renamed alike. The season counts it once, and only the first of those slips that has hours gets standby.
 - A backup is refused whole if a day has names such as Kai and kai, or one that's blank or has spare spaces. It leaves out a saved day that can't be read, and restoring can replace such a day, which the list of days then says. The backup dialog warns of both before the download.
 - In a restore, a day starts unticked if it has bins or hours, and every picker's bins and hours for the day equal those of a day that's here. The list names each such date. **A day that was moved and then changed isn't recognized,** and starts ticked, as a deleted day does.
 - A blank limit is no limit. A week keeps its own limit if its payment is cancelled. A paid week's limit can still be changed, which leaves people due or overpaid, and Undo doesn't cover limits.
