@@ -1,33 +1,45 @@
-// One picker's pay for one day: piece pay, paid breaks, and the top-up to the hourly floor.
+// One picker's pay for one day: piece pay, paid breaks, standby, and the top-up to the hourly
+// floor.
 import ./amounts { Money, Rate }
 
 pub type BreakMinutes = Int where 0 <= it <= 60, "must be from 0 to 60"
 pub type BreakInterval = Int where 1 <= it <= 12, "must be from 1 to 12"
+pub type StandbyMinutes = Int where 0 <= it <= 12 * 60
 
 // What everyone is owed for their time, however much they pick.
 pub data Terms {
   floor: Rate,
   break_minutes: BreakMinutes = 10,
   break_every_hours: BreakInterval = 4,
+  standby_minutes: StandbyMinutes = 0,
+  standby_rate: Rate = 15,
 }
+
+pub fn Terms.without_standby(self) -> Terms { Terms { ..self, standby_minutes: 0 } }
 
 // Only `Pay.new` can make one of these, so every Pay on the page keeps these claims.
 pub type Pay {
   pub readonly floor: Rate,
   pub readonly work_minutes: Size,
   pub readonly break_minutes: Size,
+  pub readonly standby_minutes: Size,
   pub readonly piece: Money,
   pub readonly breaks: Money,
+  pub readonly standby: Money,
   pub readonly top_up: Money,
   pub readonly total: Money,
 }
-  // Nobody gets less than the floor for their hours, breaks included, by even part of a cent.
-  claim @total.units * 60 >= @floor.units * (@work_minutes + @break_minutes)
-  // Breaks and top-ups are added to the piece pay, and nothing is ever taken off it.
-  claim @total.units == @piece.units + @breaks.units + @top_up.units
-  claim @piece >= 0 and @breaks >= 0 and @top_up >= 0
-  // A top-up is no more than it takes: a cent less would be under the floor.
-  claim @top_up == 0 or (@total.units - 1) * 60 < @floor.units * (@work_minutes + @break_minutes)
+  // Nobody gets less than the floor for their hours, breaks and standby, by even part of a cent.
+  claim @total.units * 60 >= @floor.units * (@work_minutes + @break_minutes + @standby_minutes)
+  // Nor does standby pay go towards the floor for their other time.
+  claim (@total.units - @standby.units) * 60 >= @floor.units * (@work_minutes + @break_minutes)
+  // Breaks, standby and top-ups are added to the piece pay, and nothing is ever taken off it.
+  claim @total.units == @piece.units + @breaks.units + @standby.units + @top_up.units
+  claim @piece >= 0 and @breaks >= 0 and @standby >= 0 and @top_up >= 0
+  // A top-up is no more than it takes: a cent less would be under one of those two.
+  claim @top_up == 0
+    or (@total.units - 1) * 60 < @floor.units * (@work_minutes + @break_minutes + @standby_minutes)
+    or (@total.units - @standby.units - 1) * 60 < @floor.units * (@work_minutes + @break_minutes)
 
 // This is given nothing about any other picker, so a top-up can't come out of their pay.
 pub fn Pay.new(terms: Terms, work_minutes: Size, piece: Money) -> Pay {
@@ -46,18 +58,32 @@ pub fn Pay.new(terms: Terms, work_minutes: Size, piece: Money) -> Pay {
       and work_minutes > 0
   claim if result.break_minutes == 0 { result.breaks == 0 }
 
+  // Only those with hours get standby, at its own rate and rounded up to the cent.
+  claim result.standby_minutes == if work_minutes > 0 { terms.standby_minutes } else { 0 }
+  claim (result.standby.units - 1) * 60
+    < terms.standby_rate.units * result.standby_minutes
+    <= result.standby.units * 60
+
   break_minutes = breaks_earned(terms, work_minutes) * terms.break_minutes
   at_own_pace = if work_minutes > 0 { pro_rata(piece, break_minutes, work_minutes) } else { 0 }
   breaks = max(at_own_pace, pro_rata(terms.floor, break_minutes, 60))
   earned = piece + breaks
-  total = max(earned, pro_rata(terms.floor, work_minutes + break_minutes, 60))
+  for_picking = max(earned, pro_rata(terms.floor, work_minutes + break_minutes, 60))
+
+  // The standby rate may be under the floor, which has to cover that time as well.
+  standby_minutes = if work_minutes > 0 { terms.standby_minutes } else { 0 }
+  standby = pro_rata(terms.standby_rate, standby_minutes, 60)
+  at_floor = pro_rata(terms.floor, work_minutes + break_minutes + standby_minutes, 60)
+  total = max(for_picking + standby, at_floor)
   Pay {
     floor: terms.floor,
     work_minutes,
     break_minutes,
+    standby_minutes,
     piece,
     breaks,
-    top_up: total - earned,
+    standby,
+    top_up: total - earned - standby,
     total,
   }
 }
@@ -86,7 +112,7 @@ fn pro_rata(amount: Money, minutes: Int, per: Int) -> Money {
   Money.units((amount.units * minutes).ceil_div(per))
 }
 
-pub fn Pay.paid_minutes(self) -> Int { @work_minutes + @break_minutes }
+pub fn Pay.paid_minutes(self) -> Int { @work_minutes + @break_minutes + @standby_minutes }
 
 // This rounds down, so that an amount just under the floor never looks as if it has reached it.
 pub fn hourly(amount: Money, minutes: Int) -> Money? {

@@ -33,6 +33,26 @@ test "bins with no hours are still paid" {
   expect Pay(usual, 0, 84).total == 84 and hourly(84, 0) is none
 }
 
+test "standby is added at its own rate, rounded up to the cent, and earns no breaks" {
+  short = Pay(Terms { ..usual, standby_minutes: 50, standby_rate: 15.50 }, 480, 180)
+  expect (short.standby, short.total) == (12.92, 200.42)
+  long = Pay(Terms { ..usual, standby_minutes: 240 }, 480, 180)
+  expect (long.break_minutes, long.breaks, long.standby, long.total) == (20, 7.50, 60, 247.50)
+}
+
+test "standby never replaces a top-up" {
+  pay = Pay(Terms { ..usual, standby_minutes: 60, standby_rate: 20 }, 480, 120)
+  expect (pay.top_up, pay.standby, pay.total) == (24, 20, 170)
+}
+
+test "standby at a rate under the floor adds just the top-up that keeps the day at the floor" {
+  // 9:20 at $18 is $168.
+  terms = Terms { ..usual, standby_minutes: 60 }
+  found = [Money(120), 144, 146.87, 146.88].map(piece => Pay(terms, 480, piece))
+  expect found.map(pay => (pay.standby, pay.top_up, pay.total))
+    == [(15, 27, 168), (15, 3, 168), (15, 0.01, 168), (15, 0, 168)]
+}
+
 test "the hourly pay that's shown is never under the floor" (
   terms: Terms,
   minutes: Minutes,

@@ -2,7 +2,7 @@
 import ./amounts { BinShare, Minutes, Money }
 import ./pay { Pay, Terms }
 import ./sharing
-import ./tally { BlockId, Crew, CrewId, Tally }
+import ./tally { BlockId, Crew, CrewId, Tally, name_key }
 
 // What one picker earned on one line of the tally, in one block.
 pub data Share {
@@ -34,22 +34,27 @@ pub data Totals {
   bins: BinShare,
   work_minutes: Int,
   break_minutes: Int,
+  standby_minutes: Int,
   piece: Money,
   breaks: Money,
+  standby: Money,
   top_up: Money,
   total: Money,
 }
 
 pub fn totals(of: [Slip]) -> Totals {
   claim are_totals_of(result, of)
-  claim result.total.units == result.piece.units + result.breaks.units + result.top_up.units
+  claim result.total.units
+    == result.piece.units + result.breaks.units + result.standby.units + result.top_up.units
 
   Totals {
     bins: of.sum(slip => slip.bins()),
     work_minutes: of.sum(slip => slip.pay.work_minutes),
     break_minutes: of.sum(slip => slip.pay.break_minutes),
+    standby_minutes: of.sum(slip => slip.pay.standby_minutes),
     piece: of.sum(slip => slip.pay.piece),
     breaks: of.sum(slip => slip.pay.breaks),
+    standby: of.sum(slip => slip.pay.standby),
     top_up: of.sum(slip => slip.pay.top_up),
     total: of.sum(slip => slip.pay.total),
   }
@@ -59,8 +64,10 @@ pub spec fn are_totals_of(sums: Totals, of: [Slip]) -> Bool {
   sums.bins.units == of.sum(slip => slip.shares.sum(share => share.bins.units))
     and sums.work_minutes == of.sum(slip => slip.pay.work_minutes)
     and sums.break_minutes == of.sum(slip => slip.pay.break_minutes)
+    and sums.standby_minutes == of.sum(slip => slip.pay.standby_minutes)
     and sums.piece.units == of.sum(slip => slip.pay.piece.units)
     and sums.breaks.units == of.sum(slip => slip.pay.breaks.units)
+    and sums.standby.units == of.sum(slip => slip.pay.standby.units)
     and sums.top_up.units == of.sum(slip => slip.pay.top_up.units)
     and sums.total.units == of.sum(slip => slip.pay.total.units)
 }
@@ -102,9 +109,12 @@ pub fn slips(tally: Tally) -> List<Slip> {
     == tally.blocks.sum(block => bins_typed(tally.crews, block.id) * tally.bin_rate(block).units)
 
   // The rest of their pay goes by those shares and the terms, and by nothing of anyone else's.
-  claim every slip in result { slip.pay == pay_for(slip.shares, tally.terms) }
   claim every slip in result {
-    slip.pay == Pay(tally.terms, slip.pay.work_minutes, slip.pay.piece)
+    slip.pay == pay_for(slip.shares, terms_on(slip, tally.terms))
+  }
+
+  claim every slip in result {
+    slip.pay == Pay(terms_on(slip, tally.terms), slip.pay.work_minutes, slip.pay.piece)
   }
 
   // The fractions on the slips add back to the whole bins that were typed.
@@ -118,7 +128,7 @@ pub fn slips(tally: Tally) -> List<Slip> {
   proof sum_by_groups(shares, share => share.picker, by_picker, share => share.bins.units)
 
   spec groups = by_picker.entry_list()
-  var found = List<Slip>()
+  var found = List<Slip>(), stood_by = Set<Text>()
   for picker, own in by_picker {
     invariant found.size + _rest.size() == by_picker.size
     invariant found.sum(slip => slip.pay.piece.units)
@@ -135,7 +145,14 @@ pub fn slips(tally: Tally) -> List<Slip> {
 
     prove own.sum(share => Int(share.minutes)) == minutes_of(shares, picker)
     prove own.sum(share => share.pay.units) == pay_of(shares, picker)
-    found.push(Slip { picker, shares: own, pay: pay_for(own, tally.terms) })
+    var pay = pay_for(own, tally.terms)
+
+    // An old day may have a slip for each spelling of a name, and Payday adds those together.
+    if pay.standby_minutes > 0 and not stood_by.add(name_key(picker)) {
+      pay = pay_for(own, tally.terms.without_standby())
+    }
+
+    found.push(Slip { picker, shares: own, pay })
   }
 
   found
@@ -143,6 +160,11 @@ pub fn slips(tally: Tally) -> List<Slip> {
 
 fn pay_for(shares: [Share], terms: Terms) -> Pay {
   Pay(terms, shares.sum(share => Int(share.minutes)), shares.sum(share => share.pay))
+}
+
+// A slip has all of the day's standby, or none of it.
+spec fn terms_on(slip: Slip, terms: Terms) -> Terms {
+  if slip.pay.standby_minutes > 0 { terms } else { Terms { ..terms, standby_minutes: 0 } }
 }
 
 // Whoever a floor tops up, and by however much, everyone's shares stay as they were.

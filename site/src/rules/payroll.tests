@@ -1,6 +1,7 @@
 import ./amounts { Bins, Rate }
 import ./pay { Terms }
 import ./tally { Member }
+import ./usual_week { day_of, with_standby }
 
 // Ana picks Gala alone in the morning, and the sparse Fuji with Bo after lunch.
 fn mixed_day(floor: Rate) -> Tally {
@@ -31,6 +32,29 @@ test "a teammate's top-up costs a picker nothing" {
   (before, after) = (slips(mixed_day(17)), slips(mixed_day(26)))
   expect before[1].pay.top_up == 0 and after[1].pay.top_up == 51
   expect after[0].pay.total == before[0].pay.total
+}
+
+test "someone on two lines gets standby once, and it doesn't change how bins are shared" {
+  var tally = day_of(24, [("Kai", 3, 180)]).tally
+  tally.add_team(["Kai", "Noor"])
+  pair = tally.crews[1].id
+  tally.set_bins(pair, 1, 12)
+  tally.set_minutes(pair, "Kai", 1, 300)
+  tally.set_minutes(pair, "Noor", 1, 180)
+  expect slips(tally).map(it => (it.bins(), it.pay.total)) == [(10.5, 328.13), (4.5, 142.50)]
+  tally.terms.standby_minutes = 60
+  expect slips(tally).map(it => (it.bins(), it.pay.total)) == [(10.5, 343.13), (4.5, 157.50)]
+}
+
+test "nobody gets standby without hours, even if they have bins" {
+  day = with_standby(day_of(24, [("Kai", 0, 1), ("Noor", 0, 0), ("Yan", 2, 0)]), 90, 15)
+  expect day.slips().map(it => (it.pay.standby_minutes, it.pay.standby))
+    == [(90, 22.50), (0, 0), (0, 0)]
+}
+
+test "a picker whom an old day spells in several ways gets standby once" {
+  day = with_standby(day_of(24, [("KAI", 1, 0), ("Kai", 3, 60), ("kai", 3, 60)]), 60, 15)
+  expect day.slips().map(it => it.pay.total) == [30, 105, 90]
 }
 
 test "an empty tally has no slips" {

@@ -279,9 +279,10 @@ pub fn Tally.rename_picker(edit self, name: Str, typed: Str) -> ignorable Bool {
   true
 }
 
-// The same people, blocks and rates, with nothing picked yet.
+// The same people, blocks and rates, with nothing picked yet and no standby.
 pub fn Tally.cleared(self) -> Tally {
-  claim only_lines_differ(result, self) and result.crews.size == @crews.size
+  claim only_lines_differ(result, Tally { ..self, terms: Terms { ..@terms, standby_minutes: 0 } })
+  claim result.crews.size == @crews.size
   claim every i, crew in result.crews {
     crew.id == @crews[i].id
       and crew.members.map(it => it.name) == @crews[i].members.map(it => it.name)
@@ -292,7 +293,7 @@ pub fn Tally.cleared(self) -> Tally {
 
   crews =
     @crews.map(crew => Crew { id: crew.id, members: crew.names().map(name => Member { name }) })
-  Tally { ..self, crews }
+  Tally { ..self, terms: @terms.without_standby(), crews }
 }
 
 fn Tally.add_crew(edit self, names: [Text]) -> ignorable CrewId {

@@ -58,6 +58,12 @@ test "a cleared tally keeps its people and blocks" {
   expect cleared.crews.all(crew => crew.is_blank())
 }
 
+test "a cleared tally keeps the standby rate, and not the time" {
+  var tally = started()
+  tally.terms = Terms { floor: 18, standby_minutes: 60, standby_rate: 20 }
+  expect tally.cleared().terms == Terms { floor: 18, standby_rate: 20 }
+}
+
 type Spelling = Int where 0 <= it <= 3
 type Line = List<Spelling> where 1 <= it.size <= 2
 type Lines = List<Line> where 1 <= it.size <= 4

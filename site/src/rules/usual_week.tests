@@ -1,9 +1,9 @@
 // The week that the tests of weekly pay start from. On each day from Monday, September 21 to
 // Saturday the 26th, Kai makes $187.50, and Noor $150.00 with her top-up.
 import time { Date }
-import ./amounts { Bins, Minutes }
+import ./amounts { Bins, Minutes, Rate }
 import ./day { Day }
-import ./pay { Terms }
+import ./pay { StandbyMinutes, Terms }
 import ./tally { Crew, CrewId, Member, Tally }
 
 pub fn september(number: Int) -> Date { Date.of(2026, 9, number) else panic("that's a date") }
@@ -24,3 +24,8 @@ pub fn day_of(number: Int, lines: List<(Text, Bins, Minutes)>) -> Day {
 pub fn usual_day(number: Int) -> Day { day_of(number, [("Kai", 6, 480), ("Noor", 4, 480)]) }
 
 pub fn usual_days() -> List<Day> { List.filled_by(6, i => usual_day(21 + i)) }
+
+pub fn with_standby(take day: Day, minutes: StandbyMinutes, rate: Rate) -> Day {
+  day.tally.terms = Terms { ..day.tally.terms, standby_minutes: minutes, standby_rate: rate }
+  day
+}

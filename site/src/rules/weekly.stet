@@ -158,7 +158,9 @@ spec fn is_own(account: Account, slips: [DaySlip], payouts: [Payout], limit: Lim
 }
 
 spec fn adds_up(figures: Figures, slips: [DaySlip], limit: Limit) -> Bool {
-  figures.paid_minutes == slips.sum(it => it.slip.pay.work_minutes + it.slip.pay.break_minutes)
+  figures.paid_minutes == slips.sum(
+    it => it.slip.pay.work_minutes + it.slip.pay.break_minutes + it.slip.pay.standby_minutes
+  )
     and figures.days_pay.units == slips.sum(it => it.slip.pay.total.units)
     and figures.overtime_minutes == overtime.minutes_over(limit, figures.paid_minutes)
     and figures.earned.units == figures.days_pay.units + figures.overtime_pay.units
@@ -180,7 +182,9 @@ spec fn with_overtime(slips: [DaySlip], limit: Limit) -> Int {
   claim result >= 0
 
   cents = slips.sum(it => it.slip.pay.total.units)
-  minutes = slips.sum(it => it.slip.pay.work_minutes + it.slip.pay.break_minutes)
+  minutes = slips.sum(
+    it => it.slip.pay.work_minutes + it.slip.pay.break_minutes + it.slip.pay.standby_minutes
+  )
   if limit is :hours(hours) and minutes > hours * 60 {
     cents + (cents * (minutes - hours * 60) + 2 * minutes - 1) / (2 * minutes)
   } else {

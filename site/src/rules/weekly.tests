@@ -1,6 +1,6 @@
 import uuid
 import ./ledger { Payment }
-import ./usual_week { day_of, september, usual_day, usual_days }
+import ./usual_week { day_of, september, usual_day, usual_days, with_standby }
 
 fn paid(payouts: List<Payout>) -> Ledger {
   (id, week) = (uuid.nil, september(21))
@@ -41,4 +41,20 @@ test "everyone who worked or was paid has one account, under their latest spelli
   days = [day_of(22, [("KAI", 1, 0), ("Away", 0, 0)]), day_of(21, [("Kai", 1, 0), ("kai", 1, 0)])]
   ledger = paid([Payout { picker: "kAi", amount: 30 }, Payout { picker: "Gone", amount: 5 }])
   expect balances(accounts(september(21), days, ledger)) == [("KAI", 90, 60, 0), ("Gone", 0, 0, 5)]
+}
+
+test "standby counts in paid hours and days' pay, and so towards overtime" {
+  var days = usual_days()
+  days[2] = with_standby(days[2], 120, 15)
+  ledger = paid([Payout { picker: "Kai", amount: 1237.50 }])
+  expect accounts(september(21), days, ledger)[0].figures == Figures {
+    paid_minutes: 52 * 60,
+    days_pay: 1155,
+    overtime_minutes: 12 * 60,
+    overtime_pay: 133.27,
+    earned: 1288.27,
+    paid: 1237.50,
+    due: 50.77,
+    overpaid: 0,
+  }
 }
