@@ -36,7 +36,9 @@ test "the sample isn't saved, and a first day needs a floor and starts empty" {
   fill(tab, "Ana Ruiz, bins in Gala North", "50")
   tab.click("Start your own tally")
   tab.click("Start")
-  expect tab.is_visible("Enter the least that anyone may be paid for an hour.")
+  expect tab.is_visible(
+    "Enter the least that anyone may be paid for an hour. Type an amount from $0.01 to $1,000, such as 18.50."
+  )
   tab.type("Hourly floor for the day", "18")
   tab.click("Start")
   expect tab.is_visible("Where was the picking?") and tab.is_disabled("Undo")

@@ -4,7 +4,7 @@ import ../rules/amounts { Rate, hours_text }
 import ../rules/tally { Block, Tally, is_same_name, tidy_name }
 import ./dialogs
 import ./form_dialog { FormDialog }
-import ./words { money }
+import ./words { allowed_rates, money }
 
 pub view BlockForm(tally: Tally, block: Block?) {
   var name = block?.name else ""
@@ -19,7 +19,8 @@ pub view BlockForm(tally: Tally, block: Block?) {
       return refuse("There's already a block called {new_name}.")
     }
 
-    new_rate = copy (@rate else return refuse("Say what a bin from this block pays."))
+    new_rate =
+      copy (@rate else return refuse("Say what a bin from this block pays. Type {allowed_rates}."))
     harvest.change(day => match block {
       some(old_block) => day.tally.change_block(Block {
         id: old_block.id,

@@ -16,6 +16,7 @@ test "a block needs a rate and a name of its own" {
     (" ", "30", "Give the block a name."),
     ("old fuji", "30", "There's already a block called old fuji."),
     ("Pink Lady", "", "Say what a bin from this block pays."),
+    ("Pink Lady", "lots", "Type an amount from $0.01 to $1,000"),
   )
 
   tab = open_tab("/")

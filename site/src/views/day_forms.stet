@@ -10,6 +10,7 @@ import ./dialogs
 import ./form_dialog { FormDialog }
 import ./paid_twice
 import ./sections
+import ./words { allowed_rates }
 
 // `pattern` is a day whose people, blocks and terms can be carried over.
 pub view NewDayForm(pattern: read Day?) {
@@ -20,8 +21,9 @@ pub view NewDayForm(pattern: read Day?) {
 
   fn start() {
     chosen = copy (@date else return refuse("Choose a date."))
-    new_floor =
-      copy (@floor else return refuse("Enter the least that anyone may be paid for an hour."))
+    new_floor = copy (@floor else return refuse(
+      "Enter the least that anyone may be paid for an hour. Type {allowed_rates}."
+    ))
     var new_tally = Tally { terms: Terms { floor: new_floor } }
     if @carries_over and pattern is some(earlier) {
       new_tally = earlier.tally.cleared()

@@ -11,6 +11,16 @@ test "a new day takes the floor that's entered for it" {
   expect tab.value("Hourly floor") == "19.25" and line_names(tab) == ["Kai", "Noor"]
 }
 
+test "a new day's floor is refused in words that say what's allowed" {
+  tab = open_own_day()
+  tab.click("New day")
+  tab.type("Hourly floor for the day", each("", "0", "abc", "1000.01"))
+  tab.click("Start")
+  expect tab.has_text(css("dialog .alert"), "Type an amount from $0.01 to $1,000")
+  tab.click("Cancel")
+  expect tab.is_visible("Thursday, September 24, 2026")
+}
+
 test "a new day keeps the terms for breaks and sparse blocks" {
   tab = open_own_day()
   terms = [("Paid break", "15"), ("For every", "3"), ("Sparse bonus", "7.50")]

@@ -23,7 +23,8 @@ pub view FormDialog(
   }
 
   <dialog.AlertDialog aria-label={title} on.close={dialogs.close()}>
-    <form on.input={@is_typed_in = true} on.submit={submit()}>
+    // Each form says for itself what's allowed, where Stet would only say "This isn't valid."
+    <form novalidate on.input={@is_typed_in = true} on.submit={submit()}>
       if @is_typed_in { <UnsavedTyping/> }
       <h2>{title}</h2>
       children()

@@ -4,7 +4,7 @@ label { color: var(--muted-foreground); font-size: 0.8rem }
 .input { background: var(--card); white-space: nowrap }
 input { width: 4.1rem; font-variant-numeric: tabular-nums }
 input.short { width: 2.4rem }
-.floor label, .floor input { color: var(--foreground); font-weight: 650 }
+[for="floor"], #floor { color: var(--foreground); font-weight: 650 }
 
 @media (width < 40rem) {
   .terms { display: grid; grid-template-columns: 1fr 1fr; width: 100% }

@@ -1,7 +1,10 @@
 // The terms that apply to everyone on the day. Each is kept when its field is left.
+import browser
+import widgets/toasts
 import ../harvest
 import ../rules/tally { Tally }
 import ./unsaved { UnsavedTyping }
+import ./words { allowed_rates }
 
 pub view TermsBar(tally: Tally) {
   var is_typing = false
@@ -15,56 +18,77 @@ pub view TermsBar(tally: Tally) {
     on.focusout={@is_typing = false}
   >
     if @is_typing { <UnsavedTyping/> }
-    <div class="term floor">
+    <Term field="floor" name="The hourly floor" allowed={allowed_rates}>
       <label for="floor">"Hourly floor"</label>
       <div class="input">
         <span>"$"</span>
         <input
           id="floor"
+          required
           inputmode="decimal"
           value={tally.terms.floor}
           on.change={harvest.change(day => day.tally.terms.floor = value)}
         />
       </div>
-    </div>
-    <div class="term">
+    </Term>
+    <Term field="break-minutes" name="The paid break" allowed="whole minutes from 0 to 60">
       <label for="break-minutes">"Paid break"</label>
       <div class="input">
         <input
           id="break-minutes"
           class="short"
+          required
           inputmode="numeric"
           value={tally.terms.break_minutes}
           on.change={harvest.change(day => day.tally.terms.break_minutes = value)}
         />
         <span>"min"</span>
       </div>
-    </div>
-    <div class="term">
+    </Term>
+    <Term field="break-interval" name="The time for each break" allowed="whole hours from 1 to 12">
       <label for="break-interval">"For every"</label>
       <div class="input">
         <input
           id="break-interval"
           class="short"
+          required
           inputmode="numeric"
           value={tally.terms.break_every_hours}
           on.change={harvest.change(day => day.tally.terms.break_every_hours = value)}
         />
         <span>"hours"</span>
       </div>
-    </div>
-    <div class="term">
+    </Term>
+    <Term field="sparse-bonus" name="The sparse bonus" allowed={allowed_rates}>
       <label for="sparse-bonus">"Sparse bonus"</label>
       <div class="input">
         <span>"$"</span>
         <input
           id="sparse-bonus"
+          required
           inputmode="decimal"
           value={tally.sparse_bonus}
           on.change={harvest.change(day => day.tally.sparse_bonus = value)}
         />
         <span>"a bin"</span>
       </div>
-    </div>
+    </Term>
   </div>
+}
+
+// `field` is the id of the input among `children`. Stet reads that in the person's own language,
+// but would only say "This isn't valid", so it's put in a form that does its own checking.
+view Term(field: HtmlName, name: Str, allowed: Str, children: view()) {
+  fn check() {
+    input = document.get_element_by_id(field)?.as<HTMLInputElement>() else return
+    if input.check_validity() { return }
+    refuse(name, allowed)
+    if input.form is some(form) { await form.reset() }
+  }
+
+  <form class="term" novalidate on.change={await check()} on.submit={}>children()</form>
+}
+
+fn refuse(name: Str, allowed: Str) {
+  toasts.show("{name} wasn't changed. Type {allowed}.", kind: :error, duration: 10s)
 }

@@ -3,6 +3,8 @@ import locale
 import time { Date }
 import ../rules/amounts { Money }
 
+pub const allowed_rates = "an amount from $0.01 to $1,000, such as 18.50"
+
 pub fn money(amount: Money) -> Text { locale.money(amount, "USD") }
 
 pub fn bins(count: Int) -> Text { count.with_noun("bin", "bins") }
