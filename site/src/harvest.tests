@@ -127,6 +127,8 @@ table Typing | opener: Str    | field: Str                | text: Str | has_butt
   break_time | "Bins picked"  | "Paid break"              | "15"      | false
   interval   | "Bins picked"  | "For every"               | "3"       | false
   bonus      | "Bins picked"  | "Sparse bonus"            | "7.50"    | false
+  standby    | "Bins picked"  | "Standby"                 | "1:30"    | false
+  by_hour    | "Bins picked"  | "Standby rate"            | "20.00"   | false
   limit      | "Payday"       | "Overtime limit"          | "48"      | false
   receipt    | "Packing shed" | "Bins received from Gala" | "6"       | true
   names      | "Add pickers"  | "Names"                   | "Yan,"    | true

@@ -17,6 +17,11 @@ pub data Terms {
 
 pub fn Terms.without_standby(self) -> Terms { Terms { ..self, standby_minutes: 0 } }
 
+// A blank is no standby.
+pub fn read_standby(typed: Str) -> StandbyMinutes? {
+  StandbyMinutes.of(try amounts.read_hours(typed))
+}
+
 // Only `Pay.new` can make one of these, so every Pay on the page keeps these claims.
 pub type Pay {
   pub readonly floor: Rate,

@@ -68,3 +68,4 @@ test "picking more never pays less" (terms: Terms, minutes: Minutes, cents: u16,
 }
 
 expect hourly(143.99, 480) == 17.99
+expect read_standby("12:00") == 720 and read_standby("12:01") is none and read_standby(" ") == 0

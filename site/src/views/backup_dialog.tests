@@ -4,7 +4,9 @@ import time
 import ../helpers {
   answer_delete, change_date, fill, open_own_day, respell, sample_totals, start_day, totals,
 }
-import ../payday_steps { cancel_payment, go_to, open_payday, pay_in_full, payments, weeks }
+import ../payday_steps {
+  cancel_payment, go_to, open_day, open_payday, pay_in_full, payments, weeks,
+}
 import ../rules/amounts { Bins }
 import ../rules/day { Day }
 import ../rules/ledger { Ledger }
@@ -61,6 +63,41 @@ test "a backup takes the days to another device, and never replaces a day" {
   choose_backup(phone, contents)
   expect phone.is_visible("Restored 0 days, and left the 2 that you already had.")
   expect phone.value("Noor, bins in Gala") == "4"
+}
+
+fn standby(tab: BrowserTab) -> (Text, Text) { (tab.value("Standby"), tab.value("Standby rate")) }
+
+test "a new day keeps the standby rate and not the time, and a backup has both days as they were" {
+  office = open_own_day()
+  fill(office, "Standby", "1")
+  fill(office, "Standby rate", "20")
+  start_day(office, "2026-09-25")
+  expect standby(office) == ("", "20.00")
+
+  phone = open_tab("/", browser: "phone")
+  choose_backup(phone, back_up(office))
+  expect standby(phone) == ("", "20.00")
+  open_day(phone, "September 24")
+  expect standby(phone) == ("1:00", "20.00") and totals(phone).ends_with(" $207.50")
+}
+
+// The last version without standby wrote this.
+const day_before_standby = `{"date":"2026-09-24","tally":{"terms":{"floor":18.00,"break_minutes":10,"break_every_hours":4},"sparse_bonus":5.00,"blocks":[{"id":1,"name":"Gala","rate":30.00,"is_sparse":false}],"crews":[{"id":0,"members":[{"name":"Kai","minutes":[[1,480]]}],"bins":[[1,6]]}]},"receipts":[]}`
+
+test "a day that was saved or backed up before there was standby has none, and pays what it did" {
+  tab = open_tab("/")
+  if each(true, false) {
+    tab.store_file("days/2026-09-24", day_before_standby.bytes)
+    tab.reload()
+  } else {
+    choose_backup(tab, concat([
+      `{"apple_picking_days":[`,
+      day_before_standby,
+      `],"payments":[],"limits":[]}`,
+    ]))
+  }
+
+  expect standby(tab) == ("", "15.00") and totals(tab) == "6 8:00 6 8:00 $0.00 $187.50"
 }
 
 test "the wrong file restores nothing" {

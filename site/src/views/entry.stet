@@ -128,7 +128,7 @@ fn select_text(cell: Cell) {
 fn complain(message: Str) { toasts.show(message, kind: :error, duration: 10s) }
 
 // Only hours can have been entered with decimals, since bins are whole.
-fn point_out_decimals(entered: [Text]) {
+pub fn point_out_decimals(entered: [Text]) {
   doubtful =
     entered.filter_map(text => amounts.likely_clock_time(text).map(time => (copy text, time)))
   (first, meant) = doubtful.first() else return

@@ -2,7 +2,10 @@
 import browser
 import widgets/toasts
 import ../harvest
+import ../rules/amounts { hours_text }
+import ../rules/pay { StandbyMinutes }
 import ../rules/tally { Tally }
+import ./entry
 import ./unsaved { UnsavedTyping }
 import ./words { allowed_rates }
 
@@ -73,7 +76,48 @@ pub view TermsBar(tally: Tally) {
         <span>"a bin"</span>
       </div>
     </Term>
+    <StandbyTime minutes={tally.terms.standby_minutes}/>
+    <Term field="standby-rate" name="The standby rate" allowed={allowed_rates}>
+      <label for="standby-rate">"Standby rate"</label>
+      <div class="input">
+        <span>"$"</span>
+        <input
+          id="standby-rate"
+          required
+          inputmode="decimal"
+          value={tally.terms.standby_rate}
+          on.change={harvest.change(day => day.tally.terms.standby_rate = value)}
+        />
+        <span>"an hour"</span>
+      </div>
+    </Term>
   </div>
+}
+
+view StandbyTime(minutes: StandbyMinutes) {
+  <div class="term">
+    <label for="standby">"Standby"</label>
+    <div class="input">
+      <input
+        id="standby"
+        inputmode="decimal"
+        autocomplete="off"
+        value={if minutes > 0 { hours_text(minutes) } else { "" }}
+        on.change={set_standby(value)}
+      />
+      <span>"hours"</span>
+    </div>
+  </div>
+}
+
+fn set_standby(typed: Str) {
+  minutes = pay.read_standby(typed) else return refuse(
+    "Standby",
+    "a time of up to 12 hours, such as 1:30 or 1.5, or leave it blank",
+  )
+
+  harvest.change(day => day.tally.terms.standby_minutes = minutes)
+  entry.point_out_decimals([typed])
 }
 
 // `field` is the id of the input among `children`. Stet reads that in the person's own language,

@@ -1,5 +1,5 @@
 import test_tabs { css, open_blank_tab, open_tab }
-import ../helpers { fill, sample_totals, totals }
+import ../helpers { fill, open_own_day, sample_totals, summary, totals }
 
 with test_tabs
 
@@ -23,6 +23,7 @@ test "a floor that's blank, zero or not a sum of money isn't taken" {
 }
 
 const rates = "an amount from $0.01 to $1,000, such as 18.50"
+const times = "a time of up to 12 hours, such as 1:30 or 1.5, or leave it blank"
 
 test "a setting that's refused says what's allowed, and changes nothing" {
   (field, text, allowed) = each(
@@ -31,6 +32,9 @@ test "a setting that's refused says what's allowed, and changes nothing" {
     ("Paid break", "61", "whole minutes from 0 to 60"),
     ("For every", "2.5", "whole hours from 1 to 12"),
     ("Sparse bonus", "1000.01", rates),
+    ("Standby", "12:01", times),
+    ("Standby", "rain", times),
+    ("Standby rate", "0", rates),
   )
 
   tab = open_tab("/")
@@ -48,4 +52,35 @@ test "a setting can be typed with the decimal mark of the person's language" {
   tab.visit("/")
   fill(tab, "Hourly floor", "20,00")
   expect totals(tab).ends_with("$1,672.26") and tab.count(css(".toast")) == 0
+}
+
+test "standby adds to the pay of those with hours, and not to the grid's hours, until Undo" {
+  tab = open_own_day()
+  expect tab.value("Standby") == "" and tab.value("Standby rate") == "15.00"
+  fill(tab, "Standby", "1:30")
+  expect tab.texts(css(".tally tbody tr")) == ["Kai 6 8:00 $210.00", "Noor 0 0:00 $0.00"]
+  expect totals(tab) == "6 8:00 6 8:00 $0.00 $210.00" and tab.count(css(".toast")) == 0
+  tab.click("Undo")
+  expect tab.value("Standby") == "" and totals(tab) == "6 8:00 6 8:00 $0.00 $187.50"
+}
+
+test "the standby rate can be changed and undone, and a blank time is no standby" {
+  tab = open_own_day()
+  fill(tab, "Standby", "0:50")
+  fill(tab, "Standby rate", "15.50")
+  expect totals(tab).ends_with(" $200.42")
+  tab.click("Undo")
+  fill(tab, "Standby", "4")
+  expect tab.value("Standby rate") == "15.00" and totals(tab).ends_with(" $247.50")
+  expect summary(tab)[3] == "Block rates None too low Half or more reach the floor"
+  fill(tab, "Standby", "")
+  expect totals(tab).ends_with(" $187.50")
+}
+
+test "standby of 1.30 is read as 1:18, with the grid's warning" {
+  tab = open_own_day()
+  fill(tab, "Standby", "1.30")
+  warning = "“1.30” was read as decimal hours, which is 1:18. Type 1.5 if you meant 1:30."
+  expect tab.count(css(".toast"), showing: warning) == 1
+  expect tab.value("Standby") == "1:18" and totals(tab).ends_with(" $207.00")
 }
