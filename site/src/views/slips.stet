@@ -4,7 +4,7 @@ import locale
 import widgets/dialog
 import ../rules/amounts { hours_text, share_text }
 import ../rules/day { Day }
-import ../rules/pay { Pay }
+import ../rules/pay { Pay, Terms }
 import ../rules/payroll { Share, Slip }
 import ../rules/tally { Block, Crew, Tally }
 import ./dialogs
@@ -47,10 +47,17 @@ view PaySlip(day: Day, slip: Slip) {
       if share.minutes > 0 or share.pay > 0 { <ShareItem tally={day.tally} share={share}/> }
     }
     <Item title="Paid breaks" detail={about_breaks(slip.pay)} amount={money(slip.pay.breaks)}/>
+    if slip.pay.standby_minutes > 0 {
+      <Item
+        title="Standby"
+        detail="{hours_text(slip.pay.standby_minutes)} at {money(day.tally.terms.standby_rate)} an hour"
+        amount={money(slip.pay.standby)}
+      />
+    }
     if slip.pay.top_up > 0 {
       <Item
         title="Top-up"
-        detail="To reach the floor of {money(slip.pay.floor)} an hour"
+        detail={about_top_up(slip.pay, day.tally.terms)}
         amount={money(slip.pay.top_up)}
       />
     }
@@ -96,7 +103,13 @@ fn about_breaks(earned: Pay) -> Text {
   "{earned.break_minutes} minutes at {if is_at_floor { "the floor" } else { "your own picking rate" }}"
 }
 
+fn about_top_up(earned: Pay, terms: Terms) -> Text {
+  covers_standby = earned.standby_minutes > 0 and terms.standby_rate < earned.floor
+  "To reach the floor of {money(earned.floor)} an hour{if covers_standby { ", for standby too" } else { "" }}"
+}
+
 fn about_total(earned: Pay) -> Text {
   hourly = pay.hourly(earned.total, earned.paid_minutes()) else return "No hours were entered"
-  "{money(hourly)} an hour for {hours_text(earned.paid_minutes())} hours, with breaks"
+  extras = if earned.standby_minutes > 0 { "breaks and standby" } else { "breaks" }
+  "{money(hourly)} an hour for {hours_text(earned.paid_minutes())} hours, with {extras}"
 }

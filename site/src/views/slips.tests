@@ -63,3 +63,34 @@ test "someone with hours and no bins is on the pay table, and gets a slip for th
   expect tab.texts(css(".slip h2")) == ["Kai", "Noor"]
   expect tab.texts(css(".slip dd")).last() == "$57.00"
 }
+
+test "a slip has the standby's time, rate and amount" {
+  tab = open_own_day()
+  fill(tab, "Standby", "1:30")
+  tab.click(role(:tab, "Pay"))
+  tab.click("Pay slips")
+  expect tab.texts(css(".slip dl > div")) == [
+    "Gala 6 bins at $30.00, in 8:00 hours $180.00",
+    "Paid breaks 20 minutes at your own picking rate $7.50",
+    "Standby 1:30 at $15.00 an hour $22.50",
+    "Pay for the day $21.35 an hour for 9:50 hours, with breaks and standby $210.00",
+  ]
+}
+
+test "a slip says when its top-up also brings standby up to the floor" {
+  tab = open_own_day()
+  fill(tab, "Kai, bins in Gala", "4")
+  fill(tab, "Standby", "1")
+  tab.click(role(:tab, "Pay"))
+  tab.click("Pay slips")
+  expect tab.texts(css(".slip dl > div"))[2..] == [
+    "Standby 1:00 at $15.00 an hour $15.00",
+    "Top-up To reach the floor of $18.00 an hour, for standby too $27.00",
+    "Pay for the day $18.00 an hour for 9:20 hours, with breaks and standby $168.00",
+  ]
+
+  tab.click("Close")
+  fill(tab, "Standby rate", "18")
+  tab.click("Pay slips")
+  expect tab.texts(css(".slip dl > div"))[3] == "Top-up To reach the floor of $18.00 an hour $24.00"
+}

@@ -33,6 +33,7 @@ pub view WeekSlipsDialog(week: Date) {
 
 view WeekSlip(week: Date, account: Account, worked: List<DaySlip>, received: List<Received>) {
   figures = account.figures
+  has_standby = worked.any(it => it.slip.pay.standby_minutes > 0)
 
   <SlipFrame picker={account.picker} period={words.week_title(week)}>
     view top() {
@@ -40,7 +41,7 @@ view WeekSlip(week: Date, account: Account, worked: List<DaySlip>, received: Lis
     }
     <Item
       title="Days' pay"
-      detail="For {hours_text(figures.paid_minutes)} paid hours, with breaks and top-ups"
+      detail="For {hours_text(figures.paid_minutes)} paid hours, with breaks{if has_standby { ", standby" } else { "" }} and top-ups"
       amount={money(figures.days_pay)}
     />
     <Item
@@ -72,7 +73,7 @@ view Days(worked: List<DaySlip>) {
         <tr>
           <td>"{locale.date(date, :short_weekday)}, {locale.date(date, :month_and_day)}"</td>
           <td>{share_text(totals.bins)}</td>
-          <td>{hours_text(totals.work_minutes + totals.break_minutes)}</td>
+          <td>{hours_text(own.sum(it => it.slip.pay.paid_minutes()))}</td>
           <td>
             if totals.top_up > 0 { "{money(totals.top_up)}" } else { "–" }
           </td>

@@ -1,6 +1,8 @@
 import test_tabs { BrowserTab, css }
 import ../helpers { fill }
-import ../payday_steps { cancel_payment, correct_tuesday, open_payday, pay_in_full }
+import ../payday_steps {
+  cancel_payment, correct_tuesday, go_to, open_day, open_payday, pay_in_full, week_rows,
+}
 import ../rules/usual_week { day_of, usual_days }
 
 with test_tabs
@@ -71,4 +73,19 @@ test "each slip fits upright paper, and nothing else is printed" {
   expect tab.count(css(".slip")) == 2 and not tab.overflows_horizontally(css("html, .slip"))
   expect tab.bounding_boxes(css(".slip"))
     .all(box => box.x + box.width <= 640.0 and box.height <= 900.0)
+}
+
+test "standby that's added to a paid week is due with its overtime, and is on the slip" {
+  tab = open_payday(List.filled_by(6, i => day_of(21 + i, [("Kai", 6, 480)])))
+  pay_in_full(tab)
+  open_day(tab, "September 23")
+  go_to(tab, "Tally")
+  fill(tab, "Standby", "2")
+  go_to(tab, "Payday")
+  expect week_rows(tab)[0] == "Kai 52:00 $1,155.00 12:00 $133.27 $1,288.27 $1,237.50 $50.77 –"
+  tab.click("Pay slips")
+  expect slip(tab, 1)[2] == "Wed, Sep 23 6 10:20 – $217.50"
+  expect slip(tab, 1)[6]
+    == "Days' pay For 52:00 paid hours, with breaks, standby and top-ups $1,155.00"
+  expect slip(tab, 1).last() == "Due $50.77"
 }
