@@ -12,6 +12,7 @@
   --leaf: light-dark(#3f7d45, #79b87e);
   --leaf-light: light-dark(#a9cf8f, #44693f);
   --gold: light-dark(#e09a1a, #eeb343);
+  --frost: light-dark(#6b9cc4, #7fb0d8);
   --page-margin: max(1rem, (100vw - 76rem) / 2);
 }
 

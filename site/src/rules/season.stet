@@ -11,7 +11,7 @@ import ./tally { is_same_name, name_key }
 pub data PickerTotals { picker: Text, days: Int, totals: Totals }
 pub PickerTotals is fields.Fields
 
-pub data Period { daily: List<(Date, Totals)>, bins: BinShare, total: Money }
+pub data Period { daily: List<(Date, Totals)>, bins: BinShare, standby: Money, total: Money }
 
 // The slip of someone who worked, and the day that it's for.
 pub data DaySlip { date: Date, slip: Slip }
@@ -39,6 +39,7 @@ pub fn by_day(days: [Day]) -> Period {
   }
 
   claim result.total.units == days.sum(day => day.slips().sum(slip => slip.pay.total.units))
+  claim result.standby.units == days.sum(day => day.slips().sum(slip => slip.pay.standby.units))
   claim result.bins.units
     == days.sum(day => day.slips().sum(slip => slip.shares.sum(share => share.bins.units)))
 
@@ -46,6 +47,7 @@ pub fn by_day(days: [Day]) -> Period {
   Period {
     daily,
     bins: daily.sum(((_, totals)) => totals.bins),
+    standby: daily.sum(((_, totals)) => totals.standby),
     total: daily.sum(((_, totals)) => totals.total),
   }
 }

@@ -19,6 +19,7 @@
 
 .piece { background: var(--leaf) }
 .breaks { background: var(--leaf-light) }
+.standby { background: var(--frost) }
 .top-up { background: var(--gold) }
 .floor { background: var(--foreground) }
 

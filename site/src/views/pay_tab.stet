@@ -18,6 +18,7 @@ data Row {
   minutes: Int,
   piece: Money,
   breaks: Money,
+  standby: Money,
   top_up: Money,
   total: Money,
   hourly: Money?,
@@ -32,6 +33,7 @@ fn row_for(slip: Slip) -> Row {
     minutes: slip.pay.work_minutes,
     piece: slip.pay.piece,
     breaks: slip.pay.breaks,
+    standby: slip.pay.standby,
     top_up: slip.pay.top_up,
     total: slip.pay.total,
     hourly: pay.hourly(slip.pay.total, slip.pay.paid_minutes()),
@@ -48,6 +50,7 @@ pub view PayTab(tally: Tally, slips: List<Slip>) {
     column("minutes", "Hours"),
     column("piece", "Piece pay", cell_class: "wide-only"),
     column("breaks", "Breaks", cell_class: "wide-only"),
+    column("standby", "Standby pay", hidden: @rows.all(row => row.standby == 0)),
     column("top_up", "Top-up"),
     column("total", "Pay", cell_class: "card-top"),
     column("hourly", "For each paid hour", cell_class: "chart"),
@@ -81,6 +84,7 @@ pub view PayTab(tally: Tally, slips: List<Slip>) {
             "minutes" => "{hours_text(row.minutes)}"
             "piece" => "{money(row.piece)}"
             "breaks" => "{money(row.breaks)}"
+            "standby" => if row.standby > 0 { "{money(row.standby)}" } else { "–" }
             "top_up" => if row.top_up > 0 {
               <b class="warning">{money(row.top_up)}</b>
             } else {
@@ -105,6 +109,9 @@ view Sum(totals: Totals, floor: Money) {
   <p class="sum">
     <span><i class="piece"></i>"Piece pay " <b>{money(totals.piece)}</b></span>
     <span>" + " <i class="breaks"></i>"Paid breaks " <b>{money(totals.breaks)}</b></span>
+    if totals.standby > 0 {
+      <span>" + " <i class="standby"></i>"Standby " <b>{money(totals.standby)}</b></span>
+    }
     <span>" + " <i class="top-up"></i>"Top-ups " <b>{money(totals.top_up)}</b></span>
     <span>" = " <b>{money(totals.total)}</b></span>
     <span class="end muted">" " <i class="floor"></i>"The floor, {money(floor)} an hour"</span>
@@ -119,6 +126,7 @@ view HourlyBar(row: Row, floor: Money, widest: Money) {
         <div class="bar" style.width="{percent(hourly, widest)}%">
           <i class="piece" style.width="{percent(row.piece, row.total)}%"></i>
           <i class="breaks" style.width="{percent(row.breaks, row.total)}%"></i>
+          <i class="standby" style.width="{percent(row.standby, row.total)}%"></i>
           <i class="top-up" style.width="{percent(row.top_up, row.total)}%"></i>
         </div>
         <i class="floor" style.left="{percent(floor, widest)}%"></i>

@@ -1,5 +1,5 @@
 import test_tabs { css, open_tab, role }
-import ../helpers { add_people }
+import ../helpers { add_people, fill, open_own_day, summary }
 
 with test_tabs
 
@@ -33,4 +33,23 @@ test "a topped-up picker's bar ends on the floor's line" {
   expect (floor.x - track.x - 0.556 * track.width).abs() < 1.0
   expect (top_up.x + top_up.width - floor.x).abs() < 1.0
   expect (top_up.width - 0.156 * 0.556 * track.width).abs() < 1.0
+}
+
+test "the pay table has standby while there's any, and the top-up stays as it was" {
+  tab = open_own_day()
+  tab.paste("Noor, bins in Gala", "4\t8")
+  tab.click(role(:tab, "Pay"))
+  fill(tab, "Standby rate", "20")
+  fill(tab, "Standby", "1")
+  expect tab.texts(css(".pay-table tr:has(.hourly)")) == [
+    "Kai 6 8:00 $180.00 $7.50 $20.00 – $207.50 $22.23",
+    "Noor 4 8:00 $120.00 $6.00 $20.00 $24.00 $170.00 $18.21",
+  ]
+  expect tab.texts(css(".sum b")) == ["$300.00", "$13.50", "$40.00", "$24.00", "$377.50"]
+  expect summary(tab)[1] == "To pay $377.50 $24.00 tops up 1 picker"
+
+  // The column may go while the table is sorted by it.
+  tab.click(css(".pay-table th button", showing: "Standby pay"))
+  fill(tab, "Standby", "")
+  expect tab.count(css(".hourly")) == 2 and not tab.has_text(css(".panel"), "Standby")
 }

@@ -33,13 +33,14 @@
 
 .bar { display: flex; height: 0.85rem; print-color-adjust: exact }
 .earned { border-radius: 3px 0 0 3px; background: var(--leaf) }
+.standby { background: var(--frost) }
 .top-up { background: var(--gold) }
 
 .swatch {
   display: inline-block;
   width: 0.7rem;
   height: 0.7rem;
-  margin-inline-end: 0.35rem;
+  margin-inline: 0.5rem 0.35rem;
   border-radius: 3px;
 }
 

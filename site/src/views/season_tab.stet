@@ -26,6 +26,7 @@ pub view SeasonTab() {
       <p class="lead">
         <b>"{money(@period.total)}"</b>
         " for {share_text(@period.bins)} bins over {@days.size.with_noun("day", "days")}"
+        if @period.standby > 0 { ", of which {money(@period.standby)} is standby" }
       </p>
       <button class="end" disabled={@days.is_empty()} on.click={downloads.save_pay(@days)}>
         <Icon name={icons.download}/>"Download CSV"
@@ -56,6 +57,7 @@ view PickerTable(rows: List<PickerTotals>) {
     column("days", "Days"),
     column("totals.bins", "Bins"),
     column("totals.work_minutes", "Hours"),
+    column("totals.standby", "Standby pay", hidden: rows.all(row => row.totals.standby == 0)),
     column("totals.top_up", "Top-ups"),
     column("totals.total", "Pay", cell_class: "card-top"),
   ]
@@ -83,6 +85,11 @@ view PickerTable(rows: List<PickerTotals>) {
           "days" => "{row.days}"
           "totals.bins" => "{share_text(row.totals.bins)}"
           "totals.work_minutes" => "{hours_text(row.totals.work_minutes)}"
+          "totals.standby" => if row.totals.standby > 0 {
+            "{money(row.totals.standby)}"
+          } else {
+            "–"
+          }
           "totals.top_up" => if row.totals.top_up > 0 {
             <b class="warning">{money(row.totals.top_up)}</b>
           } else {
@@ -101,7 +108,12 @@ view DayChart(daily: List<(Date, Totals)>) {
   <section class="panel">
     <header>
       <h2>"By day"</h2>
-      <small class="muted"><i class="top-up swatch"></i>"Top-ups"</small>
+      <small class="muted">
+        if daily.any(((_, totals)) => totals.standby > 0) {
+          <i class="standby swatch"></i>"Standby "
+        }
+        <i class="top-up swatch"></i>"Top-ups"
+      </small>
     </header>
     <ul class="days">
       for (date, totals) in daily key date {
@@ -111,7 +123,10 @@ view DayChart(daily: List<(Date, Totals)>) {
           </button>
           <span class="bar" aria-hidden="true">
             if widest > 0 {
-              <i class="earned" style.width="{percent(totals.total - totals.top_up, widest)}%"></i>
+              <i class="earned" style.width="{percent(totals.piece + totals.breaks, widest)}%"></i>
+              if totals.standby > 0 {
+                <i class="standby" style.width="{percent(totals.standby, widest)}%"></i>
+              }
               <i class="top-up" style.width="{percent(totals.top_up, widest)}%"></i>
             }
           </span>

@@ -1,5 +1,7 @@
 import test_tabs { BrowserTab, css, open_tab, role }
 import ../helpers { add_people, fill, line_names, open_own_day, start_day }
+import ../payday_steps { go_to, open_payday }
+import ../rules/usual_week { day_of, with_standby }
 
 with test_tabs
 
@@ -25,6 +27,23 @@ test "the season adds up each picker's days, and a good day doesn't cancel a top
 
   tab.click("Sep 24")
   expect tab.value("Kai, bins in Gala") == "6"
+}
+
+test "the season shows standby pay for a period that has any" {
+  var days = List.filled_by(6, i => day_of(21 + i, [("Kai", 6, 480)]))
+  days[2] = with_standby(days[2], 120, 15)
+  tab = open_payday(days)
+  go_to(tab, "Season")
+  expect tab.texts(css(".period .lead"))
+    == ["$1,155.00 for 36 bins over 6 days, of which $30.00 is standby"]
+  expect tab.texts(css(".by-picker tr:has(b)")) == ["Kai 6 36 48:00 $30.00 – $1,155.00"]
+  expect tab.texts(css(".days li"))[2] == "Sep 23 6 bins $217.50"
+  full = tab.bounding_boxes(css(".bar"))[0].width
+  expect (tab.bounding_box(css(".days .standby")).width * 217.5 / full - 30.0).abs() < 1.0
+
+  tab.type("From", "2026-09-24")
+  expect tab.texts(css(".period .lead")) == ["$562.50 for 18 bins over 3 days"]
+  expect not tab.has_text(css(".season"), "Standby")
 }
 
 test "a pay period includes both of its ends" {
