@@ -148,7 +148,7 @@ pub fn csv_text(rows: [List<Text>]) -> Text {
 }
 
 fn sheet(days: [Day]) -> List<List<Text>> {
-  claim result.size == 1 + day_slips(days).size and result.all(row => row.size == 10)
+  claim result.size == 1 + day_slips(days).size and result.all(row => row.size == 12)
   claim result[0] == headings
   claim every i, paid in day_slips(days) { is_row_of(result[1 + i], paid) }
 
@@ -174,6 +174,8 @@ const headings: List<Text> = [
   "Break pay",
   "Top-up",
   "Pay",
+  "Standby minutes",
+  "Standby pay",
 ]
 
 fn cells_for(paid: DaySlip) -> List<Text> {
@@ -191,13 +193,15 @@ fn cells_for(paid: DaySlip) -> List<Text> {
     "{pay.breaks}",
     "{pay.top_up}",
     "{pay.total}",
+    "{pay.standby_minutes}",
+    "{pay.standby}",
   ]
 }
 
 // Whether the clerk would read this slip's date, name, minutes and amounts from the row.
 spec fn is_row_of(row: [Text], paid: DaySlip) -> Bool {
   pay = paid.slip.pay
-  row.size == 10
+  row.size == 12
     and row[0] == "{paid.date}"
     and row[1] == paid.slip.picker
     and row[3].to_int() == pay.work_minutes
@@ -207,6 +211,8 @@ spec fn is_row_of(row: [Text], paid: DaySlip) -> Bool {
     and Money.read(row[7]) == pay.breaks
     and Money.read(row[8]) == pay.top_up
     and Money.read(row[9]) == pay.total
+    and row[10].to_int() == pay.standby_minutes
+    and Money.read(row[11]) == pay.standby
 }
 
 spec fn cents_in(row: [Text], column: Size) -> Int {

@@ -1,7 +1,8 @@
 import ./amounts { Bins, Minutes }
-import ./pay { Terms }
+import ./pay { StandbyMinutes, Terms }
 import ./tally { Crew, CrewId, Member, Tally }
 import ./sample
+import ./usual_week { with_standby }
 
 type Name = kai | big_kai | noor | formula | quoted
 data Work { who: Name, bins: Bins, minutes: Minutes }
@@ -62,15 +63,26 @@ fn amount_in(file: csv.Reader, column: Str) -> Money {
   Money.read(file.get(column) else "") else panic("{column} is an amount")
 }
 
-test "the CSV, as a program reads it, agrees with both of the season's tables" (drawn: Days) {
-  days = List.filled_by(drawn.size, i => day_of(i + 1, drawn[i]))
+test "the CSV, as a program reads it, agrees with both of the season's tables" (
+  drawn: Days,
+  standby: StandbyMinutes,
+) {
+  // Every other day has standby.
+  days = List.filled_by(
+    drawn.size,
+    i => with_standby(day_of(i + 1, drawn[i]), if i % 2 == 0 { standby } else { 0 }, 15),
+  )
   var file = csv.named_reader(to_csv(days), ',')
   var by_name = Map<Text, (BinShare, Money)>(), by_date = Map<Text, Money>()
   while file.next() {
     bins = BinShare.read(file.get("Bins") else "") else panic("the bins are a number")
     (piece, pay) = (amount_in(file, "Piece pay"), amount_in(file, "Pay"))
     expect piece.units == bins.units * 30
-    expect pay == piece + amount_in(file, "Break pay") + amount_in(file, "Top-up")
+    expect pay
+      == piece
+        + amount_in(file, "Break pay")
+        + amount_in(file, "Top-up")
+        + amount_in(file, "Standby pay")
     edit sums =
       by_name.get_or_insert(csv.unescape_formula(file.get("Picker") else "").lower_ascii(), (0, 0))
     sums = (sums.0 + bins, sums.1 + pay)
@@ -93,9 +105,9 @@ test "the CSV has its headings, and a name can't break a row or run as a formula
     Work { who: :formula, bins: 2, minutes: 60 },
   ])
   expect to_csv([day]).lines() == [
-    "Date,Picker,Bins,Minutes picking,Minutes of paid breaks,Hourly floor,Piece pay,Break pay,Top-up,Pay",
-    `2026-09-01,"Ruiz, ""Ana""",1,180,10,18.00,30.00,3.00,24.00,57.00`,
-    `"2026-09-01","'=1+1","2","60","0","18.00","60.00","0.00","0.00","60.00"`,
+    "Date,Picker,Bins,Minutes picking,Minutes of paid breaks,Hourly floor,Piece pay,Break pay,Top-up,Pay,Standby minutes,Standby pay",
+    `2026-09-01,"Ruiz, ""Ana""",1,180,10,18.00,30.00,3.00,24.00,57.00,0,0.00`,
+    `"2026-09-01","'=1+1","2","60","0","18.00","60.00","0.00","0.00","60.00","0","0.00"`,
   ]
 }
 

@@ -64,8 +64,8 @@ test "a pay period's table and CSV leave out the days that were paid before it" 
     == ["Kai 1 4 8:00 $24.00 $150.00", "Noor 1 2 2:00 – $60.00"]
   tab.click("Download CSV")
   expect tab.downloads()[0].text().lines()[1..] == [
-    "2026-09-25,Kai,4,480,20,18.00,120.00,6.00,24.00,150.00",
-    "2026-09-25,Noor,2,120,0,18.00,60.00,0.00,0.00,60.00",
+    "2026-09-25,Kai,4,480,20,18.00,120.00,6.00,24.00,150.00,0,0.00",
+    "2026-09-25,Noor,2,120,0,18.00,60.00,0.00,0.00,60.00,0,0.00",
   ]
 }
 
@@ -75,9 +75,9 @@ test "the CSV has a row for each picker on each day that they worked" {
   file = tab.downloads()[0]
   expect file.name == "pay-2026-09-24-to-2026-09-25.csv"
   expect file.text().lines()[1..] == [
-    "2026-09-24,Kai,6,480,20,18.00,180.00,7.50,0.00,187.50",
-    "2026-09-25,Kai,4,480,20,18.00,120.00,6.00,24.00,150.00",
-    "2026-09-25,Noor,2,120,0,18.00,60.00,0.00,0.00,60.00",
+    "2026-09-24,Kai,6,480,20,18.00,180.00,7.50,0.00,187.50,0,0.00",
+    "2026-09-25,Kai,4,480,20,18.00,120.00,6.00,24.00,150.00,0,0.00",
+    "2026-09-25,Noor,2,120,0,18.00,60.00,0.00,0.00,60.00,0,0.00",
   ]
 }
 
@@ -86,7 +86,21 @@ test "the Pay tab downloads its own day" {
   tab.click(role(:tab, "Pay"))
   tab.click("Download CSV")
   rows = tab.downloads()[0].text().lines()
-  expect rows.size == 10 and rows[2].ends_with(",Tomás Vega,8,480,20,18.50,230.00,9.59,0.00,239.59")
+  expect rows.size == 10
+    and rows[2].ends_with(",Tomás Vega,8,480,20,18.50,230.00,9.59,0.00,239.59,0,0.00")
+}
+
+test "the CSV ends with the standby's minutes and pay, which Undo takes back" {
+  tab = open_own_day()
+  fill(tab, "Standby", "1:30")
+  tab.click(role(:tab, "Pay"))
+  tab.click("Download CSV")
+  tab.click("Undo")
+  tab.click("Download CSV")
+  expect tab.downloads().map(file => file.text().lines()[1..].join("\n")) == [
+    "2026-09-24,Kai,6,480,20,18.00,180.00,7.50,0.00,210.00,90,22.50",
+    "2026-09-24,Kai,6,480,20,18.00,180.00,7.50,0.00,187.50,0,0.00",
+  ]
 }
 
 test "someone who comes back is spelled as they were before" {
