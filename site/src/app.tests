@@ -70,6 +70,22 @@ test "one of a large crew can be paid alone, and then the rest" {
   expect tab.count(css(".slip")) == 60
 }
 
+test "the day's settings and four figures are on every tab but Payday and Season" {
+  tab = open_own_day()
+  for section in ["Payday", "Tally", "Pay", "Season", "Shed", "Rates"] {
+    tab.click(role(:tab, section))
+    shown = (tab.count(css(".terms input")), summary(tab).size)
+    expect shown == if section is "Payday" | "Season" { (0, 0) } else { (6, 4) }
+  }
+}
+
+test "a setting that's still in its field is kept when Payday takes the field away" {
+  tab = open_own_day()
+  tab.type("Standby", "2")
+  tab.click(role(:tab, "Payday"))
+  expect tab.texts(css(".weeks li")) == ["Sep 21, 2026 $217.50 due"]
+}
+
 test "every tab fits a phone" {
   set_time_limit(120s)
   tab = if each(true, false) { open_tab("/") } else { open_own_day() }

@@ -1,11 +1,11 @@
 // The tabs of a day, and which of them is open.
-pub table Section | label: Str {
-  tally           | "Tally"
-  pay             | "Pay"
-  shed            | "Shed"
-  rates           | "Rates"
-  payday          | "Payday"
-  season          | "Season"
+pub table Section | label: Str | is_for_one_day: Bool {
+  tally           | "Tally"    | true
+  pay             | "Pay"      | true
+  shed            | "Shed"     | true
+  rates           | "Rates"    | true
+  payday          | "Payday"   | false
+  season          | "Season"   | false
 }
 
 pub var current = Section.tally
