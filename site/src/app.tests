@@ -1,5 +1,5 @@
 import json
-import test_tabs { BrowserTab, css, open_tab, role }
+import test_tabs { BrowserTab, css, open_tab, role, wait }
 import time
 import ./helpers { open_own_day, summary }
 import ./rules/pay { Terms }
@@ -68,6 +68,28 @@ test "one of a large crew can be paid alone, and then the rest" {
   expect tab.texts(css(".weeks li")) == ["Aug 31, 2026 Nothing due"]
   tab.click("Pay slips")
   expect tab.count(css(".slip")) == 60
+}
+
+test "a large crew's payment keeps its total and Confirm in sight, on a laptop or a phone" {
+  set_time_limit(120s)
+  (width, height) = each((1366, 800), (360, 640))
+  tab = open_busy_season(1)
+
+  // This gives the list a warning, which takes up room too.
+  tab.store_file("days/2026-09-02", "nonsense".bytes)
+  tab.resize(width, height)
+  tab.click(role(:tab, "Payday"))
+  tab.click("Record a payment")
+  wait(1s)
+  frame = tab.bounding_box(css("dialog"))
+  expect frame.y >= 0.0 and frame.y + frame.height <= F64(height)
+  for box in tab.bounding_boxes(css("dialog :is(.to-pay, .primary)")) {
+    expect box.y >= frame.y and box.y + box.height <= frame.y + frame.height
+  }
+
+  // The end of the list can still be reached.
+  tab.click(css("dialog li:last-child label"))
+  expect tab.has_text(css(".to-pay"), "to 59 pickers")
 }
 
 test "the day's settings and four figures are on every tab but Payday and Season" {

@@ -38,7 +38,7 @@ pub view PaymentForm(week: Date) {
     }
   }
 
-  <dialog.AlertDialog aria-label="New payment" on.close={dialogs.close()}>
+  <dialog.AlertDialog class="payment" aria-label="New payment" on.close={dialogs.close()}>
     <form on.submit={confirm()}>
       <h2>"Pay the week of {locale.date(week, :long)}"</h2>
       if @was_stale {
@@ -51,30 +51,32 @@ pub view PaymentForm(week: Date) {
           <button type="button" on.click={@was_stale = false}>"Show the new amounts"</button>
         }
       } else {
-        <WeekWarnings week={week}/>
-        <label>
-          <input
-            type="checkbox"
-            checked={@ticked.size == @listed.size}
-            on.change={for payout in @listed { tick(payout.picker, checked) }}
-          />
-          "Everyone"
-        </label>
-        <ul class="list">
-          for payout in @listed {
-            <li>
-              <label>
-                <input
-                  type="checkbox"
-                  checked={@ticked.has(payout)}
-                  on.change={tick(payout.picker, checked)}
-                />
-                <span class="name">{payout.picker}</span>
-                <span class="number">" {money(payout.amount)}"</span>
-              </label>
-            </li>
-          }
-        </ul>
+        <div class="stack choices">
+          <WeekWarnings week={week}/>
+          <label>
+            <input
+              type="checkbox"
+              checked={@ticked.size == @listed.size}
+              on.change={for payout in @listed { tick(payout.picker, checked) }}
+            />
+            "Everyone"
+          </label>
+          <ul class="list">
+            for payout in @listed {
+              <li>
+                <label>
+                  <input
+                    type="checkbox"
+                    checked={@ticked.has(payout)}
+                    on.change={tick(payout.picker, checked)}
+                  />
+                  <span class="name">{payout.picker}</span>
+                  <span class="number">" {money(payout.amount)}"</span>
+                </label>
+              </li>
+            }
+          </ul>
+        </div>
         <p class="to-pay">
           <b>{money(@total)}</b>" to {@ticked.size.with_noun("picker", "pickers")}"
         </p>
