@@ -99,6 +99,24 @@ pub proof fn more_piece_pay_never_pays_less(terms: Terms, minutes: Size, less: M
   claim Pay(terms, minutes, less).total <= Pay(terms, minutes, more).total
 }
 
+pub proof fn standby_only_adds(terms: Terms, minutes: Size, piece: Money) {
+  require piece >= 0
+
+  spec now = Pay(terms, minutes, piece)
+  spec without = Pay(Terms { ..terms, standby_minutes: 0 }, minutes, piece)
+  claim now.piece == without.piece and now.work_minutes == without.work_minutes
+  claim now.break_minutes == without.break_minutes and now.breaks == without.breaks
+
+  // Nobody pays for their own standby out of a top-up.
+  claim now.total.units >= without.total.units + now.standby.units
+
+  // A top-up grows only if the day would be under the floor, which takes a rate that's under it.
+  claim (now.top_up == without.top_up)
+    == ((without.total.units + now.standby.units) * 60
+      >= terms.floor.units * (minutes + now.break_minutes + now.standby_minutes))
+  claim if terms.standby_rate >= terms.floor { now.top_up == without.top_up }
+}
+
 // There's a break for each interval that was worked, and one for what's left if that's over half.
 pub fn breaks_earned(terms: Terms, work_minutes: Size) -> Size {
   claim -30 * terms.break_every_hours

@@ -117,6 +117,8 @@ pub fn slips(tally: Tally) -> List<Slip> {
     slip.pay == Pay(terms_on(slip, tally.terms), slip.pay.work_minutes, slip.pay.piece)
   }
 
+  claim has_standby_once(result, tally.terms)
+
   // The fractions on the slips add back to the whole bins that were typed.
   claim every slip in result { slip.shares.all(share => share.bins >= 0) }
   claim result.sum(slip => slip.shares.sum(share => share.bins.units))
@@ -142,6 +144,12 @@ pub fn slips(tally: Tally) -> List<Slip> {
     }
 
     invariant every slip in found { slip.pay.piece.units == pay_of(shares, slip.picker) }
+    invariant every i, slip in found {
+      slip.picker == groups[i].key and identical(slip.shares, groups[i].value)
+    }
+
+    invariant has_standby_once(found, tally.terms)
+      and are_given_standby(stood_by, found, tally.terms)
 
     prove own.sum(share => Int(share.minutes)) == minutes_of(shares, picker)
     prove own.sum(share => share.pay.units) == pay_of(shares, picker)
@@ -160,6 +168,40 @@ pub fn slips(tally: Tally) -> List<Slip> {
 
 fn pay_for(shares: [Share], terms: Terms) -> Pay {
   Pay(terms, shares.sum(share => Int(share.minutes)), shares.sum(share => share.pay))
+}
+
+// Whether everyone with hours has the day's standby on just one slip, however their name is
+// spelled, and nobody else has any.
+pub spec fn has_standby_once(all: [Slip], terms: Terms) -> Bool {
+  (every slip in all {
+    if slip.pay.work_minutes > 0 {
+      any own in all {
+        name_key(own.picker) == name_key(slip.picker)
+          and own.pay.standby_minutes == terms.standby_minutes
+      }
+    } else {
+      slip.pay.standby_minutes == 0
+    }
+  })
+    and every later in 0..all.size {
+      every earlier in 0..later {
+        name_key(all[earlier].picker) != name_key(all[later].picker)
+          or all[earlier].pay.standby_minutes == 0
+          or all[later].pay.standby_minutes == 0
+      }
+    }
+}
+
+// Whether these are the keys of just those who have had the day's standby.
+spec fn are_given_standby(keys: Set<Text>, all: [Slip], terms: Terms) -> Bool {
+  (every slip in all {
+    slip.pay.standby_minutes == 0 or keys.has(name_key(slip.picker))
+  })
+    and every who in keys {
+      any slip in all {
+        name_key(slip.picker) == who and slip.pay.standby_minutes == terms.standby_minutes
+      }
+    }
 }
 
 // A slip has all of the day's standby, or none of it.

@@ -1,7 +1,7 @@
 // Finds the blocks whose rate is too low for most of their pickers, and a rate that would do.
 import ./amounts { Money, Rate }
 import ./apportion
-import ./pay
+import ./pay { StandbyMinutes, Terms }
 import ./payroll { minutes_in_block, part_on_line, pay_in_block, pay_on_line }
 import ./sharing
 import ./tally { Block, BlockId, Crew, Tally }
@@ -67,6 +67,16 @@ pub fn is_too_low(tally: Tally, block: Block) -> Bool {
     pace => pace.pay.units * 60 < tally.terms.floor.units * pace.minutes,
   )
   are_most_under(found, tally.terms.floor)
+}
+
+pub proof fn standby_never_changes_a_verdict(
+  tally: Tally,
+  block: Block,
+  minutes: StandbyMinutes,
+  rate: Rate,
+) {
+  spec terms = Terms { ..tally.terms, standby_minutes: minutes, standby_rate: rate }
+  claim is_too_low(Tally { ..tally, terms }, block) == is_too_low(tally, block)
 }
 
 // Returns the block at the lowest higher rate that isn't too low. There's none if its rate is high
