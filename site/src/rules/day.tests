@@ -1,7 +1,7 @@
 import ./amounts { Bins, Minutes, Money }
 import ./backup
 import ./ledger { Ledger }
-import ./pay { Terms }
+import ./pay { StandbyMinutes, Terms }
 import ./shed { Verdict }
 import ./tally { CrewId }
 
@@ -70,11 +70,13 @@ type Edit =
   | add_block
   | remove_block(Place)
   | add_receipt(block: Place)
+  | standby(StandbyMinutes)
 
 // What the supervisor has typed and not taken back. Names are in lower case.
 data Notebook {
   bins: Map<(CrewId, BlockId), Int> = Map(),
   minutes: Map<(CrewId, Text, BlockId), Int> = Map(),
+  standby_minutes: Int = 0,
 }
 
 fn spelled(typed: Typed) -> Text {
@@ -130,6 +132,10 @@ fn apply(edit day: Day, edit notes: Notebook, change: Edit) {
       notes.minutes.retain(((_, _, block), _) => block != id)
     }
     :add_receipt(place) => expect day.add_receipt("", blocks[place % blocks.size].id, 1)
+    :standby(minutes) => {
+      day.tally.terms.standby_minutes = minutes
+      notes.standby_minutes = minutes
+    }
   }
 }
 
@@ -161,7 +167,11 @@ test "after any edits, just what's been typed is paid, and the day can be restor
         .sum()
       own = slips.filter(slip => slip.picker.lower_ascii() == who.name)
       expect own.size <= 1 and own.sum(slip => slip.pay.work_minutes) == typed
-      expect own.sum(slip => slip.pay.total.units) * 60 >= 1800 * typed
+
+      // Standby is at $15 an hour, which is 25 cents a minute.
+      stood_by = if typed > 0 { notes.standby_minutes } else { 0 }
+      expect own.sum(slip => slip.pay.standby.units) == 25 * stood_by
+      expect own.sum(slip => slip.pay.total.units) * 60 >= 1800 * (typed + stood_by)
     }
 
     expect backup.parse(backup.write([day], Ledger {}))?.apple_picking_days == [day]
