@@ -1,7 +1,7 @@
 import json
 import test_tabs { BrowserTab, css, open_tab, role, wait }
 import time
-import ./helpers { open_own_day, summary }
+import ./helpers { fill, open_own_day, summary }
 import ./rules/pay { Terms }
 import ./rules/tally { Tally }
 import ./views/sections { Section }
@@ -106,6 +106,22 @@ test "a setting that's still in its field is kept when Payday takes the field aw
   tab.type("Standby", "2")
   tab.click(role(:tab, "Payday"))
   expect tab.texts(css(".weeks li")) == ["Sep 21, 2026 $217.50 due"]
+}
+
+test "with standby, the Pay and Season tables fit a small laptop and paper" {
+  set_time_limit(120s)
+  tab = open_busy_season(1)
+  fill(tab, "Standby", "1")
+  for section in ["Pay", "Season"] {
+    tab.click(role(:tab, section))
+    for (width, is_printing) in [(1024, false), (717, true)] {
+      tab.resize(width, 800)
+      tab.set_printing(is_printing)
+      expect not tab.overflows_horizontally(css("html, .panel, .panel div:has(table)"))
+    }
+
+    tab.set_printing(false)
+  }
 }
 
 test "every tab fits a phone" {

@@ -25,11 +25,17 @@
 
 .pay-table :global(td.chart) { width: 36% }
 
+/* Headings and names wrap, so that there's room for standby. */
+@media print, (width < 62rem) {
+  .pay-table :global(:is(th, th button, th button *, td:first-child)) { white-space: normal }
+  .pay-table :global(th + th button) { height: auto; text-align: end }
+}
+
 .hourly {
   display: flex;
   align-items: center;
   gap: 0.5rem;
-  min-width: 12rem;
+  min-width: 8rem;
   padding-inline-start: 1rem;
 }
 
@@ -49,4 +55,9 @@
 @media (width < 40rem) {
   .pay-table :global(td.chart) { width: auto }
   .hourly { flex: 1; min-width: 9rem; padding: 0 }
+}
+
+@media print {
+  .pay-table :global(th svg) { display: none }
+  .pay-table :global(td.chart) { width: 20% }
 }

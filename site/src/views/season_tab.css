@@ -11,6 +11,12 @@
   gap: 0.75rem;
 }
 
+/* Headings and names wrap, so that standby doesn't push the pay out of sight. */
+@media (width < 78rem) {
+  .by-picker :global(:is(th, th button, th button *, td:first-child)) { white-space: normal }
+  .by-picker :global(th + th button) { height: auto; text-align: end }
+}
+
 .days {
   display: grid;
   grid-template-columns: auto 1fr auto auto;
