@@ -1,6 +1,6 @@
 # Apple Picking Tally
 
-A page for an orchard supervisor's evening at harvest. She types each picker's bins and hours into a grid of pickers against blocks. The page shares out team bins, pays each block's rate, adds paid breaks, and tops up anyone who's under the hourly floor. It also checks the tally against the packing shed's receipts, and finds blocks whose rate is too low. On payday it adds each week's overtime, and records what she paid.
+A page for an orchard supervisor's evening at harvest. She types each picker's bins and hours into a grid of pickers against blocks. The page shares out team bins, pays each block's rate, adds paid breaks and standby, and tops up anyone who's under the hourly floor. It also checks the tally against the packing shed's receipts, and finds blocks whose rate is too low. On payday it adds each week's overtime, and records what she paid.
 
 It's written in Stet, whose pages are experimental, and it has only been tried in Chromium. There's no server, and the days and payments are kept in the browser.
 
@@ -49,18 +49,19 @@ It opens on a sample day. **Start your own tally**, enter the floor, and add you
 
 These are proved of the code in site/src/rules, for every tally on which it gives an answer. The page gets all of its daily pay from `Day.slips`, which is proved to give the slips that are described here.
 
-- **Nobody's pay is under the floor.** Everyone who has hours gets one slip. It pays at least the entered floor for all the hours that the grid has for them, which are whole minutes, and for their paid breaks. A top-up is the least whole number of cents that gets there. The proof goes by exact names, and by the blocks that are on the tally.
-- **A top-up never comes out of anyone else's earnings.** Each slip's piece pay is exactly that picker's share of the bins, and changing the floor changes nobody's share. Together they're just what the bins are worth. Breaks and top-ups are only ever added, and go by the picker's own shares and hours. For the same hours, more piece pay never means less pay.
+- **Nobody's pay is under the floor.** Everyone who has hours gets one slip. It pays at least the entered floor for all the hours that the grid has for them, which are whole minutes, and for their paid breaks, without counting standby pay. With that pay, it's at least the floor for those and their standby time too. A top-up is the least whole number of cents that does both. The proof goes by exact names, and by the blocks that are on the tally.
+- **A top-up never comes out of anyone else's earnings.** Each slip's piece pay is exactly that picker's share of the bins, and changing the floor changes nobody's share. Together they're just what the bins are worth. Breaks, standby and top-ups are only ever added, and go by the picker's own shares and hours. For the same hours, more piece pay never means less pay.
 - **Shared fractions add back to whole bins exactly,** for each team in each block and for the whole day. Each share is within a hundredth of a bin, and a cent, of the exact share by time, or of an even share if the team has no hours there. What's spare goes to those who lost most by rounding, and in a tie to the one who's listed first. More time never gets less of the team's pay.
 - **Nobody misses their team's bins for want of hours without a warning.** Where a team has bins and hours in a block, a member who has no hours there on any line is named with that block, or else as having no hours with the team at all. That the page shows the warning, and doesn't give it twice or to anyone else, is only tested.
 - **A disagreement with the shed is reported, and doesn't change pay.** A block agrees only if its receipts add up to its tally, and a difference is given at its true size. The day's verdict has every block whose receipts differ, and is never that the shed agrees while one differs or is waiting. The slips are the same whatever the receipts are.
 - **A sparse block pays more:** its own rate, plus the day's bonus for each bin.
 - **A break** is paid at the higher of the floor and the picker's own piece rate for the day, rounded up to the cent, and no more.
+- **Everyone with hours gets the day's standby once,** however many lines or spellings they have, and nobody else gets it. It's the time at the standby rate, rounded up to the cent. It changes nobody's bins, piece pay or breaks, nor whether a block's rate is too low. It adds at least its own amount to the day's pay, and changes a top-up only if the day would otherwise be under the floor. With none, a day's pay is just its piece pay, breaks and top-up, by the rules here. That days from before standby open with none is only tested.
 - **A rate is too low** just when more than half of those with hours in the block earned under the floor there, by the same shares that their slips have. The rate that's offered is the lowest higher one that isn't too low, in steps of 25 cents up to $1,000. If there's such a rate, it's offered. What the page says that it would cost is only tested.
-- **An edit leaves other work alone.** Typing in a cell sets that cell and no other, and is turned down only if it can't be read or the page works that cell out. Renaming someone changes only their name, and never to another picker's, though it can join two spellings of one name. Adding pickers or a team gives them a line, and changes no line that has bins or hours. Changing a team changes no other such line, and keeps its bins and the hours of those who stay. Removing a block or a line takes only its own bins and hours, and a tally that's carried over has none. Which line and block a cell stands for, pasting, and how a typed name is tidied and matched are only tested.
-- **The season adds up to the days' slips.** A period has just the days between its dates, and its total is the sum of their slips. Each picker who worked has one row, which adds up their own slips and counts their days.
+- **An edit leaves other work alone.** Typing in a cell sets that cell and no other, and is turned down only if it can't be read or the page works that cell out. Renaming someone changes only their name, and never to another picker's, though it can join two spellings of one name. Adding pickers or a team gives them a line, and changes no line that has bins or hours. Changing a team changes no other such line, and keeps its bins and the hours of those who stay. Removing a block or a line takes only its own bins and hours, and a tally that's carried over has none, and keeps all of its settings but the standby time. Which line and block a cell stands for, pasting, and how a typed name is tidied and matched are only tested.
+- **The season adds up to the days' slips.** A period has just the days between its dates, and its total and its standby pay are the sums of their slips'. Each picker who worked has one row, which adds up their own slips and counts their days.
 - **The days' CSV** has a row for each picker on each day that they worked. Its date, name, minutes and amounts read back as that slip's, apart from a ' before a name that could run as a formula. Its Pay column adds up to the period's total. The Bins column and the wording of the headings are only tested.
-- **A week has one row for everyone who worked in it or has a payment that counts.** Its figures go by that picker's own slips and payments for that week, and by the limit, so an overpayment never comes out of another week or picker. Overtime pay is as the rule above says, to the cent, and is only ever added. The total due and the total overpaid are each the sum of their column. The other totals, and which weeks are listed, are only tested.
+- **A week has one row for everyone who worked in it or has a payment that counts.** Its figures go by that picker's own slips, standby included, and payments for that week, and by the limit, so an overpayment never comes out of another week or picker. Overtime pay is as the rule above says, to the cent, and is only ever added. The total due and the total overpaid are each the sum of their column. The other totals, and which weeks are listed, are only tested.
 - **A week's limit** is that of the latest week up to it that has its own, or else 40. That setting it or recording a payment makes it the week's own is only tested.
 - **A payment is accepted only if each amount is just what that picker has earned in the week, less what they've been paid for it.** Everyone who's due something is offered, and any choice of them is accepted. A payment counts once, for its own pickers and week, and not at all once it's cancelled, which takes a confirmation. That what's saved is what was shown, and that no edit or Undo changes it, are only tested.
 - **A rename or a change of date is refused as paid twice** just when it would make someone overpaid, or more so, in the day's old week or its new one. That the forms, Undo and Redo make that check is only tested.
@@ -68,7 +69,7 @@ These are proved of the code in site/src/rules, for every tally on which it give
 - **A restore never changes a readable day that's here, and never adds one that's unticked.** It offers just the backup's days whose dates aren't here, and adds each ticked one whose date is still free. Which days start ticked, what the list shows, and saving them are only tested.
 - **A backup is refused** if one of its days has names that differ only in case or in how an accent was typed, such as Kai and kai, or two blocks with one id. That a good backup is accepted, and the other reasons to refuse one, are only tested.
 
-The proofs stop at the rules. These are only tested: reading bins, hours and limits from what's typed, the other warnings, the CSVs of a week and of a payment, saving, Undo, what the views pass to the rules, and all that the page draws or prints. So is that no run of edits leaves a picker under two spellings, an id used twice, or hours in a block that's gone. A generated test checks that after each edit, and compares the slips with a plain record of what was typed. The page tests read its figures and charts back, and compare them with answers that were worked out separately.
+The proofs stop at the rules. These are only tested: reading bins, hours, settings and limits from what's typed, the other warnings, the CSVs of a week and of a payment, saving, Undo, what the views pass to the rules, and all that the page draws or prints. So is that no run of edits leaves a picker under two spellings, an id used twice, or hours in a block that's gone. A generated test checks that after each edit, and compares the slips with a plain record of what was typed. The page tests read its figures and charts back, and compare them with answers that were worked out separately.
 
 The limits on bins, hours and rates are checked at run time, as they're typed or read. A sum that's too large for 64 bits stops the calculation, and gives no answer.
 
@@ -76,7 +77,7 @@ The limits on bins, hours and rates are checked at run time, as they're typed or
 
 An orchard should check these against its own law. The page knows nothing of daily overtime, tax or deductions, and shows dollars.
 
-- The floor applies to each picker's whole day. A good block can make up for a poor one, but a good day never makes up for another day.
+- The floor applies to each picker's whole day. A good block can make up for a poor one, or for standby at a rate under the floor, but a good day never makes up for another day.
 - Decimal hours go to the nearest minute, so 7.67 is 7:40 and 1.34 is 1:20.
 - 7.20 is read as decimal hours, which is 7:12. There's a warning, typed or pasted, when one or two decimals, filled out to two places, are a multiple of five from 05 to 55, except 25 and 50. It says what was read, and which decimal to type for the clock time. A paste gets one warning, which explains the first such cell and counts the rest.
 - Typed hours leave out breaks. A paid break is added for each 4 hours, and for what's left over if that's more than half of 4. It's 10 minutes long, and both numbers can be changed for each day.
