@@ -47,31 +47,53 @@ It opens on a sample day. **Start your own tally**, enter the floor, and add you
 
 ## The rules, and what's proved
 
-These are proved of the code in site/src/rules, for every tally on which it gives an answer. The page gets all of its daily pay from `Day.slips`, which is proved to give the slips that are described here.
+Each rule here is proved of the code in site/src/rules, apart from what it says is only tested. All of the page's daily pay comes from that code. Two gaps apply to all of them:
 
-- **Nobody's pay is under the floor.** Everyone who has hours gets one slip. It pays at least the entered floor for all the hours that the grid has for them, which are whole minutes, and for their paid breaks, without counting standby pay. With that pay, it's at least the floor for those and their standby time too. A top-up is the least whole number of cents that does both. The proof goes by exact names, and by the blocks that are on the tally.
-- **A top-up never comes out of anyone else's earnings.** Each slip's piece pay is exactly that picker's share of the bins, and changing the floor changes nobody's share. Together they're just what the bins are worth. Breaks, standby and top-ups are only ever added, and go by the picker's own shares and hours. For the same hours, more piece pay never means less pay.
-- **Shared fractions add back to whole bins exactly,** for each team in each block and for the whole day. Each share is within a hundredth of a bin, and a cent, of the exact share by time, or of an even share if the team has no hours there. What's spare goes to those who lost most by rounding, and in a tie to the one who's listed first. More time never gets less of the team's pay.
-- **Nobody misses their team's bins for want of hours without a warning.** Where a team has bins and hours in a block, a member who has no hours there on any line is named with that block, or else as having no hours with the team at all. That the page shows the warning, and doesn't give it twice or to anyone else, is only tested.
-- **A disagreement with the shed is reported, and doesn't change pay.** A block agrees only if its receipts add up to its tally, and a difference is given at its true size. The day's verdict has every block whose receipts differ, and is never that the shed agrees while one differs or is waiting. The slips are the same whatever the receipts are.
+- **Which spellings count as one picker is only tested.** If the page takes two spellings for two people, so does every rule. Each then gets their own floor, standby and overtime.
+- **The proofs stop at the rules.** Reading what's typed or pasted, saving, Undo, what the page passes to the rules, and all that it draws or prints are only tested.
+
+### A day's pay
+
+- **Nobody's pay is under the floor.** Everyone who has hours in the grid gets one slip. Without its standby pay, it's at least the floor for their hours and paid breaks. With it, it's at least the floor for their standby time too. A top-up is the least that does both, to the cent.
+- **A top-up never comes out of anyone else's earnings.** Each picker's piece pay is exactly their share of the bins, whatever the floor is, and the shares add up to just what the bins are worth. Breaks, standby and top-ups are only ever added, and go by the picker's own shares and hours. For the same hours, more piece pay never means less pay.
+- **Shared fractions add back to whole bins exactly,** for each team in each block and for the whole day. A team shares by time, or evenly if it has no hours in the block, and each share is right to within a hundredth of a bin and a cent. What's spare goes to those who lost most by rounding, and in a tie to the one who's listed first. More time in a block never gets less of the team's pay there.
 - **A sparse block pays more:** its own rate, plus the day's bonus for each bin.
-- **A break** is paid at the higher of the floor and the picker's own piece rate for the day, rounded up to the cent, and no more.
-- **Everyone with hours gets the day's standby once,** however many lines or spellings they have, and nobody else gets it. It's the time at the standby rate, rounded up to the cent. It changes nobody's bins, piece pay or breaks, nor whether a block's rate is too low. It adds at least its own amount to the day's pay, and changes a top-up only if the day would otherwise be under the floor. With none, a day's pay is just its piece pay, breaks and top-up, by the rules here. That days from before standby open with none is only tested.
-- **A rate is too low** just when more than half of those with hours in the block earned under the floor there, by the same shares that their slips have. The rate that's offered is the lowest higher one that isn't too low, in steps of 25 cents up to $1,000. If there's such a rate, it's offered. What the page says that it would cost is only tested.
-- **An edit leaves other work alone.** Typing in a cell sets that cell and no other, and is turned down only if it can't be read or the page works that cell out. Renaming someone changes only their name, and never to another picker's, though it can join two spellings of one name. Adding pickers or a team gives them a line, and changes no line that has bins or hours. Changing a team changes no other such line, and keeps its bins and the hours of those who stay. Removing a block or a line takes only its own bins and hours, and a tally that's carried over has none, and keeps all of its settings but the standby time. Which line and block a cell stands for, pasting, and how a typed name is tidied and matched are only tested.
-- **The season adds up to the days' slips.** A period has just the days between its dates, and its total and its standby pay are the sums of their slips'. Each picker who worked has one row, which adds up their own slips and counts their days.
-- **The days' CSV** has a row for each picker on each day that they worked. Its date, name, minutes and amounts read back as that slip's, apart from a ' before a name that could run as a formula. Its Pay column adds up to the period's total. The Bins column and the wording of the headings are only tested.
-- **A week has one row for everyone who worked in it or has a payment that counts.** Its figures go by that picker's own slips, standby included, and payments for that week, and by the limit, so an overpayment never comes out of another week or picker. Overtime pay is as the rule above says, to the cent, and is only ever added. The total due and the total overpaid are each the sum of their column. The other totals, and which weeks are listed, are only tested.
-- **A week's limit** is that of the latest week up to it that has its own, or else 40. That setting it or recording a payment makes it the week's own is only tested.
-- **A payment is accepted only if each amount is just what that picker has earned in the week, less what they've been paid for it.** Everyone who's due something is offered, and any choice of them is accepted. A payment counts once, for its own pickers and week, and not at all once it's cancelled, which takes a confirmation. That what's saved is what was shown, and that no edit or Undo changes it, are only tested.
+- **A break** is paid at the higher of the floor and the picker's own piece rate for the day, rounded up to the cent.
+- **Everyone with hours gets the day's standby once,** however many lines they're on, and nobody else gets it. It's the time at the standby rate, rounded up to the cent. It changes nobody's bins, piece pay or breaks, nor whether a block's rate is too low. It never lowers a top-up, and raises one only if the day would otherwise be under the floor. That days from before standby open with none is only tested.
+
+### Checks on a day
+
+- **There's a warning for a teammate who has no hours in a block,** if their team has bins and hours there. Someone who has hours in that block on another line can still miss the team's bins with no warning. That the warning isn't given twice or to anyone else, and the page's other warnings, are only tested.
+- **A disagreement with the shed is reported, and doesn't change pay.** A block agrees only if its receipts add up to its tally. Every block that differs is reported, with the true difference. The day never agrees while a block differs or is waiting for receipts.
+- **A rate is too low** just when more than half of those with hours in the block earned under the floor from its bins. The page then offers the lowest higher rate that would do, in steps of 25 cents, if there's one up to $1,000. What it says that would cost is only tested.
+
+### Edits
+
+- **Typing in a cell sets that cell and no other.** It's refused only if it can't be read, or the page works that cell out. Which line and block a cell stands for is only tested.
+- **A rename changes only the name,** and never to another picker's on that day. It can join two spellings of one name.
+- **Adding or changing pickers and teams leaves other lines' bins and hours alone.** Those who are added get a line. A team that's changed keeps its bins, and the hours of those who stay.
+- **Removing a block or a line** takes no other block's or line's bins and hours.
+- **A tally that's carried over** has no bins, hours or standby time, and keeps its other settings.
+
+### Weeks, payments and the season
+
+- **A week has one row for everyone who worked in it or has a payment that counts.** Its figures go only by the limit, and that picker's own slips and payments for that week. So an overpayment never comes out of another week or picker. Overtime pay is as "Paying by the week" says, to the cent, and is only ever added. The totals that are due and overpaid add up their columns. The other totals, and which weeks are listed, are only tested.
+- **A week's limit** is its own, or else that of the latest earlier week that has one, or else 40. That setting it or recording a payment makes it the week's own is only tested.
+- **A payment is accepted only if each amount is just what that picker is due for the week.** That goes by the payments that this tab knows of, so two devices can still pay the same work. Everyone who's due something is offered, and any choice of them is accepted. A payment counts once, for its own pickers and week, and not at all once it's cancelled, which takes a confirmation. That what's saved is what was shown, and that no edit or Undo changes it, are only tested.
 - **A rename or a change of date is refused as paid twice** just when it would make someone overpaid, or more so, in the day's old week or its new one. That the forms, Undo and Redo make that check is only tested.
-- **A restore never replaces a readable payment or limit that's here.** It offers the payments that aren't here, ticked, and adds just the ticked ones that still aren't. Which limits it adds is only tested.
-- **A restore never changes a readable day that's here, and never adds one that's unticked.** It offers just the backup's days whose dates aren't here, and adds each ticked one whose date is still free. Which days start ticked, what the list shows, and saving them are only tested.
-- **A backup is refused** if one of its days has names that differ only in case or in how an accent was typed, such as Kai and kai, or two blocks with one id. That a good backup is accepted, and the other reasons to refuse one, are only tested.
+- **The season adds up to the days' slips.** A period has just the days between its dates, and its total and its standby pay are the sums of theirs. Each picker who worked has one row, which adds up their own slips and counts their days.
+- **The days' CSV** has a row for each slip of someone who worked, with its date, name, minutes and amounts. A name that could run as a formula gets a ' before it. The Pay column adds up to the period's total. The Bins column, the headings, and the CSVs of a week and of a payment are only tested.
 
-The proofs stop at the rules. These are only tested: reading bins, hours, settings and limits from what's typed, the other warnings, the CSVs of a week and of a payment, saving, Undo, what the views pass to the rules, and all that the page draws or prints. So is that no run of edits leaves a picker under two spellings, an id used twice, or hours in a block that's gone. A generated test checks that after each edit, and compares the slips with a plain record of what was typed. The page tests read its figures and charts back, and compare them with answers that were worked out separately.
+### Backups
 
-The limits on bins, hours and rates are checked at run time, as they're typed or read. A sum that's too large for 64 bits stops the calculation, and gives no answer.
+- **A restore never replaces a readable day, payment or limit that's here.** It offers just the days and payments that aren't here, and adds just the ticked ones that still aren't. Payments start ticked. Which days start ticked, and which limits are added, are only tested.
+- **A backup is refused** if one of its days has names such as Kai and kai, or two blocks with one id. That a good backup is accepted, and the other reasons to refuse one, are only tested.
+
+### Other checks
+
+A generated test makes random edits. After each, it checks that no picker has two spellings, no id is used twice and no hours are in a block that's gone, and compares the slips with a plain record of what was typed. The page tests read its figures and charts back, and compare them with answers that were worked out separately.
+
+The limits on bins, hours and rates are checked as they're typed or read. A sum that's too large for 64 bits stops the calculation, and gives no answer.
 
 ## Where the brief was silent
 
