@@ -103,3 +103,133 @@ test "Redo doesn't add the last receipt's bins to those that are being typed" {
   press_keys(tab, "ctrl+y ctrl+y")
   expect tab.value(field) == "6" and tab.texts(css(".counts")) == ["10 tallied 6 received"]
 }
+
+// The cells and settings that the next test types in, and whether each can be left blank.
+table Figure | label: Str           | usual: Int | can_be_blank: Bool {
+  kai_bins   | "Kai, bins in Gala"  | 6          | true
+  kai_hours  | "Kai, hours in Gala" | 8          | true
+  noor_bins  | "Noor, bins in Gala" | 4          | true
+  standby    | "Standby"            | 0          | true
+  floor      | "Hourly floor"       | 18         | false
+  paid_break | "Paid break"         | 10         | false
+}
+
+table OtherField | opener: Str    | label: Str                | closer: Str {
+  receipt        | "Packing shed" | "Bins received from Gala" | "Bins picked"
+  names          | "Add pickers"  | "Names"                   | "Cancel"
+  rate           | "Change Gala"  | "Rate for a bin"          | "Cancel"
+}
+
+// 0 is a field that's cleared, where that's allowed.
+type Digit = Int where 0 <= it <= 9
+
+type Action =
+  | type_in(Figure, Digit)
+  | enter(Figure, Digit)
+  | key(Step)
+  | button(Step)
+  | keys_elsewhere(OtherField, Digit, Step)
+
+type Actions = List<Action> where 6 <= it.size <= 12
+
+// Each version of the day that was entered, as a number for each Figure, and which is the present
+// one. `typing` is what's in a field and not yet in the day.
+data Versions { all: List<List<Int>>, at: Int = 0, typing: (Figure, Int)? = none }
+
+fn Versions.shown(self) -> List<Int> {
+  var figures = copy @all[@at]
+  if @typing is some((figure, number)) { figures[Int(figure)] = number }
+  figures
+}
+
+fn Versions.leave_field(edit self) {
+  entered = @shown()
+  @typing = none
+  if entered == @all[@at] { return }
+  @at += 1
+  @all.truncate(@at)
+  @all.push(entered)
+}
+
+fn Versions.can_take(self, step: Step) -> Bool {
+  if step == :undo { @at > 0 } else { @at + 1 < @all.size }
+}
+
+fn Versions.press_button(edit self, step: Step) {
+  if not @can_take(step) { return }
+  @leave_field()
+  if @can_take(step) {
+    @at += if step == :undo { -1 } else { 1 }
+  }
+}
+
+table keys_for(step: Step) -> Str {
+  :undo => "ctrl+z"
+  :redo => "ctrl+y"
+}
+
+// Any hours or dollars here are whole.
+fn figures(tab: BrowserTab) -> List<Int> {
+  Figure.all.map(figure => {
+    text = tab.value(figure.label).replace(":00", "").replace(".00", "")
+    if text.is_empty() { 0 } else { text.to_int() else panic("nobody entered {text}") }
+  })
+}
+
+fn type_digit(tab: BrowserTab, edit versions: Versions, figure: Figure, digit: Digit) {
+  tab.click(css("h1"))
+  versions.leave_field()
+  before = tab.value(figure.label)
+  number = if figure.can_be_blank { digit } else { max(digit, 1) }
+  tab.click(figure.label)
+  press_keys(tab, if number == 0 { "ctrl+a delete" } else { "ctrl+a {number}" })
+  if tab.value(figure.label) != before { versions.typing = (figure, number) }
+}
+
+fn act(tab: BrowserTab, edit versions: Versions, action: Action) {
+  match action {
+    :type_in(figure, digit) => type_digit(tab, edit versions, figure, digit)
+    :enter(figure, digit) => {
+      type_digit(tab, edit versions, figure, digit)
+      tab.press("enter")
+      versions.leave_field()
+    }
+    :key(step) => {
+      tab.press(keys_for(step))
+      if step == :redo or versions.typing.take() is none { versions.press_button(step) }
+    }
+    :button(step) => if versions.can_take(step) {
+      tab.click(if step == :undo { "Undo" } else { "Redo" })
+      versions.press_button(step)
+    }
+    :keys_elsewhere(field, digit, last) => {
+      tab.click(field.opener)
+      versions.leave_field()
+      tab.click(field.label)
+      before = tab.value(field.label)
+      press_keys(tab, "ctrl+a {digit} ctrl+z ctrl+z {keys_for(last)} {keys_for(last)}")
+      expect tab.is_focused(field.label)
+      expect tab.value(field.label) == if last == :undo { before } else { "{digit}" }
+      tab.click(field.closer)
+    }
+  }
+}
+
+test "wherever they're pressed, Undo and Redo only step through the day as it was" (
+  actions: Actions,
+) {
+  set_time_limit(120s)
+  tab = open_usual_day()
+  var versions = Versions { all: [Figure.all.map(figure => figure.usual)] }
+
+  // It ends by going back some way, through whatever the other actions have left.
+  for action in actions + List.filled(3, Action.key(:undo)) {
+    act(tab, edit versions, action)
+    expect figures(tab) == versions.shown()
+    expect tab.is_enabled("Undo") == versions.can_take(:undo)
+    expect tab.is_enabled("Redo") == versions.can_take(:redo)
+  }
+
+  _ = saved_grid(tab)
+  expect figures(tab) == versions.shown()
+}
