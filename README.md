@@ -28,6 +28,13 @@ It opens on a sample day. **Start your own tally**, enter the floor, and add you
 - **Season** adds up any run of days, without overtime.
 - **Backups** are in the **⋯** menu. If the browser has saved days or payments, even unreadable ones, a restore lists what it would add, and adds the ticked ones once you confirm.
 
+## Undo and Redo
+
+- **They go through the open day as it really was, one change at a time,** until another day is opened or another tab makes a change. The keys are Ctrl+Z, and Ctrl+Y or Ctrl+Shift+Z.
+- **In a cell or one of the day's settings,** Ctrl+Z first takes back all that's still being typed there. Once the field reads as it did, the keys do just what the buttons do. If there's a step to redo, Redo saves any typing first, by key or by button, and a change leaves nothing to redo.
+- **In any other field,** the keys change only that field's own typing. In a form or a receipt, they take it back or put it back, all at once. In the overtime limit, Ctrl+Z takes back what hasn't been entered yet. In a date they do nothing.
+- **The browser's own Undo and Redo are off,** in its menus too, since they can write in a field that has changed since.
+
 ## Standby
 
 - **Each day has a standby time and rate,** for when frost, rain or a late truck stops the whole crew. The time is up to 12 hours, blank at first, and typed as in the grid. The rate is from $0.01 to $1,000 an hour, and $15.00 at first. A new day keeps the rate but not the time.
@@ -91,7 +98,7 @@ Each rule here is proved of the code in site/src/rules, apart from what it says 
 
 ### Other checks
 
-A generated test makes random edits. After each, it checks that no picker has two spellings, no id is used twice and no hours are in a block that's gone, and compares the slips with a plain record of what was typed. The page tests read its figures and charts back, and compare them with answers that were worked out separately.
+A generated test makes random edits. After each, it checks that no picker has two spellings, no id is used twice and no hours are in a block that's gone, and compares the slips with a plain record of what was typed. Another presses Undo and Redo in Chromium, by key and by button, among random typing in cells, settings and forms, and compares the day with a plain list of its versions. The page tests read the page's figures and charts back, and compare them with answers that were worked out separately.
 
 The limits on bins, hours and rates are checked as they're typed or read. A sum that's too large for 64 bits stops the calculation, and gives no answer.
 
@@ -120,7 +127,7 @@ An orchard should check these against its own law. The page knows nothing of dai
 - The CSVs of a week and a payment give time in minutes and have no row of totals, like the days' CSV. A cancelled payment's says so on every row.
 - A saved payment that can't be read isn't counted. Its week and the list for a new payment warn of that, and a backup can restore it. A limit that can't be read has a warning too, and its week follows the one before.
 - A restore gives a week the backup's limit only if it has none of its own here. That's listed, ticked, if it differs from the one that the week follows, and can't be unticked while a payment for that week is ticked. Payments that were recorded on two devices are two payments, so the list says when a week has another here. A cancellation doesn't reach a browser that already has the payment.
-- Undo goes back through the open day, until another day is opened or another tab makes a change. If two tabs change a day at the same instant, the later save wins. A form stops once to say so if another tab changed the day while it was open.
+- If two tabs change a day at the same instant, the later save wins. A form stops once to say so if another tab changed the day while it was open.
 
 ## The code
 

@@ -30,7 +30,14 @@ task close_stale_dialog {
 }
 
 view Page() {
-  <div on.keydown={if not event.in_text_field { undo_keys.press(event) }}>
+  <div
+    on.mount={undo_keys.turn_off_browser_history()}
+    on.keydown={
+      if not event.in_text_field and undo_keys.catch_step(event) is some(step) {
+        undo_keys.take_step(step)
+      }
+    }
+  >
     <TopBar/>
     if not harvest.is_loading and not books.is_loading {
       <main>

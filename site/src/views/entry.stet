@@ -14,7 +14,8 @@ import ./unsaved { UnsavedTyping }
 pub view Entry(line: Line, block: Block, cell: Cell) {
   var draft: Text? = none
   live field = lines.field_at(cell.column)
-  live text = @draft else line.texts.get(cell.column) else ""
+  live saved = line.texts.get(cell.column) else ""
+  live text = @draft else @saved
   live label = match line.role {
     :member => "{line.name}, team {@field.name} in {block.name}"
     else => "{line.name}, {@field.name} in {block.name}"
@@ -40,9 +41,7 @@ pub view Entry(line: Line, block: Block, cell: Cell) {
 
   fn press(event: KeyEvent) {
     if event.key == "Escape" { return drop_draft() }
-
-    // While something is being typed, Undo is the browser's, and takes back the typing.
-    if @draft is none and undo_keys.press(event) { return go_to(cell) }
+    if undo_keys.catch_step(event) is some(step) { return undo_or_redo(step) }
     if event.key == "Tab" and not event.shift { return tab_on(event) }
     move = move_for(event, @text.size) else return
     event.prevent_default()
@@ -53,6 +52,19 @@ pub view Entry(line: Line, block: Block, cell: Cell) {
     }
 
     go_to(next else cell)
+  }
+
+  // Undo takes back any typing first. Redo saves it first, as a click on its button does.
+  fn undo_or_redo(step: harvest.Step) {
+    if @text == @saved {
+      undo_keys.take_step(step)
+    } else if step == :redo {
+      if not harvest.can_redo { return }
+      _ = keep()
+      undo_keys.take_step(step)
+    }
+
+    drop_draft()
   }
 
   // Tab passes over the next line's menu, so that a whole day can be typed without looking up.

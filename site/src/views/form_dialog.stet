@@ -1,6 +1,7 @@
 import widgets/dialog
 import ../harvest
 import ./dialogs
+import ./own_typing { TypedForm }
 import ./unsaved { UnsavedTyping }
 
 // `problem` says why the form was refused. `other_buttons` go opposite the two usual ones.
@@ -24,7 +25,7 @@ pub view FormDialog(
 
   <dialog.AlertDialog aria-label={title} on.close={dialogs.close()}>
     // Each form says for itself what's allowed, where Stet would only say "This isn't valid."
-    <form novalidate on.input={@is_typed_in = true} on.submit={submit()}>
+    <TypedForm novalidate on.input={@is_typed_in = true} on.submit={submit()}>
       if @is_typed_in { <UnsavedTyping/> }
       <h2>{title}</h2>
       children()
@@ -40,6 +41,6 @@ pub view FormDialog(
         <button type="button" class="end" on.click={dialogs.close()}>"Cancel"</button>
         <button class="primary">{submit_label}</button>
       </footer>
-    </form>
+    </TypedForm>
   </dialog.AlertDialog>
 }

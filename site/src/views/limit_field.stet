@@ -3,6 +3,7 @@ import time { Date }
 import widgets/toasts
 import ../books
 import ../rules/overtime
+import ./undo_keys
 import ./unsaved { UnsavedTyping }
 
 pub view LimitField(week: Date) {
@@ -35,6 +36,7 @@ pub view LimitField(week: Date) {
         placeholder="None"
         value={@draft else @saved}
         on.input={@draft = value}
+        on.keydown={if undo_keys.catch_step(event) == :undo { @draft = none }}
         on.keydown.enter={keep()}
         on.blur={keep()}
       />

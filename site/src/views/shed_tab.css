@@ -47,9 +47,9 @@ p { margin: 0 }
 
 .receipts .end { margin-inline-start: auto; white-space: nowrap }
 
-form { display: grid; grid-template-columns: minmax(0, 3fr) minmax(0, 2fr) auto; gap: 0.4rem }
-form p { grid-column: 1 / -1; font-size: 0.9rem }
+.new-receipt { display: grid; grid-template-columns: minmax(0, 3fr) minmax(0, 2fr) auto; gap: 0.4rem }
+.new-receipt p { grid-column: 1 / -1; font-size: 0.9rem }
 
 @media print {
-  form, .receipts button { display: none }
+  .new-receipt, .receipts button { display: none }
 }

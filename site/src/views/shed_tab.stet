@@ -5,6 +5,7 @@ import ../rules/amounts
 import ../rules/day { Day }
 import ../rules/shed { Comparison, Load, Receipt }
 import ../rules/tally { Block }
+import ./own_typing { TypedForm }
 import ./shed_badge { ShedBadge }
 import ./unsaved { UnsavedTyping }
 import ./words
@@ -122,7 +123,7 @@ view ReceiptForm(block: Block) {
     }
   }
 
-  <form on.submit={add()}>
+  <TypedForm class="new-receipt" on.submit={add()}>
     <input
       id="ticket-{Int(block.id)}"
       aria-label="Ticket for {block.name}"
@@ -141,5 +142,5 @@ view ReceiptForm(block: Block) {
     <button aria-label="Add receipt for {block.name}">"Add receipt"</button>
     if @problem is some(message) { <p class="danger" role="alert">{message}</p> }
     if not @ticket.is_blank() or not @typed_bins.is_blank() { <UnsavedTyping/> }
-  </form>
+  </TypedForm>
 }

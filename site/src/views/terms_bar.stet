@@ -1,26 +1,47 @@
 // The terms that apply to everyone on the day. Each is kept when its field is left.
 import browser
 import widgets/toasts
-import ../harvest
+import ../harvest { Step }
 import ../rules/amounts { hours_text }
 import ../rules/pay { StandbyMinutes }
 import ../rules/tally { Tally }
 import ./entry
+import ./own_typing
+import ./undo_keys
 import ./unsaved { UnsavedTyping }
 import ./words { allowed_rates }
 
 pub view TermsBar(tally: Tally) {
-  var is_typing = false
+  live typing = own_typing.typing_record()
+
+  // Undo takes back any typing first. Redo saves it first, as a click on its button does.
+  action undo_or_redo(step: Step) {
+    queue if running
+
+    field = own_typing.focused_field() else return
+    if step == :redo and @typing.has_changes {
+      if not harvest.can_redo { return }
+      field.blur()
+      field.focus()
+      await next_draw()
+    }
+
+    if not (step == :undo and @typing.take_step(step)) { undo_keys.take_step(step) }
+    await next_draw()
+    field.select()
+  }
 
   <div
     class="terms"
     role="group"
     aria-label="Pay terms"
-    on.input={@is_typing = true}
-    on.change={@is_typing = false}
-    on.focusout={@is_typing = false}
+    on.beforeinput={@typing.before_input()}
+    on.input={@typing.after_input()}
+    on.change={@typing.forget()}
+    on.focusout={@typing.forget()}
+    on.keydown={if undo_keys.catch_step(event) is some(step) { undo_or_redo(step) }}
   >
-    if @is_typing { <UnsavedTyping/> }
+    if @typing.has_changes { <UnsavedTyping/> }
     <Term field="floor" name="The hourly floor" allowed={allowed_rates}>
       <label for="floor">"Hourly floor"</label>
       <div class="input">

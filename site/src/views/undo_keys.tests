@@ -104,6 +104,53 @@ test "Redo doesn't add the last receipt's bins to those that are being typed" {
   expect tab.value(field) == "6" and tab.texts(css(".counts")) == ["10 tallied 6 received"]
 }
 
+test "typing that's taken back isn't refused, saved or asked about" {
+  tab = open_usual_day()
+  field = each("Kai, hours in Gala", "Hourly floor", "Standby")
+  before = tab.value(field)
+  tab.type(field, "rain")
+  tab.press("ctrl+z")
+  expect tab.value(field) == before and tab.is_disabled("Undo")
+  if each(true, false) { tab.press("tab") }
+  expect tab.count(css(".toast")) == 0
+  tab.reload()
+  expect tab.browser_messages().is_empty() and grid(tab) == usual_grid
+}
+
+test "a setting that's typed back to how it was has no typing left to take back" {
+  tab = open_usual_day()
+  tab.click("Kai, bins in Gala")
+  press_keys(tab, "7 enter")
+  tab.click("Standby")
+  press_keys(tab, "1 backspace ctrl+z")
+  expect grid(tab) == usual_grid
+}
+
+test "each field of a form takes back its own typing, and the form saves what it then shows" {
+  tab = open_usual_day()
+  tab.click("Change Gala")
+  press_keys(tab, "end x tab 4 0 shift+tab ctrl+z ctrl+z")
+  expect tab.value("Name") == "Gala" and tab.value("Rate for a bin") == "40"
+
+  // Here the keys are pressed on the form's tick box.
+  press_keys(tab, "tab tab ctrl+z ctrl+z")
+  tab.click("Save")
+  expect tab.texts(css("th.block")) == ["Gala $40.00 a bin"]
+}
+
+test "in the overtime limit, Ctrl+Z takes back typing, and not a limit that has been set" {
+  tab = open_usual_day()
+  go_to(tab, "Payday")
+  tab.type("Overtime limit", "48")
+  tab.press("ctrl+z")
+  expect tab.value("Overtime limit") == "40"
+  tab.press("tab")
+  expect tab.has_text(css(".limit"), "It follows the week before")
+  tab.type("Overtime limit", "48")
+  press_keys(tab, "enter ctrl+z tab")
+  expect tab.value("Overtime limit") == "48"
+}
+
 // The cells and settings that the next test types in, and whether each can be left blank.
 table Figure | label: Str           | usual: Int | can_be_blank: Bool {
   kai_bins   | "Kai, bins in Gala"  | 6          | true
