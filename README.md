@@ -31,7 +31,7 @@ It opens on a sample day. **Start your own tally**, enter the floor, and add you
 ## Undo and Redo
 
 - **They go through the open day as it really was, one change at a time,** until another day is opened or another tab makes a change. The keys are Ctrl+Z, and Ctrl+Y or Ctrl+Shift+Z.
-- **In a cell or one of the day's settings,** Ctrl+Z first takes back all that's still being typed there. Once the field reads as it did, the keys do just what the buttons do. If there's a step to redo, Redo saves any typing first, by key or by button, and a change leaves nothing to redo.
+- **In a cell or one of the day's settings,** Ctrl+Z first takes back all that's still being typed there. Once the field reads as the page writes it, such as `18.00` or `8:00`, the keys do just what the buttons do. If there's a step to redo, Redo saves any typing first, by key or by button, and a change leaves nothing to redo.
 - **In any other field,** the keys change only that field's own typing. In a form or a receipt, they take it back or put it back, all at once. In the overtime limit, Ctrl+Z takes back what hasn't been entered yet. In a date they do nothing.
 - **The browser's own Undo and Redo are off,** in its menus too, since they can write in a field that has changed since.
 

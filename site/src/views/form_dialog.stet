@@ -1,7 +1,7 @@
 import widgets/dialog
 import ../harvest
 import ./dialogs
-import ./own_typing { TypedForm }
+import ./typed_form { TypedForm }
 import ./unsaved { UnsavedTyping }
 
 // `problem` says why the form was refused. `other_buttons` go opposite the two usual ones.

@@ -5,7 +5,7 @@ import ../rules/amounts
 import ../rules/day { Day }
 import ../rules/shed { Comparison, Load, Receipt }
 import ../rules/tally { Block }
-import ./own_typing { TypedForm }
+import ./typed_form { TypedForm }
 import ./shed_badge { ShedBadge }
 import ./unsaved { UnsavedTyping }
 import ./words

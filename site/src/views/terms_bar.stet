@@ -6,42 +6,49 @@ import ../rules/amounts { hours_text }
 import ../rules/pay { StandbyMinutes }
 import ../rules/tally { Tally }
 import ./entry
-import ./own_typing
 import ./undo_keys
 import ./unsaved { UnsavedTyping }
 import ./words { allowed_rates }
 
 pub view TermsBar(tally: Tally) {
-  live typing = own_typing.typing_record()
+  var is_typing = false
+
+  // Drawing the fields afresh drops any typing, and shows the day's values again.
+  var drawing = 0
 
   // Undo takes back any typing first. Redo saves it first, as a click on its button does.
   action undo_or_redo(step: Step) {
     queue if running
 
-    field = own_typing.focused_field() else return
-    if step == :redo and @typing.has_changes {
+    field = document.active_element?.as<HTMLInputElement>() else return
+    (id, typed) = (field.id, field.value)
+    if step == :redo {
       if not harvest.can_redo { return }
       field.blur()
-      field.focus()
+      await next_draw()
+    } else if @is_typing {
+      (@drawing, @is_typing) = (@drawing + 1, false)
       await next_draw()
     }
 
-    if not (step == :undo and @typing.take_step(step)) { undo_keys.take_step(step) }
+    if step == :redo or input_for(id)?.value == typed { undo_keys.take_step(step) }
+    Window.focus(id)
     await next_draw()
-    field.select()
+    if input_for(id) is some(input) { input.select() }
   }
 
   <div
+    key={@drawing}
     class="terms"
     role="group"
     aria-label="Pay terms"
-    on.beforeinput={@typing.before_input()}
-    on.input={@typing.after_input()}
-    on.change={@typing.forget()}
-    on.focusout={@typing.forget()}
+    on.input={@is_typing = true}
+    on.change={@is_typing = false}
+    on.keydown.enter={@is_typing = false}
+    on.focusout={@is_typing = false}
     on.keydown={if undo_keys.catch_step(event) is some(step) { undo_or_redo(step) }}
   >
-    if @typing.has_changes { <UnsavedTyping/> }
+    if @is_typing { <UnsavedTyping/> }
     <Term field="floor" name="The hourly floor" allowed={allowed_rates}>
       <label for="floor">"Hourly floor"</label>
       <div class="input">
@@ -145,13 +152,17 @@ fn set_standby(typed: Str) {
 // but would only say "This isn't valid", so it's put in a form that does its own checking.
 view Term(field: HtmlName, name: Str, allowed: Str, children: view()) {
   fn check() {
-    input = document.get_element_by_id(field)?.as<HTMLInputElement>() else return
+    input = input_for(field) else return
     if input.check_validity() { return }
     refuse(name, allowed)
     if input.form is some(form) { await form.reset() }
   }
 
   <form class="term" novalidate on.change={await check()} on.submit={}>children()</form>
+}
+
+fn input_for(id: Str) -> HTMLInputElement? {
+  document.get_element_by_id(id)?.as<HTMLInputElement>()
 }
 
 fn refuse(name: Str, allowed: Str) {

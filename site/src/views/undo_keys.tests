@@ -9,8 +9,12 @@ fn open_usual_day() -> BrowserTab {
   tab = open_tab("/")
   store_days(tab, [usual_day(24)])
   tab.reload()
+  tab
+}
 
-  // Asking about layout moves the test to Chromium, which has an Undo of its own to get in the way.
+// Chromium has an Undo of its own to get in the way, and asking about layout moves a test there.
+fn open_in_chromium() -> BrowserTab {
+  tab = open_usual_day()
   _ = tab.bounding_box(css("h1"))
   tab
 }
@@ -41,7 +45,7 @@ fn saved_grid(tab: BrowserTab) -> Text {
 }
 
 test "a count that Undo brought back isn't doubled by Ctrl+Z in another cell" {
-  tab = open_usual_day()
+  tab = open_in_chromium()
   tab.click("Kai, bins in Gala")
   press_keys(tab, "delete enter")
   if each(true, false) { tab.press("ctrl+z") } else { tab.click("Undo") }
@@ -51,7 +55,7 @@ test "a count that Undo brought back isn't doubled by Ctrl+Z in another cell" {
 }
 
 test "a count that Escape brought back isn't doubled by Ctrl+Z in a setting or a form" {
-  tab = open_usual_day()
+  tab = open_in_chromium()
   tab.click("Kai, bins in Gala")
   press_keys(tab, "delete escape")
   place = each("Standby", "Add pickers")
@@ -62,7 +66,7 @@ test "a count that Escape brought back isn't doubled by Ctrl+Z in a setting or a
 }
 
 test "in a setting, the keys take back that setting, and then the change before it" {
-  tab = open_usual_day()
+  tab = open_in_chromium()
   (setting, text, before, pay) = each(
     ("Standby", "1", "", "$233.75 $168.00"),
     ("Hourly floor", "19", "18.00", "$218.75 $158.34"),
@@ -81,7 +85,7 @@ test "in a setting, the keys take back that setting, and then the change before 
 }
 
 test "in the grid, Ctrl+Z takes back the typing, and then each change in turn" {
-  tab = open_usual_day()
+  tab = open_in_chromium()
   tab.click("Kai, bins in Gala")
   press_keys(tab, "7 tab 9 tab 5 ctrl+z")
   expect grid(tab) == "7 9:00, 4 8:00: $217.78 $150.00"
@@ -93,7 +97,7 @@ test "in the grid, Ctrl+Z takes back the typing, and then each change in turn" {
 
 test "Redo doesn't add the last receipt's bins to those that are being typed" {
   field = "Bins received from Gala"
-  tab = open_usual_day()
+  tab = open_in_chromium()
   go_to(tab, "Shed")
   tab.click(field)
   press_keys(tab, "6 enter")
@@ -105,7 +109,7 @@ test "Redo doesn't add the last receipt's bins to those that are being typed" {
 }
 
 test "typing that's taken back isn't refused, saved or asked about" {
-  tab = open_usual_day()
+  tab = open_in_chromium()
   field = each("Kai, hours in Gala", "Hourly floor", "Standby")
   before = tab.value(field)
   tab.type(field, "rain")
@@ -117,8 +121,18 @@ test "typing that's taken back isn't refused, saved or asked about" {
   expect tab.browser_messages().is_empty() and grid(tab) == usual_grid
 }
 
+// The test's way of emptying a field is like a browser's autofill, in that no key is pressed.
+test "Ctrl+Z takes back what got into a setting without a key, and not the change before it" {
+  tab = open_in_chromium()
+  tab.type("Standby", "1")
+  tab.press("enter")
+  tab.type("Standby", "")
+  tab.press("ctrl+z")
+  expect tab.value("Standby") == "1:00" and tab.is_disabled("Redo")
+}
+
 test "a setting that's typed back to how it was has no typing left to take back" {
-  tab = open_usual_day()
+  tab = open_in_chromium()
   tab.click("Kai, bins in Gala")
   press_keys(tab, "7 enter")
   tab.click("Standby")
@@ -126,8 +140,19 @@ test "a setting that's typed back to how it was has no typing left to take back"
   expect grid(tab) == usual_grid
 }
 
+test "a setting that's entered a second time has no typing left to take back" {
+  tab = open_in_chromium()
+  for _ in 0..2 {
+    tab.type("Hourly floor", "19")
+    tab.press("enter")
+  }
+
+  tab.press("ctrl+z")
+  expect tab.value("Hourly floor") == "18.00"
+}
+
 test "each field of a form takes back its own typing, and the form saves what it then shows" {
-  tab = open_usual_day()
+  tab = open_in_chromium()
   tab.click("Change Gala")
   press_keys(tab, "end x tab 4 0 shift+tab ctrl+z ctrl+z")
   expect tab.value("Name") == "Gala" and tab.value("Rate for a bin") == "40"
@@ -139,7 +164,7 @@ test "each field of a form takes back its own typing, and the form saves what it
 }
 
 test "in the overtime limit, Ctrl+Z takes back typing, and not a limit that has been set" {
-  tab = open_usual_day()
+  tab = open_in_chromium()
   go_to(tab, "Payday")
   tab.type("Overtime limit", "48")
   tab.press("ctrl+z")
@@ -151,14 +176,14 @@ test "in the overtime limit, Ctrl+Z takes back typing, and not a limit that has 
   expect tab.value("Overtime limit") == "48"
 }
 
-// The cells and settings that the next test types in, and whether each can be left blank.
-table Figure | label: Str           | usual: Int | can_be_blank: Bool {
-  kai_bins   | "Kai, bins in Gala"  | 6          | true
-  kai_hours  | "Kai, hours in Gala" | 8          | true
-  noor_bins  | "Noor, bins in Gala" | 4          | true
-  standby    | "Standby"            | 0          | true
-  floor      | "Hourly floor"       | 18         | false
-  paid_break | "Paid break"         | 10         | false
+// The cells and settings that the next test types in. The page writes `ending` after a number.
+table Figure | label: Str           | usual: Int | ending: Str | can_be_blank: Bool {
+  kai_bins   | "Kai, bins in Gala"  | 6          | ""          | true
+  kai_hours  | "Kai, hours in Gala" | 8          | ":00"       | true
+  noor_bins  | "Noor, bins in Gala" | 4          | ""          | true
+  standby    | "Standby"            | 0          | ":00"       | true
+  floor      | "Hourly floor"       | 18         | ".00"       | false
+  paid_break | "Paid break"         | 10         | ""          | false
 }
 
 table OtherField | opener: Str    | label: Str                | closer: Str {
@@ -215,22 +240,25 @@ table keys_for(step: Step) -> Str {
   :redo => "ctrl+y"
 }
 
-// Any hours or dollars here are whole.
 fn figures(tab: BrowserTab) -> List<Int> {
   Figure.all.map(figure => {
-    text = tab.value(figure.label).replace(":00", "").replace(".00", "")
-    if text.is_empty() { 0 } else { text.to_int() else panic("nobody entered {text}") }
+    text = tab.value(figure.label)
+    if text.is_empty() {
+      0
+    } else {
+      (text.strip_suffix(figure.ending) else text).to_int() else panic("nobody entered {text}")
+    }
   })
 }
 
 fn type_digit(tab: BrowserTab, edit versions: Versions, figure: Figure, digit: Digit) {
   tab.click(css("h1"))
   versions.leave_field()
-  before = tab.value(figure.label)
   number = if figure.can_be_blank { digit } else { max(digit, 1) }
-  tab.click(figure.label)
-  press_keys(tab, if number == 0 { "ctrl+a delete" } else { "ctrl+a {number}" })
-  if tab.value(figure.label) != before { versions.typing = (figure, number) }
+  tab.type(figure.label, if number == 0 { "" } else { "{number}" })
+  reads_as_saved =
+    number == versions.shown()[Int(figure)] and (number == 0 or figure.ending.is_empty())
+  if not reads_as_saved { versions.typing = (figure, number) }
 }
 
 fn act(tab: BrowserTab, edit versions: Versions, action: Action) {
@@ -252,9 +280,9 @@ fn act(tab: BrowserTab, edit versions: Versions, action: Action) {
     :keys_elsewhere(field, digit, last) => {
       tab.click(field.opener)
       versions.leave_field()
-      tab.click(field.label)
       before = tab.value(field.label)
-      press_keys(tab, "ctrl+a {digit} ctrl+z ctrl+z {keys_for(last)} {keys_for(last)}")
+      tab.type(field.label, "{digit}")
+      press_keys(tab, "ctrl+z ctrl+z {keys_for(last)} {keys_for(last)}")
       expect tab.is_focused(field.label)
       expect tab.value(field.label) == if last == :undo { before } else { "{digit}" }
       tab.click(field.closer)
@@ -262,6 +290,7 @@ fn act(tab: BrowserTab, edit versions: Versions, action: Action) {
   }
 }
 
+// This moves to Chromium by itself if the page ever leaves one of these keys to the browser.
 test "wherever they're pressed, Undo and Redo only step through the day as it was" (
   actions: Actions,
 ) {
