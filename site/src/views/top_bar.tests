@@ -1,5 +1,7 @@
 import test_tabs { css, open_tab, wait }
 import ../helpers { answer_delete, change_date, fill, open_own_day, start_day }
+import ../payday_steps { go_to, open_payday, weeks }
+import ../rules/usual_week { day_of }
 
 with test_tabs
 
@@ -61,4 +63,26 @@ test "a form about a day closes when another tab deletes that day" {
   answer_delete(second, "Delete")
   wait(1s)
   expect not first.is_visible("Change block")
+}
+
+test "Undo and Redo are off on Payday and Season, and their steps wait for the day" {
+  tab = open_payday([day_of(24, [("Kai", 0, 0)])])
+  go_to(tab, "Tally")
+  fill(tab, "Kai, bins in Gala", "6")
+  fill(tab, "Kai, hours in Gala", "8")
+  go_to(tab, "Payday")
+  tab.type("Overtime limit", "48")
+  for key in ["enter", "ctrl+z", "tab", "ctrl+z"] { tab.press(key) }
+  expect weeks(tab) == ["Sep 21, 2026 $187.50 due"]
+  expect tab.is_disabled("Undo") and tab.is_disabled("Redo")
+  go_to(tab, "Season")
+  tab.press("ctrl+z")
+  expect tab.texts(css(".period .lead b")) == ["$187.50"]
+
+  go_to(tab, "Tally")
+  tab.click("Undo")
+  expect tab.value("Kai, bins in Gala") == "6" and tab.value("Kai, hours in Gala") == ""
+  tab.click("Redo")
+  go_to(tab, "Payday")
+  expect weeks(tab) == ["Sep 21, 2026 $187.50 due"] and tab.value("Overtime limit") == "48"
 }
