@@ -22,6 +22,9 @@ import ./views/week_slips { WeekSlipsDialog }
 // Nothing brings back a payment that was cancelled.
 claim before books.cancel(_) { dialog.confirm returned true }
 
+// No key or button goes around the check that the day is in sight.
+claim never uses harvest.take_step except [undo_keys.take_step]
+
 // Another tab may delete the open day, and a dialog about it mustn't go on to change the next one.
 task close_stale_dialog {
   restart on harvest.day.date

@@ -11,3 +11,5 @@ pub table Section | label: Str | is_for_one_day: Bool {
 pub var current = Section.tally
 
 pub fn open(section: Section) { @current = section }
+
+pub fn shows_day() -> Bool { @current.is_for_one_day }

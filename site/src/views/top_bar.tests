@@ -2,6 +2,7 @@ import test_tabs { css, open_tab, wait }
 import ../helpers { answer_delete, change_date, fill, open_own_day, start_day }
 import ../payday_steps { go_to, open_payday, weeks }
 import ../rules/usual_week { day_of }
+import ./sections { Section }
 
 with test_tabs
 
@@ -85,4 +86,19 @@ test "Undo and Redo are off on Payday and Season, and their steps wait for the d
   tab.click("Redo")
   go_to(tab, "Payday")
   expect weeks(tab) == ["Sep 21, 2026 $187.50 due"] and tab.value("Overtime limit") == "48"
+}
+
+test "a button or a key takes its step just on the tabs that show the day's figures" {
+  section = Section.all[each(0..Section.all.size)]
+  (button, keys, bins) = each(("Undo", "ctrl+z", "6"), ("Redo", "ctrl+y", "8"))
+  tab = open_payday([day_of(24, [("Kai", 6, 480)])])
+  go_to(tab, "Tally")
+  for count in ["7", "8"] { fill(tab, "Kai, bins in Gala", count) }
+  tab.click("Undo")
+  go_to(tab, section.label)
+  is_in_sight = tab.count(css(".summary")) > 0
+  expect tab.is_enabled(button) == is_in_sight
+  tab.press(keys)
+  go_to(tab, "Tally")
+  expect tab.value("Kai, bins in Gala") == if is_in_sight { bins } else { "7" }
 }

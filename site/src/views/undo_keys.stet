@@ -4,6 +4,7 @@ import browser
 import widgets/toasts
 import ../harvest { Step }
 import ./paid_twice
+import ./sections
 
 // The browser has one history of typing for the whole page, and plays it back into any field, on
 // top of whatever the page has written there since. So it's never used, by key or by menu.
@@ -35,6 +36,9 @@ fn step_for(event: KeyEvent) -> Step? {
 }
 
 pub fn take_step(step: Step) {
+  // A day that's out of sight is never changed.
+  claim before harvest.take_step(_) { last sections.shows_day() returned true }
+
   harvest.take_step(step) catch refusal {
     toasts.show("That step is a rename. {paid_twice.explain(refusal)}", kind: :error, duration: 10s)
   }
