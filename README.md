@@ -33,6 +33,7 @@ It opens on a sample day. **Start your own tally**, enter the floor, and add you
 - **They go through the open day as it really was, one change at a time,** until another day is opened or another tab makes a change. The keys are Ctrl+Z, and Ctrl+Y or Ctrl+Shift+Z.
 - **In a cell or one of the day's settings,** Ctrl+Z first takes back all that's still being typed there. Once the field reads as the page writes it, such as `18.00` or `8:00`, the keys do just what the buttons do. If there's a step to redo, Redo saves any typing first, by key or by button, and a change leaves nothing to redo.
 - **In any other field,** the keys change only that field's own typing. In a form or a receipt, they take it back or put it back, all at once. In the overtime limit, Ctrl+Z takes back what hasn't been entered yet. In a date they do nothing.
+- **On Payday and Season they're off,** both buttons and keys, since the open day is out of sight. Their steps are still there on the other tabs.
 - **The browser's own Undo and Redo are off,** in its menus too, since they can write in a field that has changed since.
 
 ## Standby
@@ -57,7 +58,7 @@ It opens on a sample day. **Start your own tally**, enter the floor, and add you
 Each rule here is proved of the code in site/src/rules, apart from what it says is only tested. All of the page's daily pay comes from that code. Two gaps apply to all of them:
 
 - **Which spellings count as one picker is only tested.** If the page takes two spellings for two people, so does every rule. Each then gets their own floor, standby and overtime.
-- **The proofs stop at the rules.** Reading what's typed or pasted, saving, Undo, what the page passes to the rules, and all that it draws or prints are only tested.
+- **The proofs stop at the rules.** Reading what's typed or pasted, saving, what Undo brings back, what the page passes to the rules, and all that it draws or prints are only tested.
 
 ### A day's pay
 
@@ -80,6 +81,7 @@ Each rule here is proved of the code in site/src/rules, apart from what it says 
 - **A rename changes only the name,** and never to another picker's on that day. It can join two spellings of one name.
 - **Adding or changing pickers and teams leaves other lines' bins and hours alone.** Those who are added get a line. A team that's changed keeps its bins, and the hours of those who stay.
 - **Removing a block or a line** takes no other block's or line's bins and hours.
+- **No key or button takes a step of Undo or Redo without first finding that the open tab shows the day.** This one is proved of the page's own code. Which tabs show the day, and all else about Undo, are only tested.
 - **A tally that's carried over** has no bins, hours or standby time, and keeps its other settings.
 
 ### Weeks, payments and the season

@@ -16,11 +16,11 @@ import ./terms_bar { TermsBar }
 pub view DayScreen(day: Day, slips: List<Slip>) {
   <header class="day-heading">
     <h1>{locale.date(day.date, :full)}</h1>
-    if sections.current.is_for_one_day { <TermsBar tally={day.tally}/> }
+    if sections.shows_day() { <TermsBar tally={day.tally}/> }
   </header>
 
   // Above a week or a season, the day's "To pay" would look like theirs.
-  if sections.current.is_for_one_day { <Summary day={day} slips={slips}/> }
+  if sections.shows_day() { <Summary day={day} slips={slips}/> }
   <div class="tab-row">
     <tabs.Tabs
       id="sections"

@@ -3,6 +3,7 @@ import locale
 import widgets/menus { Menu, MenuItem, RadioItem }
 import ../harvest
 import ./dialogs
+import ./sections
 import ./undo_keys
 
 pub view TopBar() {
@@ -12,7 +13,7 @@ pub view TopBar() {
       class="ghost icon"
       aria-label="Undo"
       data-tip="Undo"
-      disabled={not harvest.can_undo}
+      disabled={not (harvest.can_undo and sections.shows_day())}
       on.click={undo_keys.take_step(:undo)}
     >
       <Icon name={icons.undo_2}/>
@@ -21,7 +22,7 @@ pub view TopBar() {
       class="ghost icon"
       aria-label="Redo"
       data-tip="Redo"
-      disabled={not harvest.can_redo}
+      disabled={not (harvest.can_redo and sections.shows_day())}
       on.click={undo_keys.take_step(:redo)}
     >
       <Icon name={icons.redo_2}/>

@@ -39,6 +39,7 @@ pub fn take_step(step: Step) {
   // A day that's out of sight is never changed.
   claim before harvest.take_step(_) { last sections.shows_day() returned true }
 
+  if not sections.shows_day() { return }
   harvest.take_step(step) catch refusal {
     toasts.show("That step is a rename. {paid_twice.explain(refusal)}", kind: :error, duration: 10s)
   }
