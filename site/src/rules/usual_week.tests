@@ -25,6 +25,11 @@ pub fn usual_day(number: Int) -> Day { day_of(number, [("Kai", 6, 480), ("Noor",
 
 pub fn usual_days() -> List<Day> { List.filled_by(6, i => usual_day(21 + i)) }
 
+// One picker has Kai's week, under one name until Wednesday and another after it.
+pub fn respelled_week(first: Str, second: Str) -> List<Day> {
+  List.filled_by(6, i => day_of(21 + i, [(if i < 3 { first } else { second }, 6, 480)]))
+}
+
 pub fn with_standby(take day: Day, minutes: StandbyMinutes, rate: Rate) -> Day {
   day.tally.terms = Terms { ..day.tally.terms, standby_minutes: minutes, standby_rate: rate }
   day

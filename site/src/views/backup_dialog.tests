@@ -5,14 +5,15 @@ import ../helpers {
   answer_delete, change_date, fill, open_own_day, respell, sample_totals, start_day, totals,
 }
 import ../payday_steps {
-  cancel_payment, go_to, open_day, open_payday, pay_in_full, payments, weeks,
+  cancel_payment, go_to, open_day, open_payday, open_payment, pay_in_full, payments, store_days,
+  week_rows, weeks,
 }
 import ../rules/amounts { Bins }
 import ../rules/day { Day }
 import ../rules/ledger { Ledger }
 import ../rules/pay { Terms }
 import ../rules/tally { Tally }
-import ../rules/usual_week { usual_day, usual_days }
+import ../rules/usual_week { day_of, respelled_week, usual_day, usual_days, with_standby }
 
 with test_tabs
 
@@ -381,4 +382,50 @@ test "a restore mends a payment that can't be read" {
   choose_backup(tab, contents)
   tab.click("Restore")
   expect weeks(tab) == ["Sep 21, 2026 Nothing due"] and tab.count(css(".alert.danger")) == 0
+}
+
+test "an old day with two kinds of apostrophe pays standby once, whether it's saved or restored" {
+  day = with_standby(day_of(24, [("'Ana", 3, 240), ("‘Ana", 3, 240)]), 60, 15)
+  tab = open_tab("/")
+  if each(true, false) {
+    store_days(tab, [day])
+    tab.reload()
+  } else {
+    choose_backup(tab, backup.write([day], Ledger {}).bytes)
+  }
+
+  expect totals(tab) == "6 8:00 6 8:00 $0.00 $202.50"
+  expect tab.has_text(css(".doubts"), "“'Ana” and “‘Ana” look like one picker")
+}
+
+// A version that took these for two people recorded this.
+const payment_to_two_spellings = `{"id":"01a0e6f0-5a00-7000-8000-000000000001","week":"2026-09-21","paid_on":"2026-09-28","payouts":[{"picker":"'Ana Fifita","amount":562.50},{"picker":"‘Ana Fifita","amount":562.50}],"is_cancelled":false}`
+
+test "an old payment to two spellings of a name is kept and counted, here and in any backup" {
+  days = respelled_week("'Ana Fifita", "‘Ana Fifita")
+  office = open_payday(days)
+  office.store_file(
+    "payments/2026-09-21 01a0e6f0-5a00-7000-8000-000000000001",
+    payment_to_two_spellings.bytes,
+  )
+  wait(1s)
+  old_backup = concat([
+    `{"apple_picking_days":`,
+    json.encode(days),
+    `,"payments":[`,
+    payment_to_two_spellings,
+    "]\}",
+  ])
+  phone = open_tab("/", browser: "phone")
+  choose_backup(phone, if each(true, false) { old_backup } else { back_up(office) })
+  go_to(phone, "Payday")
+  for tab in [office, phone] {
+    expect payments(tab) == ["$1,125.00 to 2 pickers on September 28, 2026"]
+    open_payment(tab, "$1,125.00")
+    expect tab.texts(css(".payments li")) == ["'Ana Fifita $562.50", "‘Ana Fifita $562.50"]
+    expect week_rows(tab)[..week_rows(tab).size - 1]
+      == ["‘Ana Fifita 50:00 $1,125.00 10:00 $112.50 $1,237.50 $1,125.00 $112.50 –"]
+    pay_in_full(tab)
+    expect week_rows(tab)[1] == "Total 50:00 $1,125.00 10:00 $112.50 $1,237.50 $1,237.50 – –"
+  }
 }

@@ -1,7 +1,7 @@
 import test_tabs { css }
 import ../helpers { change_date }
 import ../payday_steps { go_to, open_day, open_payday, week_rows, weeks }
-import ../rules/usual_week { day_of, usual_day, usual_days }
+import ../rules/usual_week { day_of, respelled_week, usual_day, usual_days }
 
 with test_tabs
 
@@ -38,4 +38,24 @@ test "the tab opens on the open day's week, and any other can be chosen" {
   tab.click("Sep 7, 2026")
   expect tab.is_visible("Week of September 7, 2026")
   expect week_rows(tab).last() == "Total 16:40 $337.50 0:00 $0.00 $337.50 $0.00 $337.50 –"
+}
+
+test "a picker whose name is spelled in two ways has one week's overtime" {
+  (first, second) = each(("'Ana Fifita", "‘Ana Fifita"), ("Tu'i", "Tuʻi"))
+  tab = open_payday(respelled_week(first, second))
+  expect week_rows(tab) == [
+    "{second} 50:00 $1,125.00 10:00 $112.50 $1,237.50 $0.00 $1,237.50 –",
+    "Total 50:00 $1,125.00 10:00 $112.50 $1,237.50 $0.00 $1,237.50 –",
+  ]
+
+  go_to(tab, "Season")
+  expect tab.texts(css(".by-picker tr:has(b)")) == ["{second} 6 36 48:00 – $1,125.00"]
+}
+
+test "a name with and without its accent is two pickers" {
+  tab = open_payday(respelled_week("Tomás Vega", "Tomas Vega"))
+  expect week_rows(tab)[..2] == [
+    "Tomas Vega 25:00 $562.50 0:00 $0.00 $562.50 $0.00 $562.50 –",
+    "Tomás Vega 25:00 $562.50 0:00 $0.00 $562.50 $0.00 $562.50 –",
+  ]
 }

@@ -281,3 +281,12 @@ test "Enter after a pasted list adds nobody else, however the suggestions were o
 
   expect line_names(tab) == ["Kai", "Noor", "Pair", "Yan", "Zed"]
 }
+
+test "a name with another kind of apostrophe adds no second picker, but one with none does" {
+  tab = open_own_day()
+  add_people(tab, "Add pickers", "Tu'i,")
+  apostrophe = each("\u{60}", "\u{b4}", "\u{2bb}", "\u{2bc}", "\u{2018}", "\u{2019}")
+  add_people(tab, "Add pickers", "Tu{apostrophe}i,")
+  add_people(tab, "Add pickers", "Tui,")
+  expect line_names(tab) == ["Kai", "Noor", "Tu'i", "Tui"]
+}
