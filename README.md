@@ -28,6 +28,13 @@ It opens on a sample day. **Start your own tally**, enter the floor, and add you
 - **Season** adds up any run of days, without overtime.
 - **Backups** are in the **⋯** menu. If the browser has saved days or payments, even unreadable ones, a restore lists what it would add, and adds the ticked ones once you confirm.
 
+## Who counts as one picker
+
+- **A picker is known by their name,** ignoring case, the kind of space or apostrophe, and marks that can't be seen. The apostrophes are U+0027, U+0060, U+00B4, U+02BB, U+02BC, U+2018 and U+2019. `Tui` isn't `Tu'i`.
+- **A day that an earlier version saved may have one picker in two spellings.** It has a warning, and a slip for each until both are renamed alike. The season counts it once, and only the first of those slips that has hours gets standby. If standby has been paid on both, the week shows the extra as overpaid, or takes it from what's due.
+- **A payment that was recorded to two spellings** stays listed with both amounts, and both count towards that picker's week. Backups with such a day or payment still restore.
+- **Blocks and tickets** are matched ignoring case, spaces and unseen marks too, but only U+0027 and U+2019 are one apostrophe there.
+
 ## Undo and Redo
 
 - **They go through the open day as it really was, one change at a time,** until another day is opened or another tab makes a change. The keys are Ctrl+Z, and Ctrl+Y or Ctrl+Shift+Z.
@@ -118,8 +125,7 @@ An orchard should check these against its own law. The page knows nothing of dai
 - A teammate with no hours in one of the team's blocks gets none of its bins there. The warning also shows for someone who left early. No warning changes anyone's pay.
 - A block with bins and no receipts stays "waiting", however old the day is, and is never called short.
 - A rate is judged on piece pay alone, among those who have hours in the block. It goes by whole cents, so now and then a rate passes and one a quarter higher doesn't, because a teammate gets the spare cent.
-- A picker is known by their name, ignoring case, the kind of space or apostrophe, and marks that can't be seen. Renaming one changes only the open day.
-- A day that an earlier version saved may have one picker in two spellings. It has a warning, and a slip for each until both are renamed alike. The season counts it once, and only the first of those slips that has hours gets standby.
+- Renaming a picker changes only the open day.
 - A backup is refused whole if a day has names such as Kai and kai, or one that's blank or has spare spaces. It leaves out a saved day that can't be read, and restoring can replace such a day, which the list of days then says. The backup dialog warns of both before the download.
 - In a restore, a day starts unticked if it has bins or hours, and every picker's bins and hours for the day equal those of a day that's here. The list names each such date. **A day that was moved and then changed isn't recognized,** and starts ticked, as a deleted day does.
 - A blank limit is no limit. A week keeps its own limit if its payment is cancelled. A paid week's limit can still be changed, which leaves people due or overpaid, and Undo doesn't cover limits.

@@ -3,7 +3,7 @@ import json { Json }
 import unicode
 import ./day { Day }
 import ./ledger { Ledger, OwnLimit, Payment }
-import ./tally { Crew, Tally, name_key, tidy_name }
+import ./tally { Crew, Tally, label_key, tidy_name }
 
 pub data Backup {
   apple_picking_days: List<Day>,
@@ -23,7 +23,7 @@ pub fn write(take days: List<Day>, ledger: Ledger) -> Text {
 
 // Returns none unless the whole file makes sense.
 pub fn parse(text: Str) -> Backup? {
-  // No restored day has one picker under two spellings, or two blocks that would pay the same bins.
+  // No restored day has names such as Kai and kai, or two blocks that would pay the same bins.
   claim if result is some(restored) {
     every day in restored.apple_picking_days {
       day.tally.pickers().all_distinct(name => unicode.name_key(name))
@@ -42,9 +42,10 @@ pub fn parse(text: Str) -> Backup? {
   if makes_sense { file } else { none }
 }
 
+// A payment may be to two spellings of one picker, from when the page took them for two people.
 fn is_sound_payment(payment: Payment) -> Bool {
   payment.week == payment.week.monday()
-    and are_distinct(payment.payouts.map(it => name_key(it.picker)))
+    and are_distinct(payment.payouts.map(it => label_key(it.picker)))
 }
 
 // No edit makes a day fail this, but a file may have been edited by hand, and an earlier version
@@ -61,8 +62,8 @@ pub fn is_sound(day: Day) -> Bool {
 
 // Pay goes by the exact name, so "Kai" and "kai" would get a slip each. A name that's blank or has
 // spare spaces wouldn't be found again when its team was changed, and would lose its hours.
-// Names that differ only in ways that can't be seen are let in, since the page used to accept them
-// as they were typed. The day then has a warning.
+// One picker's other spellings are let in, since the page used to accept them as they were typed.
+// The day then has a warning.
 fn are_sound_names(names: [Text]) -> Bool {
   are_distinct(names.map(name => unicode.name_key(name)))
     and names.all(name => not name.is_empty() and name == tidy_name(name))

@@ -3,7 +3,7 @@ import json { Json }
 import time
 import ./payroll { Slip }
 import ./shed { Load, Receipt, ReceiptId }
-import ./tally { BlockId, Tally, is_same_name, loses_only_block, tidy_name, unused_id }
+import ./tally { BlockId, Tally, is_same_label, loses_only_block, tidy_name, unused_id }
 
 pub data Day { key date: time.Date, tally: Tally, receipts: List<Receipt> = [] }
 pub Day is Json
@@ -54,11 +54,11 @@ pub fn Day.add_receipt(edit self, ticket: Str, block: BlockId, bins: Load) -> ig
     == (@tally.blocks.any(it => it.id == block)
       and (tidy_name(ticket).is_empty()
         or not (old @receipts).any(
-          it => it.block == block and is_same_name(it.ticket, tidy_name(ticket))
+          it => it.block == block and is_same_label(it.ticket, tidy_name(ticket))
         )))
 
   number = tidy_name(ticket)
-  is_repeat = @receipts.any(it => it.block == block and is_same_name(it.ticket, number))
+  is_repeat = @receipts.any(it => it.block == block and is_same_label(it.ticket, number))
   if @tally.block(block) is none or (is_repeat and not number.is_empty()) { return false }
   id = ReceiptId(unused_id(@receipts.map(it => Int(it.id))))
   @receipts.push(Receipt { id, ticket: number, block, bins })

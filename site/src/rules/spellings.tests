@@ -87,3 +87,9 @@ test "what was saved and paid while two spellings were two pickers restores, and
   expect weekly.accounts(week, days, ledger).map(it => (it.figures.paid, it.figures.due))
     == [(170, 17.50)]
 }
+
+test "tickets aren't matched as pickers are" {
+  var day = day_of(24, [])
+  block = day.tally.blocks[0].id
+  expect ["A'1", "A‘1", "I1", "ı1"].all(ticket => day.add_receipt(ticket, block, 1))
+}

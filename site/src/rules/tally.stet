@@ -339,17 +339,33 @@ pub fn unused_id(taken: [Int]) -> Int {
 
 pub fn tidy_name(typed: Str) -> Text { unicode.trim(typed).words().list().join(" ") }
 
-// Names that look alike, apart from case, have one key. A pasted name may bring odd spaces or
-// invisible marks, and a phone types a curly apostrophe.
-pub fn name_key(name: Str) -> Text {
+// Labels that look alike, apart from case, have one key. A pasted one may bring odd spaces or
+// invisible marks, and a phone types a curly apostrophe. Saved blocks, tickets and payments were
+// checked for repeats by this, so it mustn't come to match any more than it does.
+pub fn label_key(label: Str) -> Text {
   var visible = ""
-  for char in name.chars {
+  for char in label.chars {
     if not unicode.is_default_ignorable(char) {
       visible.push_char(if char == '’' { '\'' } else { char })
     }
   }
 
   unicode.name_key(unicode.words(visible).join(" "))
+}
+
+pub fn is_same_label(a: Str, b: Str) -> Bool { label_key(a) == label_key(b) }
+
+// The spellings of one picker's name have one key.
+pub fn name_key(name: Str) -> Text {
+  var key = ""
+  for char in label_key(name).chars {
+    key.push_char(match char {
+      '\u{60}' | '\u{b4}' | '\u{2bb}' | '\u{2bc}' | '\u{2018}' | '\u{2019}' => '\''
+      else => char
+    })
+  }
+
+  key
 }
 
 pub fn is_same_name(a: Str, b: Str) -> Bool { name_key(a) == name_key(b) }

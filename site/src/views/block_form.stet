@@ -1,7 +1,7 @@
 // Adds a block, or changes or removes one.
 import ../harvest
 import ../rules/amounts { Rate, hours_text }
-import ../rules/tally { Block, Tally, is_same_name, tidy_name }
+import ../rules/tally { Block, Tally, is_same_label, tidy_name }
 import ./dialogs
 import ./form_dialog { FormDialog }
 import ./words { allowed_rates, money }
@@ -15,7 +15,7 @@ pub view BlockForm(tally: Tally, block: Block?) {
   fn save() {
     (new_name, sparse) = (tidy_name(@name), @is_sparse)
     if new_name.is_empty() { return refuse("Give the block a name.") }
-    if tally.blocks.any(other => other.id != block?.id and is_same_name(other.name, new_name)) {
+    if tally.blocks.any(other => other.id != block?.id and is_same_label(other.name, new_name)) {
       return refuse("There's already a block called {new_name}.")
     }
 

@@ -83,3 +83,9 @@ test "renaming a block doesn't put back a rate that another tab has raised" {
   wait(1s)
   expect second.has_text(css(".block"), "$40.00 a bin")
 }
+
+test "blocks aren't matched as pickers are" {
+  tab = open_own_day()
+  for name in ["Tu'i", "Tuʻi"] { add_block(tab, name, "28") }
+  expect tab.texts(css(".block"))[1..] == ["Tu'i $28.00 a bin", "Tuʻi $28.00 a bin"]
+}
