@@ -41,7 +41,12 @@ test "the tab opens on the open day's week, and any other can be chosen" {
 }
 
 test "a picker whose name is spelled in two ways has one week's overtime" {
-  (first, second) = each(("'Ana Fifita", "‘Ana Fifita"), ("Tu'i", "Tuʻi"))
+  (first, second) = each(
+    ("'Ana Fifita", "‘Ana Fifita"),
+    ("Tu'i", "Tuʻi"),
+    ("Ayşe Yılmaz", "AYŞE YILMAZ"),
+    ("İpek Demir", "İPEK DEMİR"),
+  )
   tab = open_payday(respelled_week(first, second))
   expect week_rows(tab) == [
     "{second} 50:00 $1,125.00 10:00 $112.50 $1,237.50 $0.00 $1,237.50 –",
