@@ -12,8 +12,9 @@ import ./weekly
 // Each row has the ways to write one letter, and no two rows are the same letter.
 const letters: List<List<Text>> = [
   ["\u{27}", "\u{60}", "\u{b4}", "\u{2bb}", "\u{2bc}", "\u{2018}", "\u{2019}"],
-  ["i", "I"],
-  ["í", "Í", "i\u{301}", "I\u{301}"],
+  ["i", "I", "ı", "İ", "I\u{307}", "i\u{307}"],
+  ["í", "Í", "i\u{301}", "I\u{301}", "ı\u{301}", "İ\u{301}"],
+  ["ị", "Ị", "ı\u{323}", "İ\u{323}"],
   ["u", "U"],
   ["ù", "Ù", "u\u{300}"],
   ["ư", "Ư"],
@@ -22,8 +23,8 @@ const letters: List<List<Text>> = [
   ["\""],
 ]
 
-type Letter = Int where 0 <= it <= 8
-type Way = Int where 0 <= it <= 27
+type Letter = Int where 0 <= it <= 9
+type Way = Int where 0 <= it <= 6
 
 // One letter of a name, and how it's written in the first spelling and in the second.
 data Written { letter: Letter, first: Way, second: Way }
@@ -47,6 +48,15 @@ test "two ways to write a name are one picker just if they have the same letter"
             and not tally.is_same_name("T{first}a", "Ta")
         }
       }
+    }
+  }
+}
+
+test "in every alphabet, a letter's case makes no difference to a name" {
+  for code in u32(0)..0x20000 {
+    name = "T{Char.of(code) else continue}a"
+    for other in [unicode.upper(name), unicode.lower(name)] {
+      expect tally.name_key(other) == tally.name_key(name)
     }
   }
 }
