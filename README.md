@@ -30,10 +30,10 @@ It opens on a sample day. **Start your own tally**, enter the floor, and add you
 
 ## Who counts as one picker
 
-- **A picker is known by their name,** ignoring case, the kind of space or apostrophe, and marks that can't be seen. The apostrophes are U+0027, U+0060, U+00B4, U+02BB, U+02BC, U+2018 and U+2019. `Tui` isn't `Tu'i`.
+- **A picker is known by their name,** ignoring case, the kind of space or apostrophe, and marks that can't be seen. The apostrophes are U+0027, U+0060, U+00B4, U+02BB, U+02BC, U+2018 and U+2019. I, i, ı and İ are one letter. `Tui` isn't `Tu'i`.
 - **A day that an earlier version saved may have one picker in two spellings.** It has a warning, and a slip for each until both are renamed alike. The season counts it once, and only the first of those slips that has hours gets standby. If standby has been paid on both, the week shows the extra as overpaid, or takes it from what's due.
 - **A payment that was recorded to two spellings** stays listed with both amounts, and both count towards that picker's week. Backups with such a day or payment still restore.
-- **Blocks and tickets** are matched ignoring case, spaces and unseen marks too, but only U+0027 and U+2019 are one apostrophe there.
+- **Blocks and tickets** are matched ignoring case, spaces and unseen marks too, but only U+0027 and U+2019 are one apostrophe there, and ı and İ are letters of their own.
 
 ## Undo and Redo
 

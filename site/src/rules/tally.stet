@@ -355,14 +355,20 @@ pub fn label_key(label: Str) -> Text {
 
 pub fn is_same_label(a: Str, b: Str) -> Bool { label_key(a) == label_key(b) }
 
-// The spellings of one picker's name have one key.
+// The spellings of one picker's name have one key. Every kind of apostrophe is the same, and so are
+// I, i, ı and İ, which Turkish pairs otherwise than English does.
 pub fn name_key(name: Str) -> Text {
-  var key = ""
-  for char in label_key(name).chars {
-    key.push_char(match char {
-      '\u{60}' | '\u{b4}' | '\u{2bb}' | '\u{2bc}' | '\u{2018}' | '\u{2019}' => '\''
-      else => char
-    })
+  var key = "", is_on_i = false
+
+  // Accents come apart from their letters here, and İ is an i followed by a dot.
+  for char in unicode.nfd(label_key(name)).chars {
+    if unicode.mark_category(char) is none { is_on_i = char is 'i' | 'ı' }
+    match char {
+      '\u{60}' | '\u{b4}' | '\u{2bb}' | '\u{2bc}' | '\u{2018}' | '\u{2019}' => key.push('\'')
+      'ı' => key.push('i')
+      '\u{307}' if is_on_i => continue
+      else => key.push_char(char)
+    }
   }
 
   key
