@@ -5,8 +5,8 @@ import ../rules/amounts
 import ../rules/day { Day }
 import ../rules/shed { Comparison, Load, Receipt }
 import ../rules/tally { Block }
-import ./typed_form { TypedForm }
 import ./shed_badge { ShedBadge }
+import ./typed_form { TypedForm }
 import ./unsaved { UnsavedTyping }
 import ./words
 
