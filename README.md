@@ -9,10 +9,6 @@ It's written in Stet, whose pages are experimental, and it has only been tried i
     stet prove          # proves the claims
     stet release        # writes the site to site/dist
 
-## A question for the owner
-
-**Should the floor cover standby time?** Here it does, since the brief says that nobody's pay falls below the floor, and standby counts in paid hours. That matters only when the standby rate is under the floor, and a picker's day is at or near it. Say that Noor is topped up to $150.00 for 8:20 at a floor of $18. An hour's standby at $15.00 would give her $165.00 for 9:20, which is $17.68 an hour. So her top-up grows by $3.00, and she gets $168.00. The ticket's words alone would pay $165.00, and none of its cases differ.
-
 ## Using it
 
 It opens on a sample day. **Start your own tally**, enter the floor, and add your blocks, pickers and teams. **New day** carries them over.
@@ -31,6 +27,7 @@ It opens on a sample day. **Start your own tally**, enter the floor, and add you
 ## Who counts as one picker
 
 - **A picker is known by their name,** ignoring case, the kind of space or apostrophe, and marks that can't be seen. The apostrophes are U+0027, U+0060, U+00B4, U+02BB, U+02BC, U+2018 and U+2019. I, i, ı and İ are one letter. `Tui` isn't `Tu'i`.
+- **Any other accent makes a different name,** since Hùng and Hưng may be two people. So one person who's typed as both `Tomás Vega` and `Tomas Vega` is paid as two, with no warning. That can cost them overtime, or pay their standby twice. With 6 bins at $30 in 8 hours on three days under each, they lose $112.50. The list of names suggests the known spelling, and Rename corrects a day.
 - **A day that an earlier version saved may have one picker in two spellings.** It has a warning, and a slip for each until both are renamed alike. The season counts it once, and only the first of those slips that has hours gets standby. If standby has been paid on both, the week shows the extra as overpaid, or takes it from what's due.
 - **A payment that was recorded to two spellings** stays listed with both amounts, and both count towards that picker's week. Backups with such a day or payment still restore.
 - **Blocks and tickets** are matched ignoring case, spaces and unseen marks too, but only U+0027 and U+2019 are one apostrophe there, and ı and İ are letters of their own.
@@ -46,7 +43,8 @@ It opens on a sample day. **Start your own tally**, enter the floor, and add you
 ## Standby
 
 - **Each day has a standby time and rate,** for when frost, rain or a late truck stops the whole crew. The time is up to 12 hours, blank at first, and typed as in the grid. The rate is from $0.01 to $1,000 an hour, and $15.00 at first. A new day keeps the rate but not the time.
-- **Everyone who has hours in the grid gets it once,** rounded up to the cent, on top of the day's other pay. It never replaces a top-up, and adds to one only if the day would otherwise be under the floor for its paid hours.
+- **Everyone who has hours in the grid gets it once,** rounded up to the cent, on top of the day's other pay. It never replaces a top-up.
+- **The floor covers standby time.** So standby at a rate under the floor adds to a top-up, if the day would otherwise be under the floor for its paid hours. Say that Noor is topped up to $150.00 for 8:20 at a floor of $18. With an hour's standby at $15.00, her top-up grows by $3.00, and she gets $168.00 for 9:20.
 - **It earns no breaks,** and stays out of the grid's hours, the sharing of bins and the check on a block's rate. It counts in paid hours and in every total of pay, and so towards overtime.
 - **The day's slip** has its time, rate and amount. Pay and Season show standby pay where there's any, and the days' CSV ends with "Standby minutes" and "Standby pay".
 
@@ -107,7 +105,7 @@ Each rule here is proved of the code in site/src/rules, apart from what it says 
 
 ### Other checks
 
-A generated test makes random edits. After each, it checks that no picker has two spellings, no id is used twice and no hours are in a block that's gone, and compares the slips with a plain record of what was typed. Another presses Undo and Redo in Chromium, by key and by button, among random typing in cells, settings and forms, and compares the day with a plain list of its versions. The page tests read the page's figures and charts back, and compare them with answers that were worked out separately.
+A generated test makes random edits. After each, it checks that no picker has two spellings, no id is used twice and no hours are in a block that's gone, and compares the slips with a plain record of what was typed. Another presses Undo and Redo, by key and by button, among random typing in cells, settings and forms, and compares the day with a plain list of its versions. That's in a simulated browser, and set runs of keys are pressed in Chromium. Names are checked against a list of the ways to write each letter, and in both cases for every alphabet. The page tests read the page's figures and charts back, and compare them with answers that were worked out separately.
 
 The limits on bins, hours and rates are checked as they're typed or read. A sum that's too large for 64 bits stops the calculation, and gives no answer.
 
@@ -136,6 +134,16 @@ An orchard should check these against its own law. The page knows nothing of dai
 - A saved payment that can't be read isn't counted. Its week and the list for a new payment warn of that, and a backup can restore it. A limit that can't be read has a warning too, and its week follows the one before.
 - A restore gives a week the backup's limit only if it has none of its own here. That's listed, ticked, if it differs from the one that the week follows, and can't be unticked while a payment for that week is ticked. Payments that were recorded on two devices are two payments, so the list says when a week has another here. A cancellation doesn't reach a browser that already has the payment.
 - If two tabs change a day at the same instant, the later save wins. A form stops once to say so if another tab changed the day while it was open.
+
+## What the page doesn't catch
+
+- **No count of bins is questioned,** up to 999 in a cell. 66 typed for 6 is paid, and only the shed's receipts would show it.
+- **Nor is standby.** On a day when nobody has hours it pays nobody, and says nothing. The warning about more than 14 hours in a day leaves it out.
+- **Two people with one name become one,** even in a pasted list, and nothing says so. Tell namesakes apart.
+- **A receipt that's typed but not added is dropped** without a word when another of the page's tabs is opened.
+- **One ticket can be counted twice** if it's written in two ways, such as `44` and `#44`, and so hide a shortfall at the shed.
+- **A new day copies the day that's open,** which may not be the latest, and so can bring back an old floor or rate. The form names the day that it copies.
+- **A restore doesn't say that the backup's copy of a day or payment differs** from the one that's here, which it keeps. So a correction or a cancellation on another device goes unnoticed.
 
 ## The code
 

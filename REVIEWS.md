@@ -1,5 +1,7 @@
 # Reviews
 
+The four bugs below have been fixed, and Undo is now off on Payday and Season. The owner has decided the rest, and README.md gives each as a rule or a limit.
+
 ## January 9, 2027, at 899b4bb
 
 Two bugs were found, both in which spellings count as one picker. Unless it says otherwise, each example has a floor of $18 and Gala at $30 a bin, and a usual day is 6 bins in 8 hours, for $187.50.
