@@ -41,6 +41,12 @@ pub fn correct_tuesday(tab: BrowserTab) {
   go_to(tab, "Payday")
 }
 
+pub fn undo_on_tally(tab: BrowserTab) {
+  go_to(tab, "Tally")
+  tab.click("Undo")
+  go_to(tab, "Payday")
+}
+
 pub fn payments(tab: BrowserTab) -> List<Text> { tab.texts(css(".payments summary")) }
 
 pub fn open_payment(tab: BrowserTab, total: Str) {

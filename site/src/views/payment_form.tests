@@ -1,7 +1,8 @@
 import test_tabs { BrowserTab, css, open_tab, wait }
 import ../helpers { answer_delete, fill, start_day }
 import ../payday_steps {
-  correct_tuesday, go_to, open_payday, pay_in_full, payments, store_days, week_rows, weeks,
+  correct_tuesday, go_to, open_payday, pay_in_full, payments, store_days, undo_on_tally, week_rows,
+  weeks,
 }
 import ../rules/usual_week { day_of, usual_day, usual_days }
 
@@ -34,7 +35,7 @@ test "a correction leaves one picker due and another overpaid, and a further pay
   tab.click("Confirm")
   expect weeks(tab) == ["Sep 28, 2026 $150.00 due", "Sep 21, 2026 Nothing due $27.00 overpaid"]
 
-  tab.click("Undo")
+  undo_on_tally(tab)
   expect week_rows(tab)[0] == "Kai 50:00 $1,125.00 10:00 $112.50 $1,237.50 $1,271.88 – $34.38"
 }
 

@@ -1,6 +1,7 @@
 import test_tabs { css, wait }
 import ../payday_steps {
-  cancel_payment, correct_tuesday, go_to, open_payday, open_payment, pay_in_full, payments, weeks,
+  cancel_payment, correct_tuesday, go_to, open_payday, open_payment, pay_in_full, payments,
+  undo_on_tally, weeks,
 }
 import ../rules/usual_week { usual_days }
 
@@ -13,7 +14,7 @@ test "each payment keeps its own date and amounts, whatever is corrected afterwa
   wait(48h)
   correct_tuesday(tab)
   pay_in_full(tab)
-  tab.click("Undo")
+  undo_on_tally(tab)
   expect payments(tab)
     == ["$2,227.50 to 2 pickers on March 1, 2027", "$34.38 to 1 picker on March 3, 2027"]
   open_payment(tab, "$2,227.50")
