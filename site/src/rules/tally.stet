@@ -366,7 +366,7 @@ pub fn name_key(name: Str) -> Text {
     match char {
       '\u{60}' | '\u{b4}' | '\u{2bb}' | '\u{2bc}' | '\u{2018}' | '\u{2019}' => key.push('\'')
       'ı' => key.push('i')
-      '\u{307}' if is_on_i => continue
+      '\u{307}' => if not is_on_i { key.push_char(char) }
       else => key.push_char(char)
     }
   }
