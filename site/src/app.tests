@@ -1,7 +1,7 @@
 import json
 import test_tabs { BrowserTab, css, open_tab, role, wait }
-import time
 import ./helpers { fill, open_own_day, summary }
+import ./rules/example_days { september }
 import ./rules/pay { Terms }
 import ./rules/tally { Tally }
 import ./views/sections { Section }
@@ -22,7 +22,7 @@ fn busy_day(number: Int) -> Day {
     for name in names { busy.set_minutes(crew, name, block, 480) }
   }
 
-  Day { date: time.Date.of(2026, 9, number) else panic("September has 30 days"), tally: busy }
+  Day { date: september(number), tally: busy }
 }
 
 fn open_busy_season(days: Int) -> BrowserTab {

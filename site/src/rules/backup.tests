@@ -1,32 +1,26 @@
-import time
 import uuid
+import ./example_days { sample_day, september }
 import ./ledger { Payout }
-import ./sample
 import ./shed { ReceiptId }
 import ./tally { Block, BlockId, CrewId }
-import ./usual_week { september }
-
-fn sample_day() -> Day {
-  sample.day(time.Date.of(2026, 9, 24) else panic("that's a date"))
-}
 
 fn write_days(days: List<Day>) -> Text { write(days, Ledger {}) }
 
 fn read_days(text: Str) -> List<Day>? { parse(text)?.apple_picking_days }
 
 test "a backup reads back as it was" {
-  expect read_days(write_days([sample_day()])) == [sample_day()]
+  expect read_days(write_days([sample_day(24)])) == [sample_day(24)]
 }
 
 test "a file that's damaged or isn't a backup is refused" {
-  good = write_days([sample_day()])
+  good = write_days([sample_day(24)])
   expect read_days("\{}") is none and read_days(good.first_bytes(good.size - 1)) is none
   expect read_days(good.replace("18.50", "0")) is none
-  expect read_days(write_days([sample_day(), sample_day()])) is none
+  expect read_days(write_days([sample_day(24), sample_day(24)])) is none
 }
 
 test "a day whose ids don't fit together is refused" {
-  var day = sample_day()
+  var day = sample_day(24)
   match each(0..5) {
     0 => day.tally.blocks.push(copy day.tally.blocks[0])
     1 => day.tally.crews[1].id = day.tally.crews[0].id
@@ -39,7 +33,7 @@ test "a day whose ids don't fit together is refused" {
 }
 
 test "a day on which one picker is spelled in two ways is refused" {
-  var day = sample_day()
+  var day = sample_day(24)
   (line, position, name) =
     each((6, 2, "sione tui"), (5, 1, "LUIS ORTEGA"), (0, 0, "Toma\u{301}s Vega"))
 
@@ -48,26 +42,26 @@ test "a day on which one picker is spelled in two ways is refused" {
 }
 
 test "a name that couldn't have been typed is refused" {
-  var day = sample_day()
+  var day = sample_day(24)
   day.tally.crews[5].members[1].name = each("", " ", "Marta  Ortega", "Marta Ortega ")
   expect read_days(write_days([day])) is none
 }
 
 test "a picker may be spelled differently on another day" {
-  var next = Day { ..sample_day(), date: time.Date.of(2026, 9, 25) else panic("that's a date") }
+  var next = sample_day(25)
   next.tally.rename_picker("Mei Lin", "MEI LIN")
-  expect read_days(write_days([sample_day(), next])) == [sample_day(), next]
+  expect read_days(write_days([sample_day(24), next])) == [sample_day(24), next]
 }
 
 test "any name that can be typed is restored" (typed: Text, renamed: Text) {
-  var day = sample_day()
+  var day = sample_day(24)
   day.tally.add_pickers([typed])
   day.tally.rename_picker("Sione Tui", renamed)
   expect read_days(write_days([day])) == [day]
 }
 
 test "a picker can be added to a restored day whose line has the largest id" {
-  var day = sample_day()
+  var day = sample_day(24)
   day.tally.crews[0].id = CrewId(Int.max_value())
   var restored = copy (read_days(write_days([day])) else panic("its ids are distinct"))[0]
   restored.tally.add_pickers(["Kai"])
@@ -79,7 +73,7 @@ test "whatever ids a restored day has, it takes a new block, line and receipt" (
   line: Int,
   receipt: Int,
 ) {
-  var day = sample_day()
+  var day = sample_day(24)
   day.tally.blocks.push(Block { id: BlockId(block), name: "Cosmic", rate: 30 })
   day.tally.crews[0].id = CrewId(line)
   day.receipts[0].id = ReceiptId(receipt)

@@ -1,5 +1,6 @@
 import ./amounts { Bins, Minutes, Money }
 import ./backup
+import ./example_days { september }
 import ./ledger { Ledger }
 import ./pay { StandbyMinutes, Terms }
 import ./shed { Verdict }
@@ -12,7 +13,7 @@ fn picked() -> Day {
   tally.add_pickers(["Ana"])
   tally.set_bins(1, 1, 6)
   tally.set_bins(1, 2, 4)
-  Day { date: time.Date.of(2026, 9, 24) else panic("that's a date"), tally }
+  Day { date: september(24), tally }
 }
 
 fn verdicts(day: Day) -> List<Verdict> {

@@ -1,5 +1,7 @@
+import ./example_days { september }
+
 fn week(number: Int) -> Date {
-  Date.of(2026, 9, 7)?.plus_days(7 * number) else panic("that's a date")
+  september(7).plus_days(7 * number) else panic("that's a date")
 }
 
 test "a week follows the one before until it has its own limit, and at first that's 40" {

@@ -1,5 +1,4 @@
-import time
-import ./sample
+import ./example_days { sample_day }
 
 type Row = Int where 0 <= it <= 11
 type Column = Int where 0 <= it <= 5
@@ -8,9 +7,7 @@ type Counts = List<Count> where it.size <= 3
 type Rectangle = List<Counts> where it.size <= 3
 
 // It has twelve lines and six columns, and Sione is on two of the lines.
-fn sample_tally() -> Tally {
-  sample.day(time.Date.of(2026, 9, 24) else panic("that's a date")).tally
-}
+fn sample_tally() -> Tally { sample_day(24).tally }
 
 // What's in the cells that can be typed in, by line and column.
 fn typed_cells(tally: Tally) -> Map<(Int, Int), Text> {

@@ -1,7 +1,7 @@
 import ./amounts { Bins, Rate }
+import ./example_days { day_of, with_standby }
 import ./pay { Terms }
 import ./tally { Member }
-import ./usual_week { day_of, with_standby }
 
 // Ana picks Gala alone in the morning, and the sparse Fuji with Bo after lunch.
 fn mixed_day(floor: Rate) -> Tally {

@@ -1,7 +1,5 @@
-import ./sample
+import ./example_days { sample_day, september }
 import ./tally { BlockId, CrewId }
-
-fn september(number: Int) -> Date { Date.of(2026, 9, number) else panic("that's a date") }
 
 fn ticks(backed_up: [Day], here: [Day]) -> List<(Int, Bool, List<Int>)> {
   offers(backed_up, here).map(it => (it.day.date.day, it.is_ticked, it.same_as.map(on => on.day)))
@@ -9,14 +7,12 @@ fn ticks(backed_up: [Day], here: [Day]) -> List<(Int, Bool, List<Int>)> {
 
 test "the days that aren't here are offered by date, and each names the days that are like it" {
   (backed_up, here) = ([26, 23, 24], [23, 21])
-  expect ticks(
-    backed_up.map(number => sample.day(september(number))),
-    here.map(number => sample.day(september(number))),
-  ) == [(24, false, [21, 23]), (26, false, [21, 23])]
+  expect ticks(backed_up.map(number => sample_day(number)), here.map(number => sample_day(number)))
+    == [(24, false, [21, 23]), (26, false, [21, 23])]
 }
 
 test "a moved day is recognized while everyone has the same bins and hours for the day" {
-  var moved = sample.day(september(23))
+  var moved = sample_day(23)
   match each(0..7) {
     0 => moved.tally.terms.floor = 25
     1 => moved.tally.blocks[0].rate = 99
@@ -27,11 +23,11 @@ test "a moved day is recognized while everyone has the same bins and hours for t
     else => for (block, bins) in [(1, 3), (2, 5)] { moved.tally.set_bins(1, BlockId(block), bins) }
   }
 
-  expect ticks([sample.day(september(24))], [moved]) == [(24, false, [23])]
+  expect ticks([sample_day(24)], [moved]) == [(24, false, [23])]
 }
 
 test "a day starts ticked if anyone's bins or hours differ, even when the totals don't" {
-  var other = sample.day(september(23))
+  var other = sample_day(23)
   match each(0..5) {
     0 => other.tally.set_bins(1, 1, 6)
     1 => other.tally.set_minutes(1, "Ana Ruiz", 1, 241)
@@ -40,12 +36,12 @@ test "a day starts ticked if anyone's bins or hours differ, even when the totals
     else => other.tally.remove_crew(4)
   }
 
-  expect ticks([sample.day(september(24))], [other]) == [(24, true, [])]
-  expect ticks([other], [sample.day(september(24))]) == [(23, true, [])]
+  expect ticks([sample_day(24)], [other]) == [(24, true, [])]
+  expect ticks([other], [sample_day(24)]) == [(23, true, [])]
 }
 
 test "a day is like another if it has just bins or just hours, but not if it has neither" {
-  var tally = sample.day(september(24)).tally.cleared()
+  var tally = sample_day(24).tally.cleared()
   (bins, minutes) = (each(0, 6), each(0, 480))
   tally.set_bins(1, 1, bins)
   tally.set_minutes(1, "Ana Ruiz", 1, minutes)

@@ -3,10 +3,10 @@
 import unicode
 import uuid
 import ./backup
+import ./example_days { day_of, respelled_week, september, with_standby }
 import ./ledger { Ledger, Payment, Payout }
 import ./season
 import ./tally
-import ./usual_week { day_of, respelled_week, september, with_standby }
 import ./weekly
 
 // Each row has the ways to write one letter, and no two rows are the same letter.

@@ -1,5 +1,5 @@
 import uuid
-import ./usual_week { september }
+import ./example_days { september }
 
 test "a week with nobody in it has just its headings" {
   expect for_week(september(21), []).lines() == [

@@ -1,6 +1,6 @@
 import uuid
+import ./example_days { day_of, september, usual_day, usual_days, with_standby }
 import ./ledger { Payment }
-import ./usual_week { day_of, september, usual_day, usual_days, with_standby }
 
 fn paid(payouts: List<Payout>) -> Ledger {
   (id, week) = (uuid.nil, september(21))

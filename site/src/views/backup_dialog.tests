@@ -1,6 +1,5 @@
 import json
 import test_tabs { BrowserTab, css, open_tab, role, wait }
-import time
 import ../helpers {
   answer_delete, change_date, fill, open_own_day, respell, sample_totals, start_day, totals,
 }
@@ -10,10 +9,8 @@ import ../payday_steps {
 }
 import ../rules/amounts { Bins }
 import ../rules/day { Day }
+import ../rules/example_days { day_of, respelled_week, usual_day, usual_days, with_standby }
 import ../rules/ledger { Ledger }
-import ../rules/pay { Terms }
-import ../rules/tally { Tally }
-import ../rules/usual_week { day_of, respelled_week, usual_day, usual_days, with_standby }
 
 with test_tabs
 
@@ -210,13 +207,7 @@ fn stored(tab: BrowserTab, number: Int) -> Text? {
   tab.stored_file("days/2026-09-{number}")?.text()
 }
 
-fn picked(number: Int, bins: Bins) -> Day {
-  var tally = Tally { terms: Terms { floor: 18 } }
-  block = tally.add_block("Gala", 30, false)
-  tally.add_pickers(["Kai"])
-  tally.set_bins(tally.crews[0].id, block, bins)
-  Day { date: time.Date.of(2026, 9, number) else panic("that's a date"), tally }
-}
+fn picked(number: Int, bins: Bins) -> Day { day_of(number, [("Kai", bins, 0)]) }
 
 fn save_day(tab: BrowserTab, number: Int, bins: Bins) {
   tab.store_file("days/2026-09-{number}", json.encode(picked(number, bins)).bytes)

@@ -1,7 +1,7 @@
 import test_tabs { css, open_tab, wait }
 import ../helpers { fill }
 import ../payday_steps { go_to, open_payday, week_rows, weeks }
-import ../rules/usual_week { usual_day, usual_days }
+import ../rules/example_days { usual_day, usual_days }
 
 with test_tabs
 

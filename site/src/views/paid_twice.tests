@@ -4,7 +4,7 @@ import ../payday_steps {
   cancel_payment, correct_tuesday, go_to, open_day, open_payday, pay_in_full, payments, week_rows,
   weeks,
 }
-import ../rules/usual_week { day_of, usual_day, usual_days }
+import ../rules/example_days { day_of, usual_day, usual_days }
 
 with test_tabs
 

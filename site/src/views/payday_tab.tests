@@ -1,7 +1,7 @@
 import test_tabs { css }
 import ../helpers { change_date }
 import ../payday_steps { go_to, open_day, open_payday, week_rows, weeks }
-import ../rules/usual_week { day_of, respelled_week, usual_day, usual_days }
+import ../rules/example_days { day_of, respelled_week, usual_day, usual_days }
 
 with test_tabs
 

@@ -4,7 +4,7 @@ import ../payday_steps {
   correct_tuesday, go_to, open_payday, pay_in_full, payments, store_days, undo_on_tally, week_rows,
   weeks,
 }
-import ../rules/usual_week { day_of, usual_day, usual_days }
+import ../rules/example_days { day_of, usual_day, usual_days }
 
 with test_tabs
 

@@ -3,7 +3,7 @@ import ../payday_steps {
   cancel_payment, correct_tuesday, go_to, open_payday, open_payment, pay_in_full, payments,
   undo_on_tally, weeks,
 }
-import ../rules/usual_week { usual_days }
+import ../rules/example_days { usual_days }
 
 with test_tabs
 

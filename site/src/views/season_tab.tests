@@ -1,7 +1,7 @@
 import test_tabs { BrowserTab, css, open_tab, role }
 import ../helpers { add_people, fill, line_names, open_own_day, start_day }
 import ../payday_steps { go_to, open_payday }
-import ../rules/usual_week { day_of, with_standby }
+import ../rules/example_days { day_of, with_standby }
 
 with test_tabs
 

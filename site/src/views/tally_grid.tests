@@ -1,8 +1,8 @@
 import json
 import test_tabs { BrowserTab, css, open_tab }
-import time
 import ../helpers { fill, sample_totals, totals }
 import ../rules/day { Day }
+import ../rules/example_days { september }
 import ../rules/pay { Terms }
 
 with test_tabs
@@ -60,7 +60,7 @@ test "the checks under each block follow the typing" {
 }
 
 fn print_tally(tally: Tally, width: Int) -> BrowserTab {
-  day = Day { date: time.Date.of(2026, 9, 24) else panic("that's a date"), tally }
+  day = Day { date: september(24), tally }
   tab = open_tab("/")
   tab.store_file("days/{day.date}", json.encode(day).bytes)
   tab.reload()

@@ -1,7 +1,7 @@
 import test_tabs { css, open_tab, wait }
 import ../helpers { answer_delete, change_date, fill, open_own_day, start_day }
 import ../payday_steps { go_to, open_payday, weeks }
-import ../rules/usual_week { day_of }
+import ../rules/example_days { day_of }
 import ./sections { Section }
 
 with test_tabs

@@ -1,6 +1,6 @@
 import test_tabs { BrowserTab, css, open_tab, wait }
 import ../payday_steps { go_to, store_days }
-import ../rules/usual_week { usual_day }
+import ../rules/example_days { usual_day }
 
 with test_tabs
 

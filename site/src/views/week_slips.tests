@@ -3,7 +3,7 @@ import ../helpers { fill }
 import ../payday_steps {
   cancel_payment, correct_tuesday, go_to, open_day, open_payday, pay_in_full, week_rows,
 }
-import ../rules/usual_week { day_of, usual_days }
+import ../rules/example_days { day_of, usual_days }
 
 with test_tabs
 
