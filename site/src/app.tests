@@ -1,6 +1,5 @@
-import json
-import test_tabs { BrowserTab, css, open_tab, role, wait }
-import ./helpers { fill, open_own_day, summary }
+import test_tabs { css, open_tab, wait }
+import ./helpers { fill, go_to, open_own_day, open_with_days, summary }
 import ./rules/example_days { september }
 import ./rules/pay { Terms }
 import ./rules/tally { Tally }
@@ -25,36 +24,26 @@ fn busy_day(number: Int) -> Day {
   Day { date: september(number), tally: busy }
 }
 
-fn open_busy_season(days: Int) -> BrowserTab {
-  tab = open_tab("/")
-  for number in 1..=days {
-    saved = busy_day(number)
-    tab.store_file("days/{saved.date}", json.encode(saved).bytes)
-  }
-
-  // A new tab starts on the latest day.
-  tab.close()
-  open_tab("/")
-}
+fn busy_days(count: Int) -> List<Day> { List.filled_by(count, i => busy_day(i + 1)) }
 
 test "a large crew is all on the grid, the pay table and the season's" {
   set_time_limit(120s)
-  tab = open_busy_season(5)
+  tab = open_with_days(busy_days(5))
 
   // On the fifth, everyone has 4 bins, and so is topped up to 8:20 hours at $18.
   expect summary(tab)[0] == "Bins picked 240 60 pickers, 480:00 hours"
   expect summary(tab)[1].starts_with("To pay $9,000.00 ")
   expect summary(tab)[2] == "Packing shed Waiting No receipt for 8 blocks"
-  tab.click(role(:tab, "Pay"))
+  go_to(tab, "Pay")
   expect tab.count(css(".hourly")) == 60
-  tab.click(role(:tab, "Season"))
+  go_to(tab, "Season")
   expect tab.count(css(".by-picker tr:has(b)")) == 60 and tab.count(css(".days li")) == 5
 }
 
 test "one of a large crew can be paid alone, and then the rest" {
   set_time_limit(120s)
-  tab = open_busy_season(5)
-  tab.click(role(:tab, "Payday"))
+  tab = open_with_days(busy_days(5))
+  go_to(tab, "Payday")
   tab.click("Record a payment")
   tab.click("Everyone")
 
@@ -73,12 +62,12 @@ test "one of a large crew can be paid alone, and then the rest" {
 test "a large crew's payment keeps its total and Confirm in sight, on a laptop or a phone" {
   set_time_limit(120s)
   (width, height) = each((1366, 800), (360, 640))
-  tab = open_busy_season(1)
+  tab = open_with_days(busy_days(1))
 
   // This gives the list a warning, which takes up room too.
   tab.store_file("days/2026-09-02", "nonsense".bytes)
   tab.resize(width, height)
-  tab.click(role(:tab, "Payday"))
+  go_to(tab, "Payday")
   tab.click("Record a payment")
   wait(1s)
   frame = tab.bounding_box(css("dialog"))
@@ -95,7 +84,7 @@ test "a large crew's payment keeps its total and Confirm in sight, on a laptop o
 test "the day's settings and four figures are on every tab but Payday and Season" {
   tab = open_own_day()
   for section in ["Payday", "Tally", "Pay", "Season", "Shed", "Rates"] {
-    tab.click(role(:tab, section))
+    go_to(tab, section)
     shown = (tab.count(css(".terms input")), summary(tab).size)
     expect shown == if section is "Payday" | "Season" { (0, 0) } else { (6, 4) }
   }
@@ -104,16 +93,16 @@ test "the day's settings and four figures are on every tab but Payday and Season
 test "a setting that's still in its field is kept when Payday takes the field away" {
   tab = open_own_day()
   tab.type("Standby", "2")
-  tab.click(role(:tab, "Payday"))
+  go_to(tab, "Payday")
   expect tab.texts(css(".weeks li")) == ["Sep 21, 2026 $217.50 due"]
 }
 
 test "with standby, the Pay and Season tables fit a small laptop and paper" {
   set_time_limit(120s)
-  tab = open_busy_season(1)
+  tab = open_with_days(busy_days(1))
   fill(tab, "Standby", "1")
   for section in ["Pay", "Season"] {
-    tab.click(role(:tab, section))
+    go_to(tab, section)
     for (width, is_printing) in [(1024, false), (717, true)] {
       tab.resize(width, 800)
       tab.set_printing(is_printing)
@@ -129,7 +118,7 @@ test "every tab fits a phone" {
   tab = if each(true, false) { open_tab("/") } else { open_own_day() }
   tab.resize(360, 740)
   for section in Section.all {
-    tab.click(role(:tab, section.label))
+    go_to(tab, section.label)
     expect not tab.overflows_horizontally(css("html"))
   }
 }
@@ -147,7 +136,7 @@ test "every tab of an empty day says something helpful" {
     ("Season", "Nobody has any bins or hours yet."),
     ("Tally", "Where was the picking?"),
   ] {
-    tab.click(role(:tab, section))
+    go_to(tab, section)
     expect tab.is_visible(words)
   }
 }

@@ -1,5 +1,5 @@
 import test_tabs { css, open_tab, wait }
-import ./helpers { fill, line_names, open_own_day, sample_totals, start_day, totals }
+import ./helpers { fill, line_names, open_day, open_own_day, sample_totals, start_day, totals }
 
 with test_tabs
 
@@ -51,8 +51,7 @@ test "a new day keeps the people and blocks, and its own floor leaves earlier da
   expect line_names(tab) == ["Kai", "Noor"] and totals(tab) == "0 0:00 0 0:00 $0.00 $0.00"
   expect tab.value("Hourly floor") == "18.00" and tab.is_disabled("Undo")
   fill(tab, "Hourly floor", "30")
-  tab.click("Days")
-  tab.click("Thursday, September 24, 2026")
+  open_day(tab, "Thursday, September 24, 2026")
   expect totals(tab) == "6 8:00 6 8:00 $0.00 $187.50" and tab.is_disabled("Undo")
 
   // The day that was open comes back, though it isn't the latest.

@@ -1,12 +1,56 @@
 // Steps that the page tests share. Their figures for the sample day were worked out apart from the
 // page, in exact fractions.
-import test_tabs { BrowserTab, css, open_tab }
+import json
+import test_tabs { BrowserTab, css, open_tab, role }
+import ./rules/day { Day }
 
-// Types in a cell of the grid, and leaves it.
-pub fn fill(tab: BrowserTab, cell: Str, text: Str) {
-  tab.type(cell, text)
+// An open page hears of these as it would of another tab's saves.
+pub fn store_days(tab: BrowserTab, days: [Day]) {
+  for day in days { tab.store_file("days/{day.date}", json.encode(day).bytes) }
+}
+
+// Opens a new tab in a browser that has these days. It starts on the latest, with nothing to undo.
+pub fn open_with_days(days: [Day]) -> BrowserTab {
+  first = open_tab("/")
+  store_days(first, days)
+  first.close()
+  open_tab("/")
+}
+
+// Opens September 24, on which Kai picked 6 bins at $30 in 8 hours, and Noor hasn't got any yet.
+pub fn open_own_day() -> BrowserTab {
+  tab = open_tab("/")
+  tab.click("Start your own tally")
+  tab.type("Date", "2026-09-24")
+  tab.type("Hourly floor for the day", "18")
+  tab.click("Start")
+  add_block(tab, "Gala", "30")
+  add_people(tab, "Add pickers", "Kai, Noor,")
+  fill(tab, "Kai, bins in Gala", "6")
+  fill(tab, "Kai, hours in Gala", "8")
+  tab
+}
+
+pub fn go_to(tab: BrowserTab, section: Str) { tab.click(role(:tab, section)) }
+
+pub fn open_day(tab: BrowserTab, date: Str) {
+  tab.click("Days")
+  tab.click(css("[role=menuitemradio]", showing: date))
+}
+
+// Types in a field that's saved when it's left, such as a cell or a setting, and leaves it.
+pub fn fill(tab: BrowserTab, field: Str, text: Str) {
+  tab.type(field, text)
   tab.press("tab")
 }
+
+// The keys have spaces between them, as in "7 enter ctrl+z".
+pub fn press_keys(tab: BrowserTab, keys: Str) {
+  for key in keys.words() { tab.press(key) }
+}
+
+// The ticked rows of a dialog's list.
+pub fn ticked(tab: BrowserTab) -> List<Text> { tab.texts(css("dialog li:has(:checked)")) }
 
 // The bins and hours of each block, and then the day's bins, hours, top-ups and pay.
 pub fn totals(tab: BrowserTab) -> Text { tab.texts(css(".totals td")).join(" ") }
@@ -31,20 +75,6 @@ pub fn add_people(tab: BrowserTab, button: Str, names: Str) {
 }
 
 pub fn line_names(tab: BrowserTab) -> List<Text> { tab.texts(css(".line-name")) }
-
-// Opens September 24, on which Kai picked 6 bins at $30 in 8 hours, and Noor hasn't got any yet.
-pub fn open_own_day() -> BrowserTab {
-  tab = open_tab("/")
-  tab.click("Start your own tally")
-  tab.type("Date", "2026-09-24")
-  tab.type("Hourly floor for the day", "18")
-  tab.click("Start")
-  add_block(tab, "Gala", "30")
-  add_people(tab, "Add pickers", "Kai, Noor,")
-  fill(tab, "Kai, bins in Gala", "6")
-  fill(tab, "Kai, hours in Gala", "8")
-  tab
-}
 
 pub fn start_day(tab: BrowserTab, date: Str) {
   tab.click("New day")

@@ -1,27 +1,12 @@
-// Steps that the page tests of weekly pay share.
-import json
-import test_tabs { BrowserTab, css, open_tab, role }
+// Steps on the Payday tab. Those that any page test may need are in helpers.tests.
+import test_tabs { BrowserTab, css }
+import ./helpers { go_to, open_day, open_with_days }
 import ./rules/day { Day }
 
-// Opens Payday in a browser that has these days, on the latest of them.
 pub fn open_payday(days: [Day]) -> BrowserTab {
-  first = open_tab("/")
-  store_days(first, days)
-  first.close()
-  tab = open_tab("/")
+  tab = open_with_days(days)
   go_to(tab, "Payday")
   tab
-}
-
-pub fn store_days(tab: BrowserTab, days: [Day]) {
-  for day in days { tab.store_file("days/{day.date}", json.encode(day).bytes) }
-}
-
-pub fn go_to(tab: BrowserTab, section: Str) { tab.click(role(:tab, section)) }
-
-pub fn open_day(tab: BrowserTab, date: Str) {
-  tab.click("Days")
-  tab.click(css("[role=menuitemradio]", showing: date))
 }
 
 pub fn weeks(tab: BrowserTab) -> List<Text> { tab.texts(css(".weeks li")) }

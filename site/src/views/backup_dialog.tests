@@ -1,11 +1,11 @@
 import json
-import test_tabs { BrowserTab, css, open_tab, role, wait }
+import test_tabs { BrowserTab, css, open_tab, wait }
 import ../helpers {
-  answer_delete, change_date, fill, open_own_day, respell, sample_totals, start_day, totals,
+  answer_delete, change_date, fill, go_to, open_day, open_own_day, respell, sample_totals,
+  start_day, store_days, ticked, totals,
 }
 import ../payday_steps {
-  cancel_payment, go_to, open_day, open_payday, open_payment, pay_in_full, payments, store_days,
-  week_rows, weeks,
+  cancel_payment, open_payday, open_payment, pay_in_full, payments, week_rows, weeks,
 }
 import ../rules/amounts { Bins }
 import ../rules/day { Day }
@@ -35,13 +35,12 @@ fn back_up(tab: BrowserTab) -> List<u8> {
 }
 
 fn season_total(tab: BrowserTab) -> Text {
-  tab.click(role(:tab, "Season"))
+  go_to(tab, "Season")
   tab.texts(css(".period .lead b")).join(" ")
 }
 
-// The rows of the list of days to restore, or just the ticked ones.
+// The rows of the list of what to restore.
 fn listed(tab: BrowserTab) -> List<Text> { tab.texts(css("dialog li")) }
-fn ticked(tab: BrowserTab) -> List<Text> { tab.texts(css("dialog li:has(:checked)")) }
 
 fn toggle(tab: BrowserTab, date: Str) { tab.click(css("dialog li label", showing: date)) }
 
@@ -209,10 +208,6 @@ fn stored(tab: BrowserTab, number: Int) -> Text? {
 
 fn picked(number: Int, bins: Bins) -> Day { day_of(number, [("Kai", bins, 0)]) }
 
-fn save_day(tab: BrowserTab, number: Int, bins: Bins) {
-  tab.store_file("days/2026-09-{number}", json.encode(picked(number, bins)).bytes)
-}
-
 // Kai picked as many bins as each date says, so that no two days are alike.
 fn three_days() -> Text {
   backup.write([picked(24, 24), picked(25, 25), picked(26, 26)], Ledger {})
@@ -222,13 +217,13 @@ test "a restore adds just the days that were ticked, and changes no day that can
   set_time_limit(120s)
   fates = [(24, Fate.all[each(0..Fate.all.size)]), (25, each(Fate.deleted, Fate.moved))]
   tab = open_tab("/")
-  save_day(tab, 26, 1)
+  store_days(tab, [picked(26, 1)])
   for (number, fate) in fates {
     match fate {
-      :kept => save_day(tab, number, number)
-      :changed => save_day(tab, number, 2)
+      :kept => store_days(tab, [picked(number, number)])
+      :changed => store_days(tab, [picked(number, 2)])
       :deleted => {}
-      :moved => save_day(tab, number - 10, number)
+      :moved => store_days(tab, [picked(number - 10, number)])
       :damaged => tab.store_file("days/2026-09-{number}", "nonsense".bytes)
     }
   }
@@ -255,11 +250,10 @@ test "what another tab does while the list is open is left as it is" {
   tab = open_tab("/")
 
   // The tab stays on the first day that it sees, and would close the list if that were deleted.
-  for number in [27, 25] { save_day(tab, number, 1) }
+  store_days(tab, [picked(27, 1), picked(25, 1)])
   tab.reload()
   other = open_tab("/")
-  other.click("Days")
-  other.click("Friday, September 25, 2026")
+  open_day(other, "Friday, September 25, 2026")
   choose_backup(tab, three_days())
   answer_delete(other, "Delete")
   start_day(other, "2026-09-24")

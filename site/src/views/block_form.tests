@@ -1,5 +1,5 @@
 import test_tabs { css, open_tab, role, wait }
-import ../helpers { add_block, fill, open_own_day, sample_totals, totals }
+import ../helpers { add_block, fill, go_to, open_own_day, sample_totals, totals }
 
 with test_tabs
 
@@ -56,7 +56,7 @@ test "a new block doesn't inherit a removed one's receipts" {
   tab.click("Remove block")
   tab.click("Remove")
   add_block(tab, "Pink Lady", "30")
-  tab.click(role(:tab, "Shed"))
+  go_to(tab, "Shed")
   expect tab.texts(css(".counts")).last() == "0 tallied 0 received"
 }
 

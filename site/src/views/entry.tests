@@ -1,5 +1,5 @@
 import test_tabs { BrowserTab, css, open_tab }
-import ../helpers { fill, sample_totals, totals }
+import ../helpers { fill, press_keys, sample_totals, totals }
 
 with test_tabs
 
@@ -18,7 +18,7 @@ test "Enter keeps a count and goes down to the next cell that takes bins" {
 test "the arrows move between cells, and typing replaces what's there" {
   tab = open_tab("/")
   tab.focus("Ana Ruiz, bins in Gala North")
-  for key in ["up", "left", "right", "down", "6", "down"] { tab.press(key) }
+  press_keys(tab, "up left right down 6 down")
   expect tab.value("Tomás Vega, hours in Gala North") == "6:00"
   expect tab.is_focused("Mei Lin, hours in Gala North")
 }
@@ -36,7 +36,7 @@ test "Enter stays on a cell whose hours can't be read, ready for another try" {
   tab.type("Ana Ruiz, hours in Gala North", "730")
   tab.press("enter")
   expect tab.has_text(css(".toast"), "“730” isn't a time of up to 24 hours")
-  for key in ["7", "enter"] { tab.press(key) }
+  press_keys(tab, "7 enter")
   expect tab.value("Ana Ruiz, hours in Gala North") == "7:00"
 }
 
@@ -105,7 +105,7 @@ test "a paste gets one warning, however many of its hours look like a clock's" {
 test "a count that's typed after Escape replaces the old one" {
   tab = open_tab("/")
   tab.type("Ana Ruiz, bins in Gala North", "9")
-  for key in ["escape", "7", "enter"] { tab.press(key) }
+  press_keys(tab, "escape 7 enter")
   expect tab.value("Ana Ruiz, bins in Gala North") == "7"
 }
 
@@ -114,8 +114,8 @@ type Step = escape | refused_text | paste | refused_paste | undo | redo
 
 fn take_step(tab: BrowserTab, cell: Str, step: Step) {
   match step {
-    :escape => for key in ["9", "escape"] { tab.press(key) }
-    :refused_text => for key in ["x", "enter"] { tab.press(key) }
+    :escape => press_keys(tab, "9 escape")
+    :refused_text => press_keys(tab, "x enter")
     :paste => tab.paste(cell, "1\t2")
     :refused_paste => {
       tab.press("9")
@@ -131,7 +131,7 @@ test "whatever the page has just done to a cell, the next count replaces what's 
   tab = open_tab("/")
   tab.focus(cell)
   for _ in 0..2 { take_step(tab, cell, Step.all[each(0..Step.all.size)]) }
-  for key in ["7", "enter"] { tab.press(key) }
+  press_keys(tab, "7 enter")
   expect tab.value(cell) == "7"
 }
 

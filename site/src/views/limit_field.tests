@@ -1,6 +1,6 @@
 import test_tabs { css, open_tab, wait }
-import ../helpers { fill }
-import ../payday_steps { go_to, open_payday, week_rows, weeks }
+import ../helpers { fill, go_to }
+import ../payday_steps { open_payday, week_rows, weeks }
 import ../rules/example_days { usual_day, usual_days }
 
 with test_tabs

@@ -1,8 +1,7 @@
 import test_tabs { BrowserTab, css }
-import ../helpers { answer_delete, change_date, line_names }
+import ../helpers { answer_delete, change_date, go_to, line_names, open_day }
 import ../payday_steps {
-  cancel_payment, correct_tuesday, go_to, open_day, open_payday, pay_in_full, payments, week_rows,
-  weeks,
+  cancel_payment, correct_tuesday, open_payday, pay_in_full, payments, week_rows, weeks,
 }
 import ../rules/example_days { day_of, usual_day, usual_days }
 

@@ -1,12 +1,12 @@
-import test_tabs { css, open_tab, role }
-import ../helpers { add_people, fill, open_own_day, summary }
+import test_tabs { css, open_tab }
+import ../helpers { add_people, fill, go_to, open_own_day, summary }
 
 with test_tabs
 
 test "the pay table has each part of each picker's pay, and leaves out those who were away" {
   tab = open_tab("/")
   add_people(tab, "Add pickers", "Away")
-  tab.click(role(:tab, "Pay"))
+  go_to(tab, "Pay")
   expect tab.texts(css(".pay-table tr:has(.hourly)")) == [
     "Ana Ruiz 8 8:00 $266.00 $11.09 – $277.09 $33.25",
     "Devon Clarke 4 8:00 $124.00 $6.17 $24.00 $154.17 $18.50",
@@ -24,7 +24,7 @@ test "the pay table has each part of each picker's pay, and leaves out those who
 
 test "a topped-up picker's bar ends on the floor's line" {
   tab = open_tab("/")
-  tab.click(role(:tab, "Pay"))
+  go_to(tab, "Pay")
 
   // Devon is second. His $18.50 is 55.6% of Ana's $33.25, and his top-up is 15.6% of his pay.
   track = tab.bounding_boxes(css(".track"))[1]
@@ -38,7 +38,7 @@ test "a topped-up picker's bar ends on the floor's line" {
 test "the pay table has standby while there's any, and the top-up stays as it was" {
   tab = open_own_day()
   tab.paste("Noor, bins in Gala", "4\t8")
-  tab.click(role(:tab, "Pay"))
+  go_to(tab, "Pay")
   fill(tab, "Standby rate", "20")
   fill(tab, "Standby", "1")
   expect tab.texts(css(".pay-table tr:has(.hourly)")) == [

@@ -1,6 +1,6 @@
 import test_tabs { css }
-import ../helpers { change_date }
-import ../payday_steps { go_to, open_day, open_payday, week_rows, weeks }
+import ../helpers { change_date, go_to, open_day }
+import ../payday_steps { open_payday, week_rows, weeks }
 import ../rules/example_days { day_of, respelled_week, usual_day, usual_days }
 
 with test_tabs

@@ -1,14 +1,11 @@
 import test_tabs { BrowserTab, css, open_tab, wait }
-import ../helpers { answer_delete, fill, start_day }
+import ../helpers { answer_delete, fill, go_to, start_day, store_days, ticked }
 import ../payday_steps {
-  correct_tuesday, go_to, open_payday, pay_in_full, payments, store_days, undo_on_tally, week_rows,
-  weeks,
+  correct_tuesday, open_payday, pay_in_full, payments, undo_on_tally, week_rows, weeks,
 }
 import ../rules/example_days { day_of, usual_day, usual_days }
 
 with test_tabs
-
-fn ticked(tab: BrowserTab) -> List<Text> { tab.texts(css("dialog li:has(:checked)")) }
 
 fn open_second_tab() -> BrowserTab {
   tab = open_tab("/")

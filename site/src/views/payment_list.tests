@@ -1,7 +1,8 @@
 import test_tabs { css, wait }
+import ../helpers { go_to }
 import ../payday_steps {
-  cancel_payment, correct_tuesday, go_to, open_payday, open_payment, pay_in_full, payments,
-  undo_on_tally, weeks,
+  cancel_payment, correct_tuesday, open_payday, open_payment, pay_in_full, payments, undo_on_tally,
+  weeks,
 }
 import ../rules/example_days { usual_days }
 

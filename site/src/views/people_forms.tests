@@ -1,5 +1,7 @@
 import test_tabs { css, open_tab, role }
-import ../helpers { add_people, fill, line_names, open_own_day, respell, sample_totals, totals }
+import ../helpers {
+  add_people, fill, line_names, open_own_day, press_keys, respell, sample_totals, totals,
+}
 
 with test_tabs
 
@@ -131,7 +133,7 @@ test "a known picker can be chosen from the list" {
   tab.click(role(:option, "Kai"))
   tab.type("Names", "no")
   expect tab.texts(role(:option)) == ["no", "Noor"]
-  for key in ["down", "enter", "enter"] { tab.press(key) }
+  press_keys(tab, "down enter enter")
   expect line_names(tab) == ["Kai", "Pair", "Kai", "Noor"]
 }
 

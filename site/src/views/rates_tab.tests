@@ -1,12 +1,12 @@
-import test_tabs { css, open_tab, role }
-import ../helpers { add_block, fill, summary }
+import test_tabs { css, open_tab }
+import ../helpers { add_block, fill, go_to, summary }
 
 with test_tabs
 
 test "each block lists what its pickers made by the hour" {
   tab = open_tab("/")
   add_block(tab, "Pink Lady", "30")
-  tab.click(role(:tab, "Rates"))
+  go_to(tab, "Rates")
   expect tab.texts(css(".rate-card .badge")) == ["High enough", "High enough", "Too low"]
   expect tab.texts(css(".finding")) == [
     "$28.00 a bin. Under the floor: 0 of 5.",
@@ -27,7 +27,7 @@ test "each block lists what its pickers made by the hour" {
 
 test "a picker's mark and the floor's line are on the scale of the fastest" {
   tab = open_tab("/")
-  tab.click(role(:tab, "Rates"))
+  go_to(tab, "Rates")
 
   // Mei made $13.77 an hour in Old Fuji, and Ana made $35.00 in Gala North.
   mei = "[aria-label='Old Fuji'] li:last-child"
@@ -38,7 +38,7 @@ test "a picker's mark and the floor's line are on the scale of the fastest" {
 
 test "the suggested rate costs what it says, and is then high enough" {
   tab = open_tab("/")
-  tab.click(role(:tab, "Rates"))
+  go_to(tab, "Rates")
 
   // The team filled 5 bins in 9 hours, and so needs $33.30 a bin.
   expect tab.texts(css(".suggestion p")) == [
@@ -54,7 +54,7 @@ test "no rate is suggested for a block that has hours and no bins" {
   tab = open_tab("/")
   add_block(tab, "Pink Lady", "30")
   fill(tab, "Ana Ruiz, hours in Pink Lady", "1")
-  tab.click(role(:tab, "Rates"))
+  go_to(tab, "Rates")
   expect tab.has_text(
     css("[aria-label='Pink Lady'] .suggestion"),
     "No rate would lift half of them",

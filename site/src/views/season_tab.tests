@@ -1,6 +1,5 @@
-import test_tabs { BrowserTab, css, open_tab, role }
-import ../helpers { add_people, fill, line_names, open_own_day, start_day }
-import ../payday_steps { go_to, open_payday }
+import test_tabs { BrowserTab, css, open_tab }
+import ../helpers { add_people, fill, go_to, line_names, open_own_day, open_with_days, start_day }
 import ../rules/example_days { day_of, with_standby }
 
 with test_tabs
@@ -10,7 +9,7 @@ fn open_season() -> BrowserTab {
   tab = open_own_day()
   start_day(tab, "2026-09-25")
   tab.paste("Kai, bins in Gala", "4\t8\n2\t2")
-  tab.click(role(:tab, "Season"))
+  go_to(tab, "Season")
   tab
 }
 
@@ -32,7 +31,7 @@ test "the season adds up each picker's days, and a good day doesn't cancel a top
 test "the season shows standby pay for a period that has any" {
   var days = List.filled_by(6, i => day_of(21 + i, [("Kai", 6, 480)]))
   days[2] = with_standby(days[2], 120, 15)
-  tab = open_payday(days)
+  tab = open_with_days(days)
   go_to(tab, "Season")
   expect tab.texts(css(".period .lead"))
     == ["$1,155.00 for 36 bins over 6 days, of which $30.00 is standby"]
@@ -83,7 +82,7 @@ test "the CSV has a row for each picker on each day that they worked" {
 
 test "the Pay tab downloads its own day" {
   tab = open_tab("/")
-  tab.click(role(:tab, "Pay"))
+  go_to(tab, "Pay")
   tab.click("Download CSV")
   rows = tab.downloads()[0].text().lines()
   expect rows.size == 10
@@ -93,7 +92,7 @@ test "the Pay tab downloads its own day" {
 test "the CSV ends with the standby's minutes and pay, which Undo takes back" {
   tab = open_own_day()
   fill(tab, "Standby", "1:30")
-  tab.click(role(:tab, "Pay"))
+  go_to(tab, "Pay")
   tab.click("Download CSV")
   tab.click("Undo")
   tab.click("Download CSV")
@@ -114,12 +113,12 @@ test "someone who comes back is spelled as they were before" {
 
 test "a name that's only changed in case is still one picker" {
   tab = open_season()
-  tab.click(role(:tab, "Tally"))
+  go_to(tab, "Tally")
   tab.click("Kai")
   tab.click("Rename")
   tab.type("Name", "KAI")
   tab.click("Save")
-  tab.click(role(:tab, "Season"))
+  go_to(tab, "Season")
   expect tab.texts(css(".by-picker tr:has(b)"))[0] == "KAI 2 10 16:00 $24.00 $337.50"
 }
 
@@ -127,7 +126,7 @@ test "a pay period warns of an earlier day that was left unfinished" {
   tab = open_own_day()
   fill(tab, "Noor, bins in Gala", "3")
   start_day(tab, "2026-09-25")
-  tab.click(role(:tab, "Season"))
+  go_to(tab, "Season")
   expect tab.texts(css(".doubts")) == ["There are entries to check before you pay, on Sep 24."]
   tab.type("From", "2026-09-25")
   expect tab.count(css(".doubts")) == 0

@@ -1,11 +1,11 @@
-import test_tabs { BrowserTab, css, open_tab, role }
-import ../helpers { sample_totals, summary, totals }
+import test_tabs { BrowserTab, css, open_tab }
+import ../helpers { go_to, sample_totals, summary, totals }
 
 with test_tabs
 
 fn open_shed() -> BrowserTab {
   tab = open_tab("/")
-  tab.click(role(:tab, "Shed"))
+  go_to(tab, "Shed")
   tab
 }
 
@@ -52,7 +52,7 @@ test "receipts that fall short don't change anyone's pay" {
   expect summary(tab)[2] == "Packing shed Waiting No receipt for Honeycrisp"
   tab.click("Remove from Gala North: Ticket 4471")
   expect verdicts(tab) == ["Shed is 16 short", "No receipts yet", "Shed agrees"]
-  tab.click(role(:tab, "Tally"))
+  go_to(tab, "Tally")
   expect totals(tab) == sample_totals
 }
 

@@ -1,5 +1,5 @@
 import test_tabs { css, open_tab, role }
-import ../helpers { add_people, fill, open_own_day }
+import ../helpers { add_people, fill, go_to, open_own_day }
 
 with test_tabs
 
@@ -17,7 +17,7 @@ test "a slip has a picker's own bins and their share of the team's" {
 
 test "a slip explains a top-up" {
   tab = open_tab("/")
-  tab.click(role(:tab, "Pay"))
+  go_to(tab, "Pay")
   tab.click(role(:button, "Devon Clarke"))
   expect tab.texts(css(".slip dl > div")) == [
     "Old Fuji (sparse) 4 bins at $31.00, in 8:00 hours $124.00",
@@ -30,7 +30,7 @@ test "a slip explains a top-up" {
 test "a printout has the slips of those who worked, and nothing else" {
   tab = open_tab("/")
   add_people(tab, "Add pickers", "Away")
-  tab.click(role(:tab, "Pay"))
+  go_to(tab, "Pay")
   tab.click("Pay slips")
   expect tab.is_visible("Print") and tab.is_visible(css(".summary"))
   tab.set_printing(true)
@@ -41,7 +41,7 @@ test "a printout has the slips of those who worked, and nothing else" {
 test "bins with no hours are on the slip, and the Pay tab warns of them" {
   tab = open_tab("/")
   fill(tab, "Devon Clarke, hours in Old Fuji", "")
-  tab.click(role(:tab, "Pay"))
+  go_to(tab, "Pay")
   expect tab.has_text(css(".doubts"), "Devon Clarke has bins but no hours in Old Fuji")
   tab.click(role(:button, "Devon Clarke"))
   expect tab.texts(css(".slip dl > div")) == [
@@ -54,7 +54,7 @@ test "bins with no hours are on the slip, and the Pay tab warns of them" {
 test "someone with hours and no bins is on the pay table, and gets a slip for the floor" {
   tab = open_own_day()
   fill(tab, "Noor, hours in Gala", "3")
-  tab.click(role(:tab, "Pay"))
+  go_to(tab, "Pay")
 
   // With her break, that's 3:10 at $18.
   expect tab.texts(css(".pay-table tr:has(.hourly)")).last()
@@ -67,7 +67,7 @@ test "someone with hours and no bins is on the pay table, and gets a slip for th
 test "a slip has the standby's time, rate and amount" {
   tab = open_own_day()
   fill(tab, "Standby", "1:30")
-  tab.click(role(:tab, "Pay"))
+  go_to(tab, "Pay")
   tab.click("Pay slips")
   expect tab.texts(css(".slip dl > div")) == [
     "Gala 6 bins at $30.00, in 8:00 hours $180.00",
@@ -81,7 +81,7 @@ test "a slip says when its top-up also brings standby up to the floor" {
   tab = open_own_day()
   fill(tab, "Kai, bins in Gala", "4")
   fill(tab, "Standby", "1")
-  tab.click(role(:tab, "Pay"))
+  go_to(tab, "Pay")
   tab.click("Pay slips")
   expect tab.texts(css(".slip dl > div"))[2..] == [
     "Standby 1:00 at $15.00 an hour $15.00",

@@ -1,6 +1,5 @@
-import json
 import test_tabs { BrowserTab, css, open_tab }
-import ../helpers { fill, sample_totals, totals }
+import ../helpers { fill, open_with_days, sample_totals, totals }
 import ../rules/day { Day }
 import ../rules/example_days { september }
 import ../rules/pay { Terms }
@@ -60,10 +59,7 @@ test "the checks under each block follow the typing" {
 }
 
 fn print_tally(tally: Tally, width: Int) -> BrowserTab {
-  day = Day { date: september(24), tally }
-  tab = open_tab("/")
-  tab.store_file("days/{day.date}", json.encode(day).bytes)
-  tab.reload()
+  tab = open_with_days([Day { date: september(24), tally }])
   tab.resize(width, 960)
   tab.set_printing(true)
   tab

@@ -1,6 +1,8 @@
 import test_tabs { css, open_tab, wait }
-import ../helpers { answer_delete, change_date, fill, open_own_day, start_day }
-import ../payday_steps { go_to, open_payday, weeks }
+import ../helpers {
+  answer_delete, change_date, fill, go_to, open_own_day, open_with_days, press_keys, start_day,
+}
+import ../payday_steps { weeks }
 import ../rules/example_days { day_of }
 import ./sections { Section }
 
@@ -67,13 +69,12 @@ test "a form about a day closes when another tab deletes that day" {
 }
 
 test "Undo and Redo are off on Payday and Season, and their steps wait for the day" {
-  tab = open_payday([day_of(24, [("Kai", 0, 0)])])
-  go_to(tab, "Tally")
+  tab = open_with_days([day_of(24, [("Kai", 0, 0)])])
   fill(tab, "Kai, bins in Gala", "6")
   fill(tab, "Kai, hours in Gala", "8")
   go_to(tab, "Payday")
   tab.type("Overtime limit", "48")
-  for key in ["enter", "ctrl+z", "tab", "ctrl+z"] { tab.press(key) }
+  press_keys(tab, "enter ctrl+z tab ctrl+z")
   expect weeks(tab) == ["Sep 21, 2026 $187.50 due"]
   expect tab.is_disabled("Undo") and tab.is_disabled("Redo")
   go_to(tab, "Season")
@@ -91,8 +92,7 @@ test "Undo and Redo are off on Payday and Season, and their steps wait for the d
 test "a button or a key takes its step just on the tabs that show the day's figures" {
   section = Section.all[each(0..Section.all.size)]
   (button, keys, bins) = each(("Undo", "ctrl+z", "6"), ("Redo", "ctrl+y", "8"))
-  tab = open_payday([day_of(24, [("Kai", 6, 480)])])
-  go_to(tab, "Tally")
+  tab = open_with_days([day_of(24, [("Kai", 6, 480)])])
   for count in ["7", "8"] { fill(tab, "Kai, bins in Gala", count) }
   tab.click("Undo")
   go_to(tab, section.label)

@@ -1,5 +1,5 @@
 import test_tabs { BrowserTab, css, open_tab, wait }
-import ../payday_steps { go_to, store_days }
+import ../helpers { go_to, press_keys, store_days }
 import ../rules/example_days { usual_day }
 
 with test_tabs
@@ -17,10 +17,6 @@ fn open_in_chromium() -> BrowserTab {
   tab = open_usual_day()
   _ = tab.bounding_box(css("h1"))
   tab
-}
-
-fn press_keys(tab: BrowserTab, keys: Str) {
-  for key in keys.words() { tab.press(key) }
 }
 
 // Each picker's bins and hours, and then their pay.

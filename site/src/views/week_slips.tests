@@ -1,8 +1,6 @@
 import test_tabs { BrowserTab, css }
-import ../helpers { fill }
-import ../payday_steps {
-  cancel_payment, correct_tuesday, go_to, open_day, open_payday, pay_in_full, week_rows,
-}
+import ../helpers { fill, go_to, open_day }
+import ../payday_steps { cancel_payment, correct_tuesday, open_payday, pay_in_full, week_rows }
 import ../rules/example_days { day_of, usual_days }
 
 with test_tabs
