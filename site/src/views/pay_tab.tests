@@ -53,3 +53,25 @@ test "the pay table has standby while there's any, and the top-up stays as it wa
   fill(tab, "Standby", "")
   expect tab.count(css(".hourly")) == 2 and not tab.has_text(css(".panel"), "Standby")
 }
+
+test "the Pay tab downloads its own day" {
+  tab = open_tab("/")
+  go_to(tab, "Pay")
+  tab.click("Download CSV")
+  rows = tab.downloads()[0].text().lines()
+  expect rows.size == 10
+    and rows[2].ends_with(",Tomás Vega,8,480,20,18.50,230.00,9.59,0.00,239.59,0,0.00")
+}
+
+test "the CSV ends with the standby's minutes and pay, which Undo takes back" {
+  tab = open_own_day()
+  fill(tab, "Standby", "1:30")
+  go_to(tab, "Pay")
+  tab.click("Download CSV")
+  tab.click("Undo")
+  tab.click("Download CSV")
+  expect tab.downloads().map(file => file.text().lines()[1..].join("\n")) == [
+    "2026-09-24,Kai,6,480,20,18.00,180.00,7.50,0.00,210.00,90,22.50",
+    "2026-09-24,Kai,6,480,20,18.00,180.00,7.50,0.00,187.50,0,0.00",
+  ]
+}

@@ -1,4 +1,4 @@
-import test_tabs { BrowserTab, css, open_tab }
+import test_tabs { BrowserTab, css }
 import ../helpers { add_people, fill, go_to, line_names, open_own_day, open_with_days, start_day }
 import ../rules/example_days { day_of, with_standby }
 
@@ -77,28 +77,6 @@ test "the CSV has a row for each picker on each day that they worked" {
     "2026-09-24,Kai,6,480,20,18.00,180.00,7.50,0.00,187.50,0,0.00",
     "2026-09-25,Kai,4,480,20,18.00,120.00,6.00,24.00,150.00,0,0.00",
     "2026-09-25,Noor,2,120,0,18.00,60.00,0.00,0.00,60.00,0,0.00",
-  ]
-}
-
-test "the Pay tab downloads its own day" {
-  tab = open_tab("/")
-  go_to(tab, "Pay")
-  tab.click("Download CSV")
-  rows = tab.downloads()[0].text().lines()
-  expect rows.size == 10
-    and rows[2].ends_with(",Tomás Vega,8,480,20,18.50,230.00,9.59,0.00,239.59,0,0.00")
-}
-
-test "the CSV ends with the standby's minutes and pay, which Undo takes back" {
-  tab = open_own_day()
-  fill(tab, "Standby", "1:30")
-  go_to(tab, "Pay")
-  tab.click("Download CSV")
-  tab.click("Undo")
-  tab.click("Download CSV")
-  expect tab.downloads().map(file => file.text().lines()[1..].join("\n")) == [
-    "2026-09-24,Kai,6,480,20,18.00,180.00,7.50,0.00,210.00,90,22.50",
-    "2026-09-24,Kai,6,480,20,18.00,180.00,7.50,0.00,187.50,0,0.00",
   ]
 }
 

@@ -1,10 +1,5 @@
 import test_tabs { css, open_tab, wait }
-import ../helpers {
-  answer_delete, change_date, fill, go_to, open_own_day, open_with_days, press_keys, start_day,
-}
-import ../payday_steps { weeks }
-import ../rules/example_days { day_of }
-import ./sections { Section }
+import ../helpers { answer_delete, change_date, fill, open_own_day, start_day }
 
 with test_tabs
 
@@ -66,39 +61,4 @@ test "a form about a day closes when another tab deletes that day" {
   answer_delete(second, "Delete")
   wait(1s)
   expect not first.is_visible("Change block")
-}
-
-test "Undo and Redo are off on Payday and Season, and their steps wait for the day" {
-  tab = open_with_days([day_of(24, [("Kai", 0, 0)])])
-  fill(tab, "Kai, bins in Gala", "6")
-  fill(tab, "Kai, hours in Gala", "8")
-  go_to(tab, "Payday")
-  tab.type("Overtime limit", "48")
-  press_keys(tab, "enter ctrl+z tab ctrl+z")
-  expect weeks(tab) == ["Sep 21, 2026 $187.50 due"]
-  expect tab.is_disabled("Undo") and tab.is_disabled("Redo")
-  go_to(tab, "Season")
-  tab.press("ctrl+z")
-  expect tab.texts(css(".period .lead b")) == ["$187.50"]
-
-  go_to(tab, "Tally")
-  tab.click("Undo")
-  expect tab.value("Kai, bins in Gala") == "6" and tab.value("Kai, hours in Gala") == ""
-  tab.click("Redo")
-  go_to(tab, "Payday")
-  expect weeks(tab) == ["Sep 21, 2026 $187.50 due"] and tab.value("Overtime limit") == "48"
-}
-
-test "a button or a key takes its step just on the tabs that show the day's figures" {
-  section = Section.all[each(0..Section.all.size)]
-  (button, keys, bins) = each(("Undo", "ctrl+z", "6"), ("Redo", "ctrl+y", "8"))
-  tab = open_with_days([day_of(24, [("Kai", 6, 480)])])
-  for count in ["7", "8"] { fill(tab, "Kai, bins in Gala", count) }
-  tab.click("Undo")
-  go_to(tab, section.label)
-  is_in_sight = tab.count(css(".summary")) > 0
-  expect tab.is_enabled(button) == is_in_sight
-  tab.press(keys)
-  go_to(tab, "Tally")
-  expect tab.value("Kai, bins in Gala") == if is_in_sight { bins } else { "7" }
 }

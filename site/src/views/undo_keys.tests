@@ -1,6 +1,8 @@
 import test_tabs { BrowserTab, css, open_tab, wait }
-import ../helpers { go_to, press_keys, store_days }
-import ../rules/example_days { usual_day }
+import ../helpers { fill, go_to, open_with_days, press_keys, sample_totals, store_days, totals }
+import ../payday_steps { weeks }
+import ../rules/example_days { day_of, usual_day }
+import ./sections { Section }
 
 with test_tabs
 
@@ -38,6 +40,66 @@ fn saved_grid(tab: BrowserTab) -> Text {
   wait(1s)
   tab.reload()
   grid(tab)
+}
+
+test "a change can be undone and redone" {
+  tab = open_tab("/")
+  expect tab.is_disabled("Undo") and tab.is_disabled("Redo")
+  fill(tab, "Ana Ruiz, bins in Gala North", "50")
+  tab.click("Undo")
+  expect totals(tab) == sample_totals and tab.value("Ana Ruiz, bins in Gala North") == "5"
+  tab.click("Redo")
+  expect tab.value("Ana Ruiz, bins in Gala North") == "50" and tab.is_disabled("Redo")
+}
+
+test "the keys for Undo work in a cell, and a paste is one step" {
+  tab = open_tab("/")
+  tab.paste("Ana Ruiz, bins in Gala North", "1\t2\n3\t4")
+  tab.press("ctrl+z")
+  expect totals(tab) == sample_totals and tab.is_disabled("Undo")
+  tab.press("ctrl+shift+z")
+  expect totals(tab).starts_with("18 25:00 ")
+}
+
+test "typing a cell's own value again isn't a step" {
+  tab = open_tab("/")
+  fill(tab, "Ana Ruiz, hours in Gala North", "4")
+  expect tab.is_disabled("Undo")
+}
+
+test "Undo and Redo are off on Payday and Season, and their steps wait for the day" {
+  tab = open_with_days([day_of(24, [("Kai", 0, 0)])])
+  fill(tab, "Kai, bins in Gala", "6")
+  fill(tab, "Kai, hours in Gala", "8")
+  go_to(tab, "Payday")
+  tab.type("Overtime limit", "48")
+  press_keys(tab, "enter ctrl+z tab ctrl+z")
+  expect weeks(tab) == ["Sep 21, 2026 $187.50 due"]
+  expect tab.is_disabled("Undo") and tab.is_disabled("Redo")
+  go_to(tab, "Season")
+  tab.press("ctrl+z")
+  expect tab.texts(css(".period .lead b")) == ["$187.50"]
+
+  go_to(tab, "Tally")
+  tab.click("Undo")
+  expect tab.value("Kai, bins in Gala") == "6" and tab.value("Kai, hours in Gala") == ""
+  tab.click("Redo")
+  go_to(tab, "Payday")
+  expect weeks(tab) == ["Sep 21, 2026 $187.50 due"] and tab.value("Overtime limit") == "48"
+}
+
+test "a button or a key takes its step just on the tabs that show the day's figures" {
+  section = Section.all[each(0..Section.all.size)]
+  (button, keys, bins) = each(("Undo", "ctrl+z", "6"), ("Redo", "ctrl+y", "8"))
+  tab = open_with_days([day_of(24, [("Kai", 6, 480)])])
+  for count in ["7", "8"] { fill(tab, "Kai, bins in Gala", count) }
+  tab.click("Undo")
+  go_to(tab, section.label)
+  is_in_sight = tab.count(css(".summary")) > 0
+  expect tab.is_enabled(button) == is_in_sight
+  tab.press(keys)
+  go_to(tab, "Tally")
+  expect tab.value("Kai, bins in Gala") == if is_in_sight { bins } else { "7" }
 }
 
 test "a count that Undo brought back isn't doubled by Ctrl+Z in another cell" {
