@@ -1,11 +1,41 @@
 import test_tabs { css, open_tab, wait }
-import ./helpers { fill, go_to, open_own_day, open_with_days, summary }
+import ./helpers {
+  add_block, add_people, fill, go_to, open_own_day, open_with_days, press_keys, summary, ticked,
+}
+import ./payday_steps { payments, weeks }
 import ./rules/example_days { september }
 import ./rules/pay { Terms }
 import ./rules/tally { Tally }
 import ./views/sections { Section }
 
 with test_tabs
+
+// README.md gives this as its example, step by step.
+test "a first evening goes from an empty browser to a payment" {
+  tab = open_tab("/")
+  tab.click("Start your own tally")
+  tab.type("Hourly floor for the day", "18")
+  tab.click("Start")
+  add_block(tab, "Gala", "30")
+  add_people(tab, "Add pickers", "Kai, Noor")
+  tab.click("Kai, bins in Gala")
+  press_keys(tab, "6 tab 8 tab 4 tab 8 enter")
+  expect tab.texts(css(".tally tbody tr")) == ["Kai 6 8:00 $187.50", "Noor 4 8:00 $24.00 $150.00"]
+  expect summary(tab)[1] == "To pay $337.50 $24.00 tops up 1 picker"
+
+  go_to(tab, "Shed")
+  tab.type("Bins received from Gala", "9")
+  tab.click("Add receipt for Gala")
+  expect tab.texts(css(".shed-block .badge")) == ["Shed is 1 short"]
+  expect summary(tab)[1] == "To pay $337.50 $24.00 tops up 1 picker"
+
+  go_to(tab, "Payday")
+  tab.click("Record a payment")
+  expect ticked(tab) == ["Kai $187.50", "Noor $150.00"]
+  tab.click("Confirm")
+  expect payments(tab) == ["$337.50 to 2 pickers on March 1, 2027"]
+  expect weeks(tab) == ["Mar 1, 2027 Nothing due"]
+}
 
 // Sixty pickers, a third of them in pairs, each work eight hours in one of eight blocks.
 fn busy_day(number: Int) -> Day {

@@ -3,6 +3,7 @@
 import json
 import test_tabs { BrowserTab, css, open_tab, role }
 import ./rules/day { Day }
+import ./rules/example_days { usual_day }
 
 // An open page hears of these as it would of another tab's saves.
 pub fn store_days(tab: BrowserTab, days: [Day]) {
@@ -17,7 +18,14 @@ pub fn open_with_days(days: [Day]) -> BrowserTab {
   open_tab("/")
 }
 
-// Opens September 24, on which Kai picked 6 bins at $30 in 8 hours, and Noor hasn't got any yet.
+// Reloads September 24, on which Kai has 6 bins in 8 hours and Noor has 4.
+pub fn open_usual_day() -> BrowserTab {
+  tab = open_with_days([usual_day(24)])
+  tab.reload()
+  tab
+}
+
+// Types in a new September 24, on which Kai has 6 bins at $30 in 8 hours, and Noor has none yet.
 pub fn open_own_day() -> BrowserTab {
   tab = open_tab("/")
   tab.click("Start your own tally")
@@ -54,6 +62,8 @@ pub fn ticked(tab: BrowserTab) -> List<Text> { tab.texts(css("dialog li:has(:che
 
 // The bins and hours of each block, and then the day's bins, hours, top-ups and pay.
 pub fn totals(tab: BrowserTab) -> Text { tab.texts(css(".totals td")).join(" ") }
+
+pub fn day_pay(tab: BrowserTab) -> Text { tab.texts(css(".totals .pay")).join(" ") }
 
 pub const sample_totals = "25 28:00 10 17:30 13 24:30 48 70:00 $32.16 $1,621.68"
 

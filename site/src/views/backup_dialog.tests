@@ -1,7 +1,8 @@
 import json
 import test_tabs { BrowserTab, css, open_tab, wait }
+import uuid
 import ../helpers {
-  answer_delete, change_date, fill, go_to, open_day, open_own_day, respell, sample_totals,
+  answer_delete, change_date, day_pay, fill, go_to, open_day, open_own_day, respell, sample_totals,
   start_day, store_days, ticked, totals,
 }
 import ../payday_steps {
@@ -9,8 +10,10 @@ import ../payday_steps {
 }
 import ../rules/amounts { Bins }
 import ../rules/day { Day }
-import ../rules/example_days { day_of, respelled_week, usual_day, usual_days, with_standby }
-import ../rules/ledger { Ledger }
+import ../rules/example_days {
+  day_of, respelled_week, september, usual_day, usual_days, with_standby,
+}
+import ../rules/ledger { Ledger, Payment, Payout }
 
 with test_tabs
 
@@ -413,4 +416,65 @@ test "an old payment to two spellings of a name is kept and counted, here and in
     pay_in_full(tab)
     expect week_rows(tab)[1] == "Total 50:00 $1,125.00 10:00 $112.50 $1,237.50 $1,237.50 – –"
   }
+}
+
+// Each of these has 3 bins in 4 hours, and there's an hour's standby. If it's paid, each got
+// $108.75.
+fn backup_with_spellings(first: Str, second: Str, is_paid: Bool) -> List<u8> {
+  day = with_standby(day_of(24, [(first, 3, 240), (second, 3, 240)]), 60, 15)
+  payment = Payment {
+    id: uuid.nil,
+    week: september(21),
+    paid_on: september(28),
+    payouts: [Payout { picker: first, amount: 108.75 }, Payout { picker: second, amount: 108.75 }],
+    is_cancelled: false,
+  }
+
+  var ledger = Ledger {}
+  if is_paid { ledger.payments[payment.id] = payment }
+  backup.write([day], ledger).into_bytes()
+}
+
+test "a straight and a curly apostrophe restore on one day, but not in one payment" {
+  tab = open_tab("/")
+  choose_backup(tab, backup_with_spellings("Tu'i", "Tu\u{2019}i", false))
+  expect day_pay(tab) == "$202.50"
+  expect tab.has_text(css(".doubts"), "“Tu'i” and “Tu\u{2019}i” look like one picker")
+
+  phone = open_tab("/", browser: "phone")
+  choose_backup(phone, backup_with_spellings("Tu'i", "Tu\u{2019}i", true))
+  expect phone.has_text(css(".toast"), "Nothing was restored.")
+  expect phone.is_visible("This is a sample day.") and totals(phone) == sample_totals
+}
+
+test "standby that was paid on two spellings restores, and shows as overpaid" {
+  tab = open_tab("/")
+  choose_backup(tab, backup_with_spellings("Tu'i", "Tu\u{2018}i", true))
+  expect tab.is_visible("Restored 1 day. Added 1 payment.")
+  expect tab.texts(css("tbody .pay")) == ["$108.75", "$93.75"]
+  go_to(tab, "Payday")
+  expect week_rows(tab) == [
+    "Tu\u{2018}i 9:20 $202.50 0:00 $0.00 $202.50 $217.50 – $15.00",
+    "Total 9:20 $202.50 0:00 $0.00 $202.50 $217.50 – $15.00",
+  ]
+}
+
+test "a cancelled payment is listed as one, and still brings its week's limit" {
+  set_time_limit(120s)
+  office = open_payday(usual_days())
+  phone = restore_in_empty_browser("phone", back_up(office))
+  fill(office, "Overtime limit", "48")
+  pay_in_full(office)
+  cancel_payment(office, "$2,065.50")
+  choose_backup(phone, back_up(office))
+  expect listed(phone) == [
+    "Payment for the week of September 21, 2026 Mar 1, 2027 $2,065.50 It was cancelled, and won't count.",
+    "Overtime limit for the week of September 21, 2026 40 hours → 48 hours It comes with that week's payment.",
+  ]
+  expect ticked(phone) == listed(phone)
+  phone.click("Restore")
+  expect phone.is_visible(
+    "Restored 0 days, and left the 6 that you already had. Added 1 payment. Set the overtime limit for 1 week."
+  )
+  expect weeks(phone) == ["Sep 21, 2026 $2,065.50 due"]
 }

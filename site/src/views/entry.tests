@@ -1,5 +1,5 @@
 import test_tabs { BrowserTab, css, open_tab }
-import ../helpers { fill, press_keys, sample_totals, totals }
+import ../helpers { add_people, day_pay, fill, open_usual_day, press_keys, sample_totals, totals }
 
 with test_tabs
 
@@ -52,6 +52,18 @@ test "a paste that doesn't all fit changes nothing" {
   tab = open_tab("/")
   tab.paste("Sione Tui, bins in Honeycrisp", clipboard)
   expect tab.has_text(css(".toast"), "Nothing was pasted.") and totals(tab) == sample_totals
+}
+
+test "a paste that's refused says whether it ran off the grid or onto a gray cell" {
+  tab = open_usual_day()
+  add_people(tab, "Add a pair or team", "Yan, Zed")
+  tab.paste("Kai, bins in Gala", "1\t2\t3")
+  expect tab.is_visible("Those cells run past the edge of the grid. Nothing was pasted.")
+  tab.paste("Noor, bins in Gala", "1\t2\n3\t4")
+  expect tab.is_visible(
+    "“4” would land on a gray cell, which the page works out. Nothing was pasted."
+  )
+  expect day_pay(tab) == "$337.50"
 }
 
 test "Tab goes from the end of a line to the first cell of the next" {

@@ -1,5 +1,5 @@
 import test_tabs { css, open_tab, role }
-import ../helpers { add_people, fill, go_to, open_own_day }
+import ../helpers { add_people, day_pay, fill, go_to, open_own_day, open_usual_day }
 
 with test_tabs
 
@@ -93,4 +93,19 @@ test "a slip says when its top-up also brings standby up to the floor" {
   fill(tab, "Standby rate", "18")
   tab.click("Pay slips")
   expect tab.texts(css(".slip dl > div"))[3] == "Top-up To reach the floor of $18.00 an hour $24.00"
+}
+
+test "a pair with no hours shares evenly, and its slips have no standby" {
+  tab = open_usual_day()
+  add_people(tab, "Add a pair or team", "Yan, Zed")
+  fill(tab, "Yan & Zed, bins in Gala", "5")
+  fill(tab, "Standby", "1")
+  expect day_pay(tab) == "$520.50"
+  go_to(tab, "Pay")
+  tab.click(role(:button, "Yan"))
+  expect tab.texts(css(".slip dl > div")) == [
+    "Gala 2.50 of 5 bins at $30.00 with Zed, shared evenly $75.00",
+    "Paid breaks None today $0.00",
+    "Pay for the day No hours were entered $75.00",
+  ]
 }

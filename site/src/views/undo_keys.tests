@@ -1,18 +1,12 @@
 import test_tabs { BrowserTab, css, open_tab, wait }
-import ../helpers { fill, go_to, open_with_days, press_keys, sample_totals, store_days, totals }
+import ../helpers {
+  day_pay, fill, go_to, open_usual_day, open_with_days, press_keys, sample_totals, totals,
+}
 import ../payday_steps { weeks }
-import ../rules/example_days { day_of, usual_day }
+import ../rules/example_days { day_of }
 import ./sections { Section }
 
 with test_tabs
-
-// Kai has 6 bins in 8 hours and Noor has 4, and there's nothing to undo yet.
-fn open_usual_day() -> BrowserTab {
-  tab = open_tab("/")
-  store_days(tab, [usual_day(24)])
-  tab.reload()
-  tab
-}
 
 // Chromium has an Undo of its own to get in the way, and asking about layout moves a test there.
 fn open_in_chromium() -> BrowserTab {
@@ -207,6 +201,37 @@ test "a setting that's entered a second time has no typing left to take back" {
 
   tab.press("ctrl+z")
   expect tab.value("Hourly floor") == "18.00"
+}
+
+test "a setting that was refused has no typing left, and the keys leave it ready to be retyped" {
+  tab = open_in_chromium()
+  tab.click("Kai, bins in Gala")
+  press_keys(tab, "7 enter")
+  tab.click("Hourly floor")
+  press_keys(tab, "ctrl+a x enter")
+  expect tab.has_text(css(".toast"), "The hourly floor wasn't changed.")
+  tab.press("ctrl+z")
+  expect grid(tab) == usual_grid and day_pay(tab) == "$337.50"
+  press_keys(tab, "2 0 enter")
+  expect tab.value("Hourly floor") == "20" and day_pay(tab) == "$354.17"
+  tab.press("meta+z")
+  expect day_pay(tab) == "$337.50"
+  tab.press("meta+shift+z")
+  expect day_pay(tab) == "$354.17"
+}
+
+test "Ctrl+Z on a form's tick box changes neither the form nor the day behind it" {
+  sparse = "Sparse: add $5.00 a bin"
+  tab = open_in_chromium()
+  tab.click("Kai, bins in Gala")
+  press_keys(tab, "7 enter")
+  tab.click("Change Gala")
+  tab.click(sparse)
+  expect tab.is_focused(sparse)
+  tab.press("ctrl+z")
+  tab.click("Save")
+  expect tab.count(css("dialog, .toast")) == 0
+  expect grid(tab) == "7 8:00, 4 8:00: $255.21 $150.00" and day_pay(tab) == "$405.21"
 }
 
 test "each field of a form takes back its own typing, and the form saves what it then shows" {
