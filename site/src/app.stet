@@ -16,6 +16,7 @@ import ./views/payment_form { PaymentForm }
 import ./views/people_forms { PickersForm, RenameForm, TeamForm }
 import ./views/slips { SlipsDialog }
 import ./views/top_bar { TopBar }
+import ./views/undo
 import ./views/undo_keys
 import ./views/week_slips { WeekSlipsDialog }
 
@@ -23,7 +24,7 @@ import ./views/week_slips { WeekSlipsDialog }
 claim before books.cancel(_) { dialog.confirm returned true }
 
 // No key or button goes around the check that the day is in sight.
-claim never uses harvest.take_step except [undo_keys.take_step]
+claim never uses harvest.take_step except [undo.take_step]
 
 // Another tab may delete the open day, and a dialog about it mustn't go on to change the next one.
 task close_stale_dialog {
@@ -37,7 +38,7 @@ view Page() {
     on.mount={undo_keys.turn_off_browser_history()}
     on.keydown={
       if not event.in_text_field and undo_keys.catch_step(event) is some(step) {
-        undo_keys.take_step(step)
+        undo.take_step(step)
       }
     }
   >

@@ -30,9 +30,6 @@ pub live slips = @day.slips()
 pub live saved_days = @saved.all.values()
 pub live days: List<Day> = if @is_sample { [@sample_day] } else { @saved_days }
 
-pub live can_undo = @history.can_undo()
-pub live can_redo = @history.can_redo()
-
 // The latest day is only where a tab starts. It stays on that day if another tab adds a later one.
 task stay_on_day {
   run while not @is_sample
@@ -116,6 +113,10 @@ pub fn change<R: Owned, E>(make_change: fn(edit Day) -> R fails E) -> R fails E 
 }
 
 pub type Step = undo | redo
+
+pub fn has_step(step: Step) -> Bool {
+  if step == :undo { @history.can_undo() } else { @history.can_redo() }
+}
 
 // A step that renames someone is refused just as that rename would be.
 pub fn take_step(step: Step) {

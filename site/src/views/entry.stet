@@ -8,6 +8,7 @@ import ../harvest
 import ../rules/amounts
 import ../rules/lines { Line, Problem }
 import ../rules/tally { Block }
+import ./undo
 import ./undo_keys
 import ./unsaved { UnsavedTyping }
 
@@ -57,11 +58,11 @@ pub view Entry(line: Line, block: Block, cell: Cell) {
   // Undo takes back any typing first. Redo saves it first, as a click on its button does.
   fn undo_or_redo(step: harvest.Step) {
     if @text == @saved {
-      undo_keys.take_step(step)
+      undo.take_step(step)
     } else if step == :redo {
-      if not harvest.can_redo { return }
+      if not undo.can_take(step) { return }
       _ = keep()
-      undo_keys.take_step(step)
+      undo.take_step(step)
     }
 
     drop_draft()

@@ -6,6 +6,7 @@ import ../rules/amounts { hours_text }
 import ../rules/pay { StandbyMinutes }
 import ../rules/tally { Tally }
 import ./entry
+import ./undo
 import ./undo_keys
 import ./unsaved { UnsavedTyping }
 import ./words { allowed_rates }
@@ -23,7 +24,7 @@ pub view TermsBar(tally: Tally) {
     field = document.active_element?.as<HTMLInputElement>() else return
     (id, typed) = (field.id, field.value)
     if step == :redo {
-      if not harvest.can_redo { return }
+      if not undo.can_take(step) { return }
       field.blur()
       await next_draw()
     } else if @is_typing {
@@ -31,7 +32,7 @@ pub view TermsBar(tally: Tally) {
       await next_draw()
     }
 
-    if step == :redo or input_for(id)?.value == typed { undo_keys.take_step(step) }
+    if step == :redo or input_for(id)?.value == typed { undo.take_step(step) }
     Window.focus(id)
     await next_draw()
     if input_for(id) is some(input) { input.select() }

@@ -3,8 +3,7 @@ import locale
 import widgets/menus { Menu, MenuItem, RadioItem }
 import ../harvest
 import ./dialogs
-import ./sections
-import ./undo_keys
+import ./undo
 
 pub view TopBar() {
   <header>
@@ -13,8 +12,8 @@ pub view TopBar() {
       class="ghost icon"
       aria-label="Undo"
       data-tip="Undo"
-      disabled={not (harvest.can_undo and sections.shows_day())}
-      on.click={undo_keys.take_step(:undo)}
+      disabled={not undo.can_take(:undo)}
+      on.click={undo.take_step(:undo)}
     >
       <Icon name={icons.undo_2}/>
     </button>
@@ -22,8 +21,8 @@ pub view TopBar() {
       class="ghost icon"
       aria-label="Redo"
       data-tip="Redo"
-      disabled={not (harvest.can_redo and sections.shows_day())}
-      on.click={undo_keys.take_step(:redo)}
+      disabled={not undo.can_take(:redo)}
+      on.click={undo.take_step(:redo)}
     >
       <Icon name={icons.redo_2}/>
     </button>

@@ -1,10 +1,7 @@
-// The keys for Undo and Redo. The grid's cells and the day's settings hear them too, since the
-// focus is nearly always in one, and widgets/shortcuts would leave these keys to the text field.
+// Which keys ask for Undo and Redo. The page hears them itself, since the focus is nearly always in
+// a text field, and widgets/shortcuts would leave these keys to that.
 import browser
-import widgets/toasts
 import ../harvest { Step }
-import ./paid_twice
-import ./sections
 
 // The browser has one history of typing for the whole page, and plays it back into any field, on
 // top of whatever the page has written there since. So it's never used, by key or by menu.
@@ -32,15 +29,5 @@ fn step_for(event: KeyEvent) -> Step? {
     ("z" | "KeyZ", false) => :undo
     ("z" | "KeyZ", true) | ("y" | "KeyY", false) => :redo
     else => none
-  }
-}
-
-pub fn take_step(step: Step) {
-  // A day that's out of sight is never changed.
-  claim before harvest.take_step(_) { last sections.shows_day() returned true }
-
-  if not sections.shows_day() { return }
-  harvest.take_step(step) catch refusal {
-    toasts.show("That step is a rename. {paid_twice.explain(refusal)}", kind: :error, duration: 10s)
   }
 }
