@@ -5,9 +5,9 @@ import extra/data_table/cells { Cell, Move }
 import extra/data_table/clipboard_text
 import widgets/toasts
 import ../harvest
-import ../rules/amounts
 import ../rules/lines { Line, Problem }
 import ../rules/tally { Block }
+import ./decimal_hours { point_out_decimals }
 import ./undo
 import ./undo_keys
 import ./unsaved { UnsavedTyping }
@@ -139,20 +139,6 @@ fn select_text(cell: Cell) {
 }
 
 fn complain(message: Str) { toasts.show(message, kind: :error, duration: 10s) }
-
-// Only hours can have been entered with decimals, since bins are whole.
-pub fn point_out_decimals(entered: [Text]) {
-  doubtful =
-    entered.filter_map(text => amounts.likely_clock_time(text).map(time => (copy text, time)))
-  (first, meant) = doubtful.first() else return
-  minutes = amounts.read_hours(first) else panic("these were entered as hours")
-  more = if doubtful.size > 1 { " Check {doubtful.size - 1} more like it." } else { "" }
-  toasts.show(
-    "“{first}” was read as decimal hours, which is {amounts.hours_text(minutes)}.{more} Type {amounts.decimal_hours_text(meant)} if you meant {amounts.hours_text(meant)}.",
-    kind: :warning,
-    duration: 10s,
-  )
-}
 
 fn explain(problem: Problem) -> Text {
   match problem {

@@ -9,5 +9,5 @@ input.short { width: 2.4rem }
 
 @media (width < 40rem) {
   .terms { display: grid; grid-template-columns: 1fr 1fr; width: 100% }
-  .term:has(#sparse-bonus) { grid-area: 1 / 2 }
+  .term:has(#sparse_bonus) { grid-area: 1 / 2 }
 }

@@ -5,11 +5,30 @@ import ../harvest { Step }
 import ../rules/amounts { hours_text }
 import ../rules/pay { StandbyMinutes }
 import ../rules/tally { Tally }
-import ./entry
+import ./decimal_hours { point_out_decimals }
 import ./undo
 import ./undo_keys
 import ./unsaved { UnsavedTyping }
 import ./words { allowed_rates }
+
+table Quantity | allowed: Str {
+  rate         | allowed_rates
+  minutes      | "whole minutes from 0 to 60"
+  hours        | "whole hours from 1 to 12"
+  time         | "a time of up to 12 hours, such as 1:30 or 1.5, or leave it blank"
+}
+
+fn Quantity.is_whole(self) -> Bool { self is :minutes | :hours }
+
+// `subject` is what a refusal calls it.
+table Setting    | label: Str     | quantity: Quantity | unit: Str | subject: Str {
+  floor          | "Hourly floor" | :rate              | ""        | "The hourly floor"
+  break_minutes  | "Paid break"   | :minutes           | "min"     | "The paid break"
+  break_interval | "For every"    | :hours             | "hours"   | "The time for each break"
+  sparse_bonus   | "Sparse bonus" | :rate              | "a bin"   | "The sparse bonus"
+  standby        | "Standby"      | :time              | "hours"   | "Standby"
+  standby_rate   | "Standby rate" | :rate              | "an hour" | "The standby rate"
+}
 
 pub view TermsBar(tally: Tally) {
   var is_typing = false
@@ -50,122 +69,84 @@ pub view TermsBar(tally: Tally) {
     on.keydown={if undo_keys.catch_step(event) is some(step) { undo_or_redo(step) }}
   >
     if @is_typing { <UnsavedTyping/> }
-    <Term field="floor" name="The hourly floor" allowed={allowed_rates}>
-      <label for="floor">"Hourly floor"</label>
-      <div class="input">
-        <span>"$"</span>
-        <input
-          id="floor"
-          required
-          inputmode="decimal"
-          value={tally.terms.floor}
-          on.change={harvest.change(day => day.tally.terms.floor = value)}
-        />
-      </div>
-    </Term>
-    <Term field="break-minutes" name="The paid break" allowed="whole minutes from 0 to 60">
-      <label for="break-minutes">"Paid break"</label>
-      <div class="input">
-        <input
-          id="break-minutes"
-          class="short"
-          required
-          inputmode="numeric"
-          value={tally.terms.break_minutes}
-          on.change={harvest.change(day => day.tally.terms.break_minutes = value)}
-        />
-        <span>"min"</span>
-      </div>
-    </Term>
-    <Term field="break-interval" name="The time for each break" allowed="whole hours from 1 to 12">
-      <label for="break-interval">"For every"</label>
-      <div class="input">
-        <input
-          id="break-interval"
-          class="short"
-          required
-          inputmode="numeric"
-          value={tally.terms.break_every_hours}
-          on.change={harvest.change(day => day.tally.terms.break_every_hours = value)}
-        />
-        <span>"hours"</span>
-      </div>
-    </Term>
-    <Term field="sparse-bonus" name="The sparse bonus" allowed={allowed_rates}>
-      <label for="sparse-bonus">"Sparse bonus"</label>
-      <div class="input">
-        <span>"$"</span>
-        <input
-          id="sparse-bonus"
-          required
-          inputmode="decimal"
-          value={tally.sparse_bonus}
-          on.change={harvest.change(day => day.tally.sparse_bonus = value)}
-        />
-        <span>"a bin"</span>
-      </div>
-    </Term>
-    <StandbyTime minutes={tally.terms.standby_minutes}/>
-    <Term field="standby-rate" name="The standby rate" allowed={allowed_rates}>
-      <label for="standby-rate">"Standby rate"</label>
-      <div class="input">
-        <span>"$"</span>
-        <input
-          id="standby-rate"
-          required
-          inputmode="decimal"
-          value={tally.terms.standby_rate}
-          on.change={harvest.change(day => day.tally.terms.standby_rate = value)}
-        />
-        <span>"an hour"</span>
-      </div>
-    </Term>
+    <SettingField
+      setting={:floor}
+      value={tally.terms.floor}
+      on.change={harvest.change(day => day.tally.terms.floor = value)}
+    />
+    <SettingField
+      setting={:break_minutes}
+      value={tally.terms.break_minutes}
+      on.change={harvest.change(day => day.tally.terms.break_minutes = value)}
+    />
+    <SettingField
+      setting={:break_interval}
+      value={tally.terms.break_every_hours}
+      on.change={harvest.change(day => day.tally.terms.break_every_hours = value)}
+    />
+    <SettingField
+      setting={:sparse_bonus}
+      value={tally.sparse_bonus}
+      on.change={harvest.change(day => day.tally.sparse_bonus = value)}
+    />
+    <SettingField
+      setting={:standby}
+      autocomplete="off"
+      value={standby_text(tally.terms.standby_minutes)}
+      on.change={set_standby(value)}
+    />
+    <SettingField
+      setting={:standby_rate}
+      value={tally.terms.standby_rate}
+      on.change={harvest.change(day => day.tally.terms.standby_rate = value)}
+    />
   </div>
 }
 
-view StandbyTime(minutes: StandbyMinutes) {
-  <div class="term">
-    <label for="standby">"Standby"</label>
-    <div class="input">
-      <input
-        id="standby"
-        inputmode="decimal"
-        autocomplete="off"
-        value={if minutes > 0 { hours_text(minutes) } else { "" }}
-        on.change={set_standby(value)}
-      />
-      <span>"hours"</span>
-    </div>
-  </div>
+// Stet can't read or write a time such as 1:30, so standby's field holds text.
+fn standby_text(minutes: StandbyMinutes) -> Text {
+  if minutes > 0 { hours_text(minutes) } else { "" }
 }
 
 fn set_standby(typed: Str) {
-  minutes = pay.read_standby(typed) else return refuse(
-    "Standby",
-    "a time of up to 12 hours, such as 1:30 or 1.5, or leave it blank",
-  )
-
+  minutes = pay.read_standby(typed) else return refuse(:standby)
   harvest.change(day => day.tally.terms.standby_minutes = minutes)
-  entry.point_out_decimals([typed])
+  point_out_decimals([typed])
 }
 
-// `field` is the id of the input among `children`. Stet reads that in the person's own language,
-// but would only say "This isn't valid", so it's put in a form that does its own checking.
-view Term(field: HtmlName, name: Str, allowed: Str, children: view()) {
+// Stet reads and writes a number in the person's own language, but would refuse one with only "This
+// isn't valid". So the field is in a form that does its own checking.
+view SettingField(setting: Setting, ...input) {
+  live quantity = setting.quantity
+
   fn check() {
-    input = input_for(field) else return
+    input = input_for(setting.name) else return
     if input.check_validity() { return }
-    refuse(name, allowed)
+    refuse(setting)
     if input.form is some(form) { await form.reset() }
   }
 
-  <form class="term" novalidate on.change={await check()} on.submit={}>children()</form>
+  <form class="term" novalidate on.change={await check()} on.submit={}>
+    <label for={setting.name}>{setting.label}</label>
+    <div class="input">
+      if @quantity == :rate { <span>"$"</span> }
+      <input
+        id={setting.name}
+        class.short={@quantity.is_whole()}
+        required={@quantity != :time}
+        inputmode={if @quantity.is_whole() { "numeric" } else { "decimal" }}
+        ...
+      />
+      if not setting.unit.is_empty() { <span>{setting.unit}</span> }
+    </div>
+  </form>
 }
 
 fn input_for(id: Str) -> HTMLInputElement? {
   document.get_element_by_id(id)?.as<HTMLInputElement>()
 }
 
-fn refuse(name: Str, allowed: Str) {
-  toasts.show("{name} wasn't changed. Type {allowed}.", kind: :error, duration: 10s)
+fn refuse(setting: Setting) {
+  message = "{setting.subject} wasn't changed. Type {setting.quantity.allowed}."
+  toasts.show(message, kind: :error, duration: 10s)
 }
