@@ -8,15 +8,14 @@ import ../harvest
 import ../rules/lines { Line, Problem }
 import ../rules/tally { Block }
 import ./decimal_hours { point_out_decimals }
+import ./typing
 import ./undo
 import ./undo_keys
 import ./unsaved { UnsavedTyping }
 
 pub view Entry(line: Line, block: Block, cell: Cell) {
-  var draft: Text? = none
   live field = lines.field_at(cell.column)
-  live saved = line.texts.get(cell.column) else ""
-  live text = @draft else @saved
+  live draft = typing.draft(line.texts.get(cell.column) else "")
   live label = match line.role {
     :member => "{line.name}, team {@field.name} in {block.name}"
     else => "{line.name}, {@field.name} in {block.name}"
@@ -24,7 +23,7 @@ pub view Entry(line: Line, block: Block, cell: Cell) {
 
   // Returns false if the text was refused.
   fn keep() -> Bool {
-    typed = replace(edit @draft, none) else return true
+    typed = @draft.close() else return true
     kind = @field
     harvest.change(day => lines.enter(edit day.tally, line, block.id, kind, typed)) catch problem {
       complain("{@label}: {explain(problem)} The cell wasn't changed.")
@@ -36,7 +35,7 @@ pub view Entry(line: Line, block: Block, cell: Cell) {
   }
 
   fn drop_draft() {
-    @draft = none
+    @draft.close()
     go_to(cell)
   }
 
@@ -44,7 +43,7 @@ pub view Entry(line: Line, block: Block, cell: Cell) {
     if event.key == "Escape" { return drop_draft() }
     if undo_keys.catch_step(event) is some(step) { return undo_or_redo(step) }
     if event.key == "Tab" and not event.shift { return tab_on(event) }
-    move = move_for(event, @text.size) else return
+    move = move_for(event, @draft.text.size) else return
     event.prevent_default()
     next = if keep() {
       lines.next_cell(lines.lay_out(harvest.day.tally), cell, move)
@@ -55,16 +54,18 @@ pub view Entry(line: Line, block: Block, cell: Cell) {
     go_to(next else cell)
   }
 
-  // Undo takes back any typing first. Redo saves it first, as a click on its button does.
   fn undo_or_redo(step: harvest.Step) {
-    if @text == @saved {
-      undo.take_step(step)
-    } else if step == :redo {
-      if not undo.can_take(step) { return }
-      _ = keep()
-      undo.take_step(step)
+    match typing.effect(:of_day, step, @draft.differs()) {
+      :take_back => return drop_draft()
+      :take_step => undo.take_step(step)
+      :save_and_take_step => {
+        if @draft.differs() { _ = keep() }
+        undo.take_step(step)
+      }
+      else => if @draft.differs() { return }
     }
 
+    // The cell shows what's now in the day, ready to be typed over.
     drop_draft()
   }
 
@@ -93,14 +94,14 @@ pub view Entry(line: Line, block: Block, cell: Cell) {
     aria-label={@label}
     inputmode={if @field == :bins { "numeric" } else { "decimal" }}
     autocomplete="off"
-    value={@text}
+    value={@draft.text}
     on.focus={select_text(cell)}
-    on.input={@draft = value}
+    on.input={@draft.set(value)}
     on.keydown={press(event)}
     on.paste={paste(event)}
     on.blur={_ = keep()}
   />
-  if @draft is not none { <UnsavedTyping/> }
+  if @draft.is_open() { <UnsavedTyping/> }
 }
 
 // Left and Right move the caret while it has somewhere to go inside the text.

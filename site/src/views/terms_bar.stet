@@ -6,6 +6,7 @@ import ../rules/amounts { hours_text }
 import ../rules/pay { StandbyMinutes }
 import ../rules/tally { Tally }
 import ./decimal_hours { point_out_decimals }
+import ./typing
 import ./undo
 import ./undo_keys
 import ./unsaved { UnsavedTyping }
@@ -31,27 +32,38 @@ table Setting    | label: Str     | quantity: Quantity | unit: Str | subject: St
 }
 
 pub view TermsBar(tally: Tally) {
-  var is_typing = false
+  var is_typed_in = false
 
-  // Drawing the fields afresh drops any typing, and shows the day's values again.
+  // This is the fields' key, so a new number draws them afresh, with the day's values.
   var drawing = 0
 
-  // Undo takes back any typing first. Redo saves it first, as a click on its button does.
+  // Returns whether that changed the field's text. Only Stet knows how it writes the day's value in
+  // the person's language, so there's nothing to compare the text with until it has done so.
+  fn take_back(field: HTMLInputElement) -> Bool {
+    (id, typed) = (field.id, field.value)
+    (@drawing, @is_typed_in) = (@drawing + 1, false)
+    await next_draw()
+    input_for(id)?.value != typed
+  }
+
   action undo_or_redo(step: Step) {
     queue if running
 
     field = document.active_element?.as<HTMLInputElement>() else return
-    (id, typed) = (field.id, field.value)
-    if step == :redo {
-      if not undo.can_take(step) { return }
-      field.blur()
-      await next_draw()
-    } else if @is_typing {
-      (@drawing, @is_typing) = (@drawing + 1, false)
-      await next_draw()
+    id = field.id
+    match typing.effect(:of_day, step, @is_typed_in) {
+      // Text that already read as the page writes it wasn't typing after all.
+      :take_back => if not await take_back(field) { undo.take_step(step) }
+      :take_step => undo.take_step(step)
+      :save_and_take_step => {
+        field.blur()
+        await next_draw()
+        undo.take_step(step)
+      }
+      else => return
     }
 
-    if step == :redo or input_for(id)?.value == typed { undo.take_step(step) }
+    // The next key replaces what's in the field, as it does in a cell.
     Window.focus(id)
     await next_draw()
     if input_for(id) is some(input) { input.select() }
@@ -62,13 +74,13 @@ pub view TermsBar(tally: Tally) {
     class="terms"
     role="group"
     aria-label="Pay terms"
-    on.input={@is_typing = true}
-    on.change={@is_typing = false}
-    on.keydown.enter={@is_typing = false}
-    on.focusout={@is_typing = false}
+    on.input={@is_typed_in = true}
+    on.change={@is_typed_in = false}
+    on.keydown.enter={@is_typed_in = false}
+    on.focusout={@is_typed_in = false}
     on.keydown={if undo_keys.catch_step(event) is some(step) { undo_or_redo(step) }}
   >
-    if @is_typing { <UnsavedTyping/> }
+    if @is_typed_in { <UnsavedTyping/> }
     <SettingField
       setting={:floor}
       value={tally.terms.floor}

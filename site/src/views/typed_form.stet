@@ -1,6 +1,7 @@
 // A form in whose fields the keys for Undo and Redo change only that field's own typing.
 import browser
 import ../harvest { Step }
+import ./typing
 import ./undo_keys
 
 // The field held `before` when this typing began, and holds `after` with it.
@@ -34,13 +35,19 @@ pub view TypedForm(children: view(), ...form) {
 
   fn undo_or_redo(step: Step) {
     at = find_focused() else return
-    (typing, is_undo) = (copy @typings[at], step == :undo)
-    if not typing.is_current() or typing.is_taken_back == is_undo { return }
-    @typings[at].is_taken_back = is_undo
+    latest = copy @typings[at]
+    if not latest.is_current() { return }
+    (is_taken_back, text) = match typing.effect(:in_form, step, not latest.is_taken_back) {
+      :take_back => (true, latest.before)
+      :put_back => (false, latest.after)
+      else => return
+    }
+
+    @typings[at].is_taken_back = is_taken_back
 
     // It's entered as typing is, so that a var that's tied to the field follows.
-    typing.field.select()
-    _ = document.exec_command(:insert_text, if is_undo { typing.before } else { typing.after })
+    latest.field.select()
+    _ = document.exec_command(:insert_text, text)
   }
 
   <form

@@ -249,7 +249,7 @@ test "each field of a form takes back its own typing, and the form saves what it
 test "in the overtime limit, Ctrl+Z takes back typing, and not a limit that has been set" {
   tab = open_in_chromium()
   go_to(tab, "Payday")
-  tab.type("Overtime limit", "48")
+  tab.type("Overtime limit", each("48", "40"))
   tab.press("ctrl+z")
   expect tab.value("Overtime limit") == "40"
   tab.press("tab")
