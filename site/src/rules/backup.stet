@@ -1,9 +1,9 @@
 // A file that holds every day, payment and limit, to keep safe or to take to another device.
 import json { Json }
-import unicode
 import ./day { Day }
 import ./ledger { Ledger, OwnLimit, Payment }
-import ./tally { Crew, Tally, label_key, tidy_name }
+import ./spellings { case_key, label_key, tidy_name }
+import ./tally { Crew, Tally }
 
 pub data Backup {
   apple_picking_days: List<Day>,
@@ -26,7 +26,7 @@ pub fn parse(text: Str) -> Backup? {
   // No restored day has names such as Kai and kai, or two blocks that would pay the same bins.
   claim if result is some(restored) {
     every day in restored.apple_picking_days {
-      day.tally.pickers().all_distinct(name => unicode.name_key(name))
+      day.tally.pickers().all_distinct(name => case_key(name))
         and day.tally.blocks.all_distinct(block => block.id)
     }
   }
@@ -42,7 +42,7 @@ pub fn parse(text: Str) -> Backup? {
   if makes_sense { file } else { none }
 }
 
-// A payment may be to two spellings of one picker, from when the page took them for two people.
+// This isn't `name_key`, since an old payment may be to two spellings of one picker.
 fn is_sound_payment(payment: Payment) -> Bool {
   payment.week == payment.week.monday()
     and are_distinct(payment.payouts.map(it => label_key(it.picker)))
@@ -62,10 +62,10 @@ pub fn is_sound(day: Day) -> Bool {
 
 // Pay goes by the exact name, so "Kai" and "kai" would get a slip each. A name that's blank or has
 // spare spaces wouldn't be found again when its team was changed, and would lose its hours.
-// One picker's other spellings are let in, since the page used to accept them as they were typed.
-// The day then has a warning.
+// This isn't `name_key` either, since an old day may have one picker's other spellings. The day
+// then has a warning.
 fn are_sound_names(names: [Text]) -> Bool {
-  are_distinct(names.map(name => unicode.name_key(name)))
+  are_distinct(names.map(name => case_key(name)))
     and names.all(name => not name.is_empty() and name == tidy_name(name))
 }
 

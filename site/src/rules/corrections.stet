@@ -4,7 +4,7 @@ import ./amounts { Money }
 import ./day { Day }
 import ./ledger { Ledger }
 import ./paying { cents_owed }
-import ./tally { name_key }
+import ./spellings { name_key }
 import ./weekly { Account }
 
 // `accounts` are as the change would leave them.

@@ -3,7 +3,8 @@ import json { Json }
 import time
 import ./payroll { Slip }
 import ./shed { Load, Receipt, ReceiptId }
-import ./tally { BlockId, Tally, is_same_label, loses_only_block, tidy_name, unused_id }
+import ./spellings { is_same_label, tidy_name }
+import ./tally { BlockId, Tally, loses_only_block, unused_id }
 
 pub data Day { key date: time.Date, tally: Tally, receipts: List<Receipt> = [] }
 pub Day is Json

@@ -1,7 +1,8 @@
 // Finds entries that look unfinished or mistyped. They're paid as they stand, and pointed out.
 import ./lines { Field }
 import ./payroll { Slip, minutes_in_block }
-import ./tally { BlockId, Crew, Member, Tally, name_key }
+import ./spellings { name_key }
+import ./tally { BlockId, Crew, Member, Tally }
 
 const long_day_minutes = 14 * 60
 

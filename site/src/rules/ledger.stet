@@ -4,7 +4,7 @@ import time { Date }
 import uuid { Uuid }
 import ./amounts { Money }
 import ./overtime { Limit }
-import ./tally { name_key }
+import ./spellings { name_key }
 
 pub type Amount = Money where it > 0
 

@@ -2,7 +2,7 @@
 import time { Date }
 import ./day { Day }
 import ./ledger { Ledger, Payment, Payout, cents_for, cents_paid }
-import ./tally { name_key }
+import ./spellings { name_key }
 import ./weekly { cents_earned }
 
 // Returns everyone who's due something for the week, with the amount.

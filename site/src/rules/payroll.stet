@@ -2,7 +2,8 @@
 import ./amounts { BinShare, Minutes, Money }
 import ./pay { Pay, Terms }
 import ./sharing
-import ./tally { BlockId, Crew, CrewId, Tally, name_key }
+import ./spellings { name_key }
+import ./tally { BlockId, Crew, CrewId, Tally }
 
 // What one picker earned on one line of the tally, in one block.
 pub data Share {

@@ -5,7 +5,7 @@ import ./amounts { BinShare }
 import ./day { Day }
 import ./ledger { Ledger, OwnLimit, Payment }
 import ./overtime { Limit }
-import ./tally { name_key }
+import ./spellings { name_key }
 
 // `same_as` has the dates of the days here that this may be a copy of, from before a change of
 // date.

@@ -6,7 +6,7 @@ import time { Date }
 import ./amounts { BinShare, Money }
 import ./day { Day }
 import ./payroll { Slip, Totals, are_totals_of }
-import ./tally { is_same_name, name_key }
+import ./spellings { is_same_name, name_key }
 
 pub data PickerTotals { picker: Text, days: Int, totals: Totals }
 pub PickerTotals is fields.Fields

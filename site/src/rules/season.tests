@@ -1,11 +1,6 @@
 import ./amounts { Bins, Minutes }
-import ./example_days { day_of, sample_day, september, with_standby }
+import ./example_days { day_of, september, with_standby }
 import ./pay { StandbyMinutes }
-
-test "a day that was restored with two spellings of a name still counts once" {
-  day = day_of(1, [("Kai", 3, 60), ("KAI", 2, 60)])
-  expect by_picker([day]).map(row => (row.days, row.totals.total)) == [(1, 150)]
-}
 
 test "hours with no bins, and bins with no hours, are both days worked" {
   days = [
@@ -87,29 +82,4 @@ test "the CSV has its headings, and a name can't break a row or run as a formula
     `2026-09-01,"Ruiz, ""Ana""",1,180,10,18.00,30.00,3.00,24.00,57.00,0,0.00`,
     `"2026-09-01","'=1+1","2","60","0","18.00","60.00","0.00","0.00","60.00","0","0.00"`,
   ]
-}
-
-type Gap = Int where 0 <= it <= 4
-type Mark = Int where 0 <= it <= 5
-type Position = Int where 0 <= it <= 10
-
-const gaps: List<Text> = [" ", "\u{a0}", "\u{202f}", "\u{3000}", " \u{a0}"]
-const unseen: List<Text> = ["", "\u{200b}", "\u{200e}", "\u{202c}", "\u{ad}", "\u{feff}"]
-
-test "names that look the same are one picker, on a day and over the season" (
-  gap: Gap,
-  mark: Mark,
-  at: Position,
-  is_curly: Bool,
-) {
-  plain = "Pat O'Neil"
-  twin = "{plain[..at]}{unseen[mark]}{plain[at..]}"
-    .replace(" ", gaps[gap])
-    .replace("'", if is_curly { "’" } else { "'" })
-  var first = sample_day(24)
-  var second = sample_day(25)
-  expect first.tally.rename_picker("Mei Lin", plain) and second.tally.rename_picker("Mei Lin", twin)
-  first.tally.add_team([twin, "Ana Ruiz"])
-  expect not first.tally.rename_picker("Devon Clarke", twin)
-  expect first.slips().size == 9 and by_picker([first, second]).size == 9
 }

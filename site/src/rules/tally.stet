@@ -1,9 +1,9 @@
 // What the supervisor types for one day: the blocks, who picked with whom, their bins and their
 // hours. A picker is known by their name, and may be on several lines.
-import unicode
 import ./amounts { Bins, Minutes, Money, Rate }
 import ./pay { Terms }
 import ./payroll
+import ./spellings { is_same_name, name_key, spelled_as_known, tidy_name }
 
 part proofs/tally
 
@@ -335,74 +335,6 @@ pub fn unused_id(taken: [Int]) -> Int {
   var id = taken.size + 1
   while taken.has(id) { id += 1 }
   id
-}
-
-pub fn tidy_name(typed: Str) -> Text { unicode.trim(typed).words().list().join(" ") }
-
-// Labels that look alike, apart from case, have one key. A pasted one may bring odd spaces or
-// invisible marks, and a phone types a curly apostrophe. Saved blocks, tickets and payments were
-// checked for repeats by this, so it mustn't come to match any more than it does.
-pub fn label_key(label: Str) -> Text {
-  var visible = ""
-  for char in label.chars {
-    if not unicode.is_default_ignorable(char) {
-      visible.push_char(if char == '’' { '\'' } else { char })
-    }
-  }
-
-  unicode.name_key(unicode.words(visible).join(" "))
-}
-
-pub fn is_same_label(a: Str, b: Str) -> Bool { label_key(a) == label_key(b) }
-
-// The spellings of one picker's name have one key. Every kind of apostrophe is the same, and so are
-// I, i, ı and İ, which Turkish pairs otherwise than English does.
-pub fn name_key(name: Str) -> Text {
-  var key = "", is_on_i = false
-
-  // Accents come apart from their letters here, and İ is an i followed by a dot.
-  for char in unicode.nfd(label_key(name)).chars {
-    if unicode.mark_category(char) is none { is_on_i = char is 'i' | 'ı' }
-    match char {
-      '\u{60}' | '\u{b4}' | '\u{2bb}' | '\u{2bc}' | '\u{2018}' | '\u{2019}' => key.push('\'')
-      'ı' => key.push('i')
-      '\u{307}' => if not is_on_i { key.push_char(char) }
-      else => key.push_char(char)
-    }
-  }
-
-  key
-}
-
-pub fn is_same_name(a: Str, b: Str) -> Bool { name_key(a) == name_key(b) }
-
-// Drops blanks and repeats, and makes " ana  ruiz" the "Ana Ruiz" who's already known.
-pub fn spelled_as_known(typed: [Text], known: [Text]) -> List<Text> {
-  claim result.all_distinct(name => name_key(name))
-  claim every name in typed {
-    tidy_name(name).is_empty() or any kept in result { name_key(kept) == name_key(tidy_name(name)) }
-  }
-
-  // Someone who's known is never added again in another spelling.
-  claim every name in result {
-    known.has(name) or every other in known { name_key(other) != name_key(name) }
-  }
-
-  // Nor is a spelling that's known swapped for another, which would lose the hours that it has.
-  claim every name in result {
-    typed.any(it => tidy_name(it) == name)
-      or typed.any(it => is_same_name(tidy_name(it), name) and not known.has(tidy_name(it)))
-  }
-
-  var names = List<Text>()
-  for name in typed.map(name => tidy_name(name)) {
-    if name.is_empty() or names.any(other => is_same_name(other, name)) { continue }
-    spelling = known.first_where(other => other == name)
-      else known.first_where(other => is_same_name(other, name))
-    names.push(spelling else name)
-  }
-
-  names
 }
 
 // Whether two tallies are the same but for one line's bins in one block.

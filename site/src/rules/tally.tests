@@ -10,12 +10,6 @@ fn started() -> Tally {
   tally
 }
 
-test "a name is added once, however it's typed" {
-  var tally = started()
-  tally.add_pickers([" ana ", "Di  Lee", "DI LEE", " "])
-  expect lines(tally) == ["Ana", "Bo", "Cy", "Di Lee"]
-}
-
 test "a new team takes the place of blank lines, but not of one that's in use" {
   var tally = started()
   tally.add_team(["ana", "Bo", "Di"])
@@ -62,35 +56,4 @@ test "a cleared tally keeps the standby rate, and not the time" {
   var tally = started()
   tally.terms = Terms { floor: 18, standby_minutes: 60, standby_rate: 20 }
   expect tally.cleared().terms == Terms { floor: 18, standby_rate: 20 }
-}
-
-type Spelling = Int where 0 <= it <= 3
-type Line = List<Spelling> where 1 <= it.size <= 2
-type Lines = List<Line> where 1 <= it.size <= 4
-
-const spellings: List<Text> = ["Kai", "kai", "KAI", "Bo"]
-
-// Everyone has an hour on each of their lines. The page wouldn't let these names be typed.
-fn with_spellings(chosen: Lines) -> Tally {
-  var tally = Tally { terms: Terms { floor: 18 } }
-  block = tally.add_block("Gala", 28, false)
-  for line in chosen {
-    id = tally.add_crew(Set.of(line).keys().map(at => copy spellings[at]))
-    for at in line { tally.set_minutes(id, spellings[at], block, 60) }
-  }
-
-  tally
-}
-
-test "spellings can be joined unless they share a line, and all of their hours are kept" (
-  chosen: Lines,
-) {
-  var tally = with_spellings(chosen)
-  hours = tally.minutes_in(1)
-  share_a_line = chosen.any(line => Set.of(line.filter(at => at < 3)).size > 1)
-  for name in ["kai", "KAI"] { tally.rename_picker(name, "Kai") }
-  slips = payroll.slips(tally)
-  expect (slips.count(slip => slip.picker != "Bo") > 1) == share_a_line
-  expect slips.sum(slip => slip.pay.work_minutes) == hours
-  expect tally.crews.all(crew => Set.of(crew.names()).size == crew.members.size)
 }

@@ -6,7 +6,7 @@ import ./day { Day }
 import ./ledger { Ledger, Payout, cents_for, cents_paid }
 import ./overtime { Limit }
 import ./season { DaySlip }
-import ./tally { name_key }
+import ./spellings { name_key }
 
 pub data Figures {
   paid_minutes: Int,

@@ -1,7 +1,8 @@
 // Adds a block, or changes or removes one.
 import ../harvest
 import ../rules/amounts { Rate, hours_text }
-import ../rules/tally { Block, Tally, is_same_label, tidy_name }
+import ../rules/spellings { is_same_label, tidy_name }
+import ../rules/tally { Block, Tally }
 import ./dialogs
 import ./form_dialog { FormDialog }
 import ./words { allowed_rates, money }

@@ -8,7 +8,7 @@ import ../harvest
 import ../rules/amounts { Money }
 import ../rules/ledger { Payout }
 import ../rules/paying
-import ../rules/tally { name_key }
+import ../rules/spellings { name_key }
 import ./dialogs
 import ./week_warnings { WeekWarnings }
 import ./words { money }

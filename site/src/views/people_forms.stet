@@ -5,7 +5,8 @@ import widgets/combobox { MultiSelect, Option }
 import ../harvest
 import ../rules/amounts { hours_text }
 import ../rules/doubts
-import ../rules/tally { Crew, is_same_name, tidy_name }
+import ../rules/spellings { is_same_name, spelled_as_known, tidy_name }
+import ../rules/tally { Crew }
 import ./dialogs
 import ./form_dialog { FormDialog }
 import ./paid_twice
@@ -15,7 +16,7 @@ pub view PickersForm(known: List<Text>) {
   var problem: Text? = none
 
   fn save() {
-    chosen = tally.spelled_as_known(@names, known)
+    chosen = spelled_as_known(@names, known)
     if chosen.is_empty() {
       @problem = "Type at least one name."
       return
@@ -37,7 +38,7 @@ pub view TeamForm(known: List<Text>, crew: read Crew?) {
   var problem: Text? = none
 
   fn save() {
-    chosen = tally.spelled_as_known(@names, known)
+    chosen = spelled_as_known(@names, known)
     if chosen.size < (if crew is none { 2 } else { 1 }) {
       @problem = if crew is none {
         "A team needs at least two people."
@@ -70,7 +71,7 @@ pub view TeamForm(known: List<Text>, crew: read Crew?) {
 
 // What it would cost those who are on the line now, if it were left with these names.
 view Losses(crew: Crew, names: List<Text>) {
-  staying = tally.spelled_as_known(names, harvest.day.tally.pickers())
+  staying = spelled_as_known(names, harvest.day.tally.pickers())
   shares_evenly = crew.bins.any((block, _) => doubts.missing_field(crew, block) == :hours)
 
   for member in crew.members {
@@ -143,7 +144,7 @@ fn names_by_line(text: Str) -> List<Text> {
 // Enter picks the first of these, so that has to be the name that was typed. MultiSelect leaves a
 // chosen name off its list, so there are none for that.
 fn suggestions(search: Str, known: [Text], chosen: [Text]) -> List<Text> {
-  typed = copy (tally.spelled_as_known([search], known).first() else return [])
+  typed = copy (spelled_as_known([search], known).first() else return [])
   matches = known.filter(name => text_search.contains(name, search))
   if matches.is_empty() or chosen.any(name => is_same_name(name, typed)) { return [] }
   [typed] + matches.filter(name => name != typed)

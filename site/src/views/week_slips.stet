@@ -6,7 +6,7 @@ import ../rules/amounts { Money, hours_text, share_text }
 import ../rules/overtime { Limit }
 import ../rules/payroll
 import ../rules/season { DaySlip }
-import ../rules/tally { name_key }
+import ../rules/spellings { name_key }
 import ../rules/weekly { Account, Figures }
 import ./slips { Item, Printout, SlipFrame }
 import ./words { money }
