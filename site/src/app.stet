@@ -6,7 +6,7 @@ import ./books
 import ./harvest
 import ./rules/day { Day }
 import ./rules/payroll { Slip }
-import ./views/backup_dialog { BackupDialog, RestoreDialog }
+import ./views/backup_dialog { BackupDialog }
 import ./views/banners { Banners }
 import ./views/block_form { BlockForm }
 import ./views/day_forms { DateForm, NewDayForm }
@@ -14,6 +14,7 @@ import ./views/day_screen { DayScreen }
 import ./views/dialogs
 import ./views/payment_form { PaymentForm }
 import ./views/people_forms { PickersForm, RenameForm, TeamForm }
+import ./views/restore_dialog { RestoreDialog }
 import ./views/slips { SlipsDialog }
 import ./views/top_bar { TopBar }
 import ./views/undo
@@ -65,11 +66,7 @@ view OpenDialog(kind: dialogs.Kind, day: Day, slips: List<Slip>) {
     :new_day => <NewDayForm key={day.date} pattern={if harvest.is_sample { none } else { day }}/>
     :date => <DateForm key={day.date} current={day.date}/>
     :backup => <BackupDialog/>
-    :restore(offers, ledger_offers, days_in_file) => <RestoreDialog
-      offers={offers}
-      ledger_offers={ledger_offers}
-      days_in_file={days_in_file}
-    />
+    :restore(offers) => <RestoreDialog offers={offers}/>
     :new_block => <BlockForm key="new" tally={tally} block={none}/>
     :new_pickers => <PickersForm known={known_pickers()}/>
     :new_team => <TeamForm key="new" known={known_pickers()} crew={none}/>

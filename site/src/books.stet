@@ -9,7 +9,7 @@ import ./rules/day { Day }
 import ./rules/ledger { Ledger, OwnLimit, Payment, Payout }
 import ./rules/overtime { Limit }
 import ./rules/paying
-import ./rules/restoring { LedgerOffers }
+import ./rules/restoring { Offers }
 import ./rules/weekly { Account }
 
 // Each key starts with its week, which is then known even if the record can't be read.
@@ -64,8 +64,8 @@ pub fn set_limit(week: Date, limit: Limit) {
 }
 
 // Adds the ticked payments and limits that still aren't here, and returns how many of each.
-pub fn restore(offered: LedgerOffers) -> (Int, Int) {
-  (new_payments, new_limits) = (offered.payments_to_add(@saved), offered.limits_to_add(@saved))
+pub fn restore(offers: Offers) -> (Int, Int) {
+  (new_payments, new_limits) = (offers.payments_to_add(@saved), offers.limits_to_add(@saved))
   for payment in new_payments { @payments.set(key_of(payment), payment) }
   for own in new_limits { @limits.set("{own.week}", own) }
   (new_payments.size, new_limits.size)

@@ -7,7 +7,7 @@ import extra/undo { History }
 import ./books
 import ./rules/corrections
 import ./rules/day { Day }
-import ./rules/restoring { Offer }
+import ./rules/restoring { Offers }
 import ./rules/sample
 
 // Each day is saved under its date. Undo mustn't erase what another tab has done.
@@ -58,12 +58,9 @@ pub fn add_day(new_day: Day) -> Bool {
   true
 }
 
-// Returns those of these days that aren't here or can't be read.
-pub fn offers(backed_up: [Day]) -> List<Offer> { restoring.offers(backed_up, @saved.all.values()) }
-
 // Adds the ticked days that still aren't here, and returns how many that was.
-pub fn restore(offered: [Offer]) -> Int {
-  missing = restoring.to_add(offered, @saved.all.values())
+pub fn restore(offers: Offers) -> Int {
+  missing = offers.days_to_add(@saved_days)
   for it in missing { @saved.set("{it.date}", it) }
   @history.clear()
   missing.size

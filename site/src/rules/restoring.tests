@@ -2,7 +2,8 @@ import ./example_days { sample_day, september }
 import ./tally { BlockId, CrewId }
 
 fn ticks(backed_up: [Day], here: [Day]) -> List<(Int, Bool, List<Int>)> {
-  offers(backed_up, here).map(it => (it.day.date.day, it.is_ticked, it.same_as.map(on => on.day)))
+  day_offers(backed_up, here)
+    .map(it => (it.day.date.day, it.is_ticked, it.same_as.map(on => on.day)))
 }
 
 test "the days that aren't here are offered by date, and each names the days that are like it" {
@@ -45,6 +46,6 @@ test "a day is like another if it has just bins or just hours, but not if it has
   (bins, minutes) = (each(0, 6), each(0, 480))
   tally.set_bins(1, 1, bins)
   tally.set_minutes(1, "Ana Ruiz", 1, minutes)
-  offered = offers([Day { date: september(24), tally }], [Day { date: september(23), tally }])
+  offered = day_offers([Day { date: september(24), tally }], [Day { date: september(23), tally }])
   expect offered[0].is_ticked == (bins == 0 and minutes == 0)
 }

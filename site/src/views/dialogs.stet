@@ -3,14 +3,14 @@ import time { Date }
 import widgets/dialog
 import widgets/toasts
 import ../harvest
-import ../rules/restoring { LedgerOffers, Offer }
+import ../rules/restoring { Offers }
 import ../rules/tally { BlockId, CrewId }
 
 pub type Kind =
   | new_day
   | date
   | backup
-  | restore(offers: List<Offer>, ledger_offers: LedgerOffers, days_in_file: Int)
+  | restore(Offers)
   | new_block
   | block(BlockId)
   | new_pickers
