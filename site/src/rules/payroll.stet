@@ -5,6 +5,8 @@ import ./sharing
 import ./spellings { name_key }
 import ./tally { BlockId, Crew, CrewId, Tally }
 
+part proofs/payroll
+
 // What one picker earned on one line of the tally, in one block.
 pub data Share {
   picker: Text,
@@ -85,21 +87,27 @@ pub fn slips(tally: Tally) -> List<Slip> {
     every earlier in 0..later { result[earlier].picker != result[later].picker }
   }
 
-  // Each is paid at least the entered floor for all of the hours that were typed for them.
-  claim every slip in result {
-    slip.pay.floor == tally.terms.floor
-      and slip.pay.work_minutes == minutes_typed(tally, slip.picker)
-  }
-
-  // Each gets all of their own shares as piece pay, and together that's what the bins are worth.
-  // So there's nothing held back from anyone that could pay for a top-up.
+  // A slip has all of the picker's own shares, and its hours and piece pay add those up.
   claim every slip in result {
     slip.shares == all_shares(tally).filter(share => share.picker == slip.picker)
+      and slip.pay.work_minutes == slip.shares.sum(share => Int(share.minutes))
       and slip.pay.piece.units == slip.shares.sum(share => share.pay.units)
   }
 
-  // Those shares are exactly what the tally gives them, and are never left without a slip.
+  // They're exactly what the tally gives that picker.
+  claim every slip in result { slip.pay.work_minutes == minutes_typed(tally, slip.picker) }
   claim every slip in result { slip.pay.piece.units == pay_earned(tally, slip.picker) }
+
+  // The rest goes by those two and the day's terms, and by nothing of anyone else's. So all that
+  // `Pay` claims is true of each slip, with the floor that was entered.
+  claim every slip in result {
+    slip.pay == Pay(terms_on(slip, tally.terms), slip.pay.work_minutes, slip.pay.piece)
+  }
+
+  claim has_standby_once(result, tally.terms)
+
+  // No earnings are left without a slip, and the piece pay adds up to what the bins are worth. So
+  // there's nothing held back from anyone that could pay for a top-up.
   claim every name: Text {
     if pay_earned(tally, name) > 0 {
       any slip in result { slip.picker == name }
@@ -108,17 +116,6 @@ pub fn slips(tally: Tally) -> List<Slip> {
 
   claim result.sum(slip => slip.pay.piece.units)
     == tally.blocks.sum(block => bins_typed(tally.crews, block.id) * tally.bin_rate(block).units)
-
-  // The rest of their pay goes by those shares and the terms, and by nothing of anyone else's.
-  claim every slip in result {
-    slip.pay == pay_for(slip.shares, terms_on(slip, tally.terms))
-  }
-
-  claim every slip in result {
-    slip.pay == Pay(terms_on(slip, tally.terms), slip.pay.work_minutes, slip.pay.piece)
-  }
-
-  claim has_standby_once(result, tally.terms)
 
   // The fractions on the slips add back to the whole bins that were typed.
   claim every slip in result { slip.shares.all(share => share.bins >= 0) }
@@ -130,8 +127,9 @@ pub fn slips(tally: Tally) -> List<Slip> {
   proof sum_by_groups(shares, share => share.picker, by_picker, share => share.pay.units)
   proof sum_by_groups(shares, share => share.picker, by_picker, share => share.bins.units)
 
+  on_standby = names_on_standby(by_picker, tally.terms)
   spec groups = by_picker.entry_list()
-  var found = List<Slip>(), stood_by = Set<Text>()
+  var found = List<Slip>()
   for picker, own in by_picker {
     invariant found.size + _rest.size() == by_picker.size
     invariant found.sum(slip => slip.pay.piece.units)
@@ -139,33 +137,44 @@ pub fn slips(tally: Tally) -> List<Slip> {
     invariant found.sum(slip => slip.shares.sum(share => share.bins.units))
       == groups[..found.size].sum(entry => entry.value.sum(share => share.bins.units))
 
-    invariant every slip in found {
-      slip.pay.floor == tally.terms.floor
-        and slip.pay.work_minutes == minutes_of(shares, slip.picker)
-    }
-
+    invariant every slip in found { slip.pay.work_minutes == minutes_of(shares, slip.picker) }
     invariant every slip in found { slip.pay.piece.units == pay_of(shares, slip.picker) }
     invariant every i, slip in found {
       slip.picker == groups[i].key and identical(slip.shares, groups[i].value)
     }
 
-    invariant has_standby_once(found, tally.terms)
-      and are_given_standby(stood_by, found, tally.terms)
+    invariant every slip in found { follows_names(slip, on_standby, tally.terms) }
 
     prove own.sum(share => Int(share.minutes)) == minutes_of(shares, picker)
     prove own.sum(share => share.pay.units) == pay_of(shares, picker)
-    var pay = pay_for(own, tally.terms)
-
-    // An old day may have a slip for each spelling of a name, and Payday adds those together.
-    if pay.standby_minutes > 0 and not stood_by.add(name_key(picker)) {
-      pay = pay_for(own, tally.terms.without_standby())
-    }
-
-    found.push(Slip { picker, shares: own, pay })
+    terms = if on_standby.has(picker) { tally.terms } else { tally.terms.without_standby() }
+    found.push(Slip { picker, shares: own, pay: pay_for(own, terms) })
   }
 
+  proof standby_comes_once(found, by_picker, on_standby, tally.terms)
   found
 }
+
+// Returns the names whose slips get the day's standby. An old day may have a slip for each spelling
+// of a name, which Payday adds together, so it goes to just the first of those that has hours.
+fn names_on_standby(by_picker: Map<Text, List<Share>>, terms: Terms) -> Set<Text> {
+  claim has_each_picker_once(result, by_picker, terms)
+
+  var names = Set<Text>(), keys = Set<Text>()
+  if terms.standby_minutes == 0 { return names }
+  for picker, own in by_picker {
+    invariant every name in names { keys.has(name_key(name)) }
+    invariant every who in keys {
+      any name in names { name_key(name) == who }
+    }
+
+    if has_hours(own) and keys.add(name_key(picker)) { names.add(picker) }
+  }
+
+  names
+}
+
+fn has_hours(shares: [Share]) -> Bool { shares.sum(share => Int(share.minutes)) > 0 }
 
 fn pay_for(shares: [Share], terms: Terms) -> Pay {
   Pay(terms, shares.sum(share => Int(share.minutes)), shares.sum(share => share.pay))
@@ -189,18 +198,6 @@ pub spec fn has_standby_once(all: [Slip], terms: Terms) -> Bool {
         name_key(all[earlier].picker) != name_key(all[later].picker)
           or all[earlier].pay.standby_minutes == 0
           or all[later].pay.standby_minutes == 0
-      }
-    }
-}
-
-// Whether these are the keys of just those who have had the day's standby.
-spec fn are_given_standby(keys: Set<Text>, all: [Slip], terms: Terms) -> Bool {
-  (every slip in all {
-    slip.pay.standby_minutes == 0 or keys.has(name_key(slip.picker))
-  })
-    and every who in keys {
-      any slip in all {
-        name_key(slip.picker) == who and slip.pay.standby_minutes == terms.standby_minutes
       }
     }
 }
