@@ -82,3 +82,24 @@ pub fn Day.remove_block(edit self, id: BlockId) {
   @tally.remove_block(id)
   @receipts.retain(it => it.block != id)
 }
+
+// The slip of someone who worked, and the day that it's for.
+pub data DaySlip { date: time.Date, slip: Slip }
+
+pub fn day_slips(days: [Day]) -> List<DaySlip> {
+  claim result
+    == days.flat_map(day => day.slips()
+      .filter(slip => slip.has_worked())
+      .map(slip => DaySlip { date: day.date, slip }))
+  claim result.sum(paid => paid.slip.pay.total.units)
+    == days.sum(day => day.slips().sum(slip => slip.pay.total.units))
+
+  var found = List<DaySlip>()
+  for day in days {
+    found.append(day.slips()
+      .filter(slip => slip.has_worked())
+      .map(slip => DaySlip { date: day.date, slip }))
+  }
+
+  found
+}

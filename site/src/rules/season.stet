@@ -1,20 +1,18 @@
 // Adds up several days. Each day is paid by itself, so a good day never pays for a poor one's
 // top-up.
-import csv
 import fields
 import time { Date }
 import ./amounts { BinShare, Money }
-import ./day { Day }
+import ./day { Day, DaySlip, day_slips }
 import ./payroll { Slip, Totals, are_totals_of }
 import ./spellings { is_same_name, name_key }
+
+part proofs/season
 
 pub data PickerTotals { picker: Text, days: Int, totals: Totals }
 pub PickerTotals is fields.Fields
 
 pub data Period { daily: List<(Date, Totals)>, bins: BinShare, standby: Money, total: Money }
-
-// The slip of someone who worked, and the day that it's for.
-pub data DaySlip { date: Date, slip: Slip }
 
 // Either end may be open, and both are included.
 pub fn between(days: [Day], from: Date?, to: Date?) -> List<Day> {
@@ -99,26 +97,6 @@ pub fn by_picker(days: [Day]) -> List<PickerTotals> {
   rows
 }
 
-proof fn groups_add_up(all: [DaySlip], groups: Map<Text, List<DaySlip>>) {
-  require every paid in all { groups.has(name_key(paid.slip.picker)) }
-  require every who, own in groups {
-    identical(own, all.filter(paid => name_key(paid.slip.picker) == who))
-  }
-
-  claim groups.entry_list().sum(entry => entry.value.sum(paid => paid.slip.pay.total.units))
-    == all.sum(paid => paid.slip.pay.total.units)
-
-  prove every paid in all { key_of(paid) == name_key(paid.slip.picker) }
-
-  sum_by_groups(all, paid => key_of(paid), groups, paid => paid.slip.pay.total.units)
-}
-
-// A sum by groups holds for any key, and its proof gets lost if it looks at how names are matched.
-spec fn key_of(paid: DaySlip) -> Text {
-  opaque
-  name_key(paid.slip.picker)
-}
-
 spec fn is_row_for(row: PickerTotals, own: [DaySlip], days: [Day]) -> Bool {
   opaque
   own.size > 0
@@ -138,116 +116,4 @@ fn row_for(own: [DaySlip], days: [Day]) -> PickerTotals {
     days: days.count(day => dates.has(day.date)),
     totals: payroll.totals(own.map(paid => paid.slip)),
   }
-}
-
-// Returns a spreadsheet for the payroll clerk, with a row for each picker on each day.
-pub fn to_csv(days: [Day]) -> Text {
-  // The text reads back as just these cells, whatever commas or quotes a name has.
-  claim csv.is_written_table(result, sheet(days), ',', true)
-
-  csv_text(sheet(days))
-}
-
-pub fn csv_text(rows: [List<Text>]) -> Text {
-  require rows.all(row => row.size > 1)
-  claim csv.is_written_table(result, rows, ',', true)
-
-  var out = csv.Writer.for_people(',')
-  for done, row in rows {
-    spec before = out.pending_text()
-    out.write_row(row)
-    proof csv.written_table_grows(out.pending_text(), before, rows, done, out)
-  }
-
-  out.take_text()
-}
-
-fn sheet(days: [Day]) -> List<List<Text>> {
-  claim result.size == 1 + day_slips(days).size and result.all(row => row.size == 12)
-  claim result[0] == headings
-  claim every i, paid in day_slips(days) { is_row_of(result[1 + i], paid) }
-
-  // The Pay column adds up to just what the days' slips do.
-  claim result[1..].sum(row => cents_in(row, 9))
-    == days.sum(day => day.slips().sum(slip => slip.pay.total.units))
-
-  all = day_slips(days)
-  var rows: List<List<Text>> = [headings]
-  for paid in all { rows.push(cells_for(paid)) }
-
-  rows
-}
-
-const headings: List<Text> = [
-  "Date",
-  "Picker",
-  "Bins",
-  "Minutes picking",
-  "Minutes of paid breaks",
-  "Hourly floor",
-  "Piece pay",
-  "Break pay",
-  "Top-up",
-  "Pay",
-  "Standby minutes",
-  "Standby pay",
-]
-
-fn cells_for(paid: DaySlip) -> List<Text> {
-  claim is_row_of(result, paid)
-
-  pay = paid.slip.pay
-  [
-    "{paid.date}",
-    paid.slip.picker,
-    amounts.share_text(paid.slip.bins()),
-    "{pay.work_minutes}",
-    "{pay.break_minutes}",
-    "{pay.floor}",
-    "{pay.piece}",
-    "{pay.breaks}",
-    "{pay.top_up}",
-    "{pay.total}",
-    "{pay.standby_minutes}",
-    "{pay.standby}",
-  ]
-}
-
-// Whether the clerk would read this slip's date, name, minutes and amounts from the row.
-spec fn is_row_of(row: [Text], paid: DaySlip) -> Bool {
-  pay = paid.slip.pay
-  row.size == 12
-    and row[0] == "{paid.date}"
-    and row[1] == paid.slip.picker
-    and row[3].to_int() == pay.work_minutes
-    and row[4].to_int() == pay.break_minutes
-    and Money.read(row[5]) == pay.floor
-    and Money.read(row[6]) == pay.piece
-    and Money.read(row[7]) == pay.breaks
-    and Money.read(row[8]) == pay.top_up
-    and Money.read(row[9]) == pay.total
-    and row[10].to_int() == pay.standby_minutes
-    and Money.read(row[11]) == pay.standby
-}
-
-spec fn cents_in(row: [Text], column: Size) -> Int {
-  Money.read(row.get(column) else "")?.units else 0
-}
-
-pub fn day_slips(days: [Day]) -> List<DaySlip> {
-  claim result
-    == days.flat_map(day => day.slips()
-      .filter(slip => slip.has_worked())
-      .map(slip => DaySlip { date: day.date, slip }))
-  claim result.sum(paid => paid.slip.pay.total.units)
-    == days.sum(day => day.slips().sum(slip => slip.pay.total.units))
-
-  var found = List<DaySlip>()
-  for day in days {
-    found.append(day.slips()
-      .filter(slip => slip.has_worked())
-      .map(slip => DaySlip { date: day.date, slip }))
-  }
-
-  found
 }

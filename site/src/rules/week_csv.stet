@@ -2,7 +2,7 @@
 // in minutes, and have no row of totals, so that a column can be added up.
 import time { Date }
 import ./ledger { Payment, Payout }
-import ./season { csv_text }
+import ./spreadsheet { csv_text }
 import ./weekly { Account }
 
 const week_headings: List<Text> = [

@@ -2,10 +2,9 @@
 import fields
 import time { Date }
 import ./amounts { Money }
-import ./day { Day }
+import ./day { Day, DaySlip, day_slips }
 import ./ledger { Ledger, Payout, cents_for, cents_paid }
 import ./overtime { Limit }
-import ./season { DaySlip }
 import ./spellings { name_key }
 
 pub data Figures {
@@ -36,7 +35,7 @@ pub fn slips_in(week: Date, days: [Day]) -> List<DaySlip> {
       .filter(day => day.date.monday() == week)
       .sum(day => day.slips().sum(slip => slip.pay.total.units))
 
-  season.day_slips(days_in(week, days))
+  day_slips(days_in(week, days))
 }
 
 // A name is spelled as on the picker's last day, or else as it was paid.

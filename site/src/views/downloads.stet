@@ -3,8 +3,8 @@ import time { Date }
 import ../harvest
 import ../rules/backup
 import ../rules/day { Day }
+import ../rules/days_csv
 import ../rules/ledger { Ledger, Payment }
-import ../rules/season
 import ../rules/week_csv
 import ../rules/weekly { Account }
 
@@ -12,7 +12,7 @@ pub fn save_pay(days: [Day]) {
   if days.is_empty() { return }
   (first, last) = (days[0].date, days[days.size - 1].date)
   dates = if first == last { "{first}" } else { "{first}-to-{last}" }
-  save_csv("pay-{dates}", season.to_csv(days))
+  save_csv("pay-{dates}", days_csv.for_days(days))
 }
 
 pub fn save_week(week: Date, accounts: [Account]) {

@@ -3,9 +3,9 @@ import locale
 import time { Date }
 import ../books
 import ../rules/amounts { Money, hours_text, share_text }
+import ../rules/day { DaySlip }
 import ../rules/overtime { Limit }
 import ../rules/payroll
-import ../rules/season { DaySlip }
 import ../rules/spellings { name_key }
 import ../rules/weekly { Account, Figures }
 import ./slips { Item, Printout, SlipFrame }
