@@ -10,8 +10,8 @@ import ./views/backup_dialog { BackupDialog }
 import ./views/banners { Banners }
 import ./views/block_form { BlockForm }
 import ./views/day_forms { DateForm, NewDayForm }
-import ./views/day_screen { DayScreen }
 import ./views/dialogs
+import ./views/main_screen { MainScreen }
 import ./views/payment_form { PaymentForm }
 import ./views/people_forms { PickersForm, RenameForm, TeamForm }
 import ./views/restore_dialog { RestoreDialog }
@@ -47,7 +47,7 @@ view Page() {
     if not harvest.is_loading and not books.is_loading {
       <main>
         <Banners/>
-        <DayScreen key={harvest.day.date} day={harvest.day} slips={harvest.slips}/>
+        <MainScreen key={harvest.day.date} day={harvest.day} slips={harvest.slips}/>
       </main>
     }
     if dialogs.current is some(kind) {

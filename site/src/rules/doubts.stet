@@ -1,4 +1,6 @@
 // Finds entries that look unfinished or mistyped. They're paid as they stand, and pointed out.
+import time { Date }
+import ./day { Day }
 import ./lines { Field }
 import ./payroll { Slip, minutes_in_block }
 import ./spellings { name_key }
@@ -33,6 +35,11 @@ pub fn find(tally: Tally, slips: [Slip]) -> List<Doubt> {
   tally.crews.flat_map(crew => about_crew(tally, crew))
     + long_days.map(slip => Doubt.long_day(slip.picker, slip.pay.work_minutes))
     + spellings.filter(names => names.size > 1).map(names => Doubt.spellings(names))
+}
+
+// Returns the dates of those days that have any doubts.
+pub fn dates_to_check(days: [Day]) -> List<Date> {
+  days.filter(day => not find(day.tally, day.slips()).is_empty()).map(day => day.date)
 }
 
 fn about_crew(tally: Tally, crew: Crew) -> List<Doubt> {

@@ -17,7 +17,7 @@ pub view SeasonTab() {
   var to: Date? = none
   live days = season.between(harvest.days, @from, @to)
   live period = season.by_day(@days)
-  live doubtful = @days.filter(day => not doubts.find(day.tally, day.slips()).is_empty())
+  live doubtful = doubts.dates_to_check(@days)
 
   <div class="stack">
     <div class="row period">
@@ -34,7 +34,7 @@ pub view SeasonTab() {
     </div>
     <p class="muted hint">"These totals leave out overtime, which is on the Payday tab."</p>
     if not @doubtful.is_empty() {
-      dates = @doubtful.map(day => locale.date(day.date, :month_and_day))
+      dates = @doubtful.map(date => locale.date(date, :month_and_day))
       <p class="alert warning doubts">
         "There are entries to check before you pay, on {locale.list(dates)}."
       </p>

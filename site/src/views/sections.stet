@@ -1,4 +1,4 @@
-// The tabs of a day, and which of them is open.
+// The page's tabs, and which of them is open. Payday and Season are about more than the open day.
 pub table Section | label: Str | is_for_one_day: Bool {
   tally           | "Tally"    | true
   pay             | "Pay"      | true

@@ -7,9 +7,7 @@ import ../rules/doubts
 import ../rules/weekly
 
 pub view WeekWarnings(week: Date) {
-  live doubtful = weekly.days_in(week, books.days)
-    .filter(day => not doubts.find(day.tally, day.slips()).is_empty())
-    .map(day => day.date)
+  live doubtful = doubts.dates_to_check(weekly.days_in(week, books.days))
   live unreadable = harvest.unreadable_dates.filter(date => date.monday() == week)
 
   if not @doubtful.is_empty() {

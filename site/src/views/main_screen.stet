@@ -1,4 +1,5 @@
-// One day: its terms, its summary, and a tab for each of the evening's jobs.
+// The open day's heading, and all of the tabs. The day's settings and figures are above those that
+// are about it, and not above Payday and Season, which are about many days.
 import locale
 import widgets/tabs
 import ../rules/day { Day }
@@ -13,7 +14,7 @@ import ./summary { Summary }
 import ./tally_tab { TallyButtons, TallyTab }
 import ./terms_bar { TermsBar }
 
-pub view DayScreen(day: Day, slips: List<Slip>) {
+pub view MainScreen(day: Day, slips: List<Slip>) {
   <header class="day-heading">
     <h1>{locale.date(day.date, :full)}</h1>
     if sections.shows_day() { <TermsBar tally={day.tally}/> }
