@@ -98,8 +98,12 @@ pub fn slips(tally: Tally) -> List<Slip> {
   claim every slip in result { slip.pay.work_minutes == minutes_typed(tally, slip.picker) }
   claim every slip in result { slip.pay.piece.units == pay_earned(tally, slip.picker) }
 
-  // The rest goes by those two and the day's terms, and by nothing of anyone else's. So all that
-  // `Pay` claims is true of each slip, with the floor that was entered.
+  // The floor that every `Pay` keeps to is the one that was entered. The next claim implies this
+  // only if its call of `Pay` doesn't overflow, and the rule of the floor mustn't rest on that.
+  claim every slip in result { slip.pay.floor == tally.terms.floor }
+
+  // Breaks, standby and the top-up go by the slip's own hours and piece pay and by the day's terms,
+  // and by nothing of anyone else's.
   claim every slip in result {
     slip.pay == Pay(terms_on(slip, tally.terms), slip.pay.work_minutes, slip.pay.piece)
   }
@@ -137,6 +141,7 @@ pub fn slips(tally: Tally) -> List<Slip> {
     invariant found.sum(slip => slip.shares.sum(share => share.bins.units))
       == groups[..found.size].sum(entry => entry.value.sum(share => share.bins.units))
 
+    invariant every slip in found { slip.pay.floor == tally.terms.floor }
     invariant every slip in found { slip.pay.work_minutes == minutes_of(shares, slip.picker) }
     invariant every slip in found { slip.pay.piece.units == pay_of(shares, slip.picker) }
     invariant every i, slip in found {
